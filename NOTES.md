@@ -13,3 +13,5 @@
 5. Only an engineer can change the rules, and a change that was confirmed is never lost.
 
 ## Other rules
+- A line that isn't a command closes the connection. Blank lines between requests are ignored.
+- A manual's name belongs to its connection, so two editors may use the same one. To change a subscription, unsubscribe first.

@@ -1,0 +1,2 @@
+# Which Manuals Does This Touch
+A broker that sends a changed passage to the editors whose machine variants could include it.

@@ -1,0 +1,11 @@
+// Why a request was refused. The client gets "ERR", the code and the detail.
+pub data Refusal { code: Code, detail: Text }
+
+pub type Code =
+  | unknown  // There's no such command.
+  | syntax   // The request is malformed.
+  | exists   // The name is in use.
+  | missing  // Nothing has that name.
+  | full     // A quota is used up.
+
+pub fn Refusal.new(code: Code, detail: Str) -> Refusal { Refusal { code, detail } }
