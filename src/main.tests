@@ -26,6 +26,15 @@ test "each connection has its own names for manuals" {
   })
 }
 
+test "a malformed subscription is refused, and the connection stays open" {
+  with_server(() => {
+    expect send("ann", "SUBSCRIBE boilers pump and\n")
+      == "ERR syntax expected an option at column 9 of the condition\n"
+    expect send("ann", "SUBSCRIBE\n").starts_with("ERR syntax a name ")
+    expect send("ann", "UNSUBSCRIBE boilers\n").starts_with("ERR missing ")
+  })
+}
+
 test "subscriptions have quotas, and a connection that ends gives its share back" {
   with_server(() => {
     requests = List.filled_by(64, i => "SUBSCRIBE manual-{i} pump\n").join("")

@@ -1,0 +1,21 @@
+// What a condition says about a machine. Every claim about matching rests on `Formula.holds`.
+
+// The options that a machine has. It has no others.
+pub type Machine = Set<Text>
+
+pub type Formula =
+  | constant(Bool)
+  | option(Text)
+  | negation(Formula)
+  | both(Formula, Formula)
+  | either(Formula, Formula)
+
+pub fn Formula.holds(self, machine: Machine) -> Bool {
+  match self {
+    :constant(value) => value
+    :option(name) => machine.has(name)
+    :negation(inner) => not inner.holds(machine)
+    :both(left, right) => left.holds(machine) and right.holds(machine)
+    :either(left, right) => left.holds(machine) or right.holds(machine)
+  }
+}

@@ -1,0 +1,54 @@
+// Generated conditions over four options, with a plain model of what each means.
+import ./formula { Machine }
+
+pub type Part = pump | tank | motor | heater
+
+pub type Sample =
+  | always
+  | impossible
+  | has(Part)
+  | lacks(Part)
+  | opposite(Sample)
+  | both(Sample, Sample)
+  | either(Sample, Sample)
+  | requires(Sample, Sample)
+  | excludes(Sample, Sample)
+
+pub fn Sample.text(self) -> Text {
+  match self {
+    :always => "always"
+    :impossible => "never"
+    :has(part) => part.name
+    :lacks(part) => "no {part.name}"
+    :opposite(inner) => "not {inner.text()}"
+    :both(left, right) => "({left.text()} and {right.text()})"
+    :either(left, right) => "({left.text()} or {right.text()})"
+    :requires(left, right) => "({left.text()} requires {right.text()})"
+    :excludes(left, right) => "({left.text()} excludes {right.text()})"
+  }
+}
+
+pub fn Sample.allows(self, machine: Machine) -> Bool {
+  match self {
+    :always => true
+    :impossible => false
+    :has(part) => machine.has(part.name)
+    :lacks(part) => not machine.has(part.name)
+    :opposite(inner) => not inner.allows(machine)
+    :both(left, right) => left.allows(machine) and right.allows(machine)
+    :either(left, right) => left.allows(machine) or right.allows(machine)
+    :requires(left, right) => if left.allows(machine) { right.allows(machine) } else { true }
+    :excludes(left, right) => if left.allows(machine) { not right.allows(machine) } else { true }
+  }
+}
+
+pub fn all_machines() -> List<Machine> {
+  List.filled_by(1 << Part.all.size, bits => {
+    var machine = Machine()
+    for part in Part.all {
+      if (bits >> Int(part)) % 2 == 1 { machine.add(part.name) }
+    }
+
+    machine
+  })
+}
