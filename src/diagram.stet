@@ -37,6 +37,11 @@ pub spec fn is_within(branch: Branch, node_count: Int) -> Bool {
   if branch is :node(at) { at < node_count }
 }
 
+// Following a node lowers this, which is why a walk through a diagram ends.
+spec fn Branch.rank(self) -> Int {
+  if self is :node(at) { at + 1 } else { 0 }
+}
+
 // Each node leads only to earlier ones.
 pub spec fn is_layered(nodes: [Node]) -> Bool {
   every at, node in nodes {
@@ -133,10 +138,13 @@ fn Builder.build(edit self, formula: Formula, wanted: Bool) -> Branch fails TooC
   }
 }
 
+// allow(deep-input): each call asks about a later option, and a line has room for only so many.
 fn Builder.join(edit self, join: Join) -> Branch fails TooComplex {
   proved require is_within(join.left, @nodes.size) and is_within(join.right, @nodes.size)
   claim extends(@nodes, old @nodes)
   claim if succeeds { is_join(@nodes, join, result) }
+  claim terminates
+  decreases join.left.rank() + join.right.rank()
 
   Join { operator, left, right } = join
   match (left, right) {
@@ -161,7 +169,7 @@ fn Builder.join(edit self, join: Join) -> Branch fails TooComplex {
 // Where a node leads if an option is absent, and if it's present.
 fn split(nodes: [Node], at: Size, option: Str) -> (Branch, Branch) {
   proved require is_layered(nodes) and at < nodes.size
-  claim is_within(result.0, nodes.size) and is_within(result.1, nodes.size)
+  claim is_within(result.0, at + 1) and is_within(result.1, at + 1)
   claim every machine: Machine {
     outcome(nodes, :node(at), machine)
       == outcome(nodes, if machine.has(option) { result.1 } else { result.0 }, machine)
@@ -205,6 +213,7 @@ spec fn are_copies(nodes: [Node], copies: Map<Size, Branch>, source: [Node]) -> 
 }
 
 // `copies` has the copy of each of the source's nodes that has been visited.
+// allow(deep-input): a path asks about each option at most once.
 fn Builder.copy_from(
   edit self,
   source: [Node],
@@ -215,6 +224,8 @@ fn Builder.copy_from(
   proved require are_copies(@nodes, copies, source)
   claim extends(@nodes, old @nodes) and are_copies(@nodes, copies, source)
   claim is_copy(@nodes, result, source, branch)
+  claim terminates
+  decreases branch.rank()
 
   :node(at) = branch else return branch
   if copies.get(at) is some(known) { return known }

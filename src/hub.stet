@@ -1,6 +1,6 @@
 // The connected clients and their subscriptions. None of this outlasts a connection.
 import shared_state { SharedState, Table, Visitor }
-import ./formula { Formula }
+import ./condition { Condition }
 import ./protocol { Name }
 import ./refusal { Refusal }
 
@@ -11,7 +11,7 @@ const max_subscriptions_per_client = 64
 pub type ClientId = distinct Int
 pub type SubscriptionId = distinct Int
 
-pub data Subscription { id: SubscriptionId, client: ClientId, manual: Name, condition: Formula }
+pub data Subscription { id: SubscriptionId, client: ClientId, manual: Name, condition: Condition }
 
 type Client { manuals: Map<Name, SubscriptionId> = Map() }
 
@@ -46,7 +46,7 @@ pub fn Hub.leave(edit self, client: ClientId) {
   @clients.remove(client)
 }
 
-pub fn Hub.subscribe(edit self, client: ClientId, manual: Name, condition: Formula) {
+pub fn Hub.subscribe(edit self, client: ClientId, manual: Name, condition: Condition) {
   id = SubscriptionId(@new_id())
   edit manuals = @clients.at_to_edit(client).manuals
   if manuals.has(manual) { fail Refusal(:exists, "you already subscribe for {manual}") }

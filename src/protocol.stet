@@ -1,7 +1,6 @@
 // The requests that clients send. README.md describes them.
-import ./formula { Formula }
+import ./condition { Condition }
 import ./refusal { Refusal }
-import ./syntax
 
 const max_name_size = 80
 
@@ -12,13 +11,13 @@ fn is_name(text: Str) -> Bool {
   1 <= text.size <= max_name_size and text.bytes.all(byte => byte is '!'..='~')
 }
 
-pub type Request = subscribe(manual: Name, condition: Formula) | unsubscribe(manual: Name)
+pub type Request = subscribe(manual: Name, condition: Condition) | unsubscribe(manual: Name)
 
 pub fn parse(line: Str) -> Request {
   (command, arguments) = cut_word(line)
   (name, rest) = cut_word(arguments)
   match command {
-    "SUBSCRIBE" => :subscribe(parse_name(name), syntax.parse(rest))
+    "SUBSCRIBE" => :subscribe(parse_name(name), condition.parse(rest))
     "UNSUBSCRIBE" => :unsubscribe(parse_name(arguments))
     else => fail Refusal(:unknown, "there's no such command")
   }

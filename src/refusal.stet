@@ -4,6 +4,7 @@ pub data Refusal { code: Code, detail: Text }
 pub type Code =
   | unknown  // There's no such command.
   | syntax   // The request is malformed.
+  | complex  // The condition is too complex to put in normal form.
   | exists   // The name is in use.
   | missing  // Nothing has that name.
   | full     // A quota is used up.

@@ -52,3 +52,19 @@ pub fn all_machines() -> List<Machine> {
     machine
   })
 }
+
+// Rules which say that a crowded machine has more boards than slots, and one board to a slot. So no
+// machine is crowded, but that takes a solver very long to show.
+pub fn crowding_rules(slots: Size) -> List<Text> {
+  var rules = List<Text>()
+  for board in 0..=slots {
+    places = List.filled_by(slots, slot => "board{board} in{slot}")
+    rules.push("crowded requires {places.join(" or ")}")
+    for slot in 0..slots {
+      earlier = List.filled_by(board, other => " or board{other} in{slot}")
+      rules.push("board{board} in{slot} excludes never{earlier.join("")}")
+    }
+  }
+
+  rules
+}

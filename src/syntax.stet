@@ -10,7 +10,7 @@ import ./formula { Formula }
 import ./refusal { Refusal }
 
 const max_option_size = 80
-const max_nesting = 64
+const max_nesting = 1_000
 const word_bytes = ascii_set_where(byte => byte is 'a'..='z' | '0'..='9' | '-' | '_' | '.' | '/')
 
 // Ignores the case of letters, and the amount of space between words.

@@ -31,9 +31,9 @@ test "a mistake is pointed out" {
 test "names and nesting have limits" {
   expect complaint("x".repeat(80)) == "it was accepted"
   expect complaint("x".repeat(81)) == "an option's name may have 80 characters"
-  expect complaint("{"(".repeat(64)}a{")".repeat(64)}") == "it was accepted"
-  expect complaint("{"(".repeat(65)}a{")".repeat(65)}") == "a condition may nest 64 deep"
-  expect complaint("not ".repeat(2_000)) == "a condition may nest 64 deep"
+  expect complaint("{"(".repeat(1_000)}a{")".repeat(1_000)}") == "it was accepted"
+  expect complaint("{"(".repeat(1_001)}a{")".repeat(1_001)}") == "a condition may nest 1000 deep"
+  expect complaint("not ".repeat(2_000)) == "a condition may nest 1000 deep"
 }
 
 test "a condition means what its words say" (sample: Sample) {

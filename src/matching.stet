@@ -1,0 +1,105 @@
+// Decides whether a buildable machine meets some conditions.
+import ./clauses
+import ./condition { Condition }
+import ./encoding { Encoding }
+import ./formula { Machine }
+import ./solver
+
+pub type Verdict = example(Machine) | impossible | undecided
+
+// The machines that meet all of some conditions, such as the ones that can be built.
+pub type Variants { pub readonly conditions: List<Condition>, encoding: Encoding }
+  claim every machine: Machine {
+    if meets_all(@conditions, machine) { @encoding.admits(machine) }
+  }
+
+pub spec fn meets_all(conditions: [Condition], machine: Machine) -> Bool {
+  every condition in conditions { condition.formula.holds(machine) }
+}
+
+pub fn Variants.of(conditions: [Condition]) -> Variants {
+  claim result.conditions == conditions
+
+  var variants = Variants { conditions: [], encoding: Encoding() }
+  for condition in conditions { variants.narrow(condition) }
+  variants
+}
+
+pub fn Variants.narrow(edit self, condition: Condition) {
+  claim @conditions == old @conditions + [condition]
+
+  @encoding.add(condition.diagram)
+  @conditions.push(condition)
+}
+
+// The solver sees only the conditions' normal forms, so their wording can't change the verdict.
+pub fn Variants.find_example(self, allowance: Size) -> Verdict {
+  claim if result is :example(machine) { meets_all(@conditions, machine) }
+  claim if result is :impossible {
+    every machine: Machine { not meets_all(@conditions, machine) }
+  }
+
+  match solver.solve(@encoding.clauses, @encoding.variable_count(), allowance) {
+    :solved(values) => {
+      machine = @encoding.machine(values)
+      if not @conditions.all(condition => condition.formula.holds(machine)) {
+        panic("the solver's example breaks a condition")
+      }
+
+      :example(machine)
+    }
+    :refuted(steps) => {
+      if not clauses.is_refutation(@encoding.clauses, steps) {
+        panic("the solver's refutation has a gap")
+      }
+
+      :impossible
+    }
+    :out_of_allowance => :undecided
+  }
+}
+
+// Decides whether a passage could be in a manual. `buildable` is made of the option rules.
+pub fn judge(
+  buildable: Variants,
+  passage: Condition,
+  subscription: Condition,
+  allowance: Size,
+) -> Verdict {
+  // **Examples.** An example satisfies the passage's condition, the subscription and every rule.
+  claim if result is :example(machine) {
+    passage.formula.holds(machine)
+      and subscription.formula.holds(machine)
+      and meets_all(buildable.conditions, machine)
+  }
+
+  // **No misses.** A passage is never ruled out if a buildable machine meets both conditions.
+  claim every machine: Machine {
+    if passage.formula.holds(machine)
+        and subscription.formula.holds(machine)
+        and meets_all(buildable.conditions, machine) {
+      result is not :impossible
+    }
+  }
+
+  var variants = buildable
+  variants.narrow(passage)
+  variants.narrow(subscription)
+  variants.find_example(allowance)
+}
+
+// Of two equivalent conditions, one is never ruled out where the other has an example.
+pub proof fn equivalent_conditions_agree(
+  buildable: Variants,
+  one: Condition,
+  other: Condition,
+  subscription: Condition,
+  allowance: Size,
+) {
+  require every machine: Machine { one.formula.holds(machine) == other.formula.holds(machine) }
+  claim if judge(buildable, one, subscription, allowance) returns :example(_) {
+    if judge(buildable, other, subscription, allowance) returns verdict {
+      verdict is not :impossible
+    }
+  }
+}
