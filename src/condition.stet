@@ -8,7 +8,7 @@ import ./syntax
 pub type Condition = Frozen<Forms>
 
 pub type Forms {
-  pub readonly text: Text,
+  pub readonly text: Text,  // As it was written, but on one line with single spaces.
   pub readonly formula: Formula,
   pub readonly diagram: Frozen<Diagram>,
 }
@@ -20,5 +20,5 @@ pub fn parse(text: Str) -> Condition fails Refusal {
     fail Refusal(:complex, "split the condition into simpler ones")
   }
 
-  Frozen.of(Forms { text, formula, diagram: Frozen.of(normal_form) })
+  Frozen.of(Forms { text: text.words().list().join(" "), formula, diagram: Frozen.of(normal_form) })
 }

@@ -1,11 +1,14 @@
-// The connected clients and their subscriptions. None of this outlasts a connection.
-import shared_state { SharedState, Table, Visitor }
+// The connected clients, their subscriptions and their outboxes. None of it outlasts a connection.
+import shared_state { Queue, SharedState, Table, Tx, Visitor }
+import tasks
 import ./condition { Condition }
+import ./notice { Notice }
 import ./protocol { Name }
 import ./refusal { Refusal }
 
 const max_subscriptions = 2_000
 const max_subscriptions_per_client = 64
+const outbox_filled = tasks.Notify.new()
 
 // Neither kind of id is ever used twice.
 pub type ClientId = distinct Int
@@ -13,7 +16,12 @@ pub type SubscriptionId = distinct Int
 
 pub data Subscription { id: SubscriptionId, client: ClientId, manual: Name, condition: Condition }
 
-type Client { manuals: Map<Name, SubscriptionId> = Map() }
+pub data Delivery { to: SubscriptionId, notice: Notice }
+
+// How many subscriptions a passage was sent to, for each reason.
+pub data Tally { matched: Size = 0, undecided: Size = 0 }
+
+type Client { manuals: Map<Name, SubscriptionId> = Map(), outbox: Queue<Notice> = Queue() }
 
 pub type Hub {
   clients: Table<ClientId, Client> = Table(),
@@ -26,9 +34,11 @@ pub shared port Shared = SharedState<Hub>
 pub fn new() -> SharedState<Hub> { shared_state.new(Hub {}, Hub.visit_tables) }
 
 fn Hub.visit_tables(edit self, edit visitor: Visitor) {
-  @clients.visit(edit visitor)
+  @clients.visit_with_rows(edit visitor, Client.visit_tables)
   @subscriptions.visit(edit visitor)
 }
+
+fn Client.visit_tables(edit self, edit visitor: Visitor) { @outbox.visit(edit visitor) }
 
 fn Hub.new_id(edit self) -> Int {
   @last_id += 1
@@ -45,6 +55,8 @@ pub fn Hub.leave(edit self, client: ClientId) {
   for id in @clients.at(client).manuals.values() { @subscriptions.remove(id) }
   @clients.remove(client)
 }
+
+// ## Subscriptions
 
 pub fn Hub.subscribe(edit self, client: ClientId, manual: Name, condition: Condition) {
   id = SubscriptionId(@new_id())
@@ -66,4 +78,38 @@ pub fn Hub.unsubscribe(edit self, client: ClientId, manual: Name) {
   id = @clients.at_to_edit(client).manuals.swap_remove(manual)
     else fail Refusal(:missing, "you don't subscribe for {manual}")
   @subscriptions.remove(id)
+}
+
+// Lists them from the oldest to the newest.
+pub fn Hub.all_subscriptions(self) -> List<Subscription> {
+  @subscriptions.keys().sorted().map(id => @subscriptions.at(id))
+}
+
+// ## Outboxes
+
+// This is woken when a client has something new to be sent.
+pub fn news_for(client: ClientId) -> tasks.Notify { outbox_filled.derive(Int(client)) }
+
+// Skips a delivery whose subscription ended while the solver was working.
+pub fn Hub.deliver(edit self, edit tx: Tx, deliveries: [Delivery]) -> Tally {
+  var tally = Tally {}
+  for delivery in deliveries {
+    subscription = @subscriptions.get(delivery.to) else continue
+    @clients.at_to_edit(subscription.client).outbox.push_back(delivery.notice)
+    tx.wake_all(news_for(subscription.client))
+    match delivery.notice.reason {
+      :example(_) => tally.matched += 1
+      :undecided => tally.undecided += 1
+    }
+  }
+
+  tally
+}
+
+pub fn Hub.has_news(self, client: ClientId) -> Bool { not @clients.at(client).outbox.is_empty() }
+
+pub fn Hub.take_notices(edit self, client: ClientId) -> List<Notice> {
+  var notices = List<Notice>()
+  while @clients.at_to_edit(client).outbox.pop_front() is some(notice) { notices.push(notice) }
+  notices
 }

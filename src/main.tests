@@ -1,10 +1,11 @@
 // These tests run the real main on a simulated network, disk and clock.
+import tasks
 import server/scenarios { checkpoint, close, send_sigterm, wait, write_bytes }
 
 with scenarios
 
-fn with_server(scenario: fn()) {
-  scenarios.run(main, settings: ["--listen", "127.0.0.1:8090"], scenario)
+fn with_server(allowance: Str = "20000", scenario: fn()) {
+  scenarios.run(main, settings: ["--listen", "127.0.0.1:8090", "--allowance", allowance], scenario)
 }
 
 // Sends text on the named connection, which stays open, and returns what arrives within a second.
@@ -13,6 +14,12 @@ fn send(connection: Str, text: Str) -> Text {
 }
 
 fn receive(connection: Str) -> Text { send(connection, "") }
+
+fn subscribe(editor: Str, condition: Str) {
+  expect send(editor, "SUBSCRIBE {editor} {condition}\n").starts_with("OK")
+}
+
+fn publish(condition: Str) -> Text { send("author", "PUBLISH care {condition}\nDrain it.\n.\n") }
 
 // ## Subscribing
 
@@ -45,6 +52,97 @@ test "subscriptions have quotas, and a connection that ends gives its share back
     close("editor-0")
     wait(1s)
     expect send("later", requests).count("OK") == 64
+  })
+}
+
+// ## Publishing
+
+test "a passage goes to the editors that it could touch, with an example machine" {
+  with_server(() => {
+    subscribe("ann", "pump")
+    subscribe("bob", "export motor")
+    expect publish("Heated tank and\r no export motor") == "OK 1 matched 0 undecided\n"
+    expect receive("ann")
+      == "CHANGE care ann\nIF Heated tank and no export motor\nEXAMPLE heated tank, pump\nDrain it.\n.\n"
+    expect receive("bob") == ""
+  })
+}
+
+test "each of a connection's manuals gets a notice, until it unsubscribes" {
+  with_server(() => {
+    _ = send("ann", "SUBSCRIBE basic no pump\nSUBSCRIBE deluxe pump\n")
+    expect publish("always") == "OK 2 matched 0 undecided\n"
+    expect receive("ann")
+      == "CHANGE care basic\nIF always\nEXAMPLE\nDrain it.\n.\n"
+        + "CHANGE care deluxe\nIF always\nEXAMPLE pump\nDrain it.\n.\n"
+
+    expect send("ann", "UNSUBSCRIBE deluxe\n") == "OK\n"
+    expect publish("pump") == "OK 0 matched 0 undecided\n"
+    expect receive("ann") == ""
+  })
+}
+
+test "if the solver runs out of allowance, the passage is delivered as undecided" {
+  with_server(allowance: "0", () => {
+    subscribe("ann", "pump or fan")
+    expect publish("tank") == "OK 0 matched 1 undecided\n"
+    expect receive("ann") == "CHANGE care ann\nIF tank\nUNDECIDED\nDrain it.\n.\n"
+  })
+}
+
+test "a passage's lines arrive as they were sent" {
+  with_server(() => {
+    subscribe("ann", "always")
+    _ = send("author", "PUBLISH care a\r\n\t40 °C\r\n\r\n..\r\nOK\r\n.\r\n")
+    expect receive("ann") == "CHANGE care ann\nIF a\nEXAMPLE a\n\t40 °C\n\n..\nOK\n.\n"
+  })
+}
+
+test "a refused passage goes to nobody, and its text isn't run as commands" {
+  with_server(() => {
+    subscribe("ann", "always")
+    expect send("ann", "PUBLISH care a and\nUNSUBSCRIBE ann\n.\n")
+      == "ERR syntax expected an option at column 6 of the condition\n"
+    expect send("ann", "PUBLISH care a\nfake\r.\rend\n.\n")
+      == "ERR syntax the text has a control character\n"
+    expect write_bytes("ann", concat(["PUBLISH care a\n", [0xff], "\n.\n"]), 1s).bytes()
+      == "ERR syntax the text isn't UTF-8\n"
+    expect publish(List.filled_by(20, i => "a{i} and b{i}").join(" or "))
+      .starts_with("ERR complex ")
+
+    expect send("long", "PUBLISH care a\n{"line\n".repeat(14_000)}.\n") == "BYE too_long\n"
+    _ = send("cut", "PUBLISH care a\nThe first half\n")
+    close("cut")
+    expect receive("ann") == ""
+  })
+}
+
+test "passages that are published at once reach every editor once, in the same order" {
+  with_server(() => {
+    for editor in ["ann", "bob"] { subscribe(editor, "pump") }
+    simulate(only: [], () => {
+      _ = tasks.map_index(3, i => send("author-{i}", "PUBLISH p{i} tank\n.\n"))
+    })
+
+    notices = receive("ann")
+    for i in 0..3 { expect notices.count("CHANGE p{i} ann\n") == 1 }
+    expect receive("bob") == notices.replace("ann", "bob")
+  })
+}
+
+test "an editor who changes a subscription during a match gets no example for the old one" {
+  with_server(() => {
+    subscribe("ann", "pump")
+    (_, replies) = simulate(
+      only: [],
+      () => tasks.all(
+        () => publish("tank"),
+        () => send("ann", "UNSUBSCRIBE ann\nSUBSCRIBE ann no pump\n"),
+      ),
+    )
+
+    (_, after_unsubscribing) = (replies + receive("ann")).cut_text("OK\n")
+    expect after_unsubscribing is some(rest) and not rest.contains("EXAMPLE pump")
   })
 }
 

@@ -11,14 +11,21 @@ fn is_name(text: Str) -> Bool {
   1 <= text.size <= max_name_size and text.bytes.all(byte => byte is '!'..='~')
 }
 
-pub type Request = subscribe(manual: Name, condition: Condition) | unsubscribe(manual: Name)
+pub type Request =
+  | subscribe(manual: Name, condition: Condition)
+  | unsubscribe(manual: Name)
+  | publish(passage: Name, condition: Condition, text: Text)
 
-pub fn parse(line: Str) -> Request {
+// Returns whether lines of text follow this one, which they do even if it's malformed.
+pub fn has_text(line: Str) -> Bool { line.words().first() == "PUBLISH" }
+
+pub fn parse(line: Str, text: [u8]) -> Request {
   (command, arguments) = cut_word(line)
   (name, rest) = cut_word(arguments)
   match command {
     "SUBSCRIBE" => :subscribe(parse_name(name), condition.parse(rest))
     "UNSUBSCRIBE" => :unsubscribe(parse_name(arguments))
+    "PUBLISH" => :publish(parse_name(name), condition.parse(rest), parse_text(text))
     else => fail Refusal(:unknown, "there's no such command")
   }
 }
@@ -32,4 +39,13 @@ fn cut_word(text: Str) -> (Str, Str) {
 fn parse_name(word: Str) -> Name {
   Name.of(word)
     else fail Refusal(:syntax, "a name is one word of 1 to {max_name_size} ASCII characters")
+}
+
+// With a control character, such as CR, text could pass for the end of a notice.
+fn parse_text(bytes: [u8]) -> Text {
+  if bytes.any(byte => byte < ' ' and byte is not '\n' | '\t') {
+    fail Refusal(:syntax, "the text has a control character")
+  }
+
+  bytes.utf8() else fail Refusal(:syntax, "the text isn't UTF-8")
 }

@@ -8,5 +8,6 @@ pub type Code =
   | exists   // The name is in use.
   | missing  // Nothing has that name.
   | full     // A quota is used up.
+  | down     // The broker can't do that at the moment.
 
 pub fn Refusal.new(code: Code, detail: Str) -> Refusal { Refusal { code, detail } }
