@@ -17,3 +17,5 @@
 - A manual's name belongs to its connection, so two editors may use the same one. To change a subscription, unsubscribe first.
 - A passage goes to the subscriptions that existed when it was published and still do when it has been matched. Every editor gets passages in the same order. A publisher's own subscriptions get it too.
 - No notice for a subscription follows the `OK` that ends it.
+- A rule that would leave no machine buildable is refused, since no passage would then reach anyone. If the solver can't tell, the rule is accepted with a warning.
+- A passage is matched under the rules that are in force when it's queued for the editors. If they change during the matching, it starts again, so a publisher waits while an engineer loads rules.

@@ -3,21 +3,52 @@ import cores
 import shared_state
 import tasks
 import server/config
-import ./hub { Delivery, Shared, Subscription, Tally }
-import ./matching { Variants }
+import ./condition { Condition }
+import ./hub { ClientId, Delivery, Shared, Subscription, Tally }
+import ./matching { Variants, Verdict }
 import ./notice { Notice, Passage, Reason }
+import ./protocol { Name }
 import ./refusal { Refusal }
+import ./rulebook { database }
+
+// Returns whether any buildable machine meets the condition. The subscription stands either way,
+// since the rules may change.
+pub fn subscribe(client: ClientId, manual: Name, condition: Condition, allowance: Size) -> Verdict {
+  check_memory()
+  (_, buildable) = buildable_variants()
+  verdict = compute(() => {
+    var covered = copy buildable.value
+    covered.narrow(condition)
+    covered.find_example(allowance)
+  })
+
+  shared_state.change(Shared, (hub, _) => hub.subscribe(client, manual, condition))
+  verdict
+}
 
 // Sends a passage to each subscription that it could touch. If it fails, nobody gets the passage.
 pub fn publish(passage: Frozen<Passage>, allowance: Size) -> Tally {
-  if not config.has_memory_for_growth() { fail Refusal(:full, "the broker is short of memory") }
+  check_memory()
   subscriptions = shared_state.read(Shared, hub => hub.all_subscriptions())
-  buildable = Frozen.of(Variants.of([]))
-  deliveries = tasks.map(subscriptions, max_tasks: cores.count(), subscription => {
-    compute(() => delivery_for(subscription, passage, buildable, allowance))
-  })
+  loop {
+    (revision, buildable) = buildable_variants()
+    outcomes = tasks.map(subscriptions, max_tasks: cores.count(), subscription => {
+      compute(() => delivery_for(subscription, passage, buildable, allowance))
+    })
 
-  shared_state.change(Shared, (hub, tx) => hub.deliver(edit tx, deliveries.filter_map(it => it)))
+    // If the rules have changed meanwhile, an example may break one, or an editor be left out.
+    // Nothing may wait between this test and the delivery.
+    if database.state().revision != revision { continue }
+    deliveries = outcomes.filter_map(delivery => delivery)
+    return shared_state.change(Shared, (hub, tx) => hub.deliver(edit tx, deliveries))
+  }
+}
+
+// Returns the rules' revision, and the machines that they allow.
+fn buildable_variants() -> (Int, Frozen<Variants>) {
+  rules = database.state()
+  conditions = rules.conditions()
+  (rules.revision, compute(() => Frozen.of(Variants.of(conditions))))
 }
 
 fn delivery_for(
@@ -34,6 +65,10 @@ fn delivery_for(
   }
 
   Delivery { to: subscription.id, notice: Notice { manual: subscription.manual, passage, reason } }
+}
+
+fn check_memory() {
+  if not config.has_memory_for_growth() { fail Refusal(:full, "the broker is short of memory") }
 }
 
 // Does long work on another thread, so that other clients are served meanwhile.

@@ -1,31 +1,45 @@
-// broker --listen HOST:PORT [--allowance STEPS]
+// broker --listen HOST:PORT [--data DIR] [--allowance STEPS]
 //
 // Sends a changed passage to the editors whose machines could include it. README.md describes the
 // protocol.
 import cli
 import net
+import system
 import tasks
 import server/listener
+import server/saved_state
 import ./hub
+import ./rulebook { database }
 import ./talk
 
 type Allowance = Int where 0 <= it <= 100_000_000
 
 data Options is cli.Cli {
   listen: net.Address,               // where clients connect
+  data: cli.File?,                   // the folder that holds the rules (data by default)
   allowance: Allowance = 1_000_000,  // how many steps the solver may take for each match
 }
 
-// The exit code is 2 for a bad option, and 1 for any other failure.
+// The exit code is 2 for a bad option, 3 if the data is in use, 4 if it's damaged, and 1 for any
+// other failure.
 fn main() {
+  system.private_file_modes()
   options = cli.read<Options>("broker")
+  folder: Path = options.data?.path() else "data"
+  with saved_state.Store = database.open_in(folder, saved_state.Options {}) {
+    rulebook.load()
+    database.upkeep().run(() => serve(options.listen, options.allowance))
+  }
+}
+
+fn serve(address: net.Address, allowance: Allowance) {
   with hub.Shared = hub.new() {
     has_listened = listener.serve(
-      options.listen.host,
-      options.listen.port,
+      address.host,
+      address.port,
       talk.options,
-      port => Console.line("listening on {options.listen.line_with_port(port)}"),
-      connection => talk.handle_connection(edit connection, options.allowance),
+      port => Console.line("listening on {address.line_with_port(port)}"),
+      connection => talk.handle_connection(edit connection, allowance),
       talk.send_goodbye,
     )
     if not has_listened { tasks.quit(1) }

@@ -1,6 +1,9 @@
 // These tests run the real main on a simulated network, disk and clock.
 import tasks
-import server/scenarios { checkpoint, close, send_sigterm, wait, write_bytes }
+import server/scenarios {
+  checkpoint, close, power_loss, send_sigterm, set_disk_fault, start, wait, write_bytes,
+}
+import ./samples
 
 with scenarios
 
@@ -143,6 +146,131 @@ test "an editor who changes a subscription during a match gets no example for th
 
     (_, after_unsubscribing) = (replies + receive("ann")).cut_text("OK\n")
     expect after_unsubscribing is some(rest) and not rest.contains("EXAMPLE pump")
+  })
+}
+
+// ## Rules
+
+fn add_rule(name: Str, rule: Str) { expect send("engineer", "RULE {name} {rule}\n") == "OK\n" }
+
+test "rules shape each match until they're replaced or dropped" {
+  with_server(() => {
+    subscribe("ann", "battery")
+    add_rule("heat", "heated tank requires thermostat")
+    add_rule("power", "thermostat excludes battery")
+    expect publish("heated tank") == "OK 0 matched 0 undecided\n"
+
+    add_rule("power", "thermostat and battery requires charger")
+    expect publish("heated tank") == "OK 1 matched 0 undecided\n"
+    expect receive("ann").contains("\nEXAMPLE battery, charger, heated tank, thermostat\n")
+
+    expect send("engineer", "DROP heat\n") == "OK\n"
+    expect send("engineer", "DROP heat\n").starts_with("ERR missing ")
+    expect publish("heated tank") == "OK 1 matched 0 undecided\n"
+    expect receive("ann").contains("\nEXAMPLE battery, heated tank\n")
+    expect send("ann", "RULES\n") == "OK 1\npower thermostat and battery requires charger\n"
+  })
+}
+
+test "a subscription that covers no buildable machine gets a warning, and stands" {
+  with_server(() => {
+    add_rule("power", "pump excludes battery")
+    expect send("ann", "SUBSCRIBE ann pump and battery\n") == "OK unbuildable\n"
+    expect publish("always") == "OK 0 matched 0 undecided\n"
+    expect send("engineer", "DROP power\n") == "OK\n"
+    expect publish("always") == "OK 1 matched 0 undecided\n"
+  })
+}
+
+test "a rule that leaves nothing buildable is refused, and the one that it would replace stays" {
+  with_server(() => {
+    add_rule("base", "tank")
+    add_rule("fill", "tank requires pump")
+    add_rule("quiet", "no fan")
+    expect send("engineer", "RULE quiet no pump\n").starts_with("ERR conflict ")
+    expect send("engineer", "RULES\n") == "OK 3\nbase tank\nfill tank requires pump\nquiet no fan\n"
+  })
+}
+
+test "of two rules that contradict each other and arrive at once, just one is accepted" {
+  with_server(() => {
+    replies = simulate(
+      only: [],
+      () => tasks.all(
+        () => send("engineer", "RULE with pump\n"),
+        () => send("colleague", "RULE without no pump\n"),
+      ),
+    )
+    expect (replies.0 == "OK\n") != (replies.1 == "OK\n")
+    expect send("engineer", "RULES\n").starts_with("OK 1\n")
+  })
+}
+
+test "no example that follows a rule's confirmation breaks that rule" {
+  with_server(() => {
+    subscribe("engineer", "pump")
+    (_, reply) = simulate(
+      only: [],
+      () => tasks.all(
+        () => publish("tank"),
+        () => send("engineer", "RULE fill tank requires valve\n"),
+      ),
+    )
+
+    output = reply + receive("engineer")
+    expect output.count("CHANGE") == 1
+    if output.starts_with("OK\n") { expect output.contains("\nEXAMPLE pump, tank, valve\n") }
+  })
+}
+
+test "a question that's too hard is undecided only for the editors whom it's hard for" {
+  with_server(() => {
+    rules = samples.crowding_rules(7)
+    for at, rule in rules { add_rule("r{at}", rule) }
+    subscribe("ann", "pump")
+    subscribe("bob", "no crowded")
+    expect send("cy", "SUBSCRIBE cy crowded\n") == "OK undecided\n"
+    for wording in ["crowded", "not (no crowded and (fan or no fan))"] {
+      expect publish(wording) == "OK 0 matched 2 undecided\n"
+      expect receive("ann") == "CHANGE care ann\nIF {wording}\nUNDECIDED\nDrain it.\n.\n"
+      expect receive("bob") == ""
+    }
+  })
+}
+
+test "confirmed rules are in force after a power failure" {
+  with_server(() => {
+    add_rule("fill", "tank requires pump")
+    add_rule("old", "tank requires fan")
+    expect send("engineer", "DROP old\n") == "OK\n"
+
+    power_loss()
+    start([])
+    subscribe("ann", "always")
+    _ = publish("tank")
+    expect receive("ann").contains("\nEXAMPLE pump, tank\n")
+  })
+}
+
+test "a rule that can't be saved isn't in force" {
+  with_server(() => {
+    subscribe("ann", "always")
+    set_disk_fault(:full)
+    expect send("engineer", "RULE gone no tank\n").starts_with("ERR down ")
+    expect publish("tank") == "OK 1 matched 0 undecided\n"
+  })
+}
+
+test "whatever fails, a confirmed rule is kept, and the rules that are listed are in force" {
+  with_server(() => {
+    add_rule("fill", "tank requires pump")
+    reply = simulate(() => send("engineer", "RULE fill tank requires valve\n"))
+
+    subscribe("ann", "always")
+    _ = publish("tank")
+    option = if receive("ann").contains("\nEXAMPLE tank, valve\n") { "valve" } else { "pump" }
+    expect send("ann", "RULES\n") == "OK 1\nfill tank requires {option}\n"
+    if reply == "OK\n" { expect option == "valve" }
   })
 }
 

@@ -15,6 +15,9 @@ pub type Request =
   | subscribe(manual: Name, condition: Condition)
   | unsubscribe(manual: Name)
   | publish(passage: Name, condition: Condition, text: Text)
+  | put_rule(name: Name, rule: Condition)
+  | drop_rule(name: Name)
+  | list_rules
 
 // Returns whether lines of text follow this one, which they do even if it's malformed.
 pub fn has_text(line: Str) -> Bool { line.words().first() == "PUBLISH" }
@@ -26,6 +29,10 @@ pub fn parse(line: Str, text: [u8]) -> Request {
     "SUBSCRIBE" => :subscribe(parse_name(name), condition.parse(rest))
     "UNSUBSCRIBE" => :unsubscribe(parse_name(arguments))
     "PUBLISH" => :publish(parse_name(name), condition.parse(rest), parse_text(text))
+    "RULE" => :put_rule(parse_name(name), condition.parse(rest))
+    "DROP" => :drop_rule(parse_name(arguments))
+    "RULES" if arguments.is_empty() => :list_rules
+    "RULES" => fail Refusal(:syntax, "RULES takes no arguments")
     else => fail Refusal(:unknown, "there's no such command")
   }
 }

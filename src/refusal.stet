@@ -2,12 +2,13 @@
 pub data Refusal { code: Code, detail: Text }
 
 pub type Code =
-  | unknown  // There's no such command.
-  | syntax   // The request is malformed.
-  | complex  // The condition is too complex to put in normal form.
-  | exists   // The name is in use.
-  | missing  // Nothing has that name.
-  | full     // A quota is used up.
-  | down     // The broker can't do that at the moment.
+  | unknown   // There's no such command.
+  | syntax    // The request is malformed.
+  | complex   // The condition is too complex to put in normal form.
+  | exists    // The name is in use.
+  | missing   // Nothing has that name.
+  | conflict  // The rule contradicts the others, or itself.
+  | full      // A quota is used up.
+  | down      // The broker can't do that at the moment.
 
 pub fn Refusal.new(code: Code, detail: Str) -> Refusal { Refusal { code, detail } }

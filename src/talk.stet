@@ -4,8 +4,10 @@ import shared_state
 import server/listener
 import ./broker
 import ./hub { ClientId, Shared }
+import ./matching { Verdict }
 import ./notice { Passage }
 import ./protocol { Request }
+import ./rulebook
 
 const max_line_size = 8 << 10
 const max_text_size = 64 << 10
@@ -74,10 +76,8 @@ fn read_text(edit connection: listener.Connection) -> List<u8> {
 
 fn respond(session: Session, request: Request, allowance: Size) -> Text {
   match request {
-    :subscribe(manual, condition) => {
-      shared_state.change(Shared, (hub, _) => hub.subscribe(session.client, manual, condition))
-      "OK"
-    }
+    :subscribe(manual, condition) =>
+      accepted(broker.subscribe(session.client, manual, condition, allowance))
     :unsubscribe(manual) => {
       shared_state.change(Shared, (hub, _) => hub.unsubscribe(session.client, manual))
       "OK"
@@ -86,6 +86,24 @@ fn respond(session: Session, request: Request, allowance: Size) -> Text {
       tally = broker.publish(Frozen.of(Passage { name, condition, text }), allowance)
       "OK {tally.matched} matched {tally.undecided} undecided"
     }
+    :put_rule(name, rule) => accepted(rulebook.change(rules => rules.put(name, rule, allowance)))
+    :drop_rule(name) => {
+      rulebook.change(rules => rules.remove(name))
+      "OK"
+    }
+    :list_rules => {
+      lines = rulebook.database.state().entries().map(((name, rule)) => "\n{name} {rule.text}")
+      "OK {lines.size}{lines.join("")}"
+    }
+  }
+}
+
+// Accepts a rule or a subscription, with a warning unless a buildable machine is known to meet it.
+fn accepted(verdict: Verdict) -> Text {
+  match verdict {
+    :example(_) => "OK"
+    :impossible => "OK unbuildable"
+    :undecided => "OK undecided"
   }
 }
 

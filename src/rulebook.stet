@@ -1,0 +1,104 @@
+// The option rules, which are the only thing that the broker saves.
+import error
+import server/rules
+import server/saved_state
+import server/store
+import ./condition { Condition }
+import ./matching { Variants, Verdict }
+import ./protocol { Name }
+import ./refusal { Refusal }
+
+const max_rules = 5_000
+const max_total_size = 1 << 20   // In bytes. This also bounds the size of an example.
+const max_total_nodes = 100_000  // Every match sets up the solver with all of the rules' nodes.
+
+data SavedRule { text: Text }
+
+pub type Rulebook {
+  saved: store.Table<Name, SavedRule> = store.Table(),
+
+  // The same rules, ready for use. `load` fills this at startup.
+  parsed: store.Table<Name, Condition, store.Unsaved> = store.Table(),
+
+  // This grows with each change.
+  pub readonly revision: Int = 0,
+}
+
+pub Rulebook is store.Tables
+
+pub Rulebook is saved_state.Stored {
+  fn rules(_before: Rulebook, after: Rulebook, edit tx: saved_state.Tx) {
+    tx.guard_rule("every saved rule is in force", after.parsed.size() == after.saved.size())
+  }
+}
+
+pub const database = saved_state.Database<Rulebook>.new()
+
+// Call this once, before any other use of the database.
+pub fn load() {
+  database.change(rules.no_caller(), (rulebook, tx) => {
+    tx.allow_when_full()
+    for (name, rule) in rulebook.saved.all().to_list() {
+      parsed = condition.parse(rule.text) catch _ { panic("only a valid rule is saved") }
+      rulebook.parsed.put(name, parsed)
+    }
+  })
+}
+
+// Lists the rules in order of their names.
+pub fn Rulebook.entries(self) -> List<(Name, Condition)> { @parsed.all().to_list() }
+
+pub fn Rulebook.conditions(self) -> List<Condition> { @parsed.all().values() }
+
+// Adds a rule or replaces it, and returns whether a machine can still be built.
+pub fn Rulebook.put(edit self, name: Name, rule: Condition, allowance: Size) -> Verdict {
+  // No rule is accepted that's known to stop every passage from reaching anyone.
+  claim if succeeds { result is not :impossible }
+
+  @saved.put(name, SavedRule { text: rule.text })
+  @parsed.put(name, rule)
+  @revision += 1
+
+  conditions = @conditions()
+  check_quotas(conditions)
+  verdict = Variants.of(conditions).find_example(allowance)
+  if verdict is :impossible {
+    fail Refusal(:conflict, "no machine could be built with that rule")
+  }
+
+  verdict
+}
+
+fn check_quotas(conditions: [Condition]) {
+  if conditions.size > max_rules { fail Refusal(:full, "there may be {max_rules} rules") }
+  if conditions.sum(rule => rule.text.size) > max_total_size {
+    fail Refusal(:full, "the rules may have {max_total_size} bytes in all")
+  }
+
+  if conditions.sum(rule => rule.diagram.nodes.size) > max_total_nodes {
+    fail Refusal(:full, "the rules would be too complex in all")
+  }
+}
+
+pub fn Rulebook.remove(edit self, name: Name) {
+  if not @saved.has(name) { fail Refusal(:missing, "there's no rule named {name}") }
+  @saved.remove(name)
+  @parsed.remove(name)
+  @revision += 1
+}
+
+// Returns once the change is on disk. If `make_edit` fails, its edits are discarded.
+pub fn change<T: Copy + Owned>(
+  make_edit: pure fn(edit Rulebook) -> T fails Refusal uses nothing,
+) -> T fails Refusal {
+  database.change(
+    rules.no_caller(),
+    (rulebook, _) => make_edit(edit rulebook),
+  ) catch error.Error(e) {
+    Log.line("can't save a change to the rules: {e}")
+    fail Refusal(
+      :down,
+      if e.had_no_effect() { "it wasn't saved" } else { "it may have been saved" },
+    )
+  }
+}

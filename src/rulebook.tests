@@ -1,0 +1,32 @@
+import ./samples
+
+// Returns a rulebook that has copies of a rule, without the cost of checking each.
+fn with_copies(count: Size, text: Str) -> Rulebook {
+  var rulebook = Rulebook {}
+  rule = condition.parse(text)
+  for i in 0..count { rulebook.parsed.put("copy-{i}", rule) }
+  rulebook
+}
+
+test "the rules' number, size and complexity each have a quota" {
+  long = "{"a or ".repeat(1_638)}bb"                               // It has 8,192 bytes.
+  tangled = List.filled_by(12, i => "a{i} and b{i}").join(" or ")  // It has 8,190 nodes.
+  for (text, limit) in [("a", 5_000), (long[..], 128), (tangled[..], 12)] {
+    var rulebook = with_copies(limit - 1, text)
+    rule = condition.parse(text)
+    _ = rulebook.put("last", rule, 0)
+    _ = rulebook.put("last", rule, 0)
+    expect rulebook.put("extra", rule, 0) fails Refusal { code: :full, .. }
+  }
+}
+
+test "a rule is accepted as undecided if the solver can't tell whether anything is buildable" {
+  var rulebook = Rulebook {}
+  for at, rule in samples.crowding_rules(5) {
+    expect rulebook.put("r{at}", condition.parse(rule), 2_000) is :example(_)
+  }
+
+  crowded = condition.parse("crowded")
+  expect rulebook.put("crowded", crowded, 2_000) is :undecided
+  expect rulebook.put("crowded", crowded, 1_000_000) fails Refusal { code: :conflict, .. }
+}
