@@ -13,7 +13,7 @@
 5. Only an engineer can change the rules, and a change that was confirmed is never lost.
 
 ## Other rules
-- A line that isn't a command closes the connection. Blank lines between requests are ignored.
+- A wrong token, or a line that isn't a command, closes the connection. Blank lines between requests are ignored.
 - A manual's name belongs to its connection, so two editors may use the same one. To change a subscription, unsubscribe first.
 - A passage goes to the subscriptions that existed when it was published and still do when it has been matched. Every editor gets passages in the same order. A publisher's own subscriptions get it too.
 - No notice for a subscription follows the `OK` that ends it.

@@ -1,4 +1,4 @@
-// broker --listen HOST:PORT [--data DIR] [--allowance STEPS]
+// ENGINEERS=NAME:TOKEN,… broker --listen HOST:PORT [--data DIR] [--allowance STEPS]
 //
 // Sends a changed passage to the editors whose machines could include it. README.md describes the
 // protocol.
@@ -8,6 +8,7 @@ import system
 import tasks
 import server/listener
 import server/saved_state
+import ./access
 import ./hub
 import ./rulebook { database }
 import ./talk
@@ -25,21 +26,22 @@ data Options is cli.Cli {
 fn main() {
   system.private_file_modes()
   options = cli.read<Options>("broker")
+  settings = talk.Settings { allowance: options.allowance, engineers: access.read_tokens() }
   folder: Path = options.data?.path() else "data"
   with saved_state.Store = database.open_in(folder, saved_state.Options {}) {
     rulebook.load()
-    database.upkeep().run(() => serve(options.listen, options.allowance))
+    database.upkeep().run(() => serve(options.listen, settings))
   }
 }
 
-fn serve(address: net.Address, allowance: Allowance) {
+fn serve(address: net.Address, settings: talk.Settings) {
   with hub.Shared = hub.new() {
     has_listened = listener.serve(
       address.host,
       address.port,
       talk.options,
       port => Console.line("listening on {address.line_with_port(port)}"),
-      connection => talk.handle_connection(edit connection, allowance),
+      connection => talk.handle_connection(edit connection, settings),
       talk.send_goodbye,
     )
     if not has_listened { tasks.quit(1) }

@@ -7,8 +7,14 @@ import ./samples
 
 with scenarios
 
+const token = "a-token-that-is-only-for-tests"
+
 fn with_server(allowance: Str = "20000", scenario: fn()) {
-  scenarios.run(main, settings: ["--listen", "127.0.0.1:8090", "--allowance", allowance], scenario)
+  scenarios.run(
+    main,
+    settings: ["--listen", "127.0.0.1:8090", "--allowance", allowance, "ENGINEERS=eve:{token}"],
+    scenario,
+  )
 }
 
 // Sends text on the named connection, which stays open, and returns what arrives within a second.
@@ -151,7 +157,33 @@ test "an editor who changes a subscription during a match gets no example for th
 
 // ## Rules
 
-fn add_rule(name: Str, rule: Str) { expect send("engineer", "RULE {name} {rule}\n") == "OK\n" }
+fn sign_in(connection: Str) { expect send(connection, "SIGNIN {token}\n") == "OK\n" }
+
+fn add_rule(name: Str, rule: Str) {
+  expect send("engineer", "SIGNIN {token}\nRULE {name} {rule}\n") == "OK\nOK\n"
+}
+
+test "only an engineer can change the rules" {
+  with_server(() => {
+    add_rule("fill", "tank requires pump")
+    expect send("ann", "RULE fill no tank\n").starts_with("ERR denied ")
+    expect send("ann", "DROP fill\n").starts_with("ERR denied ")
+    for at, guess in ["", "eve", "{token}x"] {
+      reply = write_bytes("guesser-{at}", "SIGNIN {guess}\nDROP fill\n", 1s)
+      expect reply.bytes() == "ERR token that isn't an engineer's token\n"
+      expect reply.is_closed()
+    }
+
+    expect send("ann", "RULES\n") == "OK 1\nfill tank requires pump\n"
+  })
+}
+
+test "if no engineers are set, nobody can change the rules" {
+  scenarios.run(main, settings: ["--listen", "127.0.0.1:8090"], () => {
+    expect send("ann", "RULE fill no tank\n").starts_with("ERR denied ")
+    expect send("ann", "SIGNIN\n").starts_with("ERR token ")
+  })
+}
 
 test "rules shape each match until they're replaced or dropped" {
   with_server(() => {
@@ -194,6 +226,7 @@ test "a rule that leaves nothing buildable is refused, and the one that it would
 
 test "of two rules that contradict each other and arrive at once, just one is accepted" {
   with_server(() => {
+    for connection in ["engineer", "colleague"] { sign_in(connection) }
     replies = simulate(
       only: [],
       () => tasks.all(
@@ -208,6 +241,7 @@ test "of two rules that contradict each other and arrive at once, just one is ac
 
 test "no example that follows a rule's confirmation breaks that rule" {
   with_server(() => {
+    sign_in("engineer")
     subscribe("engineer", "pump")
     (_, reply) = simulate(
       only: [],
@@ -255,6 +289,7 @@ test "confirmed rules are in force after a power failure" {
 test "a rule that can't be saved isn't in force" {
   with_server(() => {
     subscribe("ann", "always")
+    sign_in("engineer")
     set_disk_fault(:full)
     expect send("engineer", "RULE gone no tank\n").starts_with("ERR down ")
     expect publish("tank") == "OK 1 matched 0 undecided\n"

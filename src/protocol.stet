@@ -15,6 +15,7 @@ pub type Request =
   | subscribe(manual: Name, condition: Condition)
   | unsubscribe(manual: Name)
   | publish(passage: Name, condition: Condition, text: Text)
+  | sign_in(token: Text)
   | put_rule(name: Name, rule: Condition)
   | drop_rule(name: Name)
   | list_rules
@@ -29,6 +30,7 @@ pub fn parse(line: Str, text: [u8]) -> Request {
     "SUBSCRIBE" => :subscribe(parse_name(name), condition.parse(rest))
     "UNSUBSCRIBE" => :unsubscribe(parse_name(arguments))
     "PUBLISH" => :publish(parse_name(name), condition.parse(rest), parse_text(text))
+    "SIGNIN" => :sign_in(arguments)
     "RULE" => :put_rule(parse_name(name), condition.parse(rest))
     "DROP" => :drop_rule(parse_name(arguments))
     "RULES" if arguments.is_empty() => :list_rules

@@ -3,6 +3,8 @@ pub data Refusal { code: Code, detail: Text }
 
 pub type Code =
   | unknown   // There's no such command.
+  | token     // The token is wrong.
+  | denied    // Only an engineer may do that.
   | syntax    // The request is malformed.
   | complex   // The condition is too complex to put in normal form.
   | exists    // The name is in use.
@@ -12,3 +14,6 @@ pub type Code =
   | down      // The broker can't do that at the moment.
 
 pub fn Refusal.new(code: Code, detail: Str) -> Refusal { Refusal { code, detail } }
+
+// Such a client may be speaking another protocol or guessing, so its later lines aren't run.
+pub fn Refusal.ends_connection(self) -> Bool { @code is :unknown | :token }

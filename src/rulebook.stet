@@ -3,6 +3,7 @@ import error
 import server/rules
 import server/saved_state
 import server/store
+import ./access { Engineer }
 import ./condition { Condition }
 import ./matching { Variants, Verdict }
 import ./protocol { Name }
@@ -89,13 +90,14 @@ pub fn Rulebook.remove(edit self, name: Name) {
 
 // Returns once the change is on disk. If `make_edit` fails, its edits are discarded.
 pub fn change<T: Copy + Owned>(
+  engineer: Engineer,
   make_edit: pure fn(edit Rulebook) -> T fails Refusal uses nothing,
 ) -> T fails Refusal {
   database.change(
     rules.no_caller(),
     (rulebook, _) => make_edit(edit rulebook),
   ) catch error.Error(e) {
-    Log.line("can't save a change to the rules: {e}")
+    Log.line("can't save {engineer.name}'s change to the rules: {e}")
     fail Refusal(
       :down,
       if e.had_no_effect() { "it wasn't saved" } else { "it may have been saved" },

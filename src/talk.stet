@@ -1,12 +1,15 @@
 // Handles one connection: it reads each request, carries it out, and sends the reply.
 import net
 import shared_state
+import server/config
 import server/listener
+import ./access { Engineer }
 import ./broker
 import ./hub { ClientId, Shared }
 import ./matching { Verdict }
 import ./notice { Passage }
 import ./protocol { Request }
+import ./refusal { Refusal }
 import ./rulebook
 
 const max_line_size = 8 << 10
@@ -19,13 +22,19 @@ pub const options: listener.Options = listener.Options {
   memory_per_connection: 128 << 10,
 }
 
+pub data Settings { allowance: Size, engineers: config.Tokens }
+
 // However the connection ends, dropping its Session removes its subscriptions.
-unique type Session { client: ClientId } cleanup leave(client)
+unique type Session { client: ClientId, engineer: Engineer? = none } cleanup leave(client)
 
 fn leave(client: ClientId) { shared_state.change(Shared, (hub, _) => hub.leave(client)) }
 
-pub fn handle_connection(edit connection: listener.Connection, allowance: Size) {
-  session = Session { client: shared_state.change(Shared, (hub, _) => hub.join()) }
+fn Session.as_engineer(self) -> read Engineer fails Refusal {
+  @engineer else fail Refusal(:denied, "sign in as an engineer to change the rules")
+}
+
+pub fn handle_connection(edit connection: listener.Connection, settings: Settings) {
+  var session = Session { client: shared_state.change(Shared, (hub, _) => hub.join()) }
   loop {
     send_notices(edit connection, session.client)
     connection.mark_idle()
@@ -41,12 +50,11 @@ pub fn handle_connection(edit connection: listener.Connection, allowance: Size) 
     connection.flush()  // Earlier replies shouldn't wait for the solver.
 
     reply = {
-      respond(session, broker.compute(() => protocol.parse(line, text)), allowance)
+      request = broker.compute(() => protocol.parse(line, text))
+      respond(edit session, connection, request, settings)
     } catch refusal {
       connection.send("ERR {refusal.code.name} {refusal.detail}\n")
-
-      // The client may be speaking another protocol, so its later lines mustn't run as commands.
-      if refusal.code is :unknown { return }
+      if refusal.ends_connection() { return }
       continue
     }
 
@@ -74,7 +82,13 @@ fn read_text(edit connection: listener.Connection) -> List<u8> {
   }
 }
 
-fn respond(session: Session, request: Request, allowance: Size) -> Text {
+fn respond(
+  edit session: Session,
+  connection: listener.Connection,
+  request: Request,
+  settings: Settings,
+) -> Text {
+  allowance = settings.allowance
   match request {
     :subscribe(manual, condition) =>
       accepted(broker.subscribe(session.client, manual, condition, allowance))
@@ -86,9 +100,14 @@ fn respond(session: Session, request: Request, allowance: Size) -> Text {
       tally = broker.publish(Frozen.of(Passage { name, condition, text }), allowance)
       "OK {tally.matched} matched {tally.undecided} undecided"
     }
-    :put_rule(name, rule) => accepted(rulebook.change(rules => rules.put(name, rule, allowance)))
+    :sign_in(token) => {
+      session.engineer = access.sign_in(connection.socket, token, settings.engineers)
+      "OK"
+    }
+    :put_rule(name, rule) =>
+      accepted(rulebook.change(session.as_engineer(), rules => rules.put(name, rule, allowance)))
     :drop_rule(name) => {
-      rulebook.change(rules => rules.remove(name))
+      rulebook.change(session.as_engineer(), rules => rules.remove(name))
       "OK"
     }
     :list_rules => {
