@@ -8,6 +8,7 @@ import ./refusal { Refusal }
 
 const max_subscriptions = 2_000
 const max_subscriptions_per_client = 64
+const max_backlog = 8 << 20  // In bytes.
 const outbox_filled = tasks.Notify.new()
 
 // Neither kind of id is ever used twice.
@@ -21,7 +22,14 @@ pub data Delivery { to: SubscriptionId, notice: Notice }
 // How many subscriptions a passage was sent to, for each reason.
 pub data Tally { matched: Size = 0, undecided: Size = 0 }
 
-type Client { manuals: Map<Name, SubscriptionId> = Map(), outbox: Queue<Notice> = Queue() }
+type Client {
+  manuals: Map<Name, SubscriptionId> = Map(),
+  outbox: Queue<Notice> = Queue(),
+  backlog: Int = 0,  // The size of the notices in the outbox.
+
+  // Once a client has missed a notice it gets no more, so what it did get has no gaps.
+  is_behind: Bool = false,
+}
 
 pub type Hub {
   clients: Table<ClientId, Client> = Table(),
@@ -92,10 +100,17 @@ pub fn news_for(client: ClientId) -> tasks.Notify { outbox_filled.derive(Int(cli
 
 // Skips a delivery whose subscription ended while the solver was working.
 pub fn Hub.deliver(edit self, edit tx: Tx, deliveries: [Delivery]) -> Tally {
-  var tally = Tally {}
+  var tally = Tally {}, visited = Set<ClientId>()
   for delivery in deliveries {
     subscription = @subscriptions.get(delivery.to) else continue
-    @clients.at_to_edit(subscription.client).outbox.push_back(delivery.notice)
+    edit client = @clients.at_to_edit(subscription.client)
+
+    // The test is made once, so that no passage can put a client behind by itself.
+    if visited.add(subscription.client) and client.backlog > max_backlog { client.is_behind = true }
+    if client.is_behind { continue }
+
+    client.outbox.push_back(delivery.notice)
+    client.backlog += delivery.notice.size()
     tx.wake_all(news_for(subscription.client))
     match delivery.notice.reason {
       :example(_) => tally.matched += 1
@@ -110,6 +125,13 @@ pub fn Hub.has_news(self, client: ClientId) -> Bool { not @clients.at(client).ou
 
 pub fn Hub.take_notices(edit self, client: ClientId) -> List<Notice> {
   var notices = List<Notice>()
-  while @clients.at_to_edit(client).outbox.pop_front() is some(notice) { notices.push(notice) }
+  edit row = @clients.at_to_edit(client)
+  while row.outbox.pop_front() is some(notice) { notices.push(notice) }
+  row.backlog = 0
   notices
+}
+
+// Returns whether a client fell behind, and has taken the last notice that it will get.
+pub fn Hub.is_cut_off(self, client: ClientId) -> Bool {
+  @clients.at(client).is_behind and not @has_news(client)
 }

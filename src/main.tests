@@ -2,6 +2,7 @@
 import tasks
 import server/scenarios {
   checkpoint, close, power_loss, send_sigterm, set_disk_fault, start, wait, write_bytes,
+  write_bytes_until,
 }
 import ./samples
 
@@ -310,6 +311,37 @@ test "whatever fails, a confirmed rule is kept, and the rules that are listed ar
 }
 
 // ## Connections
+
+test "an editor who stops reading delays nobody, and is cut off with no gap in what they got" {
+  with_server(() => {
+    _ = send("ann", List.filled_by(64, i => "SUBSCRIBE manual-{i} tank\n").join(""))
+    text = "x".repeat(60_000)
+    replies = List.filled_by(6, i => send("author", "PUBLISH p{i} tank\n{text}\n.\n"))
+    accepted = replies.count(reply => reply == "OK 64 matched 0 undecided\n")
+    expect accepted == 4
+    expect replies[accepted..].all(reply => reply == "OK 0 matched 0 undecided\n")
+
+    subscribe("bob", "tank")
+    expect publish("tank") == "OK 1 matched 0 undecided\n"
+    expect receive("bob").starts_with("CHANGE care bob\n")
+
+    output = write_bytes_until("ann", "", 30s, _ => false)
+    expect output.is_closed() and output.bytes().ends_with("\n.\nBYE behind\n")
+    headings = output.bytes().utf8_lossy().lines().filter(line => line.starts_with("CHANGE"))
+    expect headings.join(",")
+      == List.filled_by(64 * accepted, i => "CHANGE p{i / 64} manual-{i % 64}").join(",")
+  })
+}
+
+test "an editor who keeps reading is never cut off" {
+  with_server(() => {
+    _ = send("ann", List.filled_by(64, i => "SUBSCRIBE manual-{i} tank\n").join(""))
+    for _ in 0..5 {
+      expect send("author", "PUBLISH care tank\n{"x".repeat(60_000)}\n.\n").starts_with("OK 64 ")
+      expect receive("ann").count("CHANGE") == 64
+    }
+  })
+}
 
 test "a line that isn't a command closes the connection, and the lines after it aren't run" {
   with_server(() => {

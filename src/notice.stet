@@ -22,3 +22,10 @@ pub fn Notice.text(self) -> Text {
 
   "CHANGE {@passage.name} {@manual}\nIF {@passage.condition.text}\n{reason}\n{@passage.text}.\n"
 }
+
+// About how many bytes `text` returns.
+pub fn Notice.size(self) -> Int {
+  example_size = if @reason is :example(options) { options.size } else { 0 }
+  labels_size = 32 + @passage.name.size + @manual.size
+  labels_size + @passage.condition.text.size + example_size + @passage.text.size
+}

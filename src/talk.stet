@@ -37,6 +37,10 @@ pub fn handle_connection(edit connection: listener.Connection, settings: Setting
   var session = Session { client: shared_state.change(Shared, (hub, _) => hub.join()) }
   loop {
     send_notices(edit connection, session.client)
+    if shared_state.read(Shared, hub => hub.is_cut_off(session.client)) {
+      return connection.send("BYE behind\n")
+    }
+
     connection.mark_idle()
     bytes = connection.read_line_or(
       max_line_size,
