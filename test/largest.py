@@ -1,0 +1,125 @@
+#!/usr/bin/env python3
+"""Drives the built broker at the sizes that its quotas allow, and checks every notice."""
+import os
+import random
+import socket
+import subprocess
+import time
+
+PORT = int(os.environ["PORT"])
+TOKEN = "a-token-that-is-only-for-tests"
+OPTIONS = 2_500
+
+
+class Client:
+    def __init__(self):
+        self.stream = socket.create_connection(("127.0.0.1", PORT), timeout=120).makefile("rwb")
+
+    def line(self):
+        return self.stream.readline().decode().removesuffix("\n")
+
+    def ask(self, request):
+        self.stream.write(f"{request}\n".encode())
+        self.stream.flush()
+        return self.line()
+
+    def expect(self, request, start="OK"):
+        reply = self.ask(request)
+        assert reply.startswith(start), (request[:80], reply)
+
+    def notice(self):
+        """Returns a notice's manual, its example and its text."""
+        heading, _, reason = self.line(), self.line(), self.line()
+        text = "".join(f"{line}\n" for line in iter(self.line, "."))
+        assert reason.startswith("EXAMPLE "), reason
+        return heading.split()[2], set(reason.removeprefix("EXAMPLE ").split(", ")), text
+
+
+def start():
+    server = subprocess.Popen(
+        [os.environ["PROGRAM"], "--listen", f"127.0.0.1:{PORT}"],
+        env={**os.environ, "ENGINEERS": f"eve:{TOKEN}"},
+        stdout=subprocess.PIPE,
+    )
+    assert server.stdout.readline().startswith(b"listening")
+    return server
+
+
+def timed(name, work):
+    began = time.monotonic()
+    work()
+    print(f"{name}: {time.monotonic() - began:.2f} s", flush=True)
+
+
+rng = random.Random(1)
+rules = [
+    (rng.randrange(OPTIONS), "requires" if at % 3 == 0 else "excludes", rng.randrange(OPTIONS))
+    for at in range(5_000)
+]
+
+
+def least_machine(options):
+    """Returns the smallest buildable machine that has these options, or None."""
+    machine, waiting = set(), list(options)
+    while waiting:
+        option = waiting.pop()
+        if option not in machine:
+            machine.add(option)
+            waiting += needs.get(option, [])
+    clashes = any(other in machine for option in machine for other in bans.get(option, []))
+    return None if clashes else machine
+
+
+needs, bans = {}, {}
+for one, verb, other in rules:
+    (needs if verb == "requires" else bans).setdefault(one, []).append(other)
+
+
+def load_rules():
+    engineer = Client()
+    engineer.expect(f"SIGNIN {TOKEN}")
+    for at, (one, verb, other) in enumerate(rules):
+        engineer.expect(f"RULE r{at} o{one} {verb} o{other}")
+    engineer.expect("RULE extra always", "ERR full")
+
+
+editors = []
+
+
+def subscribe():
+    for first in range(0, 2_000, 50):
+        editors.append((Client(), range(first, first + 50)))
+        for option in editors[-1][1]:
+            editors[-1][0].expect(f"SUBSCRIBE m{option} o{option}")
+    Client().expect("SUBSCRIBE extra always", "ERR full")
+
+
+def publish():
+    buildable = [option for option in range(OPTIONS) if least_machine([option])]
+    subject = max(buildable, key=lambda option: len(least_machine([option])))
+    condition = f"o{subject}" + f" and o{subject}" * (8_000 // len(f" and o{subject}"))
+    text = ("x" * 63 + "\n") * 1_024
+    expected = {option: least_machine([subject, option]) for option in range(2_000)}
+    matched = sum(machine is not None for machine in expected.values())
+    assert 0 < matched < 2_000
+    Client().expect(f"PUBLISH care {condition}\n{text}.", f"OK {matched} matched 0 undecided")
+
+    for editor, options in editors:
+        for option in filter(expected.get, options):
+            machine = {f"o{number}" for number in expected[option]}
+            assert editor.notice() == (f"m{option}", machine, text), option
+        editor.expect("UNSUBSCRIBE none", "ERR missing")  # No other notice came first.
+
+
+server = start()
+try:
+    timed("5,000 rules", load_rules)
+    server.kill()
+    server.wait()
+    server = start()
+    timed("2,000 subscriptions", subscribe)
+    timed("the largest passage", publish)
+    server.terminate()
+    assert server.wait(10) == 0
+finally:
+    server.kill()
