@@ -4,6 +4,7 @@ import shared_state
 import tasks
 import server/config
 import ./condition { Condition }
+import ./formula { Machine }
 import ./hub { ClientId, Delivery, Shared, Subscription, Tally }
 import ./matching { Variants, Verdict }
 import ./notice { Notice, Passage, Reason }
@@ -57,6 +58,32 @@ fn delivery_for(
   buildable: Variants,
   allowance: Size,
 ) -> Delivery? {
+  // An editor gets a delivery whenever a buildable machine meets both conditions.
+  claim every machine: Machine {
+    if matching.meets_all(buildable.conditions, machine)
+        and passage.condition.formula.holds(machine)
+        and subscription.condition.formula.holds(machine) {
+      result is not none
+    }
+  }
+
+  claim if result is some(delivery) {
+    delivery.to == subscription.id and identical(delivery.notice.passage, passage)
+  }
+
+  // It's marked as undecided just when the solver gave up, and otherwise shows the solver's
+  // example.
+  claim if matching.judge(
+    buildable, passage.condition, subscription.condition, allowance,
+  ) returns found {
+    match found {
+      :example(machine) =>
+        result is some(delivery) and delivery.notice.reason == notice.example(machine)
+      :undecided => result is some(delivery) and delivery.notice.reason is :undecided
+      :impossible => result is none
+    }
+  }
+
   verdict = matching.judge(buildable, passage.condition, subscription.condition, allowance)
   reason: Reason = match verdict {
     :example(machine) => notice.example(machine)
