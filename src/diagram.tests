@@ -1,3 +1,4 @@
+import random
 import ./samples { Part, Sample }
 import ./syntax
 
@@ -51,4 +52,32 @@ test "a condition is refused if its diagram is too large, or takes too much work
   expect diagram_of(pairs(12)).nodes.size == 8_190
   expect diagram_of(pairs(13)) fails TooComplex {}
   expect diagram_of(pairs(200)) fails TooComplex {}
+}
+
+// Returns two wordings of one random condition over twelve options.
+fn two_wordings(edit rng: random.Rng, depth: Size) -> (Text, Text) {
+  if depth == 0 {
+    option = "{if rng.below(2) == 0 { "no " } else { "" }}o{rng.below(12)}"
+    unrelated = "o{rng.below(20)}"
+    return (option, "({option} and {unrelated} or no {unrelated} and {option})")
+  }
+
+  (left, other_left) = two_wordings(edit rng, depth - 1)
+  (right, other_right) = two_wordings(edit rng, depth - 1)
+  if rng.below(2) == 0 {
+    ("({left} and {right})", "(not ({other_right} excludes {other_left}))")
+  } else {
+    ("({left} or {right})", "(not {other_right} requires {other_left})")
+  }
+}
+
+test "rewording a large condition doesn't change its diagram" {
+  var rng = random.new(1), largest = 0
+  for _ in 0..300 {
+    (one, other) = two_wordings(edit rng, 6)
+    expect diagram_of(one) == diagram_of(other)
+    largest = max(largest, diagram_of(one).nodes.size)
+  }
+
+  expect largest > 100
 }
