@@ -1,2 +1,97 @@
 # Which Manuals Does This Touch
-A broker that sends a changed passage to the editors whose machine variants could include it.
+A broker that sends a changed passage to the editors whose machine variants could include it. Engineers give it rules about which options go together, and editors subscribe with the machines that their manuals cover. For each published passage, a small satisfiability solver looks for a buildable machine that meets both conditions, and the editor gets the passage with that machine as an example.
+
+## Running it
+    stet build
+    ENGINEERS=eve:choose-a-long-random-token tmp/main --listen 127.0.0.1:7000
+
+- `ENGINEERS` lists `name:token` pairs, between commas. Without it, nobody can change the rules.
+- `--data DIR` is where the rules are saved (`data` by default). Subscriptions last as long as their connections.
+- `--allowance STEPS` is how much searching the solver may do for each match. The default, 1,000,000, is about 10 ms.
+
+There's no TLS, and anyone who can connect can subscribe and publish, so keep it on a network that you trust.
+
+Connect with a tool such as `nc 127.0.0.1 7000`, and type the lines marked `>`. One client plays every part here.
+
+    > SIGNIN choose-a-long-random-token
+    OK
+    > RULE heating heated tank requires thermostat
+    OK
+    > RULE power thermostat excludes battery
+    OK
+    > SUBSCRIBE workshop pump
+    OK
+    > SUBSCRIBE portable battery
+    OK
+    > PUBLISH draining heated tank and no export motor
+    > Let the tank cool before you drain it.
+    > .
+    CHANGE draining workshop
+    IF heated tank and no export motor
+    EXAMPLE heated tank, pump, thermostat
+    Let the tank cool before you drain it.
+    .
+    OK 1 matched 0 undecided
+
+The portable manual isn't touched, since the two rules keep a heated tank and a battery apart.
+
+## Conditions
+An option is one or more words, made of ASCII letters, digits and `-_./`. Case doesn't matter, and options needn't be declared. Rules, subscriptions and passages all use these forms, which are listed from the tightest binding to the loosest.
+
+| Form | Meaning |
+|-|-|
+| `always`, `never`, `(A)` | Every machine, no machine, and grouping |
+| `no A`, `not A` | A is false |
+| `A and B` | Both are true |
+| `A or B` | At least one is true |
+| `A requires B`, `A excludes B` | If A is true, then B is true, or is false |
+
+So `pump excludes fan or battery` bans each of the two, while `pump excludes fan and battery` bans only having both.
+
+## The protocol
+A request is a line that ends with LF or CR LF. A name is one word of printable ASCII.
+
+| Request | Reply |
+|-|-|
+| `SUBSCRIBE manual condition` | `OK`. It's `OK unbuildable` if the rules allow no such machine at present, and `OK undecided` if the solver can't tell |
+| `UNSUBSCRIBE manual` | `OK` |
+| `PUBLISH passage condition`, then lines of UTF-8 text, then a lone `.` | `OK n matched m undecided`, which counts the notices that were queued |
+| `SIGNIN token` | `OK` |
+| `RULE name condition` (engineers) adds or replaces a rule | `OK` once it's saved, or `OK undecided` if the solver can't tell whether anything is still buildable |
+| `DROP name` (engineers) | `OK` once it's saved |
+| `RULES` | `OK n`, then n lines of `name condition` |
+
+A refusal is `ERR code detail`, and src/refusal.stet explains the codes. It changes nothing, unless its detail is `it may have been saved`.
+
+A notice can arrive between any two replies. It has `CHANGE passage manual`, then `IF condition`, then either `EXAMPLE options` or `UNDECIDED`, then the text and a lone `.`. The example machine has the listed options and no others. The text's lines are passed on unchanged, so by convention a publisher doubles a `.` that begins a line, and an editor undoes that.
+
+Where it can, the broker says why it ends a connection: `BYE behind`, `stopping`, `full`, `timeout` or `too_long`. An editor gets nothing that's published until they subscribe again.
+
+| Limit | |
+|-|-|
+| A request line, a passage's text, a name or an option | 8 KiB, 64 KiB, 80 bytes |
+| A condition | Nested 1,000 deep, with a normal form of 10,000 nodes that takes 100,000 steps to build |
+| Subscriptions | 64 for each connection, 2,000 in all |
+| Rules | 5,000, with 1 MiB of text and 100,000 nodes in all |
+
+A typical condition has about one node for each option. On four cores, publishing to 2,000 subscriptions takes about 0.3 s under 170 rules, 3 s under 5,000, and 15 s under the most complex rules that are allowed.
+
+## How it works
+**syntax** reads a condition into a **formula**, and **diagram** puts that in a normal form, so the solver never sees how it was worded. **encoding** turns diagrams into **clauses** for the **solver**, and **matching** checks the solver's answer. **broker** matches a passage against each subscription in the **hub**, under the saved **rulebook**. **talk** and **protocol** handle the connections.
+
+## What's proved, checked and tested
+The solver's search isn't proved. Instead its answer is **checked on every match**, and if a check ever failed, the publisher's connection would end and nobody would get the passage.
+- An example is tried on the passage's condition, the subscription and every rule.
+- "No such machine" has to come with an argument, which is followed step by step.
+
+These are **proved** of matching one passage against one subscription, under the rules that it's given:
+- Because of the first check, an example machine satisfies both conditions and all those rules.
+- The passage is never ruled out if a buildable machine meets both conditions. That covers the normal form, the clauses and the second check.
+- Of two equivalent conditions, one is never ruled out where the other gets an example.
+- If the solver gives up, the passage is addressed to that subscription and marked as undecided.
+
+The rest is **only tested**:
+- Equivalent conditions have the very same normal form, so they also run out of allowance for the same editors.
+- The solver's answers pass the checks, and it gives up only when its allowance is spent.
+- Reading conditions, writing notices, and using the current rules and subscriptions.
+- Delivery and its order, slow editors, sign-in, quotas, and that confirmed rules survive a crash.
