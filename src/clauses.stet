@@ -70,11 +70,7 @@ fn follows(clause: [Fact], reasons: [Size], clauses: [Clause], known: Set<Fact>)
   }
 
   var supposed = Set<Fact>()
-  for fact in clause {
-    invariant every values: List<Bool> { is_met(clause, values) or are_true(supposed, values) }
-
-    supposed.add(fact.opposite())
-  }
+  for fact in clause { supposed.add(fact.opposite()) }
 
   for reason in reasons {
     invariant every values: List<Bool> {

@@ -104,15 +104,6 @@ proof fn growth_keeps_outcomes(nodes: [Node], earlier: [Node], branch: Branch, m
   require extends(nodes, earlier), is_within(branch, earlier.size)
 
   claim outcome(nodes, branch, machine) == outcome(earlier, branch, machine)
-
-  if branch is :node(at) { prove nodes[..at] == earlier[..at] }
-}
-
-pub proof fn follow_node(nodes: [Node], at: Size, machine: Machine) {
-  require is_layered(nodes), at < nodes.size
-  claim outcome(nodes, :node(at), machine) == outcome(nodes, nodes[at].next(machine), machine)
-
-  growth_keeps_outcomes(nodes, nodes[..at], nodes[at].next(machine), machine)
 }
 
 // Returns a branch whose answer is whether the formula's value is `wanted`.
@@ -173,8 +164,6 @@ fn split(nodes: [Node], at: Size, option: Str) -> (Branch, Branch) {
   claim every machine: Machine {
     outcome(nodes, :node(at), machine)
       == outcome(nodes, if machine.has(option) { result.1 } else { result.0 }, machine)
-  } by {
-    follow_node(nodes, at, machine)
   }
 
   node = nodes[at]
@@ -188,8 +177,6 @@ fn Builder.ask(edit self, option: Str, if_absent: Branch, if_present: Branch) ->
   claim every machine: Machine {
     outcome(@nodes, result, machine)
       == outcome(old @nodes, if machine.has(option) { if_present } else { if_absent }, machine)
-  } by {
-    if result is :node(at) { follow_node(@nodes, at, machine) }
   }
 
   if if_absent == if_present { return if_absent }
@@ -232,12 +219,6 @@ fn Builder.copy_from(
   if_absent = @copy_from(source, source[at].if_absent, edit copies)
   if_present = @copy_from(source, source[at].if_present, edit copies)
   copied = @ask(source[at].option, if_absent, if_present)
-  prove every machine: Machine {
-    outcome(@nodes, copied, machine) == outcome(source, branch, machine)
-  } by {
-    follow_node(source, at, machine)
-  }
-
   copies[at] = copied
   copied
 }

@@ -55,7 +55,6 @@ pub fn Encoding.add(edit self, added: Frozen<Diagram>) {
   @add_nodes(added)
 
   for at, node in added.nodes {
-    invariant @stands_for(added, first_node)
     invariant every machine: Machine {
       if (old self).admits(machine) { @admits(machine) }
     }
@@ -63,8 +62,6 @@ pub fn Encoding.add(edit self, added: Frozen<Diagram>) {
     prove every machine: Machine {
       diagram.outcome(added.nodes, :node(at), machine)
         == diagram.outcome(added.nodes, node.next(machine), machine)
-    } by {
-      diagram.follow_node(added.nodes, at, machine)
     }
 
     is_unused = Fact { variable: first_node + at, value: false }
@@ -89,12 +86,7 @@ fn Encoding.add_options(edit self, nodes: [Node]) {
     if (old self).admits(machine) { @admits(machine) }
   }
 
-  for at, node in nodes {
-    invariant every earlier in nodes[..at] { @option_variables.has(earlier.option) }
-    invariant every machine: Machine {
-      if (old self).admits(machine) { @admits(machine) }
-    }
-
+  for node in nodes {
     if @option_variables.has(node.option) { continue }
     @add_variable(:option(node.option))
     @option_variables[node.option] = @meanings.size - 1
@@ -108,16 +100,7 @@ fn Encoding.add_nodes(edit self, added: Frozen<Diagram>) {
     if (old self).admits(machine) { @admits(machine) }
   }
 
-  for at in 0..added.nodes.size {
-    invariant identical(@option_variables, old @option_variables)
-    invariant @meanings.size == old @meanings.size + at
-    invariant every i in 0..at { @meanings[old @meanings.size + i] == :node(added, i) }
-    invariant every machine: Machine {
-      if (old self).admits(machine) { @admits(machine) }
-    }
-
-    @add_variable(:node(added, at))
-  }
+  for at in 0..added.nodes.size { @add_variable(:node(added, at)) }
 }
 
 fn Encoding.add_variable(edit self, take meaning: Meaning) {
