@@ -49,12 +49,12 @@ fn parse_combination(edit input: Scanner) -> Formula {
 }
 
 // Joins halves, so that a long list makes a shallow tree.
-fn balanced(parts: [Formula], join: fn(Formula, Formula) -> Formula) -> Formula {
+fn balanced(take parts: List<Formula>, join: fn(take Formula, take Formula) -> Formula) -> Formula {
   require parts.size > 0
 
-  if parts.size == 1 { return parts[0] }
-  half = parts.size / 2
-  join(balanced(parts[..half], join), balanced(parts[half..], join))
+  if parts.size == 1 { return parts.remove(0) }
+  second_half = parts.split_off(parts.size / 2)
+  join(balanced(parts, join), balanced(second_half, join))
 }
 
 fn parse_term(edit input: Scanner) -> Formula {
