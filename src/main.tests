@@ -5,6 +5,7 @@ import server/scenarios {
   write_bytes_until,
 }
 import ./samples
+import ./syntax
 
 with scenarios
 
@@ -307,6 +308,78 @@ test "whatever fails, a confirmed rule is kept, and the rules that are listed ar
     option = if receive("ann").contains("\nEXAMPLE tank, valve\n") { "valve" } else { "pump" }
     expect send("ann", "RULES\n") == "OK 1\nfill tank requires {option}\n"
     if reply == "OK\n" { expect option == "valve" }
+  })
+}
+
+// ## Lists of variants
+
+fn with_default_allowance(scenario: fn()) {
+  scenarios.run(main, settings: ["--listen", "127.0.0.1:8090", "ENGINEERS=eve:{token}"], scenario)
+}
+
+fn none_of(option: Str, count: Size) -> Text {
+  List.filled_by(count, i => "no {option} {i + 1}").join(" and ")
+}
+
+// The variants "model i and market j", for i <= j <= 14, in order of `key`.
+fn triangle(key: fn(Int, Int) -> (Int, Int)) -> Text {
+  var variants = List<(Int, Int)>()
+  for i in 1..=14 {
+    for j in i..=14 { variants.push((i, j)) }
+  }
+
+  variants.sorted_by(((i, j)) => key(i, j)).map(((i, j)) => "model {i} and market {j}").join(" or ")
+}
+
+// Publishes a passage, which has to reach just these editors, each with an example that fits.
+fn expect_to_reach(passage: Str, reached: [Str], editors: Map<Text, Text>, rules: Str = "always") {
+  expect publish(passage) == "OK {reached.size} matched 0 undecided\n"
+  for editor, subscription in editors {
+    lines = receive(editor).lines().map(line => Text(line))
+    expect lines.size == if reached.has(editor) { 5 } else { 0 }
+    if lines.is_empty() { continue }
+    expect lines[2].starts_with("EXAMPLE")
+    machine = Set.of(lines[2].trim_prefix("EXAMPLE").split(',').map(option => Text(option.trim())))
+    for condition in [passage, subscription, rules] {
+      expect syntax.parse(condition).holds(machine)
+    }
+  }
+}
+
+test "a list of variants is matched as a passage, a subscription or a rule, in any order" {
+  with_default_allowance(() => {
+    var editors = Map<Text, Text>()
+    editors["seven"] = "model 7 and market 7"
+    editors["home"] = none_of("market", 14)
+    for editor, condition in editors { subscribe(editor, condition) }
+    expect_to_reach(samples.pairs(13), ["seven"], editors)
+    expect_to_reach(triangle((i, j) => (i, j)), ["seven"], editors)
+    expect_to_reach(triangle((i, j) => (j - i, i)), ["seven"], editors)
+    expect_to_reach("pump", ["seven", "home"], editors)
+    expect_to_reach("pump or pump and ({samples.pairs(20)})", ["seven", "home"], editors)
+
+    editors["wide"] = samples.pairs(200)
+    expect send("wide", "SUBSCRIBE wide {samples.pairs(200)}\n") == "OK\n"
+    expect_to_reach("pump", ["seven", "home", "wide"], editors)
+    expect_to_reach(none_of("model", 200), ["home"], editors)
+
+    motors = List.filled_by(13, i => "(model {i + 1} requires motor {i + 1})").join(" and ")
+    add_rule("motors", motors)
+    expect_to_reach("no motor 7", ["home", "wide"], editors, motors)
+    expect send("engineer", "RULE bare model 3 and no motor 3\n").starts_with("ERR conflict ")
+
+    power_loss()
+    start([])
+    expect send("ann", "RULES\n") == "OK 1\nmotors {motors}\n"
+    expect send("ann", "SUBSCRIBE odd model 7 and no motor 7\n") == "OK unbuildable\n"
+  })
+}
+
+test "a list of variants is delivered as undecided if the allowance runs out" {
+  with_server(allowance: "0", () => {
+    subscribe("ann", "always")
+    expect publish(samples.pairs(13)) == "OK 0 matched 1 undecided\n"
+    expect receive("ann") == "CHANGE care ann\nIF {samples.pairs(13)}\nUNDECIDED\nDrain it.\n.\n"
   })
 }
 

@@ -68,3 +68,8 @@ pub fn crowding_rules(slots: Size) -> List<Text> {
 
   rules
 }
+
+// A list of variants. Its normal form doubles with each one, and is too large from 13 on.
+pub fn pairs(count: Size) -> Text {
+  List.filled_by(count, i => "model {i + 1} and market {i + 1}").join(" or ")
+}
