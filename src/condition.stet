@@ -15,6 +15,9 @@ pub type Forms {
   claim every machine: Machine { @diagram.holds(machine) == @formula.holds(machine) }
 
 pub fn parse(text: Str) -> Condition fails Refusal {
+  // Every well-formed condition is accepted, and means what it says.
+  claim if syntax.parse(text) returns written { succeeds and result.formula == written }
+
   formula = syntax.parse(text)
   normal_form = Diagram.of(formula) catch _ {
     fail Refusal(:complex, "split the condition into simpler ones")

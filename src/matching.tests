@@ -1,3 +1,4 @@
+import random
 import ./samples { Sample }
 
 const plenty = 1_000_000
@@ -62,4 +63,65 @@ test "equivalent conditions get the same verdict, wherever the allowance runs ou
 test "a deeply nested condition is matched" {
   nested = "{"(a requires not ".repeat(400)}b{")".repeat(400)}"
   expect verdict([nested], "a", "always") == example(["a", "b"])
+}
+
+// The options that a variant has and lacks, with a bit for each.
+data Variant { has: Int, lacks: Int }
+
+const option_count = 48
+
+fn draw_variant(edit rng: random.Rng, size: Int) -> Variant {
+  var options = List.filled_by(option_count, at => 1 << at)
+  rng.shuffle(edit options)
+  has_count = rng.below(size + 1)
+  Variant { has: options[..has_count].sum(), lacks: options[has_count..size].sum() }
+}
+
+fn Variant.text(self) -> Text {
+  var terms = List<Text>()
+  for at in 0..option_count {
+    if (@has >> at) % 2 == 1 { terms.push("o{at}") }
+    if (@lacks >> at) % 2 == 1 { terms.push("no o{at}") }
+  }
+
+  terms.join(" and ")
+}
+
+fn Variant.allows(self, machine: Machine) -> Bool {
+  options = machine.keys().sum(name => 1 << (name[1..].to_int() else panic("it's numbered")))
+  (options & @has) == @has and (options & @lacks) == 0
+}
+
+fn can_be_one_machine(a: Variant, b: Variant, c: Variant) -> Bool {
+  ((a.has | b.has | c.has) & (a.lacks | b.lacks | c.lacks)) == 0
+}
+
+test "a verdict on lists of variants agrees with trying every choice of them" (seed: u32) {
+  var rng = random.new(seed)
+  var lists =
+    List.filled_by(2, _ => List.filled_by(20 + rng.below(20), _ => draw_variant(edit rng, 4)))
+  lists.push([draw_variant(edit rng, option_count - rng.below(8))])
+  rng.shuffle(edit lists)
+
+  fits = lists[0].any(a => lists[1].any(b => lists[2].any(c => can_be_one_machine(a, b, c))))
+  texts = lists.map(list => list.map(variant => variant.text()).join(" or "))
+  match verdict([texts[0]], texts[1], texts[2]) {
+    :example(machine) => expect lists.all(list => list.any(variant => variant.allows(machine)))
+    :impossible => expect not fits
+    :undecided => panic("plain lists need little work")
+  }
+}
+
+// Words a sample so that working out its normal form takes too long.
+fn padded(sample: Sample) -> Text {
+  "{sample.text()} or {sample.text()} and ({samples.pairs(20)})"
+}
+
+test "a wording of any size agrees with trying every machine" (rule: Sample, a: Sample, b: Sample) {
+  fitting = samples.all_machines().filter(it => [rule, a, b].all(sample => sample.allows(it)))
+  match verdict([padded(rule)], padded(a), padded(b)) {
+    :example(machine) => expect [rule, a, b].all(sample => sample.allows(machine))
+    :impossible => expect fitting.is_empty()
+    :undecided => panic("four options and a list need little work")
+  }
 }
