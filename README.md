@@ -70,14 +70,18 @@ Where it can, the broker says why it ends a connection: `BYE behind`, `stopping`
 | Limit | |
 |-|-|
 | A request line, a passage's text, a name or an option | 8 KiB, 64 KiB, 80 bytes |
-| A condition | Nested 1,000 deep, with a normal form of 10,000 nodes that takes 100,000 steps to build |
+| A condition | Nested 1,000 deep |
 | Subscriptions | 64 for each connection, 2,000 in all |
 | Rules | 5,000, with 1 MiB of text and 100,000 nodes in all |
 
-A typical condition has about one node for each option. On four cores, publishing to 2,000 subscriptions takes about 0.3 s under 170 rules, 3 s under 5,000, and 15 s under the most complex rules that are allowed.
+No condition is refused as too complex. Each is put in a normal form if that has at most 10,000 nodes and takes at most 100,000 steps to build. Otherwise it's matched as it was written, as a list of 13 or more variants such as `model 1 and market 1 or model 2 and market 2 or …` is.
+- **Equivalent conditions** that both get a normal form reach the very same editors, and agree on who is undecided. If one is matched as it was written, they may differ in who gets `UNDECIDED`: where the allowance runs out for one, the other may give an example or nothing. They may also show different examples.
+- **Towards the quota of nodes,** a rule counts the nodes of its normal form, which is typically about one for each option. A rule that's matched as it was written counts one node each time that it names an option, `always` or `never`. Both kinds count alike towards the number of rules and their text.
+
+On four cores, publishing to 2,000 subscriptions takes about 0.3 s under 170 rules, 3 s under 5,000, and 15 s under the most complex rules that are allowed.
 
 ## How it works
-**syntax** reads a condition into a **formula**, and **diagram** puts that in a normal form, so the solver never sees how it was worded. **encoding** turns diagrams into **clauses** for the **solver**, and **matching** checks the solver's answer. **broker** matches a passage against each subscription in the **hub**, under the saved **rulebook**. **talk** and **protocol** handle the connections.
+**syntax** reads a condition into a **formula**, and **diagram** puts that in a normal form, so that the solver doesn't see how it was worded. **encoding** turns the diagram, or the formula if there's no diagram, into **clauses** for the **solver**, and **matching** checks the solver's answer. **broker** matches a passage against each subscription in the **hub**, under the saved **rulebook**. **talk** and **protocol** handle the connections.
 
 ## What's proved, checked and tested
 The solver's search isn't proved. Instead its answer is **checked on every match**, and if a check ever failed, the publisher's connection would end and nobody would get the passage.
@@ -86,12 +90,12 @@ The solver's search isn't proved. Instead its answer is **checked on every match
 
 These are **proved** of matching one passage against one subscription, under the rules that it's given:
 - Because of the first check, an example machine satisfies both conditions and all those rules.
-- The passage is never ruled out if a buildable machine meets both conditions. That covers the normal form, the clauses and the second check.
+- The passage is never ruled out if a buildable machine meets both conditions. That covers the normal form, the clauses for conditions with and without one, and the second check.
 - Of two equivalent conditions, one is never ruled out where the other gets an example.
 - If the solver gives up, the passage is addressed to that subscription and marked as undecided.
 
 The rest is **only tested**:
-- Equivalent conditions have the very same normal form, so they also run out of allowance for the same editors.
+- Equivalent conditions that get a normal form get the very same one, so they also run out of allowance for the same editors.
 - The solver's answers pass the checks, and it gives up only when its allowance is spent.
 - Reading conditions, writing notices, and using the current rules and subscriptions.
 - Delivery and its order, slow editors, sign-in, quotas, and that confirmed rules survive a crash.

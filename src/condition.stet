@@ -1,5 +1,5 @@
 // A rule, a subscription's condition or a passage's, in each form that the broker needs.
-import ./diagram { Diagram }
+import ./diagram { Diagram, TooComplex }
 import ./formula { Formula, Machine }
 import ./refusal { Refusal }
 import ./syntax
@@ -10,18 +10,22 @@ pub type Condition = Frozen<Forms>
 pub type Forms {
   pub readonly text: Text,  // As it was written, but on one line with single spaces.
   pub readonly formula: Formula,
-  pub readonly diagram: Frozen<Diagram>,
+  pub readonly diagram: Frozen<Diagram>?,  // Its normal form, unless that's too complex to build.
 }
-  claim every machine: Machine { @diagram.holds(machine) == @formula.holds(machine) }
+  claim every machine: Machine {
+    if @diagram is some(normal_form) { normal_form.holds(machine) == @formula.holds(machine) }
+  }
+
+// About how much the condition adds to each match's work.
+pub fn Forms.node_count(self) -> Int {
+  if @diagram is some(normal_form) { normal_form.nodes.size } else { @formula.term_count() }
+}
 
 pub fn parse(text: Str) -> Condition fails Refusal {
   // Every well-formed condition is accepted, and means what it says.
   claim if syntax.parse(text) returns written { succeeds and result.formula == written }
 
   formula = syntax.parse(text)
-  normal_form = Diagram.of(formula) catch _ {
-    fail Refusal(:complex, "split the condition into simpler ones")
-  }
-
-  Frozen.of(Forms { text: text.words().list().join(" "), formula, diagram: Frozen.of(normal_form) })
+  normal_form: Frozen<Diagram>? = Frozen.of(Diagram.of(formula)) catch TooComplex(_) { none }
+  Frozen.of(Forms { text: text.words().list().join(" "), formula, diagram: normal_form })
 }

@@ -48,7 +48,7 @@ test "a long list of options has a small diagram" {
   expect diagram_of(options.reversed().join(" and ")) == diagram_of(options.join(" and "))
 }
 
-test "a condition is refused if its diagram is too large, or takes too much work" {
+test "a diagram is given up if it's too large, or takes too much work" {
   expect diagram_of(pairs(12)).nodes.size == 8_190
   expect diagram_of(pairs(13)) fails TooComplex {}
   expect diagram_of(pairs(200)) fails TooComplex {}

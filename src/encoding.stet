@@ -1,10 +1,11 @@
-// Turns diagrams into clauses for the solver. There's a variable for each option, and one for each
-// node, which may be true only if the machine reaches "true" from that node.
+// Turns diagrams and formulas into clauses for the solver. There's a variable for each option, and
+// one for each of a diagram's nodes, which may be true only if the machine reaches "true" from that
+// node. Each part of a formula has one too, which is true just when that part holds.
 import ./clauses { Clause, Fact, is_met, is_solution }
 import ./diagram { Branch, Diagram, Node }
-import ./formula { Machine }
+import ./formula { Formula, Machine }
 
-type Meaning = option(Text) | node(owner: Frozen<Diagram>, at: Size)
+type Meaning = option(Text) | node(owner: Frozen<Diagram>, at: Size) | part(ProofOnly<Formula>)
 
 pub type Encoding {
   pub readonly clauses: List<Clause> = [],
@@ -28,6 +29,7 @@ spec fn Meaning.value(self, machine: Machine) -> Bool {
   match self {
     :option(option) => machine.has(option)
     :node(owner, at) => diagram.outcome(owner.nodes, :node(at), machine)
+    :part(part) => part.holds(machine)
   }
 }
 
@@ -43,7 +45,7 @@ pub spec fn Encoding.admits(self, machine: Machine) -> Bool {
 pub fn Encoding.variable_count(self) -> Size { @meanings.size }
 
 // Adds clauses that hold just for the machines that meet a diagram.
-pub fn Encoding.add(edit self, added: Frozen<Diagram>) {
+pub fn Encoding.add_diagram(edit self, added: Frozen<Diagram>) {
   // No machine is ruled out by mistake.
   claim every machine: Machine {
     if (old self).admits(machine) and added.holds(machine) { @admits(machine) }
@@ -86,11 +88,16 @@ fn Encoding.add_options(edit self, nodes: [Node]) {
     if (old self).admits(machine) { @admits(machine) }
   }
 
-  for node in nodes {
-    if @option_variables.has(node.option) { continue }
-    @add_variable(:option(node.option))
-    @option_variables[node.option] = @meanings.size - 1
-  }
+  for node in nodes { _ = @option_variable(node.option) }
+}
+
+// Returns an option's variable, which is added if it's new.
+fn Encoding.option_variable(edit self, option: Str) -> Size {
+  if @option_variables.get(option) is some(known) { return known }
+  variable = @meanings.size
+  @add_variable(:option(option))
+  @option_variables[option] = variable
+  variable
 }
 
 fn Encoding.add_nodes(edit self, added: Frozen<Diagram>) {
@@ -132,6 +139,65 @@ fn Encoding.add_clause(edit self, take facts: Clause, branch: Branch, first_node
     :answer(answer) => if not answer { @clauses.push(facts) }
     :node(at) => @clauses.push(facts + [Fact { variable: first_node + at, value: true }])
   }
+}
+
+// Adds clauses that hold just for the machines that meet a formula. They follow its wording, so
+// their number grows only with its length.
+pub fn Encoding.add_formula(edit self, added: Formula) {
+  // No machine is ruled out by mistake.
+  claim every machine: Machine {
+    if (old self).admits(machine) and added.holds(machine) { @admits(machine) }
+  }
+
+  whole = @define(added)
+  @clauses.push([whole])
+}
+
+// Returns a fact that's true just when a part of a formula holds.
+// allow(deep-input): a condition's nesting is limited when it's read.
+fn Encoding.define(edit self, part: Formula) -> Fact {
+  claim @meanings.size >= old @meanings.size and @meanings[..old @meanings.size] == old @meanings
+  claim result.variable < @meanings.size
+  claim every machine: Machine { result.is_true(@values(machine)) == part.holds(machine) }
+  claim every machine: Machine {
+    if (old self).admits(machine) { @admits(machine) }
+  }
+
+  match part {
+    :option(option) => Fact { variable: @option_variable(option), value: true }
+    :negation(inner) => @define(inner).opposite()
+    :constant(value) => {
+      holds = @add_part(part)
+      @clauses.push([if value { holds } else { holds.opposite() }])
+      holds
+    }
+    :both(first, second) | :either(first, second) => {
+      left = @define(first)
+      right = @define(second)
+      holds = @add_part(part)
+      if part is :both(_, _) {
+        @add_conjunction(holds, left, right)
+      } else {
+        @add_conjunction(holds.opposite(), left.opposite(), right.opposite())
+      }
+
+      holds
+    }
+  }
+}
+
+fn Encoding.add_part(edit self, part: Formula) -> Fact {
+  @add_variable(:part(proof_only(part)))
+  Fact { variable: @meanings.size - 1, value: true }
+}
+
+// Adds clauses that say that `both` is true just when `left` and `right` are.
+fn Encoding.add_conjunction(edit self, both: Fact, left: Fact, right: Fact) {
+  proved require max(both.variable, max(left.variable, right.variable)) < @meanings.size
+
+  @clauses.push([both.opposite(), left])
+  @clauses.push([both.opposite(), right])
+  @clauses.push([both, left.opposite(), right.opposite()])
 }
 
 // Reads the machine that a solution describes.

@@ -19,3 +19,12 @@ pub fn Formula.holds(self, machine: Machine) -> Bool {
     :either(left, right) => left.holds(machine) or right.holds(machine)
   }
 }
+
+// How many times it names an option or a constant.
+pub fn Formula.term_count(self) -> Int {
+  match self {
+    :constant(_) | :option(_) => 1
+    :negation(inner) => inner.term_count()
+    :both(left, right) | :either(left, right) => left.term_count() + right.term_count()
+  }
+}

@@ -118,8 +118,6 @@ test "a refused passage goes to nobody, and its text isn't run as commands" {
       == "ERR syntax the text has a control character\n"
     expect write_bytes("ann", concat(["PUBLISH care a\n", [0xff], "\n.\n"]), 1s).bytes()
       == "ERR syntax the text isn't UTF-8\n"
-    expect publish(List.filled_by(20, i => "a{i} and b{i}").join(" or "))
-      .starts_with("ERR complex ")
 
     expect send("long", "PUBLISH care a\n{"line\n".repeat(14_000)}.\n") == "BYE too_long\n"
     _ = send("cut", "PUBLISH care a\nThe first half\n")

@@ -28,11 +28,17 @@ pub fn Variants.of(conditions: [Condition]) -> Variants {
 pub fn Variants.narrow(edit self, condition: Condition) {
   claim @conditions == old @conditions + [condition]
 
-  @encoding.add(condition.diagram)
+  if condition.diagram is some(normal_form) {
+    @encoding.add_diagram(normal_form)
+  } else {
+    @encoding.add_formula(condition.formula)
+  }
+
   @conditions.push(condition)
 }
 
-// The solver sees only the conditions' normal forms, so their wording can't change the verdict.
+// The solver sees a condition's wording only if it has no normal form. Even then, the wording can
+// change only the choice of example, and whether the allowance is enough.
 pub fn Variants.find_example(self, allowance: Size) -> Verdict {
   claim if result is :example(machine) { meets_all(@conditions, machine) }
   claim if result is :impossible {

@@ -6,7 +6,6 @@ pub type Code =
   | token     // The token is wrong.
   | denied    // Only an engineer may do that.
   | syntax    // The request is malformed.
-  | complex   // The condition is too complex to put in normal form.
   | exists    // The name is in use.
   | missing   // Nothing has that name.
   | conflict  // The rule contradicts the others, or itself.

@@ -76,7 +76,7 @@ fn check_quotas(conditions: [Condition]) {
     fail Refusal(:full, "the rules may have {max_total_size} bytes in all")
   }
 
-  if conditions.sum(rule => rule.diagram.nodes.size) > max_total_nodes {
+  if conditions.sum(rule => rule.node_count()) > max_total_nodes {
     fail Refusal(:full, "the rules would be too complex in all")
   }
 }

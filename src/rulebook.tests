@@ -9,9 +9,10 @@ fn with_copies(count: Size, text: Str) -> Rulebook {
 }
 
 test "the rules' number, size and complexity each have a quota" {
-  long = "{"a or ".repeat(1_638)}bb"                               // It has 8,192 bytes.
+  long = "{"a or ".repeat(1_638)}bb"  // It has 8,192 bytes.
   tangled = List.filled_by(12, i => "a{i} and b{i}").join(" or ")  // It has 8,190 nodes.
-  for (text, limit) in [("a", 5_000), (long[..], 128), (tangled[..], 12)] {
+  listed = "{samples.pairs(20)}{" or a".repeat(960)}"  // It has no diagram, and 1,000 terms.
+  for (text, limit) in [("a", 5_000), (long[..], 128), (tangled[..], 12), (listed[..], 100)] {
     var rulebook = with_copies(limit - 1, text)
     rule = condition.parse(text)
     _ = rulebook.put("last", rule, 0)
