@@ -11,6 +11,9 @@ pub type Encoding {
   pub readonly clauses: List<Clause> = [],
   meanings: List<Meaning> = [],  // What each variable stands for.
   option_variables: Map<Text, Size> = Map(),
+
+  // The facts that each stand for a whole run of "and"s, such as one variant of a list.
+  pub readonly conjunctions: Set<Fact> = Set(),
 }
   claim every clause in @clauses {
     every fact in clause { fact.variable < @meanings.size }
@@ -198,6 +201,9 @@ fn Encoding.add_conjunction(edit self, both: Fact, left: Fact, right: Fact) {
   @clauses.push([both.opposite(), left])
   @clauses.push([both.opposite(), right])
   @clauses.push([both, left.opposite(), right.opposite()])
+
+  for inner in [left, right] { _ = @conjunctions.swap_remove(inner) }
+  @conjunctions.add(both)
 }
 
 // Reads the machine that a solution describes.

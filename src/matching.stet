@@ -45,7 +45,8 @@ pub fn Variants.find_example(self, allowance: Size) -> Verdict {
     every machine: Machine { not meets_all(@conditions, machine) }
   }
 
-  match solver.solve(@encoding.clauses, @encoding.variable_count(), allowance) {
+  trials = @encoding.conjunctions.keys()
+  match solver.solve(@encoding.clauses, @encoding.variable_count(), allowance, trials) {
     :solved(values) => {
       machine = @encoding.machine(values)
       if not @conditions.all(condition => condition.formula.holds(machine)) {

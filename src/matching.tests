@@ -125,3 +125,15 @@ test "a wording of any size agrees with trying every machine" (rule: Sample, a: 
     :undecided => panic("four options and a list need little work")
   }
 }
+
+test "the longest lists are decided beside thousands of other rules" {
+  list = samples.pairs(280)
+  var rules = List.filled_by(4_000, i => "part {i} requires part {i + 1}")
+  expect verdict(rules, list, "not ({list})") == :impossible
+  expect verdict(rules, "not ({list})", list) == :impossible
+
+  for i in 2..=280 { rules.push("model {i} excludes market {i}") }
+  expect verdict(rules, list, "pump") == example(["market 1", "model 1", "pump"])
+  expect verdict(rules, "no model 1", list) == :impossible
+  expect verdict(rules + [list], "no model 1", "always") == :impossible
+}

@@ -7,8 +7,17 @@ pub type Answer = solved(values: List<Bool>) | refuted(steps: List<Step>) | out_
 // `allowance` is about how many facts the solver may look at. It doesn't depend on a clock, so the
 // same clauses always get the same answer. Where the solver is free to choose, it chooses false,
 // beginning with the lowest variable.
-pub fn solve(clauses: [Clause], variable_count: Size, allowance: Size) -> Answer {
-  var search = Search(variable_count)
+//
+// Each conflict can undo all of those choices, which is a slow way to rule out the variants of a
+// long list. So after the first one, each of `trials` is tried by itself, from the last to the
+// first, until a quarter of the allowance is spent.
+pub fn solve(
+  clauses: [Clause],
+  variable_count: Size,
+  allowance: Size,
+  trials: [Fact] = [],
+) -> Answer {
+  var search = Search(variable_count), untried = trials.size
   for clause in clauses {
     at = search.add_clause(clause)
     if clause.size < 2 and not search.settle(at) { return search.refute(at) }
@@ -22,7 +31,14 @@ pub fn solve(clauses: [Clause], variable_count: Size, allowance: Size) -> Answer
     }
 
     if search.work >= allowance { return :out_of_allowance }
-    if conflict is some(at) { search.learn(at) } else { search.decide() }
+    if conflict is some(at) {
+      search.learn(at)
+    } else if untried > 0 and search.conflicts > 0 and search.work < allowance / 4 {
+      untried -= 1
+      search.try_alone(trials[untried])
+    } else {
+      search.decide()
+    }
   }
 }
 
@@ -127,6 +143,16 @@ fn Search.decide(edit self) {
     @decisions.push(@trail.size)
     return @assign(Fact { variable: candidate.variable, value: false }, none)
   }
+}
+
+// Makes a fact the only decision, and learns from the conflict if that leads straight to one.
+fn Search.try_alone(edit self, fact: Fact) {
+  @work += 1
+  if not @decisions.is_empty() { @go_back_to(0) }
+  if @variables[fact.variable].value is not none { return }
+  @decisions.push(@trail.size)
+  @assign(fact, none)
+  if @propagate() is some(conflict) { @learn(conflict) } else { @go_back_to(0) }
 }
 
 // Draws the consequences of the trail. Returns a clause whose facts are all false, if it meets one.

@@ -7,8 +7,8 @@ fn meets(clauses: [Clause], values: [Bool]) -> Bool {
 }
 
 // Fails the test unless the solver answers with good evidence.
-fn is_solvable(problem: [Clause], variable_count: Size) -> Bool {
-  match solve(problem, variable_count, plenty) {
+fn is_solvable(problem: [Clause], variable_count: Size, trials: [Fact] = []) -> Bool {
+  match solve(problem, variable_count, plenty, trials) {
     :solved(values) => {
       expect meets(problem, values)
       true
@@ -40,12 +40,17 @@ fn pigeons_in_holes(pigeons: Size, holes: Size) -> List<Clause> {
   problem
 }
 
+fn every_fact(variable_count: Size) -> List<Fact> {
+  List.filled_by(2 * variable_count, at => Fact { variable: at / 2, value: at % 2 == 0 })
+}
+
 type SmallVariable = Int where 0 <= it < 5
 
 test "the solver agrees with trying every choice" (drawn: List<List<(SmallVariable, Bool)>>) {
   problem = drawn.map(facts => facts.map(((variable, value)) => Fact { variable, value }))
   choices = List.filled_by(32, bits => List.filled_by(5, at => (bits >> at) % 2 == 1))
   expect is_solvable(problem, 5) == choices.any(values => meets(problem, values))
+  expect is_solvable(problem, 5, every_fact(5)) == is_solvable(problem, 5)
 }
 
 test "hard random problems get answers that check out" {
@@ -56,7 +61,9 @@ test "hard random problems get answers that check out" {
       value: rng.below(2) == 0,
     }))
 
-    if is_solvable(problem, 60) { solvable += 1 }
+    has_solution = is_solvable(problem, 60)
+    expect is_solvable(problem, 60, every_fact(60)) == has_solution
+    if has_solution { solvable += 1 }
   }
 
   expect 20 < solvable < 80
