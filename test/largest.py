@@ -111,6 +111,23 @@ def publish():
         editor.expect("UNSUBSCRIBE none", "ERR missing")  # No other notice came first.
 
 
+def publish_list():
+    variants = [rng.sample(range(OPTIONS), 2) for _ in range(430)]  # About a line's worth.
+    condition = " or ".join(f"o{one} and o{other}" for one, other in variants)
+    fits = [any(least_machine([option, *pair]) for pair in variants) for option in range(2_000)]
+    assert 0 < sum(fits) < 2_000
+    Client().expect(f"PUBLISH care {condition}\n.", f"OK {sum(fits)} matched 0 undecided")
+
+    for editor, options in editors:
+        for option in filter(fits.__getitem__, options):
+            manual, example, _ = editor.notice()
+            machine = {int(name.removeprefix("o")) for name in example}
+            assert manual == f"m{option}" and option in machine, option
+            assert any(machine.issuperset(pair) for pair in variants), option
+            assert least_machine(machine) == machine, option
+        editor.expect("UNSUBSCRIBE none", "ERR missing")
+
+
 server = start()
 try:
     timed("5,000 rules", load_rules)
@@ -119,6 +136,7 @@ try:
     server = start()
     timed("2,000 subscriptions", subscribe)
     timed("the largest passage", publish)
+    timed("the longest list of variants", publish_list)
     server.terminate()
     assert server.wait(10) == 0
 finally:
