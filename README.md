@@ -78,7 +78,9 @@ No condition is refused as too complex. Each is put in a normal form if that has
 - **Equivalent conditions** that both get a normal form reach the very same editors, and agree on who is undecided. If one is matched as it was written, they may differ in who gets `UNDECIDED`: where the allowance runs out for one, the other may give an example or nothing. They may also show different examples.
 - **Towards the quota of nodes,** a rule counts the nodes of its normal form, which is typically about one for each option. A rule that's matched as it was written counts one node each time that it names an option, `always` or `never`. Both kinds count alike towards the number of rules and their text.
 
-On four cores, publishing to 2,000 subscriptions takes about 0.3 s under 170 rules, 3 s under 5,000, and 15 s under the most complex rules that are allowed.
+The default allowance decides a list that fills a line, even beside thousands of rules. It can run out if two lists of 100 or more variants share none, and it takes many rules to tell each pair apart.
+
+On four cores, publishing to 2,000 subscriptions takes about 0.3 s under 170 rules, 3 s under 5,000, and up to 50 s under the most complex rules that are allowed. Finding that a condition has no normal form takes about 25 ms, and is done again for each such rule at startup, so 2,500 of them take a minute to load.
 
 ## How it works
 **syntax** reads a condition into a **formula**, and **diagram** puts that in a normal form, so that the solver doesn't see how it was worded. **encoding** turns the diagram, or the formula if there's no diagram, into **clauses** for the **solver**, and **matching** checks the solver's answer. **broker** matches a passage against each subscription in the **hub**, under the saved **rulebook**. **talk** and **protocol** handle the connections.
@@ -88,6 +90,8 @@ The solver's search isn't proved. Instead its answer is **checked on every match
 - An example is tried on the passage's condition, the subscription and every rule.
 - "No such machine" has to come with an argument, which is followed step by step.
 
+It's **proved** that once a condition's syntax has been read, the condition isn't refused for its size or shape. A full quota can still refuse a rule or a subscription.
+
 These are **proved** of matching one passage against one subscription, under the rules that it's given:
 - Because of the first check, an example machine satisfies both conditions and all those rules.
 - The passage is never ruled out if a buildable machine meets both conditions. That covers the normal form, the clauses for conditions with and without one, and the second check.
@@ -96,6 +100,6 @@ These are **proved** of matching one passage against one subscription, under the
 
 The rest is **only tested**:
 - Equivalent conditions that get a normal form get the very same one, so they also run out of allowance for the same editors.
-- The solver's answers pass the checks, and it gives up only when its allowance is spent.
+- The solver's answers pass the checks, it gives up only when its allowance is spent, and the default is enough for plain lists of variants.
 - Reading conditions, writing notices, and using the current rules and subscriptions.
 - Delivery and its order, slow editors, sign-in, quotas, and that confirmed rules survive a crash.
