@@ -1,7 +1,7 @@
 # Notes
 
 ## Open questions
-None.
+- **Must two long lists always be decided against each other?** A plain list is decided under the default allowance. But if a passage and a subscription each list 100 or more variants, share none, and it takes many rules to tell each pair apart, the match can need more, 13 times the default in the worst case that was measured. The editor then gets it as undecided. A larger default would change who is undecided for other conditions, so that's left to `--allowance`.
 
 ## Rules that must always hold
 1. Every example machine satisfies the passage's condition, the subscription and all the option rules.
@@ -9,7 +9,7 @@ None.
 3. Logically equivalent conditions reach the same editors. If one has no normal form, they may differ, but only in who gets the passage as undecided.
 4. If the solver runs out of its allowance, I get the passage, marked as undecided. Otherwise I get no passage that my machines can't include.
 5. Only an engineer can change the rules, and a change that was confirmed is never lost.
-6. No well-formed condition within the limits on lines, names and nesting is refused as too complex. A plain list of variants is decided under the default allowance.
+6. No well-formed condition within the limits on lines, names and nesting is refused as too complex.
 
 ## Other rules
 - A wrong token, or a line that isn't a command, closes the connection. Blank lines between requests are ignored.
