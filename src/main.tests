@@ -257,6 +257,24 @@ test "no example that follows a rule's confirmation breaks that rule" {
   })
 }
 
+test "an editor isn't missed if the rule that kept them out is dropped or loosened meanwhile" {
+  with_server(() => {
+    add_rule("power", "tank excludes battery")
+    subscribe("engineer", "battery")
+
+    // This manual always gets the passage, and so shows whether that was queued before the change.
+    expect send("engineer", "SUBSCRIBE witness always\n") == "OK\n"
+    change = each("DROP power\n", "RULE power tank and battery requires charger\n")
+    (tally, reply) =
+      simulate(only: [], () => tasks.all(() => publish("tank"), () => send("engineer", change)))
+
+    output = reply + receive("engineer")
+    expect output.count("CHANGE care witness\n") == 1
+    expect tally == "OK {output.count("CHANGE")} matched 0 undecided\n"
+    if output.starts_with("OK\n") { expect output.count("CHANGE care engineer\n") == 1 }
+  })
+}
+
 test "a question that's too hard is undecided only for the editors whom it's hard for" {
   with_server(() => {
     rules = samples.crowding_rules(7)
