@@ -1,10 +1,12 @@
 // These tests run the real main on a simulated network, disk and clock.
+import random
 import tasks
 import server/scenarios {
-  checkpoint, close, power_loss, send_sigterm, set_disk_fault, start, wait, write_bytes,
+  checkpoint, close, kill, power_loss, send_sigterm, set_disk_fault, start, wait, write_bytes,
   write_bytes_until,
 }
-import ./samples
+import ./model { Label, Model, Person, Request, ShortSample }
+import ./samples { Sample }
 import ./syntax
 
 with scenarios
@@ -457,4 +459,108 @@ test "a shutdown tells an editor who is listening, and doesn't wait for them" {
     expect since.exit_codes() == [0]
     expect receive("ann") == "BYE stopping\n"
   })
+}
+
+// ## The whole broker against a model
+
+type Stop = killed | unpowered | terminated
+type Event = request(Person, Request) | hang_up(Person) | restart(Stop)
+
+// A passage follows each event, to show what that event changed.
+data Round { event: Event, passage: ShortSample }
+type Rounds = List<Round> where it.size <= 24
+
+fn line_for(request: Request) -> Text {
+  match request {
+    :sign_in => "SIGNIN {token}\n"
+    :put_rule(name, rule) => "RULE {name.name} {rule.text()}\n"
+    :drop_rule(name) => "DROP {name.name}\n"
+    :subscribe(name, covers) => "SUBSCRIBE {name.name} {covers.text()}\n"
+    :unsubscribe(name) => "UNSUBSCRIBE {name.name}\n"
+  }
+}
+
+fn ask_both(edit plain: Model, person: Person, request: Request) {
+  reply = send(person.name, line_for(request))
+  expect reply.count("\n") == 1
+  expect reply.words().list().first_items(2).join(" ") == plain.answer(person, request)
+}
+
+// Eve signs in and subscribes whenever she connects, so that there's always something to compare.
+fn connect(edit plain: Model, person: Person) {
+  expect receive(person.name) == ""
+  if person is :eve {
+    ask_both(edit plain, person, :sign_in)
+    ask_both(edit plain, person, :subscribe(:first, :always))
+  }
+}
+
+fn reconnect(edit plain: Model, person: Person) {
+  close(person.name)
+  plain.disconnect(person)
+  connect(edit plain, person)
+}
+
+fn publish_to_both(plain: Model, passage: Sample) {
+  touched = plain.touched_by(passage)
+  expect publish(passage.text()) == "OK {touched.size} matched 0 undecided\n"
+  for person in Person.all {
+    notices = receive(person.name).split_text("\n.\n").map(notice => "{notice}\n.\n")
+    manuals = touched.filter(manual => manual.editor == person)
+    expect notices[manuals.size..] == ["\n.\n"]  // Nothing follows the last notice.
+    for at, manual in manuals { expect plain.notices_for(manual, passage).has(notices[at]) }
+  }
+}
+
+fn expect_to_agree(rounds: [Round]) {
+  with_default_allowance(() => {
+    var plain = Model()
+    expect send("author", "RULES\n") == plain.listing()
+    for person in Person.all { connect(edit plain, person) }
+    for round in rounds {
+      match round.event {
+        :request(person, request) => ask_both(edit plain, person, request)
+        :hang_up(person) => reconnect(edit plain, person)
+        :restart(stop) => {
+          match stop {
+            :killed => kill()
+            :unpowered => power_loss()
+            :terminated => send_sigterm()
+          }
+
+          start([])
+          close("author")
+          for person in Person.all { reconnect(edit plain, person) }
+        }
+      }
+
+      expect send("author", "RULES\n") == plain.listing()
+      publish_to_both(plain, round.passage)
+    }
+  })
+}
+
+test "the broker agrees with a plain model" (rounds: Rounds) { expect_to_agree(rounds) }
+
+fn draw_event(edit rng: random.Rng) -> Event {
+  person = Person.all[rng.below(Person.all.size)]
+  name = Label.all[rng.below(Label.all.size)]
+  match rng.below(30) {
+    0 => :restart(Stop.all[rng.below(Stop.all.size)])
+    1 => :hang_up(person)
+    2..=4 => :request(person, :sign_in)
+    5..=12 => :request(person, :put_rule(name, samples.draw(edit rng, 2)))
+    13..=16 => :request(person, :drop_rule(name))
+    17..=19 => :request(person, :unsubscribe(name))
+    else => :request(person, :subscribe(name, samples.draw(edit rng, 2)))
+  }
+}
+
+// Generated rounds restart so often that few subscriptions build up. These seldom do.
+test "the broker agrees with a plain model over a long, busy run" (seed: u32) {
+  var rng = random.new(seed)
+  expect_to_agree(List.filled_by(100, _ => Round {
+    event: draw_event(edit rng),
+    passage: samples.draw(edit rng, 2),
+  }))
 }

@@ -1,4 +1,5 @@
 // Generated conditions over four options, with a plain model of what each means.
+import random
 import ./formula { Machine }
 
 pub type Part = pump | tank | motor | heater
@@ -39,6 +40,23 @@ pub fn Sample.allows(self, machine: Machine) -> Bool {
     :either(left, right) => left.allows(machine) or right.allows(machine)
     :requires(left, right) => if left.allows(machine) { right.allows(machine) } else { true }
     :excludes(left, right) => if left.allows(machine) { not right.allows(machine) } else { true }
+  }
+}
+
+// Draws a sample that's nested at most `depth` deep.
+pub fn draw(edit rng: random.Rng, depth: Size) -> Sample {
+  if depth == 0 or rng.below(4) == 0 {
+    part = Part.all[rng.below(Part.all.size)]
+    return if rng.below(2) == 0 { :has(part) } else { :lacks(part) }
+  }
+
+  left = draw(edit rng, depth - 1)
+  right = draw(edit rng, depth - 1)
+  match rng.below(6) {
+    0 => :either(left, right)
+    1 => :requires(left, right)
+    2 => :excludes(left, right)
+    else => :both(left, right)
   }
 }
 
