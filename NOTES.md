@@ -1,7 +1,7 @@
 # Notes
 
 ## Open questions
-- **Must two long lists always be decided against each other?** A plain list is decided under the default allowance. But if a passage and a subscription each list 100 or more variants, share none, and it takes many rules to tell each pair apart, the match can need more, 13 times the default in the worst case that was measured. The editor then gets it as undecided. A larger default would change who is undecided for other conditions, so that's left to `--allowance`.
+- **How long a list of variants must the default allowance decide?** If a machine can be only one of many models, it can run out on fairly short ones, even if they share a variant: two lists of 50 with 50 models, of 30 with 100, of 20 with 200, and of 5 with 400. README.md has the table. The editor then gets the passage as undecided. A larger allowance goes further, but it lets each hard match take that much longer and changes who is undecided for other conditions, so that's left to `--allowance`.
 
 ## Rules that must always hold
 1. Every example machine satisfies the passage's condition, the subscription and all the option rules.

@@ -78,9 +78,22 @@ No condition is refused as too complex. Each is put in a normal form if that has
 - **Equivalent conditions** that both get a normal form reach the very same editors, and agree on who is undecided. If one is matched as it was written, they may differ in who gets `UNDECIDED`: where the allowance runs out for one, the other may give an example or nothing. They may also show different examples.
 - **Towards the quota of nodes,** a rule counts the nodes of its normal form, which is typically about one for each option. A rule that's matched as it was written counts one node each time that it names an option, `always` or `never`. Both kinds count alike towards the number of rules and their text.
 
-The default allowance decides a list that fills a line, even beside thousands of rules. It can run out if two lists of 100 or more variants share none, and it takes many rules to tell each pair apart.
-
 On four cores, publishing to 2,000 subscriptions takes about 0.3 s under 170 rules, 3 s under 5,000, and up to 50 s under the most complex rules that are allowed. Finding that a condition has no normal form takes about 25 ms, and is done again for each such rule at startup, so 2,500 of them take a minute to load.
+
+## The allowance
+How long a list of variants the default allowance decides depends on the rules, and **no length is safe under all rules**. Where it runs out, the editor gets the passage as undecided, so nobody is missed.
+
+It decides a list that fills a line, against one option, beside thousands of small rules such as `A requires B`. It goes much less far if a machine can be only one model for one market, by rules such as `model 0 excludes model 1 or model 2 or …`, since each model that the solver tries brings in most of those rules. These lengths are for two lists of variants such as `model 7 and market 3`, under just such rules, whether the lists share a variant or not.
+
+| Models | Markets | Decided in every draw, up to | Can run out at |
+|-|-|-|-|
+| 20 | 10 | 100 variants each | |
+| 50 | 10 | 12 | 50 |
+| 100 | 10 | 5 | 30 |
+| 200 | 4 | 2 | 20 |
+| 400 | 4 | 1 | 5 |
+
+Between the last two columns, it depends on the lists and on the order of the rules' names. In each row, a list of up to 280 variants, which about fills a line, is decided against a single variant. More rules can lower all of these lengths. With 200 models, one list of 100 variants is undecided by itself if a different rule bans each of them. These are results on drawn lists, which test/lists.py repeats, and not bounds for every list.
 
 ## How it works
 **syntax** reads a condition into a **formula**, and **diagram** puts that in a normal form, so that the solver doesn't see how it was worded. **encoding** turns the diagram, or the formula if there's no diagram, into **clauses** for the **solver**, and **matching** checks the solver's answer. **broker** matches a passage against each subscription in the **hub**, under the saved **rulebook**. **talk** and **protocol** handle the connections.
@@ -100,6 +113,6 @@ These are **proved** of matching one passage against one subscription, under the
 
 The rest is **only tested**:
 - Equivalent conditions that get a normal form get the very same one, so they also run out of allowance for the same editors.
-- The solver's answers pass the checks, it gives up only when its allowance is spent, and the default is enough for plain lists of variants.
+- The solver's answers pass the checks, it gives up only when its allowance is spent, and the default goes as far as "The allowance" says.
 - Reading conditions, writing notices, and using the current rules and subscriptions.
 - Delivery and its order, slow editors, sign-in, quotas, and that confirmed rules survive a crash.

@@ -1,48 +1,11 @@
 #!/usr/bin/env python3
 """Drives the built broker at the sizes that its quotas allow, and checks every notice."""
-import os
 import random
-import socket
-import subprocess
 import time
 
-PORT = int(os.environ["PORT"])
-TOKEN = "a-token-that-is-only-for-tests"
+from running import TOKEN, Client, start
+
 OPTIONS = 2_500
-
-
-class Client:
-    def __init__(self):
-        self.stream = socket.create_connection(("127.0.0.1", PORT), timeout=120).makefile("rwb")
-
-    def line(self):
-        return self.stream.readline().decode().removesuffix("\n")
-
-    def ask(self, request):
-        self.stream.write(f"{request}\n".encode())
-        self.stream.flush()
-        return self.line()
-
-    def expect(self, request, start="OK"):
-        reply = self.ask(request)
-        assert reply.startswith(start), (request[:80], reply)
-
-    def notice(self):
-        """Returns a notice's manual, its example and its text."""
-        heading, _, reason = self.line(), self.line(), self.line()
-        text = "".join(f"{line}\n" for line in iter(self.line, "."))
-        assert reason.startswith("EXAMPLE "), reason
-        return heading.split()[2], set(reason.removeprefix("EXAMPLE ").split(", ")), text
-
-
-def start():
-    server = subprocess.Popen(
-        [os.environ["PROGRAM"], "--listen", f"127.0.0.1:{PORT}"],
-        env={**os.environ, "ENGINEERS": f"eve:{TOKEN}"},
-        stdout=subprocess.PIPE,
-    )
-    assert server.stdout.readline().startswith(b"listening")
-    return server
 
 
 def timed(name, work):
