@@ -1,8 +1,9 @@
 // The connected clients, their subscriptions and their outboxes. None of it outlasts a connection.
-import shared_state { Queue, SharedState, Table, Tx, Visitor }
+import shared_state { SharedState, Table, Tx, Visitor }
 import tasks
 import ./condition { Condition }
 import ./notice { Notice }
+import ./outbox { Outbox }
 import ./protocol { Name }
 import ./refusal { Refusal }
 
@@ -24,8 +25,7 @@ pub data Tally { matched: Size = 0, undecided: Size = 0 }
 
 type Client {
   manuals: Map<Name, SubscriptionId> = Map(),
-  outbox: Queue<Notice> = Queue(),
-  backlog: Int = 0,  // The size of the notices in the outbox.
+  outbox: Outbox = Outbox(),
 
   // Once a client has missed a notice it gets no more, so what it did get has no gaps.
   is_behind: Bool = false,
@@ -46,7 +46,7 @@ fn Hub.visit_tables(edit self, edit visitor: Visitor) {
   @subscriptions.visit(edit visitor)
 }
 
-fn Client.visit_tables(edit self, edit visitor: Visitor) { @outbox.visit(edit visitor) }
+fn Client.visit_tables(edit self, edit visitor: Visitor) { @outbox.visit_tables(edit visitor) }
 
 fn Hub.new_id(edit self) -> Int {
   @last_id += 1
@@ -106,11 +106,13 @@ pub fn Hub.deliver(edit self, edit tx: Tx, deliveries: [Delivery]) -> Tally {
     edit client = @clients.at_to_edit(subscription.client)
 
     // The test is made once, so that no passage can put a client behind by itself.
-    if visited.add(subscription.client) and client.backlog > max_backlog { client.is_behind = true }
+    if visited.add(subscription.client) and client.outbox.backlog > max_backlog {
+      client.is_behind = true
+    }
+
     if client.is_behind { continue }
 
-    client.outbox.push_back(delivery.notice)
-    client.backlog += delivery.notice.size()
+    client.outbox.push(delivery.notice)
     tx.wake_all(news_for(subscription.client))
     match delivery.notice.reason {
       :example(_) => tally.matched += 1
@@ -124,11 +126,7 @@ pub fn Hub.deliver(edit self, edit tx: Tx, deliveries: [Delivery]) -> Tally {
 pub fn Hub.has_news(self, client: ClientId) -> Bool { not @clients.at(client).outbox.is_empty() }
 
 pub fn Hub.take_notices(edit self, client: ClientId) -> List<Notice> {
-  var notices = List<Notice>()
-  edit row = @clients.at_to_edit(client)
-  while row.outbox.pop_front() is some(notice) { notices.push(notice) }
-  row.backlog = 0
-  notices
+  @clients.at_to_edit(client).outbox.take_all()
 }
 
 // Returns whether a client fell behind, and has taken the last notice that it will get.
