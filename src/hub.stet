@@ -36,6 +36,33 @@ pub type Hub {
   subscriptions: Table<SubscriptionId, Subscription> = Table(),
   last_id: Int = 0,
 }
+  // The subscriptions are just those that the connected clients list under their manuals.
+  claim every id: SubscriptionId {
+    if @subscriptions.get(id) is some(subscription) {
+      subscription.id == id
+        and Int(id) <= @last_id
+        and @clients.get(subscription.client) is some(owner)
+        and owner.manuals.get(subscription.manual) == id
+    }
+  }
+  claim every client: ClientId {
+    if @clients.get(client) is some(owner) {
+      Int(client) <= @last_id and every manual, id in owner.manuals {
+        @subscriptions.get(id) is some(subscription)
+          and subscription.client == client
+          and subscription.manual == manual
+      }
+    }
+  }
+
+  // A subscription ends only if its editor unsubscribes or leaves, and it never changes.
+  claim every pub method except [unsubscribe, leave] {
+    every id: SubscriptionId {
+      if (old self).subscriptions.has(id) {
+        identical(@subscriptions.get(id), (old self).subscriptions.get(id))
+      }
+    }
+  }
 
 pub shared port Shared = SharedState<Hub>
 
@@ -60,13 +87,40 @@ pub fn Hub.join(edit self) -> ClientId {
 }
 
 pub fn Hub.leave(edit self, client: ClientId) {
-  for id in @clients.at(client).manuals.values() { @subscriptions.remove(id) }
+  // It ends all of this client's subscriptions, and nobody else's.
+  claim every id: SubscriptionId {
+    if (old self).subscriptions.get(id) is some(had) and had.client != client {
+      identical(@subscriptions.get(id), some(had))
+    } else {
+      not @subscriptions.has(id)
+    }
+  }
+
+  ended = @clients.at(client).manuals.values()
+  for at, ending in ended {
+    invariant every id: SubscriptionId {
+      identical(
+        @subscriptions.get(id),
+        if ended[..at].has(id) { none } else { (old self).subscriptions.get(id) },
+      )
+    }
+
+    @subscriptions.remove(ending)
+  }
+
   @clients.remove(client)
 }
 
 // ## Subscriptions
 
 pub fn Hub.subscribe(edit self, client: ClientId, manual: Name, condition: Condition) {
+  claim if succeeds {
+    @subscriptions.get(SubscriptionId(@last_id)) is some(added)
+      and added.client == client
+      and added.manual == manual
+      and identical(added.condition, condition)
+  }
+
   id = SubscriptionId(@new_id())
   edit manuals = @clients.at_to_edit(client).manuals
   if manuals.has(manual) { fail Refusal(:exists, "you already subscribe for {manual}") }
@@ -83,6 +137,16 @@ pub fn Hub.subscribe(edit self, client: ClientId, manual: Name, condition: Condi
 }
 
 pub fn Hub.unsubscribe(edit self, client: ClientId, manual: Name) {
+  // It ends this client's subscription for the manual, and no other.
+  claim every id: SubscriptionId {
+    if (old self).subscriptions.get(id) is some(had)
+        and (had.client != client or had.manual != manual) {
+      identical(@subscriptions.get(id), some(had))
+    } else {
+      not @subscriptions.has(id)
+    }
+  }
+
   id = @clients.at_to_edit(client).manuals.swap_remove(manual)
     else fail Refusal(:missing, "you don't subscribe for {manual}")
   @subscriptions.remove(id)
@@ -90,7 +154,22 @@ pub fn Hub.unsubscribe(edit self, client: ClientId, manual: Name) {
 
 // Lists them from the oldest to the newest.
 pub fn Hub.all_subscriptions(self) -> List<Subscription> {
-  @subscriptions.keys().sorted().map(id => @subscriptions.at(id))
+  claim every id: SubscriptionId {
+    if @subscriptions.get(id) is some(subscription) {
+      any listed in result { identical(listed, subscription) }
+    }
+  }
+
+  claim every listed in result { identical(@subscriptions.get(listed.id), some(listed)) }
+
+  ids = @subscriptions.keys().sorted()
+  prove every id: SubscriptionId {
+    if @subscriptions.has(id) { ids.has(id) }
+  }
+
+  subscriptions: List<Subscription> = ids.map(id => @subscriptions.at(id))
+  prove every at, id in ids { identical(@subscriptions.get(id), some(subscriptions[at])) }
+  subscriptions
 }
 
 // ## Outboxes
