@@ -64,6 +64,20 @@ pub type Hub {
     }
   }
 
+  // Nor is a client lost, or a notice that's waiting for one.
+  claim every pub method except [deliver, take_notices, leave] {
+    every client: ClientId { @keeps(client, old self) }
+  }
+
+// A client that was connected earlier still is, and is no more or less up to date.
+spec fn Hub.keeps(self, client: ClientId, earlier: Hub) -> Bool {
+  if earlier.clients.get(client) is some(before) {
+    @clients.get(client) is some(after)
+      and identical(after.outbox, before.outbox)
+      and after.is_behind == before.is_behind
+  }
+}
+
 pub shared port Shared = SharedState<Hub>
 
 pub fn new() -> SharedState<Hub> { shared_state.new(Hub {}, Hub.visit_tables) }
@@ -95,6 +109,8 @@ pub fn Hub.leave(edit self, client: ClientId) {
       not @subscriptions.has(id)
     }
   }
+
+  claim every other: ClientId { other == client or @keeps(other, old self) }
 
   ended = @clients.at(client).manuals.values()
   for at, ending in ended {
@@ -177,10 +193,39 @@ pub fn Hub.all_subscriptions(self) -> List<Subscription> {
 // This is woken when a client has something new to be sent.
 pub fn news_for(client: ClientId) -> tasks.Notify { outbox_filled.derive(Int(client)) }
 
+// The notices of the deliveries that are for one of a client's subscriptions, in the same order.
+spec fn Hub.notices_for(self, client: ClientId, deliveries: [Delivery]) -> [Notice] {
+  deliveries
+    .filter(delivery => @subscriptions.get(delivery.to)?.client == client)
+    .map(delivery => delivery.notice)
+}
+
+spec fn Hub.has_delivered(self, client: ClientId, deliveries: [Delivery], earlier: Hub) -> Bool {
+  before = earlier.clients.get(client) else return true
+  after = @clients.get(client) else return false
+  due = earlier.notices_for(client, deliveries)
+  after.is_behind == (before.is_behind or (due.size > 0 and before.outbox.backlog > max_backlog))
+    and if after.is_behind or due.is_empty() {
+      identical(after.outbox, before.outbox)
+    } else {
+      identical(after.outbox.notices, before.outbox.notices + due)
+    }
+}
+
 // Skips a delivery whose subscription ended while the solver was working.
 pub fn Hub.deliver(edit self, edit tx: Tx, deliveries: [Delivery]) -> Tally {
+  // Each client gets all of its own notices and no others, after those that were waiting. The only
+  // exception is one that already had too many waiting, which gets none and is marked as behind.
+  claim every client: ClientId { @has_delivered(client, deliveries, old self) }
+
   var tally = Tally {}, visited = Set<ClientId>()
-  for delivery in deliveries {
+  for at, delivery in deliveries {
+    invariant identical(@subscriptions, old @subscriptions)
+    invariant every client: ClientId { @has_delivered(client, deliveries[..at], old self) }
+    invariant every client: ClientId {
+      visited.has(client) == ((old self).notices_for(client, deliveries[..at]).size > 0)
+    }
+
     subscription = @subscriptions.get(delivery.to) else continue
     edit client = @clients.at_to_edit(subscription.client)
 
@@ -202,9 +247,18 @@ pub fn Hub.deliver(edit self, edit tx: Tx, deliveries: [Delivery]) -> Tally {
   tally
 }
 
-pub fn Hub.has_news(self, client: ClientId) -> Bool { not @clients.at(client).outbox.is_empty() }
+pub fn Hub.has_news(self, client: ClientId) -> Bool {
+  claim result == (@clients.at(client).outbox.notices.size > 0)
+
+  not @clients.at(client).outbox.is_empty()
+}
 
 pub fn Hub.take_notices(edit self, client: ClientId) -> List<Notice> {
+  claim identical(result, (old self).clients.at(client).outbox.notices)
+  claim @clients.at(client).outbox.notices.is_empty()
+  claim @clients.at(client).is_behind == (old self).clients.at(client).is_behind
+  claim every other: ClientId { other == client or @keeps(other, old self) }
+
   @clients.at_to_edit(client).outbox.take_all()
 }
 
