@@ -77,8 +77,7 @@ fn delivery_for(
     buildable, passage.condition, subscription.condition, allowance,
   ) returns found {
     match found {
-      :example(machine) =>
-        result is some(delivery) and delivery.notice.reason == notice.example(machine)
+      :example(machine) => result is some(delivery) and delivery.notice.reason.shows(machine)
       :undecided => result is some(delivery) and delivery.notice.reason is :undecided
       :impossible => result is none
     }

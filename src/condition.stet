@@ -12,6 +12,7 @@ pub type Forms {
   pub readonly formula: Formula,
   pub readonly diagram: Frozen<Diagram>?,  // Its normal form, unless that's too complex to build.
 }
+  claim not @text.has('\n')
   claim every machine: Machine {
     if @diagram is some(normal_form) { normal_form.holds(machine) == @formula.holds(machine) }
   }

@@ -9,18 +9,93 @@ pub data Passage { name: Name, condition: Condition, text: Text }
 // Why an editor gets a passage. An example's options are in alphabetical order, between commas.
 pub type Reason = example(options: Text) | undecided
 
-pub fn example(machine: Machine) -> Reason { :example(machine.keys().sorted().join(", ")) }
+// An editor who splits this at its commas, and drops the space before each part, gets the machine's
+// options and no others.
+pub spec fn lists_options(text: [u8], machine: Machine) -> Bool {
+  listed = if text.is_empty() { [] } else { text.parts(',') }
+  (every option in machine { listed.has(" " + option) })
+    and (every part in listed {
+      any option in machine { part == " " + option }
+    })
+}
+
+pub spec fn Reason.shows(self, machine: Machine) -> Bool {
+  self is :example(options)
+    and not options.has('\n')
+    and lists_options(if options.is_empty() { "" } else { " " + options }, machine)
+}
+
+pub fn example(machine: Machine) -> Reason {
+  require machine.all(option => can_be_listed(option))
+  claim result.shows(machine)
+
+  options = machine.keys().sorted()
+  proof joined_options_split(options)
+  :example(options.join(", "))
+}
+
+fn can_be_listed(option: Str) -> Bool {
+  not (option.is_empty() or option.has(',') or option.has('\n'))
+}
+
+proof fn joined_options_split(options: [[u8]]) {
+  require every option in options {
+    not (option.is_empty() or option.has(',') or option.has('\n'))
+  }
+
+  claim not options.join(", ").has('\n')
+  claim options.join(", ").is_empty() == options.is_empty()
+  claim if options.size > 0 {
+    (" " + options.join(", ")).parts(',') == options.map(option => " " + option)
+  }
+
+  decreases options.size
+
+  if options.size == 1 { parts_one(" " + options[0], ',') }
+  if options.size > 1 {
+    earlier = options[..options.size - 1]
+    joined_options_split(earlier)
+    parts_join(" " + earlier.join(", "), ',', " " + options[options.size - 1])
+  }
+}
 
 pub data Notice { manual: Name, passage: Frozen<Passage>, reason: Reason }
 
 pub fn Notice.text(self) -> Text {
+  // The third line says why the editor gets the passage, whatever the names and the text are.
+  claim every machine: Machine {
+    if @reason.shows(machine) {
+      result.parts('\n').get(2) is some(line)
+        and line.starts_with("EXAMPLE")
+        and lists_options(line["EXAMPLE".size..], machine)
+    }
+  }
+
+  claim if @reason is :undecided { result.parts('\n').get(2) == "UNDECIDED" }
+
   reason: Text = match @reason {
     :example("") => "EXAMPLE"
     :example(options) => "EXAMPLE {options}"
     :undecided => "UNDECIDED"
   }
 
+  proof third_line(
+    "CHANGE {@passage.name} {@manual}",
+    "IF {@passage.condition.text}",
+    reason,
+    "{@passage.text}.\n",
+  )
   "CHANGE {@passage.name} {@manual}\nIF {@passage.condition.text}\n{reason}\n{@passage.text}.\n"
+}
+
+proof fn third_line(first: [u8], second: [u8], third: [u8], rest: [u8]) {
+  claim if not (first.has('\n') or second.has('\n') or third.has('\n')) {
+    (first + "\n" + second + "\n" + third + "\n" + rest).parts('\n').get(2) == third
+  }
+
+  parts_join(first, '\n', second + "\n" + third + "\n" + rest)
+  parts_join(second, '\n', third + "\n" + rest)
+  parts_join(third, '\n', rest)
 }
 
 // About how many bytes `text` returns.
