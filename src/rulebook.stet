@@ -5,6 +5,7 @@ import server/saved_state
 import server/store
 import ./access { Engineer }
 import ./condition { Condition }
+import ./formula { Machine }
 import ./matching { Variants, Verdict }
 import ./protocol { Name }
 import ./refusal { Refusal }
@@ -28,8 +29,31 @@ pub type Rulebook {
 pub Rulebook is store.Tables
 
 pub Rulebook is saved_state.Stored {
-  fn rules(_before: Rulebook, after: Rulebook, edit tx: saved_state.Tx) {
+  fn rules(before: Rulebook, after: Rulebook, edit tx: saved_state.Tx) {
     tx.guard_rule("every saved rule is in force", after.parsed.size() == after.saved.size())
+
+    saved_as_in_force = after.saved.all_changes(before.saved, (name, _, _) => after.agrees_on(name))
+    in_force_as_saved =
+      after.parsed.all_changes(before.parsed, (name, _, _) => after.agrees_on(name))
+    tx.guard_rule("a rule is in force as it's saved", saved_as_in_force and in_force_as_saved)
+
+    // A publish relies on this to see that the rules have changed.
+    is_unchanged = after.saved.all_changes(before.saved, (_, was, now) => was == now)
+    is_counted =
+      after.revision > before.revision or (after.revision == before.revision and is_unchanged)
+    kept_is_counted = tx.keeps_rule("every change raises the revision", is_counted)
+    proved require kept_is_counted
+  }
+}
+
+fn Rulebook.agrees_on(self, name: Name) -> Bool {
+  @parsed.get(name)?.text == @saved.get(name)?.text
+}
+
+// Whether a machine can be built, which it can if it satisfies every rule.
+pub spec fn Rulebook.allows(self, machine: Machine) -> Bool {
+  every name: Name {
+    if @parsed.row(name) is some(rule) { rule.formula.holds(machine) }
   }
 }
 
@@ -49,12 +73,23 @@ pub fn load() {
 // Lists the rules in order of their names.
 pub fn Rulebook.entries(self) -> List<(Name, Condition)> { @parsed.all().to_list() }
 
-pub fn Rulebook.conditions(self) -> List<Condition> { @parsed.all().values() }
+pub fn Rulebook.conditions(self) -> List<Condition> {
+  claim every machine: Machine { matching.meets_all(result, machine) == @allows(machine) }
+
+  @parsed.all().values()
+}
 
 // Adds a rule or replaces it, and returns whether a machine can still be built.
 pub fn Rulebook.put(edit self, name: Name, rule: Condition, allowance: Size) -> Verdict {
   // No rule is accepted that's known to stop every passage from reaching anyone.
   claim if succeeds { result is not :impossible }
+
+  // The rule is saved and in force, and no other is touched.
+  claim if succeeds {
+    identical(@parsed.row(name), some(rule)) and @saved.row(name)?.text == rule.text
+  }
+
+  claim @parsed.differs_only_at(old @parsed, name) and @saved.differs_only_at(old @saved, name)
 
   @saved.put(name, SavedRule { text: rule.text })
   @parsed.put(name, rule)
@@ -82,6 +117,9 @@ fn check_quotas(conditions: [Condition]) {
 }
 
 pub fn Rulebook.remove(edit self, name: Name) {
+  claim if succeeds { @parsed.row(name) is none and @saved.row(name) is none }
+  claim @parsed.differs_only_at(old @parsed, name) and @saved.differs_only_at(old @saved, name)
+
   if not @saved.has(name) { fail Refusal(:missing, "there's no rule named {name}") }
   @saved.remove(name)
   @parsed.remove(name)
