@@ -3,14 +3,15 @@ import cores
 import shared_state
 import tasks
 import server/config
+import server/saved_state
 import ./condition { Condition }
 import ./formula { Machine }
-import ./hub { ClientId, Delivery, Shared, Subscription, Tally }
+import ./hub { ClientId, Delivery, Hub, Shared, Subscription, Tally }
 import ./matching { Variants, Verdict }
 import ./notice { Notice, Passage, Reason }
 import ./protocol { Name }
 import ./refusal { Refusal }
-import ./rulebook { database }
+import ./rulebook { Rulebook, database }
 
 // Returns whether any buildable machine meets the condition. The subscription stands either way,
 // since the rules may change.
@@ -29,27 +30,143 @@ pub fn subscribe(client: ClientId, manual: Name, condition: Condition, allowance
 
 // Sends a passage to each subscription that it could touch. If it fails, nobody gets the passage.
 pub fn publish(passage: Frozen<Passage>, allowance: Size) -> Tally {
+  // The deliveries are right for every subscription that the hub listed, under rules that have the
+  // latest revision.
+  claim before Hub.deliver(_, _, deliveries) {
+    last Hub.all_subscriptions returned subscriptions
+      and last buildable_variants returned (revision, buildable)
+      and last saved_state.Database<Rulebook>.state returned latest
+      and latest.revision == revision
+      and misses_nobody(deliveries, passage, subscriptions, buildable)
+      and misleads_nobody(deliveries, passage, subscriptions, buildable)
+  }
+
+  // That revision is read again once the matching is over.
+  claim after deliveries_for returned _ { saved_state.Database<Rulebook>.state called }
+
+  claim succeeds == Hub.deliver called
+
   check_memory()
   subscriptions = shared_state.read(Shared, hub => hub.all_subscriptions())
   loop {
     (revision, buildable) = buildable_variants()
-    outcomes = tasks.map(subscriptions, max_tasks: cores.count(), subscription => {
-      compute(() => delivery_for(subscription, passage, buildable, allowance))
-    })
+    deliveries = deliveries_for(subscriptions, passage, buildable, allowance)
 
     // If the rules have changed meanwhile, an example may break one, or an editor be left out.
     // Nothing may wait between this test and the delivery.
     if database.state().revision != revision { continue }
-    deliveries = outcomes.filter_map(delivery => delivery)
     return shared_state.change(Shared, (hub, tx) => hub.deliver(edit tx, deliveries))
+  }
+}
+
+// The machine can be built, is in the manual, and could include the passage.
+spec fn fits(
+  machine: Machine,
+  passage: Passage,
+  subscription: Subscription,
+  buildable: Variants,
+) -> Bool {
+  matching.meets_all(buildable.conditions, machine)
+    and subscription.condition.formula.holds(machine)
+    and passage.condition.formula.holds(machine)
+}
+
+spec fn is_addressed(
+  delivery: Delivery,
+  passage: Frozen<Passage>,
+  subscription: Subscription,
+) -> Bool {
+  delivery.to == subscription.id
+    and delivery.notice.manual == subscription.manual
+    and identical(delivery.notice.passage, passage)
+}
+
+spec fn is_touched(passage: Passage, subscription: Subscription, buildable: Variants) -> Bool {
+  any machine: Machine { fits(machine, passage, subscription, buildable) }
+}
+
+spec fn is_justified(
+  reason: Reason,
+  passage: Passage,
+  subscription: Subscription,
+  buildable: Variants,
+) -> Bool {
+  reason is :undecided or any machine: Machine {
+    reason.shows(machine) and fits(machine, passage, subscription, buildable)
+  }
+}
+
+spec fn misses_nobody(
+  deliveries: [Delivery],
+  passage: Frozen<Passage>,
+  subscriptions: [Subscription],
+  buildable: Variants,
+) -> Bool {
+  every subscription in subscriptions {
+    if is_touched(passage, subscription, buildable) {
+      any delivery in deliveries { is_addressed(delivery, passage, subscription) }
+    }
+  }
+}
+
+spec fn misleads_nobody(
+  deliveries: [Delivery],
+  passage: Frozen<Passage>,
+  subscriptions: [Subscription],
+  buildable: Variants,
+) -> Bool {
+  every delivery in deliveries {
+    any subscription in subscriptions {
+      is_addressed(delivery, passage, subscription)
+        and is_justified(delivery.notice.reason, passage, subscription, buildable)
+    }
   }
 }
 
 // Returns the rules' revision, and the machines that they allow.
 fn buildable_variants() -> (Int, Frozen<Variants>) {
+  claim if succeeds {
+    any saved_state.Database<Rulebook>.state returned rules {
+      result.0 == rules.revision and every machine: Machine {
+        matching.meets_all(result.1.conditions, machine) == rules.allows(machine)
+      }
+    }
+  }
+
   rules = database.state()
   conditions = rules.conditions()
-  (rules.revision, compute(() => Frozen.of(Variants.of(conditions))))
+  buildable = compute(() => Frozen.of(Variants.of(conditions)))
+  prove buildable.conditions == conditions
+  prove every machine: Machine {
+    matching.meets_all(buildable.conditions, machine) == rules.allows(machine)
+  }
+
+  (rules.revision, buildable)
+}
+
+fn deliveries_for(
+  subscriptions: [Subscription],
+  passage: Frozen<Passage>,
+  buildable: Frozen<Variants>,
+  allowance: Size,
+) -> List<Delivery> {
+  claim if succeeds { misses_nobody(result, passage, subscriptions, buildable) }
+  claim if succeeds { misleads_nobody(result, passage, subscriptions, buildable) }
+
+  outcomes = tasks.map(subscriptions, max_tasks: cores.count(), subscription => {
+    compute(() => delivery_for(subscription, passage, buildable, allowance))
+  })
+
+  prove every at, subscription in subscriptions {
+    if outcomes[at] is some(delivery) {
+      is_addressed(delivery, passage, subscription)
+        and is_justified(delivery.notice.reason, passage, subscription, buildable)
+    } else {
+      not is_touched(passage, subscription, buildable)
+    }
+  }
+
+  outcomes.filter_map(delivery => delivery)
 }
 
 fn delivery_for(
@@ -59,16 +176,11 @@ fn delivery_for(
   allowance: Size,
 ) -> Delivery? {
   // An editor gets a delivery whenever a buildable machine meets both conditions.
-  claim every machine: Machine {
-    if matching.meets_all(buildable.conditions, machine)
-        and passage.condition.formula.holds(machine)
-        and subscription.condition.formula.holds(machine) {
-      result is not none
-    }
-  }
+  claim if is_touched(passage, subscription, buildable) { result is not none }
 
   claim if result is some(delivery) {
-    delivery.to == subscription.id and identical(delivery.notice.passage, passage)
+    is_addressed(delivery, passage, subscription)
+      and is_justified(delivery.notice.reason, passage, subscription, buildable)
   }
 
   // It's marked as undecided just when the solver gave up, and otherwise shows the solver's
