@@ -18,6 +18,10 @@ pub fn read_tokens() -> config.Tokens {
 }
 
 pub fn sign_in(socket: net.Conn, token: Str, tokens: config.Tokens) -> Engineer fails Refusal {
+  claim if succeeds {
+    any auth_throttle.verify_token_text(_, sent, _) returned :valid(_) { sent == token }
+  }
+
   match auth_throttle.verify_token_text(socket, token, tokens) {
     :valid(name) => Engineer { name }
     :invalid => fail Refusal(:token, "that isn't an engineer's token")

@@ -9,9 +9,16 @@ import tasks
 import server/listener
 import server/saved_state
 import ./access
+import ./broker
 import ./hub
 import ./rulebook { database }
 import ./talk
+
+// Once the rules are loaded, they change only through the function that takes an Engineer.
+claim never uses saved_state.Database.change except [rulebook.change, rulebook.load]
+
+// Notices are queued only by a publish, which has the claims about who gets them.
+claim never uses hub.Hub.deliver except [broker.publish]
 
 type Allowance = Int where 0 <= it <= 100_000_000
 

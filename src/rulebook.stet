@@ -131,6 +131,8 @@ pub fn change<T: Copy + Owned>(
   engineer: Engineer,
   make_edit: pure fn(edit Rulebook) -> T fails Refusal uses nothing,
 ) -> T fails Refusal {
+  claim if succeeds { saved_state.Database.change returned _ }
+
   database.change(
     rules.no_caller(),
     (rulebook, _) => make_edit(edit rulebook),
