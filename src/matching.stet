@@ -1,6 +1,7 @@
 // Decides whether a buildable machine meets some conditions.
 import ./clauses
 import ./condition { Condition }
+import ./diagram
 import ./encoding { Encoding }
 import ./formula { Machine }
 import ./solver
@@ -109,4 +110,37 @@ pub proof fn equivalent_conditions_agree(
       verdict is not :impossible
     }
   }
+}
+
+// If both have a normal form, even the example is the same, and so is whether the solver gives up.
+pub proof fn wording_is_ignored(
+  buildable: Variants,
+  passage: Condition,
+  reworded_passage: Condition,
+  subscription: Condition,
+  reworded_subscription: Condition,
+  allowance: Size,
+) {
+  require is_rewording(passage, reworded_passage), is_rewording(subscription, reworded_subscription)
+  claim if judge(buildable, passage, subscription, allowance) returns verdict {
+    if judge(buildable, reworded_passage, reworded_subscription, allowance) returns other {
+      identical(verdict, other)
+    }
+  }
+
+  if passage.diagram is some(one) and reworded_passage.diagram is some(other) {
+    diagram.equivalent_diagrams_are_identical(one, other)
+  }
+
+  if subscription.diagram is some(one) and reworded_subscription.diagram is some(other) {
+    diagram.equivalent_diagrams_are_identical(one, other)
+  }
+}
+
+// They're the same condition, or are equivalent and both have a normal form.
+pub spec fn is_rewording(one: Condition, other: Condition) -> Bool {
+  identical(one, other)
+    or (one.diagram is not none
+      and other.diagram is not none
+      and every machine: Machine { one.formula.holds(machine) == other.formula.holds(machine) })
 }
