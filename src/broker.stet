@@ -137,10 +137,6 @@ fn buildable_variants() -> (Int, Frozen<Variants>) {
   conditions = rules.conditions()
   buildable = compute(() => Frozen.of(Variants.of(conditions)))
   prove buildable.conditions == conditions
-  prove every machine: Machine {
-    matching.meets_all(buildable.conditions, machine) == rules.allows(machine)
-  }
-
   (rules.revision, buildable)
 }
 

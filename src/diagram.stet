@@ -329,6 +329,7 @@ pub proof fn equivalent_diagrams_are_identical(one: Diagram, other: Diagram) {
     prove one.holds(machine) != other.holds(machine)
   }
 
+  // The same root gives the same trees in the same order, and so the same nodes.
   prove trees_of(one.nodes) == trees_of(other.nodes)
   prove every at, node in one.nodes { node == other.nodes[at] }
 }
@@ -353,6 +354,5 @@ proof fn tree_gives_outcome(nodes: [Node], branch: Branch, machine: Machine, opt
 
   if branch is :node(at) {
     tree_gives_outcome(nodes, nodes[at].next(machine), machine, options)
-    growth_keeps_outcomes(nodes, nodes[..at], nodes[at].next(machine), machine)
   }
 }

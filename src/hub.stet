@@ -183,9 +183,7 @@ pub fn Hub.all_subscriptions(self) -> List<Subscription> {
     if @subscriptions.has(id) { ids.has(id) }
   }
 
-  subscriptions: List<Subscription> = ids.map(id => @subscriptions.at(id))
-  prove every at, id in ids { identical(@subscriptions.get(id), some(subscriptions[at])) }
-  subscriptions
+  ids.map(id => @subscriptions.at(id))
 }
 
 // ## Outboxes

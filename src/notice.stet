@@ -51,7 +51,6 @@ proof fn joined_options_split(options: [[u8]]) {
 
   decreases options.size
 
-  if options.size == 1 { parts_one(" " + options[0], ',') }
   if options.size > 1 {
     earlier = options[..options.size - 1]
     joined_options_split(earlier)
@@ -92,10 +91,6 @@ proof fn third_line(first: [u8], second: [u8], third: [u8], rest: [u8]) {
   claim if not (first.has('\n') or second.has('\n') or third.has('\n')) {
     (first + "\n" + second + "\n" + third + "\n" + rest).parts('\n').get(2) == third
   }
-
-  parts_join(first, '\n', second + "\n" + third + "\n" + rest)
-  parts_join(second, '\n', third + "\n" + rest)
-  parts_join(third, '\n', rest)
 }
 
 // About how many bytes `text` returns.

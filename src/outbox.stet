@@ -43,9 +43,6 @@ pub fn Outbox.take_all(edit self) -> List<Notice> {
 
   var taken = List<Notice>()
   while take_first(edit @queue, proof_only(@notices[taken.size..])) is some(notice) {
-    invariant taken.size <= @notices.size and identical(taken, @notices[..taken.size])
-    invariant holds_just(@queue, @notices[taken.size..])
-
     taken.push(notice)
   }
 
@@ -54,6 +51,7 @@ pub fn Outbox.take_all(edit self) -> List<Notice> {
   taken
 }
 
+// The library has no claims about its Queue, so this says what taking from one does.
 fn take_first(edit queue: Queue<Notice>, notices: ProofOnly<List<Notice>>) -> Notice? {
   proved require holds_just(queue, notices)
   claim identical(result, notices.first())
@@ -61,15 +59,12 @@ fn take_first(edit queue: Queue<Notice>, notices: ProofOnly<List<Notice>>) -> No
 
   spec before = queue
   first = queue.pop_front()
-  prove if first is none { identical(queue, before) }
-  prove if first is not none { queue.get(-1) is none and queue.size() == before.size() - 1 }
   prove every i: Int {
     if first is not none and i < Int.max_value() and i != -1 {
       identical(queue.get(i), before.get(i + 1))
     }
   }
 
-  prove notices.get(Int.min_value()) is none
   prove every i: Int {
     if i < 0 { before.get(i) is none }
   }

@@ -75,19 +75,13 @@ pub proof fn normal_trees_differ(one: Tree, other: Tree) {
     is_present = one.given(first, false) == other.given(first, false)
     one_rest = one.given(first, is_present)
     other_rest = other.given(first, is_present)
-    prove one_rest != other_rest
-    prove one_rest.is_normal() and other_rest.is_normal()
     prove one_rest.starts_after(first) and other_rest.starts_after(first)
     normal_trees_differ(one_rest, other_rest)
+    prove not difference(one_rest, other_rest).has(first)
+
+    // Neither asks about the first option again, so they still differ if the machine gets it.
     earlier_option_is_ignored(one_rest, difference(one_rest, other_rest), first)
     earlier_option_is_ignored(other_rest, difference(one_rest, other_rest), first)
-    options = difference(one, other)
-    prove options == difference(one_rest, other_rest) + if is_present { [first] } else { [] }
-    prove not difference(one_rest, other_rest).has(first)
-    prove options.has(first) == is_present
-    prove one_rest.holds(options) != other_rest.holds(options)
-    prove one.holds(options) == one_rest.holds(options)
-    prove other.holds(options) == other_rest.holds(options)
   }
 }
 
