@@ -329,6 +329,19 @@ test "whatever fails, a confirmed rule is kept, and the rules that are listed ar
   })
 }
 
+test "whatever fails, a rule whose drop was confirmed doesn't come back" {
+  with_server(() => {
+    add_rule("power", "tank excludes battery")
+    reply = simulate(() => send("engineer", "DROP power\n"))
+
+    subscribe("ann", "battery")
+    is_dropped = publish("tank") == "OK 1 matched 0 undecided\n"
+    expect send("author", "RULES\n")
+      == if is_dropped { "OK 0\n" } else { "OK 1\npower tank excludes battery\n" }
+    if reply == "OK\n" { expect is_dropped }
+  })
+}
+
 // ## Lists of variants
 
 fn with_default_allowance(scenario: fn()) {
