@@ -83,6 +83,19 @@ pub shared port Shared = SharedState<Hub>
 pub fn new() -> SharedState<Hub> { shared_state.new(Hub {}, Hub.visit_tables) }
 
 fn Hub.visit_tables(edit self, edit visitor: Visitor) {
+  // The library calls this between changes, and it loses nothing either.
+  claim every id: SubscriptionId {
+    identical(@subscriptions.get(id), (old self).subscriptions.get(id))
+  }
+
+  claim every client: ClientId {
+    if (old self).clients.get(client) is some(before) {
+      @clients.get(client) is some(after)
+        and identical(after.outbox.notices, before.outbox.notices)
+        and after.is_behind == before.is_behind
+    }
+  }
+
   @clients.visit_with_rows(edit visitor, Client.visit_tables)
   @subscriptions.visit(edit visitor)
 }
