@@ -96,23 +96,43 @@ It decides a list that fills a line, against one option, beside thousands of sma
 Between the last two columns, it depends on the lists and on the order of the rules' names. In each row, a list of up to 280 variants, which about fills a line, is decided against a single variant. More rules can lower all of these lengths. With 200 models, one list of 100 variants is undecided by itself if a different rule bans each of them. These are results on drawn lists, which test/lists.py repeats, and not bounds for every list.
 
 ## How it works
-**syntax** reads a condition into a **formula**, and **diagram** puts that in a normal form, so that the solver doesn't see how it was worded. **encoding** turns the diagram, or the formula if there's no diagram, into **clauses** for the **solver**, and **matching** checks the solver's answer. **broker** matches a passage against each subscription in the **hub**, under the saved **rulebook**. **talk** and **protocol** handle the connections.
+**syntax** reads a condition into a **formula**, and **diagram** puts that in a normal form, so that the solver doesn't see how it was worded. **encoding** turns the diagram, or the formula if there's no diagram, into **clauses** for the **solver**, and **matching** checks the solver's answer. **broker** matches a passage against each subscription in the **hub**, under the saved **rulebook**, and the hub puts each **notice** in its editor's **outbox**. **talk** and **protocol** handle the connections. **tree** is only for proofs.
 
 ## What's proved, checked and tested
+The proofs are about calls that return, and assume that the store and some other library code work as their authors say.
+
+### Checked as it runs
 The solver's search isn't proved. Instead its answer is **checked on every match**, and if a check ever failed, the publisher's connection would end and nobody would get the passage.
 - An example is tried on the passage's condition, the subscription and every rule.
 - "No such machine" has to come with an argument, which is followed step by step.
+- No option in an example is empty, or has a comma or a newline.
 
-It's **proved** that once a condition's syntax has been read, the condition isn't refused for its size or shape. A full quota can still refuse a rule or a subscription.
+Each change to the rules is checked too: a rule is in force with just the text that's saved for it.
 
-These are **proved** of matching one passage against one subscription, under the rules that it's given:
-- Because of the first check, an example machine satisfies both conditions and all those rules.
-- The passage is never ruled out if a buildable machine meets both conditions. That covers the normal form, the clauses for conditions with and without one, and the second check.
-- Of two equivalent conditions, one is never ruled out where the other gets an example.
-- If the solver gives up, the passage is addressed to that subscription and marked as undecided.
+### Proved
+Of conditions, once their syntax has been read:
+- None is refused for its size or shape. A full quota can still refuse a rule or a subscription.
+- Equivalent conditions that both get a normal form get the very same one. Under the same rules, a match then has the same verdict for either wording, down to the example and whether it's undecided. That holds for passages and for subscriptions.
+- Of two equivalent passages, one is never ruled out where the other gets an example, even without a normal form.
 
-The rest is **only tested**:
-- Equivalent conditions that get a normal form get the very same one, so they also run out of allowance for the same editors.
+Of a publish, for all the subscriptions that existed when it began:
+- It uses every rule, and just before the notices are queued, it has read the rules' revision again and found it the same. Every change to the saved rules raises the revision. That nothing happens between that reading and the queuing is only tested.
+- There's a notice for each subscription where a buildable machine meets both conditions. That covers the normal form, the clauses for conditions with and without one, and the second check.
+- Each notice has that passage and its subscription's manual. Its third line is either `UNDECIDED`, or `EXAMPLE` and the options of one machine, with none added or left out. Because of the first check, that machine satisfies both conditions and all the rules.
+- Each match gives an undecided notice just when the solver gave up. That the publish gives each match the whole allowance, and marks nothing else as undecided, is only tested.
+- Each notice is queued for its subscription's connection and no other, after those that were waiting, unless the subscription has ended or the editor is behind. An editor is marked as behind only if over 8 MiB was waiting, by the broker's own estimate, and then has nothing more queued.
+- A publish that's refused queues nothing, and nothing else queues a notice.
+
+Between publishes:
+- A subscription stays as it is until it's unsubscribed or its connection leaves, and neither of those ends anyone else's.
+- A notice stays in its outbox until its connection takes it, in order, or leaves. Writing it to the socket is only tested.
+- After startup, the rules change only through a function that needs an engineer's sign-in, and that returns only once the store has said that the change is saved. Adding or dropping a rule touches no other. Checking the token is left to a library.
+
+### Only tested
 - The solver's answers pass the checks, it gives up only when its allowance is spent, and the default goes as far as "The allowance" says.
-- Reading conditions, writing notices, and using the current rules and subscriptions.
-- Delivery and its order, slow editors, sign-in, quotas, and that confirmed rules survive a crash.
+- Reading requests and conditions, passing each request on for the right connection, a notice's other lines, and the counts in a reply.
+- That a subscription gets a passage only once, that all editors get passages in the same order, and that an editor who's behind is told and disconnected.
+- Sign-in, quotas, and that confirmed rules and drops survive a crash and are loaded again.
+- Requests that overlap, such as a rule that's added, dropped or loosened during a publish.
+
+The whole server is also run against a plain model, src/model.tests, through drawn rules, drops, subscriptions, passages, hang-ups and restarts. That uses four options and one request at a time, so it never runs out of allowance.
