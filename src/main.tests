@@ -316,10 +316,16 @@ test "a rule that can't be saved isn't in force" {
   })
 }
 
+// A change whose connection was cut may still be on its way to a slow disk.
+fn wait_for_unconfirmed_change(reply: Str) {
+  if reply != "OK\n" { wait(10s) }
+}
+
 test "whatever fails, a confirmed rule is kept, and the rules that are listed are in force" {
   with_server(() => {
     add_rule("fill", "tank requires pump")
     reply = simulate(() => send("engineer", "RULE fill tank requires valve\n"))
+    wait_for_unconfirmed_change(reply)
 
     subscribe("ann", "always")
     _ = publish("tank")
@@ -333,6 +339,7 @@ test "whatever fails, a rule whose drop was confirmed doesn't come back" {
   with_server(() => {
     add_rule("power", "tank excludes battery")
     reply = simulate(() => send("engineer", "DROP power\n"))
+    wait_for_unconfirmed_change(reply)
 
     subscribe("ann", "battery")
     is_dropped = publish("tank") == "OK 1 matched 0 undecided\n"
