@@ -481,6 +481,46 @@ test "a shutdown tells an editor who is listening, and doesn't wait for them" {
   })
 }
 
+fn read_to_end(connection: Str) -> Text {
+  write_bytes_until(connection, "", 30s, _ => false).bytes().utf8_lossy()
+}
+
+test "a passage that's still being published when a shutdown begins is refused" {
+  with_server(() => {
+    subscribe("ann", "always")
+    expect send("author", "PUBLISH care tank\n") == ""
+    (_, reply) = tasks.all(
+      () => send_sigterm(),
+      () => {
+        wait(500ms)
+        send("author", "Drain it.\n.\n")
+      },
+    )
+
+    expect reply == "ERR down the broker is stopping\nBYE stopping\n"
+    expect receive("ann") == "BYE stopping\n"
+  })
+}
+
+test "a shutdown sends an editor the notices that were waiting" {
+  with_server(() => {
+    subscribe("ann", "always")
+    for _ in 0..5 {
+      expect send("author", "PUBLISH care tank\n{"x".repeat(60_000)}\n.\n").starts_with("OK 1 ")
+    }
+
+    (_, output) = tasks.all(
+      () => send_sigterm(),
+      () => {
+        wait(500ms)
+        read_to_end("ann")
+      },
+    )
+
+    expect output.count("CHANGE") == 5 and output.ends_with("\n.\nBYE stopping\n")
+  })
+}
+
 // ## The whole broker against a model
 
 type Stop = killed | unpowered | terminated
