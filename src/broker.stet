@@ -3,6 +3,7 @@ import cores
 import shared_state
 import tasks
 import server/config
+import server/listener
 import server/saved_state
 import ./condition { Condition }
 import ./formula { Machine }
@@ -43,6 +44,10 @@ pub fn publish(passage: Frozen<Passage>, allowance: Size) -> Tally {
 
   // That revision is read again once the matching is over.
   claim after deliveries_for returned _ { saved_state.Database<Rulebook>.state called }
+
+  // Nothing is queued once a shutdown has begun, since the editors may not be there to get it.
+  claim before Hub.deliver(_, _, _) { last listener.is_stopping returned false }
+  claim after deliveries_for returned _ { listener.is_stopping called }
 
   claim succeeds == Hub.deliver called
 

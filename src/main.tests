@@ -521,6 +521,37 @@ test "a shutdown sends an editor the notices that were waiting" {
   })
 }
 
+test "whenever a shutdown begins, editors get just the notices that authors were told of" {
+  with_server(() => {
+    editors: List<Text> = ["ann", "bob"]
+    for editor in editors { subscribe(editor, "always") }
+
+    // The longer text doesn't fit in a socket, so the broker has to wait for Bob to read.
+    request = "PUBLISH care tank\n{"x".repeat(each(1, 60_000))}\n.\n"
+    delay = each(0s, 50ms)
+    (replies, outputs, _) = simulate(
+      only: [],
+      () => tasks.all(
+        () => tasks.map_index(2, i => send("author-{i}", request.repeat(2))),
+        () => tasks.map(editors, editor => {
+          if editor == "bob" { wait(1s) }
+          read_to_end(editor)
+        }),
+        () => {
+          wait(delay)
+          send_sigterm()
+        },
+      ),
+    )
+
+    confirmed = replies.sum(reply => reply.count("OK "))
+    expect replies.sum(reply => reply.count("OK 2 matched")) == confirmed
+    for output in outputs {
+      expect output.count("CHANGE") == confirmed and output.ends_with("BYE stopping\n")
+    }
+  })
+}
+
 // ## The whole broker against a model
 
 type Stop = killed | unpowered | terminated
