@@ -19,3 +19,4 @@
 - A rule that would leave no machine buildable is refused, since no passage would then reach anyone. If the solver can't tell, the rule is accepted with a warning.
 - A passage is matched under the rules that are in force when it's queued for the editors. If they change during the matching, it starts again, so a publisher waits while an engineer loads rules.
 - An editor with over 8 MiB of notices waiting gets those, then `BYE behind`, and nothing newer. One who reads nothing for a minute while notices wait is disconnected.
+- Once a shutdown has begun, a passage that hasn't been queued yet is refused with `ERR down`. Editors have about 3 s to read the notices that were queued, which come before `BYE stopping`.

@@ -57,9 +57,11 @@ pub fn publish(passage: Frozen<Passage>, allowance: Size) -> Tally {
     (revision, buildable) = buildable_variants()
     deliveries = deliveries_for(subscriptions, passage, buildable, allowance)
 
-    // If the rules have changed meanwhile, an example may break one, or an editor be left out.
-    // Nothing may wait between this test and the delivery.
-    if database.state().revision != revision { continue }
+    // Nothing may wait between these tests and the delivery. If the rules have changed meanwhile,
+    // an example may break one, or an editor be left out.
+    is_current = database.state().revision == revision
+    if listener.is_stopping() { fail stopping() }
+    if not is_current { continue }
     return shared_state.change(Shared, (hub, tx) => hub.deliver(edit tx, deliveries))
   }
 }
@@ -212,5 +214,7 @@ fn check_memory() {
 
 // Does long work on another thread, so that other clients are served meanwhile.
 pub fn compute<R: Copy + Owned>(work: pure fn() -> R fails Refusal) -> R fails Refusal {
-  cores.compute(work) else fail Refusal(:down, "the broker is stopping")
+  cores.compute(work) else fail stopping()
 }
+
+fn stopping() -> Refusal { Refusal(:down, "the broker is stopping") }

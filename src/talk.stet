@@ -35,6 +35,19 @@ fn Session.as_engineer(self) -> read Engineer fails Refusal {
 
 pub fn handle_connection(edit connection: listener.Connection, settings: Settings) {
   var session = Session { client: shared_state.change(Shared, (hub, _) => hub.join()) }
+  answer_requests(edit session, edit connection, settings) catch :draining {
+    // Authors have been told that the editor will get these.
+    send_notices(edit connection, session.client)
+    connection.mark_idle()
+    fail listener.EndReason.draining
+  }
+}
+
+fn answer_requests(
+  edit session: Session,
+  edit connection: listener.Connection,
+  settings: Settings,
+) {
   loop {
     send_notices(edit connection, session.client)
     if shared_state.read(Shared, hub => hub.is_cut_off(session.client)) {
