@@ -49,6 +49,9 @@ pub fn publish(passage: Frozen<Passage>, allowance: Size) -> Tally {
   claim before Hub.deliver(_, _, _) { last listener.is_stopping returned false }
   claim after deliveries_for returned _ { listener.is_stopping called }
 
+  // Whatever other clients do meanwhile, they can't keep a passage from going out.
+  claim deliveries_for.calls.size <= 3
+
   claim succeeds == Hub.deliver called
 
   check_memory()
