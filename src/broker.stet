@@ -13,6 +13,7 @@ import ./notice { Notice, Passage, Reason }
 import ./protocol { Name }
 import ./refusal { Refusal }
 import ./rulebook { Rulebook, database }
+import ./turns
 
 // Returns whether any buildable machine meets the condition. The subscription stands either way,
 // since the rules may change.
@@ -31,7 +32,24 @@ pub fn subscribe(client: ClientId, manual: Name, condition: Condition, allowance
 
 // Sends a passage to each subscription that it could touch. If it fails, nobody gets the passage.
 pub fn publish(passage: Frozen<Passage>, allowance: Size) -> Tally {
-  // The deliveries are right for every subscription that the hub listed, under rules that have the
+  // Whatever other clients do meanwhile, they can't keep it matching forever.
+  claim deliveries_for.calls.size <= 3
+
+  claim before try_to_publish(tried, steps) { identical(tried, passage) and steps == allowance }
+  claim succeeds == Hub.deliver called
+
+  check_memory()
+  try_to_publish(passage, allowance) else turns.run(:changes, () => {
+    // No more changes can begin, but one may still be on its way to the disk.
+    try_to_publish(passage, allowance)
+      else try_to_publish(passage, allowance)
+      else fail Refusal(:down, "the rules keep changing")
+  })
+}
+
+// Returns none, and sends nothing, if the rules change while the passage is being matched.
+fn try_to_publish(passage: Frozen<Passage>, allowance: Size) -> Tally? {
+  // The deliveries are right forevery subscription that the hub listed, under rules that have the
   // latest revision.
   claim before Hub.deliver(_, _, deliveries) {
     last Hub.all_subscriptions returned subscriptions
@@ -49,24 +67,18 @@ pub fn publish(passage: Frozen<Passage>, allowance: Size) -> Tally {
   claim before Hub.deliver(_, _, _) { last listener.is_stopping returned false }
   claim after deliveries_for returned _ { listener.is_stopping called }
 
-  // Whatever other clients do meanwhile, they can't keep a passage from going out.
-  claim deliveries_for.calls.size <= 3
+  claim (succeeds and result is not none) == Hub.deliver called
 
-  claim succeeds == Hub.deliver called
-
-  check_memory()
   subscriptions = shared_state.read(Shared, hub => hub.all_subscriptions())
-  loop {
-    (revision, buildable) = buildable_variants()
-    deliveries = deliveries_for(subscriptions, passage, buildable, allowance)
+  (revision, buildable) = buildable_variants()
+  deliveries = deliveries_for(subscriptions, passage, buildable, allowance)
 
-    // Nothing may wait between these tests and the delivery. If the rules have changed meanwhile,
-    // an example may break one, or an editor be left out.
-    is_current = database.state().revision == revision
-    if listener.is_stopping() { fail stopping() }
-    if not is_current { continue }
-    return shared_state.change(Shared, (hub, tx) => hub.deliver(edit tx, deliveries))
-  }
+  // Nothing may wait between these tests and the delivery. If the rules have changed meanwhile,
+  // an example may break one, or an editor be left out.
+  is_current = database.state().revision == revision
+  if listener.is_stopping() { fail refusal.stopping() }
+  if not is_current { return none }
+  shared_state.change(Shared, (hub, tx) => hub.deliver(edit tx, deliveries))
 }
 
 // The machine can be built, is in the manual, and could include the passage.
@@ -217,7 +229,5 @@ fn check_memory() {
 
 // Does long work on another thread, so that other clients are served meanwhile.
 pub fn compute<R: Copy + Owned>(work: pure fn() -> R fails Refusal) -> R fails Refusal {
-  cores.compute(work) else fail stopping()
+  cores.compute(work) else fail refusal.stopping()
 }
-
-fn stopping() -> Refusal { Refusal(:down, "the broker is stopping") }

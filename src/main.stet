@@ -18,7 +18,7 @@ import ./talk
 claim never uses saved_state.Database.change except [rulebook.change, rulebook.load]
 
 // Notices are queued only by a publish, which has the claims about who gets them.
-claim never uses hub.Hub.deliver except [broker.publish]
+claim never uses hub.Hub.deliver except [broker.try_to_publish]
 
 type Allowance = Int where 0 <= it <= 100_000_000
 

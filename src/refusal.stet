@@ -14,5 +14,7 @@ pub type Code =
 
 pub fn Refusal.new(code: Code, detail: Str) -> Refusal { Refusal { code, detail } }
 
+pub fn stopping() -> Refusal { Refusal(:down, "the broker is stopping") }
+
 // Such a client may be speaking another protocol or guessing, so its later lines aren't run.
 pub fn Refusal.ends_connection(self) -> Bool { @code is :unknown | :token }

@@ -9,6 +9,7 @@ import ./formula { Machine }
 import ./matching { Variants, Verdict }
 import ./protocol { Name }
 import ./refusal { Refusal }
+import ./turns
 
 const max_rules = 5_000
 const max_total_size = 1 << 20   // In bytes. This also bounds the size of an example.
@@ -133,14 +134,19 @@ pub fn change<T: Copy + Owned>(
 ) -> T fails Refusal {
   claim if succeeds { saved_state.Database.change returned _ }
 
-  database.change(
-    rules.no_caller(),
-    (rulebook, _) => make_edit(edit rulebook),
-  ) catch error.Error(e) {
-    Log.line("can't save {engineer.name}'s change to the rules: {e}")
-    fail Refusal(
-      :down,
-      if e.had_no_effect() { "it wasn't saved" } else { "it may have been saved" },
-    )
-  }
+  turns.run(:saving, () => {
+    // This doesn't keep its place, or a stuck disk would hold up passages.
+    turns.run(:changes, () => {})
+
+    database.change(
+      rules.no_caller(),
+      (rulebook, _) => make_edit(edit rulebook),
+    ) catch error.Error(e) {
+      Log.line("can't save {engineer.name}'s change to the rules: {e}")
+      fail Refusal(
+        :down,
+        if e.had_no_effect() { "it wasn't saved" } else { "it may have been saved" },
+      )
+    }
+  })
 }

@@ -1,6 +1,5 @@
 #!/usr/bin/env python3
 """Checks that a slow publish ends while other clients keep changing what it depends on."""
-import itertools
 import time
 from concurrent.futures import ThreadPoolExecutor
 
@@ -19,14 +18,20 @@ def crowding_rules():
             yield f"board{board} in{slot} excludes never{earlier}"
 
 
-def publish_during(change):
-    """Makes one change after another, for as long as a publish takes."""
-    with ThreadPoolExecutor() as pool:
+def keep_asking(requests, reply):
+    """Repeats some requests for as long as a publish takes."""
+    client, deadline = Client(), time.monotonic() + 30
+    client.expect(f"SIGNIN {TOKEN}")
+    while not reply.done():
+        assert time.monotonic() < deadline, f"the publish is held up by {requests}"
+        for request in requests:
+            client.expect(request)
+
+
+def publish_during(*clients_requests):
+    with ThreadPoolExecutor(1 + len(clients_requests)) as pool:
         reply = pool.submit(Client().ask, "PUBLISH care crowded\n.")
-        deadline = time.monotonic() + 30
-        for count in itertools.takewhile(lambda _: not reply.done(), itertools.count()):
-            assert time.monotonic() < deadline, f"the publish outlasted {count} changes"
-            change()
+        list(pool.map(lambda requests: keep_asking(requests, reply), clients_requests))
     assert reply.result() == f"OK 0 matched {MANUALS} undecided", reply.result()
 
 
@@ -39,6 +44,7 @@ try:
     for at in range(MANUALS):
         editor.expect(f"SUBSCRIBE m{at} always")
 
-    publish_during(lambda: engineer.expect("RULE fill tank requires pump"))
+    publish_during(["RULE fill tank requires pump"])
+    publish_during(*([f"RULE fill{at} tank requires pump", f"DROP fill{at}"] for at in range(8)))
 finally:
     server.kill()
