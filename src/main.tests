@@ -157,6 +157,21 @@ test "an editor who changes a subscription during a match gets no example for th
   })
 }
 
+test "an editor who replaces a subscription during a match, with no gap, gets the passage" {
+  with_server(() => {
+    subscribe("ann", "pump")
+    (_, replies) = simulate(
+      only: [],
+      () => tasks.all(
+        () => publish("tank"),
+        () => send("ann", "SUBSCRIBE wider pump or fan\nUNSUBSCRIBE ann\n"),
+      ),
+    )
+
+    expect (replies + receive("ann")).contains("CHANGE care ")
+  })
+}
+
 // ## Rules
 
 fn sign_in(connection: Str) { expect send(connection, "SIGNIN {token}\n") == "OK\n" }
