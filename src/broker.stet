@@ -63,6 +63,15 @@ fn try_to_publish(passage: Frozen<Passage>, allowance: Size) -> Tally? {
   // That revision is read again once the matching is over.
   claim after deliveries_for returned _ { saved_state.Database<Rulebook>.state called }
 
+  // By then, the hub still has no subscription that wasn't matched.
+  claim before Hub.deliver(_, _, _) {
+    last Hub.all_subscriptions returned subscriptions
+      and last Hub.has_only(listed: matched) returned true
+      and identical(matched, subscriptions)
+  }
+
+  claim after deliveries_for returned _ { Hub.has_only called }
+
   // Nothing is queued once a shutdown has begun, since the editors may not be there to get it.
   claim before Hub.deliver(_, _, _) { last listener.is_stopping returned false }
   claim after deliveries_for returned _ { listener.is_stopping called }

@@ -199,6 +199,25 @@ pub fn Hub.all_subscriptions(self) -> List<Subscription> {
   ids.map(id => @subscriptions.at(id))
 }
 
+// Returns whether every subscription is among these.
+pub fn Hub.has_only(self, listed: [Subscription]) -> Bool {
+  claim result == every id: SubscriptionId {
+    if @subscriptions.has(id) {
+      any subscription in listed { subscription.id == id }
+    }
+  }
+
+  listed_ids = Set.of(listed.map(subscription => subscription.id))
+  ids = @subscriptions.keys()
+  prove every id: SubscriptionId {
+    if @subscriptions.has(id) { ids.has(id) }
+  }
+
+  prove every id in ids { @subscriptions.has(id) }
+
+  ids.all(id => listed_ids.has(id))
+}
+
 // ## Outboxes
 
 // This is woken when a client has something new to be sent.

@@ -172,6 +172,41 @@ test "an editor who replaces a subscription during a match, with no gap, gets th
   })
 }
 
+fn passages_in(output: Str) -> List<Text> {
+  output.lines().filter_map(line => Text(try (try line.strip_prefix("CHANGE ")).words().first()))
+}
+
+test "however subscriptions come and go during publishes, no editor's passages have a gap" {
+  with_server(() => {
+    for editor in ["ann", "bob"] { subscribe(editor, "pump") }
+    replacements = each(1, 3)
+    (_, from_bob, from_cy) = simulate(
+      only: [],
+      () => tasks.all(
+        () => tasks.map_index(2, i => send("author-{i}", "PUBLISH p{i} a\n.\nPUBLISH q{i} a\n.\n")),
+        () => send(
+          "bob",
+          "SUBSCRIBE new fan\nUNSUBSCRIBE bob\nSUBSCRIBE bob pump\nUNSUBSCRIBE new\n".repeat(
+            replacements
+          ),
+        ),
+        () => send("cy", "SUBSCRIBE cy fan\n"),
+      ),
+    )
+
+    published = passages_in(receive("ann"))
+    expect published.size == 4
+
+    // Bob always has a subscription, and at times has two.
+    var for_bob = passages_in(from_bob + receive("bob"))
+    for_bob.dedup()
+    expect for_bob == published
+
+    for_cy = passages_in(from_cy + receive("cy"))
+    expect for_cy == published.last_items(for_cy.size)
+  })
+}
+
 // ## Rules
 
 fn sign_in(connection: Str) { expect send(connection, "SIGNIN {token}\n") == "OK\n" }
