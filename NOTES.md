@@ -13,10 +13,10 @@
 
 ## Other rules
 - A wrong token, or a line that isn't a command, closes the connection. Blank lines between requests are ignored.
-- A manual's name belongs to its connection, so two editors may use the same one. To change a subscription, unsubscribe first.
-- A passage goes to the subscriptions that existed when it was published and still do when it has been matched. Every editor gets passages in the same order. A publisher's own subscriptions get it too.
+- A manual's name belongs to its connection, so two editors may use the same one. To change a subscription and miss nothing, subscribe under another name before ending the old one.
+- Every editor gets passages in the same order. A publisher's own subscriptions get it too.
 - No notice for a subscription follows the `OK` that ends it.
 - A rule that would leave no machine buildable is refused, since no passage would then reach anyone. If the solver can't tell, the rule is accepted with a warning.
-- A passage is matched under the rules that are in force when it's queued for the editors. If they change during the matching, it starts again, and further changes wait until it has been queued.
+- A passage is matched against the rules and the subscriptions that there are when it's queued for the editors. If a rule changes or a subscription is added during the matching, it starts again, and further `RULE`, `DROP` and `SUBSCRIBE` requests wait until it has been queued.
 - An editor with over 8 MiB of notices waiting gets those, then `BYE behind`, and nothing newer. One who reads nothing for a minute while notices wait is disconnected.
 - Once a shutdown has begun, a passage that hasn't been queued yet is refused with `ERR down`. Editors have about 3 s to read the notices that were queued, which come before `BYE stopping`.

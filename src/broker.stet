@@ -26,7 +26,10 @@ pub fn subscribe(client: ClientId, manual: Name, condition: Condition, allowance
     covered.find_example(allowance)
   })
 
-  shared_state.change(Shared, (hub, _) => hub.subscribe(client, manual, condition))
+  turns.run(:changes, () => {
+    shared_state.change(Shared, (hub, _) => hub.subscribe(client, manual, condition))
+  })
+
   verdict
 }
 
@@ -40,14 +43,14 @@ pub fn publish(passage: Frozen<Passage>, allowance: Size) -> Tally {
 
   check_memory()
   try_to_publish(passage, allowance) else turns.run(:changes, () => {
-    // No more changes can begin, but one may still be on its way to the disk.
+    // No more changes can begin, but one to the rules may still be on its way to the disk.
     try_to_publish(passage, allowance)
       else try_to_publish(passage, allowance)
       else fail Refusal(:down, "the rules keep changing")
   })
 }
 
-// Returns none, and sends nothing, if the rules change while the passage is being matched.
+// Returns none, and sends nothing, if the rules change or a subscription is added meanwhile.
 fn try_to_publish(passage: Frozen<Passage>, allowance: Size) -> Tally? {
   // The deliveries are right forevery subscription that the hub listed, under rules that have the
   // latest revision.
@@ -82,11 +85,12 @@ fn try_to_publish(passage: Frozen<Passage>, allowance: Size) -> Tally? {
   (revision, buildable) = buildable_variants()
   deliveries = deliveries_for(subscriptions, passage, buildable, allowance)
 
-  // Nothing may wait between these tests and the delivery. If the rules have changed meanwhile,
-  // an example may break one, or an editor be left out.
-  is_current = database.state().revision == revision
+  // Nothing may wait between these tests and the delivery. After a change, an example may break a
+  // rule, or an editor be left out.
+  has_same_rules = database.state().revision == revision
+  has_no_newcomer = shared_state.read(Shared, hub => hub.has_only(subscriptions))
   if listener.is_stopping() { fail refusal.stopping() }
-  if not is_current { return none }
+  if not (has_same_rules and has_no_newcomer) { return none }
   shared_state.change(Shared, (hub, tx) => hub.deliver(edit tx, deliveries))
 }
 

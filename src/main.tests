@@ -366,6 +366,18 @@ test "a rule that can't be saved isn't in force" {
   })
 }
 
+test "a rule that's stuck on its way to the disk holds up no subscription or passage" {
+  with_server(() => {
+    sign_in("engineer")
+    set_disk_fault(:slow(30s))
+    expect send("engineer", "RULE gone no tank\n") == ""
+    (reply, _) =
+      simulate(only: [], () => tasks.all(() => publish("tank"), () => subscribe("ann", "always")))
+    expect reply.starts_with("OK ")
+    expect publish("tank") == "OK 1 matched 0 undecided\n"
+  })
+}
+
 // A change whose connection was cut may still be on its way to a slow disk.
 fn wait_for_unconfirmed_change(reply: Str) {
   if reply != "OK\n" { wait(10s) }

@@ -4,7 +4,7 @@ import ./refusal { Refusal }
 
 pub table Queue | places: Int {
   saving        | 1  // A change to the rules keeps this until it's on disk.
-  changes       | 1  // A publish that has been disturbed keeps this, so that it isn't disturbed again.
+  changes       | 1  // New subscriptions and rules pass through this, and a publish can hold them up.
 }
 
 // Waits for a place, and keeps it while `work` runs.

@@ -46,5 +46,6 @@ try:
 
     publish_during(["RULE fill tank requires pump"])
     publish_during(*([f"RULE fill{at} tank requires pump", f"DROP fill{at}"] for at in range(8)))
+    publish_during(*[["SUBSCRIBE spare no crowded", "UNSUBSCRIBE spare"]] * 4, ["RULE fill always"])
 finally:
     server.kill()
