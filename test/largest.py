@@ -3,7 +3,7 @@
 import random
 import time
 
-from running import TOKEN, Client, start
+from running import SMALL_MACHINE, TOKEN, Client, ask_at_once, start
 
 OPTIONS = 2_500
 
@@ -44,6 +44,13 @@ def load_rules():
     for at, (one, verb, other) in enumerate(rules):
         engineer.expect(f"RULE r{at} o{one} {verb} o{other}")
     engineer.expect("RULE extra always", "ERR full")
+
+
+def subscribe_at_once():
+    """Every editor does this after a restart."""
+    replies = ask_at_once([f"SUBSCRIBE manual o{option}" for option in range(600)])
+    for option, reply in enumerate(replies):
+        assert reply == ("OK" if least_machine([option]) else "OK unbuildable"), reply
 
 
 editors = []
@@ -94,6 +101,10 @@ def publish_list():
 server = start()
 try:
     timed("5,000 rules", load_rules)
+    server.kill()
+    server.wait()
+    server = start(**SMALL_MACHINE)
+    timed("600 editors at once, with little memory", subscribe_at_once)
     server.kill()
     server.wait()
     server = start()

@@ -5,6 +5,7 @@ import subprocess
 
 PORT = int(os.environ["PORT"])
 TOKEN = "a-token-that-is-only-for-tests"
+SMALL_MACHINE = {"STET_MEMORY": "256M", "STET_CORES": "4"}
 
 
 class Client:
@@ -14,9 +15,12 @@ class Client:
     def line(self):
         return self.stream.readline().decode().removesuffix("\n")
 
-    def ask(self, request):
+    def send(self, request):
         self.stream.write(f"{request}\n".encode())
         self.stream.flush()
+
+    def ask(self, request):
+        self.send(request)
         return self.line()
 
     def expect(self, request, start="OK"):
@@ -33,10 +37,20 @@ class Client:
         return heading.split()[2], set(reason.removeprefix("EXAMPLE ").split(", ")), text
 
 
-def start(*options):
+def ask_at_once(requests):
+    """Sends each request on a connection of its own, and returns the replies' first lines."""
+    clients = [Client() for _ in requests]
+    for client in clients:
+        client.expect("UNSUBSCRIBE none", "ERR missing")  # The broker has now accepted it.
+    for client, request in zip(clients, requests):
+        client.send(request)
+    return [client.line() for client in clients]
+
+
+def start(*options, **settings):
     server = subprocess.Popen(
         [os.environ["PROGRAM"], "--listen", f"127.0.0.1:{PORT}", *options],
-        env={**os.environ, "ENGINEERS": f"eve:{TOKEN}"},
+        env={**os.environ, "ENGINEERS": f"eve:{TOKEN}", **settings},
         stdout=subprocess.PIPE,
     )
     assert server.stdout.readline().startswith(b"listening")
