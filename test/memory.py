@@ -1,0 +1,43 @@
+#!/usr/bin/env python3
+"""Checks that a broker with little memory serves requests that are each cheap to send."""
+import itertools
+from contextlib import contextmanager
+
+from running import SMALL_MACHINE, TOKEN, Client, ask_at_once, start
+
+# It has under 300 bytes, and its normal form has 8,190 nodes.
+TANGLED = " or ".join(f"model {at} and market {at}" for at in range(12))
+
+run_numbers = itertools.count()
+
+
+@contextmanager
+def broker():
+    server = start("--data", f"data-{next(run_numbers)}", **SMALL_MACHINE)
+    try:
+        yield
+    finally:
+        server.kill()
+        server.wait()
+
+
+def check_crowd(replies_by_request):
+    """Whatever a crowd asks for at once, each client gets the reply that it would get alone."""
+    with broker():
+        engineer, editor = Client(), Client()
+        engineer.expect(f"SIGNIN {TOKEN}")
+        engineer.expect(f"RULE tangled {TANGLED}")
+        for at in range(4):
+            editor.expect(f"SUBSCRIBE m{at} no tank")
+        requests = list(itertools.islice(itertools.cycle(replies_by_request), 900))
+        assert ask_at_once(requests) == [replies_by_request[request] for request in requests]
+
+
+REPLIES = {
+    "PUBLISH care tank\n.": "OK 0 matched 0 undecided",
+    "SUBSCRIBE manual no tank": "OK",
+    "RULES": "OK 1",
+}
+for request, reply in REPLIES.items():
+    check_crowd({request: reply})
+check_crowd(REPLIES)
