@@ -18,5 +18,6 @@
 - No notice for a subscription follows the `OK` that ends it.
 - A rule that would leave no machine buildable is refused, since no passage would then reach anyone. If the solver can't tell, the rule is accepted with a warning.
 - A passage is matched against the rules and the subscriptions that there are when it's queued for the editors. If a rule changes or a subscription is added during the matching, it starts again, and further `RULE`, `DROP` and `SUBSCRIBE` requests wait until it has been queued.
+- Four publishes and four subscriptions are worked on at a time, and the rest wait their turn. A connection is sent no notices while its own request is waiting or being carried out.
 - An editor with over 8 MiB of notices waiting gets those, then `BYE behind`, and nothing newer. One who reads nothing for a minute while notices wait is disconnected.
 - Once a shutdown has begun, a passage that hasn't been queued yet is refused with `ERR down`. Editors have about 3 s to read the notices that were queued, which come before `BYE stopping`.

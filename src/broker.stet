@@ -19,11 +19,13 @@ import ./turns
 // since the rules may change.
 pub fn subscribe(client: ClientId, manual: Name, condition: Condition, allowance: Size) -> Verdict {
   check_memory()
-  (_, buildable) = buildable_variants()
-  verdict = compute(() => {
-    var covered = copy buildable.value
-    covered.narrow(condition)
-    covered.find_example(allowance)
+  verdict = turns.run(:subscribing, () => {
+    (_, buildable) = buildable_variants()
+    compute(() => {
+      var covered = copy buildable.value
+      covered.narrow(condition)
+      covered.find_example(allowance)
+    })
   })
 
   turns.run(:changes, () => {
@@ -42,11 +44,15 @@ pub fn publish(passage: Frozen<Passage>, allowance: Size) -> Tally {
   claim succeeds == Hub.deliver called
 
   check_memory()
-  try_to_publish(passage, allowance) else turns.run(:changes, () => {
-    // No more changes can begin, but one to the rules may still be on its way to the disk.
-    try_to_publish(passage, allowance)
-      else try_to_publish(passage, allowance)
-      else fail Refusal(:down, "the rules keep changing")
+  turns.run(:publishing, () => {
+    if try_to_publish(passage, allowance) is some(tally) { return tally }
+
+    turns.run(:changes, () => {
+      // No more changes can begin, but one to the rules may still be on its way to the disk.
+      try_to_publish(passage, allowance)
+        else try_to_publish(passage, allowance)
+        else fail Refusal(:down, "the rules keep changing")
+    })
   })
 }
 

@@ -3,8 +3,15 @@ import server/slots
 import ./refusal { Refusal }
 
 pub table Queue | places: Int {
-  saving        | 1  // A change to the rules keeps this until it's on disk.
-  changes       | 1  // New subscriptions and rules pass through this, and a publish can hold them up.
+  // Each of these requests holds its own copy of the rules' clauses.
+  subscribing   | 4
+  publishing    | 4
+
+  // A change to the rules keeps its place here until it's on disk.
+  saving        | 1
+
+  // New subscriptions and changes to the rules pass through here, so a publish can hold them off.
+  changes       | 1
 }
 
 // Waits for a place, and keeps it while `work` runs.

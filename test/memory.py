@@ -21,7 +21,12 @@ def broker():
         server.wait()
 
 
-def check_crowd(replies_by_request):
+PUBLISH = ("PUBLISH care tank\n.", "OK 0 matched 0 undecided")
+SUBSCRIBE = ("SUBSCRIBE manual no tank", "OK")
+RULES = ("RULES", "OK 1")
+
+
+def check_crowd(exchanges):
     """Whatever a crowd asks for at once, each client gets the reply that it would get alone."""
     with broker():
         engineer, editor = Client(), Client()
@@ -29,15 +34,10 @@ def check_crowd(replies_by_request):
         engineer.expect(f"RULE tangled {TANGLED}")
         for at in range(4):
             editor.expect(f"SUBSCRIBE m{at} no tank")
-        requests = list(itertools.islice(itertools.cycle(replies_by_request), 900))
-        assert ask_at_once(requests) == [replies_by_request[request] for request in requests]
+        requests, replies = zip(*exchanges)
+        assert ask_at_once(requests) == list(replies)
 
 
-REPLIES = {
-    "PUBLISH care tank\n.": "OK 0 matched 0 undecided",
-    "SUBSCRIBE manual no tank": "OK",
-    "RULES": "OK 1",
-}
-for request, reply in REPLIES.items():
-    check_crowd({request: reply})
-check_crowd(REPLIES)
+for exchange in PUBLISH, SUBSCRIBE, RULES:
+    check_crowd([exchange] * 900)
+check_crowd(([PUBLISH, RULES] * 44 + [SUBSCRIBE]) * 10)
