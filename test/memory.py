@@ -41,3 +41,19 @@ def check_crowd(exchanges):
 for exchange in PUBLISH, SUBSCRIBE, RULES:
     check_crowd([exchange] * 900)
 check_crowd(([PUBLISH, RULES] * 44 + [SUBSCRIBE]) * 10)
+
+
+def check_backlog(condition, count):
+    """Passages that wait for an editor take about their own size, so the broker has room."""
+    with broker():
+        editor, author = Client(), Client()
+        editor.expect("SUBSCRIBE manual always")
+        editor.send("PUBLISH draft never")  # Notices wait until this is finished.
+        for _ in range(count):
+            editor.send("more")
+            author.expect(f"PUBLISH care {condition}\n.", "OK 1 matched")
+        editor.send(".")
+        assert all(editor.notice()[0] == "manual" for _ in range(count))
+
+
+check_backlog(TANGLED, 600)
