@@ -95,6 +95,8 @@ proof fn third_line(first: [u8], second: [u8], third: [u8], rest: [u8]) {
 
 // About how many bytes `text` returns.
 pub fn Notice.size(self) -> Int {
+  claim @text().size <= result <= @text().size + 16
+
   example_size = if @reason is :example(options) { options.size } else { 0 }
   labels_size = 32 + @passage.name.size + @manual.size
   labels_size + @passage.condition.text.size + example_size + @passage.text.size

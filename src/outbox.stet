@@ -32,6 +32,7 @@ pub fn Outbox.is_empty(self) -> Bool {
 
 pub fn Outbox.push(edit self, notice: Notice) {
   claim identical(@notices, old @notices + [notice])
+  claim @backlog == old @backlog + notice.size()
 
   @queue.push_back(notice)
   @backlog += notice.size()

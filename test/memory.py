@@ -1,6 +1,7 @@
 #!/usr/bin/env python3
 """Checks that a broker with little memory serves requests that are each cheap to send."""
 import itertools
+import random
 from contextlib import contextmanager
 
 from running import SMALL_MACHINE, TOKEN, Client, ask_at_once, start
@@ -43,17 +44,26 @@ for exchange in PUBLISH, SUBSCRIBE, RULES:
 check_crowd(([PUBLISH, RULES] * 44 + [SUBSCRIBE]) * 10)
 
 
-def check_backlog(condition, count):
+def check_backlog(passages):
     """Passages that wait for an editor take about their own size, so the broker has room."""
     with broker():
         editor, author = Client(), Client()
         editor.expect("SUBSCRIBE manual always")
         editor.send("PUBLISH draft never")  # Notices wait until this is finished.
-        for _ in range(count):
+        for condition, text in passages:
             editor.send("more")
-            author.expect(f"PUBLISH care {condition}\n.", "OK 1 matched")
+            author.expect(f"PUBLISH care {condition}\n{text}.", "OK 1 matched")
         editor.send(".")
-        assert all(editor.notice()[0] == "manual" for _ in range(count))
+        assert all(editor.notice()[2] == text for _, text in passages)
 
 
-check_backlog(TANGLED, 600)
+def draw_passage(rng):
+    """Draws a list of variants and a text. Either can be short or long."""
+    width, count = rng.choice([(1, 1), (1, 900), (2, 10), (2, 12), (3, 10), (2, 13)])
+    variants = (" and ".join(f"{kind}{at}" for kind in "abc"[:width]) for at in range(count))
+    return " or ".join(variants), "Drain it.\n" * rng.choice([0, 10, 500])
+
+
+check_backlog([(TANGLED, "")] * 600)
+rng = random.Random(1)
+check_backlog([draw_passage(rng) for _ in range(1_500)])
