@@ -36,7 +36,7 @@ pub fn subscribe(client: ClientId, manual: Name, condition: Condition, allowance
 }
 
 // Sends a passage to each subscription that it could touch. If it fails, nobody gets the passage.
-pub fn publish(passage: Frozen<Passage>, allowance: Size) -> Tally {
+pub fn publish(passage: Passage, allowance: Size) -> Tally {
   // Whatever other clients do meanwhile, they can't keep it matching forever.
   claim deliveries_for.calls.size <= 3
 
@@ -57,7 +57,7 @@ pub fn publish(passage: Frozen<Passage>, allowance: Size) -> Tally {
 }
 
 // Returns none, and sends nothing, if the rules change or a subscription is added meanwhile.
-fn try_to_publish(passage: Frozen<Passage>, allowance: Size) -> Tally? {
+fn try_to_publish(passage: Passage, allowance: Size) -> Tally? {
   // The deliveries are right forevery subscription that the hub listed, under rules that have the
   // latest revision.
   claim before Hub.deliver(_, _, deliveries) {
@@ -112,14 +112,10 @@ spec fn fits(
     and passage.condition.formula.holds(machine)
 }
 
-spec fn is_addressed(
-  delivery: Delivery,
-  passage: Frozen<Passage>,
-  subscription: Subscription,
-) -> Bool {
+spec fn is_addressed(delivery: Delivery, passage: Passage, subscription: Subscription) -> Bool {
   delivery.to == subscription.id
     and delivery.notice.manual == subscription.manual
-    and identical(delivery.notice.passage, passage)
+    and identical(delivery.notice.passage, passage.wording)
 }
 
 spec fn is_touched(passage: Passage, subscription: Subscription, buildable: Variants) -> Bool {
@@ -139,7 +135,7 @@ spec fn is_justified(
 
 spec fn misses_nobody(
   deliveries: [Delivery],
-  passage: Frozen<Passage>,
+  passage: Passage,
   subscriptions: [Subscription],
   buildable: Variants,
 ) -> Bool {
@@ -152,7 +148,7 @@ spec fn misses_nobody(
 
 spec fn misleads_nobody(
   deliveries: [Delivery],
-  passage: Frozen<Passage>,
+  passage: Passage,
   subscriptions: [Subscription],
   buildable: Variants,
 ) -> Bool {
@@ -183,7 +179,7 @@ fn buildable_variants() -> (Int, Frozen<Variants>) {
 
 fn deliveries_for(
   subscriptions: [Subscription],
-  passage: Frozen<Passage>,
+  passage: Passage,
   buildable: Frozen<Variants>,
   allowance: Size,
 ) -> List<Delivery> {
@@ -208,7 +204,7 @@ fn deliveries_for(
 
 fn delivery_for(
   subscription: Subscription,
-  passage: Frozen<Passage>,
+  passage: Passage,
   buildable: Variants,
   allowance: Size,
 ) -> Delivery? {
@@ -239,7 +235,10 @@ fn delivery_for(
     :impossible => return none
   }
 
-  Delivery { to: subscription.id, notice: Notice { manual: subscription.manual, passage, reason } }
+  Delivery {
+    to: subscription.id,
+    notice: Notice { manual: subscription.manual, passage: passage.wording, reason },
+  }
 }
 
 fn check_memory() {

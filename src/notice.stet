@@ -3,8 +3,20 @@ import ./condition { Condition }
 import ./formula { Machine }
 import ./protocol { Name }
 
-// `text` is as it was sent: lines that end with a newline, of which none is a lone ".".
-pub data Passage { name: Name, condition: Condition, text: Text }
+// What an editor reads of a passage. `text` is as it was sent: lines that end with a newline, of
+// which none is a lone ".".
+pub type Wording { pub readonly name: Name, pub readonly condition: Text, pub readonly text: Text }
+  claim not @condition.has('\n')
+
+pub type Passage { pub readonly condition: Condition, pub readonly wording: Frozen<Wording> }
+  claim @wording.condition == @condition.text
+
+pub fn Passage.new(name: Name, condition: Condition, text: Str) -> Passage {
+  claim identical(result.condition, condition)
+  claim result.wording.name == name and result.wording.text == text
+
+  Passage { condition, wording: Frozen.of(Wording { name, condition: condition.text, text }) }
+}
 
 // Why an editor gets a passage. An example's options are in alphabetical order, between commas.
 pub type Reason = example(options: Text) | undecided
@@ -58,7 +70,9 @@ proof fn joined_options_split(options: [[u8]]) {
   }
 }
 
-pub data Notice { manual: Name, passage: Frozen<Passage>, reason: Reason }
+// A notice can wait for a long time, so it holds only what `size` counts. A Condition can take
+// thousands of times the memory of its text.
+pub data Notice { manual: Name, passage: Frozen<Wording>, reason: Reason }
 
 pub fn Notice.text(self) -> Text {
   // The third line says why the editor gets the passage, whatever the names and the text are.
@@ -80,11 +94,11 @@ pub fn Notice.text(self) -> Text {
 
   proof third_line(
     "CHANGE {@passage.name} {@manual}",
-    "IF {@passage.condition.text}",
+    "IF {@passage.condition}",
     reason,
     "{@passage.text}.\n",
   )
-  "CHANGE {@passage.name} {@manual}\nIF {@passage.condition.text}\n{reason}\n{@passage.text}.\n"
+  "CHANGE {@passage.name} {@manual}\nIF {@passage.condition}\n{reason}\n{@passage.text}.\n"
 }
 
 proof fn third_line(first: [u8], second: [u8], third: [u8], rest: [u8]) {
@@ -99,5 +113,5 @@ pub fn Notice.size(self) -> Int {
 
   example_size = if @reason is :example(options) { options.size } else { 0 }
   labels_size = 32 + @passage.name.size + @manual.size
-  labels_size + @passage.condition.text.size + example_size + @passage.text.size
+  labels_size + @passage.condition.size + example_size + @passage.text.size
 }

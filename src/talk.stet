@@ -114,7 +114,7 @@ fn respond(
       "OK"
     }
     :publish(name, condition, text) => {
-      tally = broker.publish(Frozen.of(Passage { name, condition, text }), allowance)
+      tally = broker.publish(Passage(name, condition, text), allowance)
       "OK {tally.matched} matched {tally.undecided} undecided"
     }
     :sign_in(token) => {
