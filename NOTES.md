@@ -2,6 +2,8 @@
 
 ## Open questions
 - **How long a list of variants must the default allowance decide?** If a machine can be only one of many models, it can run out on fairly short ones, even if they share a variant: two lists of 50 with 50 models, of 30 with 100, of 20 with 200, and of 5 with 400. README.md has the table. The editor then gets the passage as undecided. A larger allowance goes further, but it lets each hard match take that much longer and changes who is undecided for other conditions, so that's left to `--allowance`.
+- **Should an option have to be declared?** Any run of words is an option today, so a misspelt one in a rule is accepted and constrains nothing, and `heated tank without export motor` is one option. Editors then get passages that they don't need, with an example that names it. Refusing options that engineers haven't listed would catch that, but they'd have to keep the list.
+- **Should the quotas also bound memory and startup?** They allow extremes. 2,000 subscriptions of the most complex kind take about 2 GB, and once memory is short, every publish gets `ERR full`. A publish to 2,000 editors needs as much if the rules put 1 MiB of options in every example, and without it the publisher's connection is reset. 3,000 rules that have no normal form take a minute to load. Tighter quotas would refuse some conditions that are accepted today.
 
 ## Rules that must always hold
 1. Every example machine satisfies the passage's condition, the subscription and all the option rules.
@@ -13,6 +15,7 @@
 
 ## Other rules
 - A wrong token, or a line that isn't a command, closes the connection. Blank lines between requests are ignored.
+- A passage's text may have no ASCII control character below the space, apart from a tab.
 - A manual's name belongs to its connection, so two editors may use the same one. To change a subscription and miss nothing, subscribe under another name before ending the old one.
 - Every editor gets passages in the same order. A publisher's own subscriptions get it too.
 - No notice for a subscription follows the `OK` that ends it.

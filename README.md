@@ -78,7 +78,7 @@ No condition is refused as too complex. Each is put in a normal form if that has
 - **Equivalent conditions** that both get a normal form reach the very same editors, and agree on who is undecided. If one is matched as it was written, they may differ in who gets `UNDECIDED`: where the allowance runs out for one, the other may give an example or nothing. They may also show different examples.
 - **Towards the quota of nodes,** a rule counts the nodes of its normal form, which is typically about one for each option. A rule that's matched as it was written counts one node each time that it names an option, `always` or `never`. Both kinds count alike towards the number of rules and their text.
 
-On four cores, publishing to 2,000 subscriptions takes about 0.3 s under 170 rules, 3 s under 5,000, and up to 50 s under the most complex rules that are allowed. Finding that a condition has no normal form takes about 25 ms, and is done again for each such rule at startup, so 2,500 of them take a minute to load.
+On four cores, publishing to 2,000 subscriptions takes about 0.3 s under 170 rules, 3 s under 5,000, and up to 50 s under the most complex rules that are allowed. It can take three times as long if rules or subscriptions arrive meanwhile. Finding that a condition has no normal form takes about 25 ms, and is done again for each such rule at startup, so 2,500 of them take a minute to load.
 
 ## The allowance
 How long a list of variants the default allowance decides depends on the rules, and **no length is safe under all rules**. Where it runs out, the editor gets the passage as undecided, so nobody is missed.
@@ -96,7 +96,7 @@ It decides a list that fills a line, against one option, beside thousands of sma
 Between the last two columns, it depends on the lists and on the order of the rules' names. In each row, a list of up to 280 variants, which about fills a line, is decided against a single variant. More rules can lower all of these lengths. With 200 models, one list of 100 variants is undecided by itself if a different rule bans each of them. These are results on drawn lists, which test/lists.py repeats, and not bounds for every list.
 
 ## How it works
-**syntax** reads a condition into a **formula**, and **diagram** puts that in a normal form, so that the solver doesn't see how it was worded. **encoding** turns the diagram, or the formula if there's no diagram, into **clauses** for the **solver**, and **matching** checks the solver's answer. **broker** matches a passage against each subscription in the **hub**, under the saved **rulebook**, and the hub puts each **notice** in its editor's **outbox**. **talk** and **protocol** handle the connections. **tree** is only for proofs.
+**syntax** reads a condition into a **formula**, and **diagram** puts that in a normal form, so that the solver doesn't see how it was worded. **encoding** turns the diagram, or the formula if there's no diagram, into **clauses** for the **solver**, and **matching** checks the solver's answer. **broker** matches a passage against each subscription in the **hub**, under the saved **rulebook**, and the hub puts each **notice** in its editor's **outbox**. **talk** and **protocol** handle the connections, and **turns** has the queues where requests wait for each other. **tree** is only for proofs.
 
 ## What's proved, checked and tested
 The proofs are about calls that return, and assume that the store and some other library code work as their authors say.
@@ -115,12 +115,13 @@ Of conditions, once their syntax has been read:
 - Equivalent conditions that both get a normal form get the very same one. Under the same rules, a match then has the same verdict for either wording, down to the example and whether it's undecided. That holds for passages and for subscriptions.
 - Of two equivalent passages, one is never ruled out where the other gets an example, even without a normal form.
 
-Of a publish, for all the subscriptions that existed when it began:
-- It uses every rule, and just before the notices are queued, it has read the rules' revision again and found it the same. Every change to the saved rules raises the revision. That nothing happens between that reading and the queuing is only tested.
+Of a publish:
+- It uses every rule and every subscription. After the matching and before the notices are queued, it has found that the rules' revision is the same, that no subscription is new, and that no shutdown has begun. Every change to the saved rules raises the revision. That nothing happens between those findings and the queuing is only tested.
+- It matches the passage at most three times. That it then goes out, however busy other clients are, is only tested.
 - There's a notice for each subscription where a buildable machine meets both conditions. That covers the normal form, the clauses for conditions with and without one, and the second check.
 - Each notice has that passage and its subscription's manual. Its third line is either `UNDECIDED`, or `EXAMPLE` and the options of one machine, with none added or left out. Because of the first check, that machine satisfies both conditions and all the rules.
 - Each match gives an undecided notice just when the solver gave up. That the publish gives each match the whole allowance, and marks nothing else as undecided, is only tested.
-- Each notice is queued for its subscription's connection and no other, after those that were waiting, unless the subscription has ended or the editor is behind. An editor is marked as behind only if over 8 MiB was waiting, by the broker's own estimate, and then has nothing more queued.
+- Each notice is queued for its subscription's connection and no other, after those that were waiting, unless the subscription has ended or the editor is behind. An editor is marked as behind only if over 8 MiB was waiting, and then has nothing more queued. Each notice counts as its size, or at most 16 bytes more.
 - A publish that's refused queues nothing, and nothing else queues a notice.
 
 Between publishes:
@@ -130,9 +131,12 @@ Between publishes:
 
 ### Only tested
 - The solver's answers pass the checks, it gives up only when its allowance is spent, and the default goes as far as "The allowance" says.
+- Which conditions get a normal form.
 - Reading requests and conditions, passing each request on for the right connection, a notice's other lines, and the counts in a reply.
 - That a subscription gets a passage only once, that all editors get passages in the same order, and that an editor who's behind is told and disconnected.
 - Sign-in, quotas, and that confirmed rules and drops survive a crash and are loaded again.
-- Requests that overlap, such as a rule that's added, dropped or loosened during a publish.
+- Requests that overlap, such as a rule or a subscription that changes during a publish.
+- That a shutdown sends the notices that were queued.
+- That 256 MB is enough for hundreds of requests at once under rules of about 10,000 nodes, or for 1,500 passages that wait for one editor.
 
 The whole server is also run against a plain model, src/model.tests, through drawn rules, drops, subscriptions, passages, hang-ups and restarts. That uses four options and one request at a time, so it never runs out of allowance.

@@ -58,7 +58,7 @@ pub fn publish(passage: Passage, allowance: Size) -> Tally {
 
 // Returns none, and sends nothing, if the rules change or a subscription is added meanwhile.
 fn try_to_publish(passage: Passage, allowance: Size) -> Tally? {
-  // The deliveries are right forevery subscription that the hub listed, under rules that have the
+  // The deliveries are right for every subscription that the hub listed, under rules that have the
   // latest revision.
   claim before Hub.deliver(_, _, deliveries) {
     last Hub.all_subscriptions returned subscriptions
