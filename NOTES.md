@@ -1,9 +1,7 @@
 # Notes
 
 ## Open questions
-- **How long a list of variants must the default allowance decide?** If a machine can be only one of many models, it can run out on fairly short ones, even if they share a variant: two lists of 50 with 50 models, of 30 with 100, of 20 with 200, and of 5 with 400. README.md has the table. The editor then gets the passage as undecided. A larger allowance goes further, but it lets each hard match take that much longer and changes who is undecided for other conditions, so that's left to `--allowance`.
-- **Should an option have to be declared?** Any run of words is an option today, so a misspelt one in a rule is accepted and constrains nothing, and `heated tank without export motor` is one option. Editors then get passages that they don't need, with an example that names it. Refusing options that engineers haven't listed would catch that, but they'd have to keep the list.
-- **Should the quotas also bound memory and startup?** They allow extremes. 2,000 subscriptions of the most complex kind take about 2 GB, and once memory is short, every publish gets `ERR full`. A publish to 2,000 editors needs as much if the rules put 1 MiB of options in every example, and without it the publisher's connection is reset. 3,000 rules that have no normal form take a minute to load. Tighter quotas would refuse some conditions that are accepted today.
+- **Should notices go out while `CONTENTS` is being worked out?** The answer is for the moment when the work began, so later notices wait behind it. That can take minutes on a full broker, and an editor for whom over 8 MiB builds up meanwhile gets the answer and those notices, and then `BYE behind`. Sending them sooner would mean correcting the answer for each, and starting it again when a rule changes.
 
 ## Rules that must always hold
 1. Every example machine satisfies the passage's condition, the subscription and all the option rules.
@@ -12,15 +10,21 @@
 4. If the solver runs out of its allowance, I get the passage, marked as undecided. Otherwise I get no passage that my machines can't include.
 5. Only an engineer can change the rules, and a change that was confirmed is never lost.
 6. No well-formed condition within the limits on lines, names and nesting is refused as too complex.
+7. If I take `CONTENTS` after subscribing and after each `RECHECK`, and follow each `CHANGE` and `GONE`, I end up with exactly the passages that are in my manual, at their latest numbers, whatever others do meanwhile, unless the broker ends my connection.
+8. A kept passage that a buildable machine in my manual could include is never reported `GONE`, or left out of my contents.
+9. A publish or a withdrawal that was confirmed, or that any editor was told of, is never lost.
 
 ## Other rules
 - A wrong token, or a line that isn't a command, closes the connection. Blank lines between requests are ignored.
 - A passage's text may have no ASCII control character below the space, apart from a tab.
 - A manual's name belongs to its connection, so two editors may use the same one. To change a subscription and miss nothing, subscribe under another name before ending the old one.
-- Every editor gets passages in the same order. A publisher's own subscriptions get it too.
+- Every editor hears of publishes, withdrawals and changes to the rules in the order that they were saved. A publisher's own subscriptions get the notices too.
 - No notice for a subscription follows the `OK` that ends it.
 - A rule that would leave no machine buildable is refused, since no passage would then reach anyone. If the solver can't tell, the rule is accepted with a warning.
-- A passage is matched against the rules and the subscriptions that there are when it's queued for the editors. If a rule changes or a subscription is added during the matching, it starts again, and further `RULE`, `DROP` and `SUBSCRIBE` requests wait until it has been queued.
-- Four publishes and four subscriptions are worked on at a time, and the rest wait their turn. A connection is sent no notices while its own request is waiting or being carried out.
-- An editor with over 8 MiB of notices waiting gets those, then `BYE behind`, and nothing newer. One who reads nothing for a minute while notices wait is disconnected.
-- Once a shutdown has begun, a passage that hasn't been queued yet is refused with `ERR down`. Editors have about 3 s to read the notices that were queued, which come before `BYE stopping`.
+- A publish or a withdrawal is matched against the rules, the kept passage and the subscriptions that there are when its notices are queued. If a rule or that passage's condition changes during the matching, it starts again, and other publishes, withdrawals and changes to the rules wait for it. Subscriptions that were added meanwhile are matched afterwards, and `SUBSCRIBE` can wait for that, but never for the disk.
+- Towards the 64 MiB, a passage counts its condition as `IF` shows it, and its text with one byte for each line's end. Its name doesn't count.
+- A `RULE` takes effect, and so sends `RECHECK`, even if it's the same as the rule that it replaces.
+- Four publishes or withdrawals, four subscriptions, four `CONTENTS` and four `FETCH` requests are worked on at a time, and the rest wait their turn. A connection is sent no notices while its own request is waiting or being carried out.
+- An editor with over 8 MiB of notices waiting gets those, then `BYE behind`, and nothing newer, so their `CONTENTS` or `FETCH` is refused with `ERR down`. One who reads nothing for a minute while notices wait is disconnected.
+- If a change is saved but its notices can't be queued, as when its request runs out of memory, every connection that has a subscription gets `BYE behind`.
+- Once a shutdown has begun, a publish, a withdrawal or a change to the rules that isn't yet on its way to the disk is refused with `ERR down`, and so is a `CONTENTS` that's unfinished. Editors have about 3 s to read the notices of the changes that were saved, which come before `BYE stopping`.
