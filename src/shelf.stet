@@ -1,0 +1,68 @@
+// The passages that the broker keeps.
+import server/store
+import ./notice { Wording }
+import ./protocol { Name }
+import ./refusal { Refusal }
+
+const max_passages = 20_000
+const max_total_size = 64 << 20  // In bytes.
+
+// The condition is only text until a request needs it. Reading one can take 25 ms, and the result
+// can take thousands of times the memory of its text.
+pub data Kept { number: Int, condition: Text, text: Text }
+
+fn Kept.size(self) -> Int { @condition.size + @text.size }
+
+pub type Shelf {
+  pub readonly passages: store.Table<Name, Kept> = store.Table(),
+  pub readonly last_number: Int = 0,
+  total_size: Int = 0,
+}
+
+pub Shelf is store.Tables
+
+// Keeps a passage in place of any that has its name, and returns its number.
+pub fn Shelf.put(edit self, wording: Wording) -> Int {
+  claim if succeeds {
+    result == old @last_number + 1
+      and @last_number == result
+      and @passages.row(wording.name) is some(kept)
+      and kept.number == result
+      and kept.condition == wording.condition
+      and kept.text == wording.text
+  }
+
+  claim @passages.differs_only_at(old @passages, wording.name)
+  claim if fails { identical(self, old self) }
+
+  // The total moves by as much as the passages do, and stays within its limit.
+  claim @total_size - old @total_size == @passages.sum_change(old @passages, Kept.size)
+  claim if succeeds { @total_size <= max_total_size }
+
+  kept = Kept { number: @last_number + 1, condition: wording.condition, text: wording.text }
+  replaced = @passages.get(wording.name)
+  if replaced is none and @passages.size() >= max_passages {
+    fail Refusal(:full, "the broker keeps {max_passages} passages")
+  }
+
+  total_size = @total_size - (replaced?.size() else 0) + kept.size()
+  if total_size > max_total_size {
+    fail Refusal(:full, "the passages may have {max_total_size} bytes in all")
+  }
+
+  @passages.put(wording.name, kept)
+  @total_size = total_size
+  @last_number += 1
+  @last_number
+}
+
+pub fn Shelf.remove(edit self, name: Name) {
+  claim fails == ((old @passages).row(name) is none)
+  claim @passages.row(name) is none and @passages.differs_only_at(old @passages, name)
+  claim @last_number == old @last_number
+  claim @total_size - old @total_size == @passages.sum_change(old @passages, Kept.size)
+
+  removed = @passages.get(name) else fail Refusal(:missing, "there's no passage named {name}")
+  @passages.remove(name)
+  @total_size -= removed.size()
+}

@@ -1,0 +1,41 @@
+import ./condition
+import ./notice { Passage }
+
+fn put(edit shelf: Shelf, name: Name, text: Str = "") -> Int {
+  shelf.put(Passage(name, condition.parse("pump"), text).wording)
+}
+
+test "each publish takes the next number, even after a withdrawal" {
+  var shelf = Shelf {}
+  expect put(edit shelf, "care") == 1
+  expect put(edit shelf, "care", "Drain it.\n") == 2
+  expect shelf.passages.get("care") == Kept { number: 2, condition: "pump", text: "Drain it.\n" }
+
+  shelf.remove("care")
+  expect shelf.remove("care") fails Refusal { code: :missing, .. }
+  expect put(edit shelf, "care") == 3
+}
+
+test "a shelf holds 20,000 passages, and a replacement counts in place of the old one" {
+  var shelf = Shelf {}
+  for i in 0..20_000 { _ = put(edit shelf, "p{i}") }
+  expect put(edit shelf, "extra") fails Refusal { code: :full, .. }
+  expect put(edit shelf, "p0") == 20_001
+
+  shelf.remove("p1")
+  expect put(edit shelf, "extra") == 20_002
+}
+
+test "a shelf holds 64 MiB of conditions and text" {
+  var shelf = Shelf {}
+  text = "x".repeat((64 << 10) - "pump".size)
+  for i in 0..1_024 { _ = put(edit shelf, "p{i}", text) }
+  expect put(edit shelf, "extra") fails Refusal { code: :full, .. }
+  expect put(edit shelf, "p0", "{text}x") fails Refusal { code: :full, .. }
+  expect put(edit shelf, "p0", text[4..]) == 1_025
+  expect put(edit shelf, "extra") == 1_026
+
+  shelf.remove("p1")
+  expect put(edit shelf, "p1", "{text}x") fails Refusal { code: :full, .. }
+  expect put(edit shelf, "p1", text) == 1_027
+}
