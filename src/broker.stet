@@ -1,15 +1,13 @@
 // Carries out the requests that need the solver.
 import cores
 import shared_state
-import tasks
 import server/config
-import server/listener
 import server/saved_state
 import ./condition { Condition }
-import ./formula { Machine }
-import ./hub { ClientId, Delivery, Hub, Shared, Subscription, Tally }
+import ./hub { ClientId, Hub, Shared, Tally }
+import ./impact { Impact }
 import ./matching { Variants, Verdict }
-import ./notice { Notice, Passage, Reason }
+import ./notice { Passage }
 import ./protocol { Name }
 import ./refusal { Refusal }
 import ./rulebook { Rulebook, database }
@@ -20,7 +18,7 @@ import ./turns
 pub fn subscribe(client: ClientId, manual: Name, condition: Condition, allowance: Size) -> Verdict {
   check_memory()
   verdict = turns.run(:subscribing, () => {
-    (_, buildable) = buildable_variants()
+    buildable = buildable_variants(database.state())
     compute(() => {
       var covered = copy buildable.value
       covered.narrow(condition)
@@ -28,217 +26,81 @@ pub fn subscribe(client: ClientId, manual: Name, condition: Condition, allowance
     })
   })
 
-  turns.run(:changes, () => {
+  turns.run(:joining, () => {
     shared_state.change(Shared, (hub, _) => hub.subscribe(client, manual, condition))
   })
 
   verdict
 }
 
-// Sends a passage to each subscription that it could touch. If it fails, nobody gets the passage.
+// Keeps a passage, and sends it to each subscription that it could touch. If it fails, nobody gets
+// the passage.
 pub fn publish(passage: Passage, allowance: Size) -> Tally {
   // Whatever other clients do meanwhile, they can't keep it matching forever.
-  claim deliveries_for.calls.size <= 3
+  claim Impact.with_newcomers.calls.size <= 3
 
-  claim before try_to_publish(tried, steps) { identical(tried, passage) and steps == allowance }
+  claim before save_and_deliver(impact) {
+    identical(impact.question.passage, passage) and impact.question.allowance == allowance
+  }
+
   claim succeeds == Hub.deliver called
 
   check_memory()
   turns.run(:publishing, () => {
-    if try_to_publish(passage, allowance) is some(tally) { return tally }
-
-    turns.run(:changes, () => {
-      // No more changes can begin, but one to the rules may still be on its way to the disk.
-      try_to_publish(passage, allowance)
-        else try_to_publish(passage, allowance)
-        else fail Refusal(:down, "the rules keep changing")
+    draft = Impact(passage, database.state(), allowance).with_newcomers()
+    turns.run(:saving, () => {
+      // No other change can be saved now, so this stays current.
+      rules = database.state()
+      impact = if draft.is_current(rules) { draft } else { Impact(passage, rules, allowance) }
+      save_and_deliver(impact.with_newcomers())
     })
   })
 }
 
-// Returns none, and sends nothing, if the rules change or a subscription is added meanwhile.
-fn try_to_publish(passage: Passage, allowance: Size) -> Tally? {
-  // The deliveries are right for every subscription that the hub listed, under rules that have the
+fn save_and_deliver(impact: Impact) -> Tally {
+  // No editor hears of a passage before it's on disk.
+  claim before deliver(_, number) {
+    last rulebook.change_shelf<Int> returned saved and number == saved
+  }
+
+  number = rulebook.change_shelf(shelf => shelf.put(impact.question.passage.wording))
+
+  // Subscriptions don't wait for the disk, so there may be more by now.
+  turns.run(:joining, () => deliver(impact.with_newcomers(), number)) catch _ {
+    fail refusal.maybe_saved()
+  }
+}
+
+fn deliver(impact: Impact, number: Int) -> Tally {
+  // The deliveries are right for every subscription that the hub has, under rules that have the
   // latest revision.
   claim before Hub.deliver(_, _, deliveries) {
-    last Hub.all_subscriptions returned subscriptions
-      and last buildable_variants returned (revision, buildable)
-      and last saved_state.Database<Rulebook>.state returned latest
-      and latest.revision == revision
-      and misses_nobody(deliveries, passage, subscriptions, buildable)
-      and misleads_nobody(deliveries, passage, subscriptions, buildable)
-  }
-
-  // That revision is read again once the matching is over.
-  claim after deliveries_for returned _ { saved_state.Database<Rulebook>.state called }
-
-  // By then, the hub still has no subscription that wasn't matched.
-  claim before Hub.deliver(_, _, _) {
-    last Hub.all_subscriptions returned subscriptions
+    last saved_state.Database<Rulebook>.state returned latest
+      and latest.revision == impact.revision
       and last Hub.has_only(listed: matched) returned true
-      and identical(matched, subscriptions)
+      and identical(matched, impact.subscriptions)
+      and impact.misses_nobody(deliveries, number)
+      and impact.misleads_nobody(deliveries, number)
   }
-
-  claim after deliveries_for returned _ { Hub.has_only called }
-
-  // Nothing is queued once a shutdown has begun, since the editors may not be there to get it.
-  claim before Hub.deliver(_, _, _) { last listener.is_stopping returned false }
-  claim after deliveries_for returned _ { listener.is_stopping called }
-
-  claim (succeeds and result is not none) == Hub.deliver called
-
-  subscriptions = shared_state.read(Shared, hub => hub.all_subscriptions())
-  (revision, buildable) = buildable_variants()
-  deliveries = deliveries_for(subscriptions, passage, buildable, allowance)
 
   // Nothing may wait between these tests and the delivery. After a change, an example may break a
   // rule, or an editor be left out.
-  has_same_rules = database.state().revision == revision
-  has_no_newcomer = shared_state.read(Shared, hub => hub.has_only(subscriptions))
-  if listener.is_stopping() { fail refusal.stopping() }
-  if not (has_same_rules and has_no_newcomer) { return none }
+  has_same_rules = database.state().revision == impact.revision
+  has_no_newcomer = shared_state.read(Shared, hub => hub.has_only(impact.subscriptions))
+  if not (has_same_rules and has_no_newcomer) { panic("the turns hold off other changes") }
+
+  deliveries = impact.deliveries(number)
   shared_state.change(Shared, (hub, tx) => hub.deliver(edit tx, deliveries))
 }
 
-// The machine can be built, is in the manual, and could include the passage.
-spec fn fits(
-  machine: Machine,
-  passage: Passage,
-  subscription: Subscription,
-  buildable: Variants,
-) -> Bool {
-  matching.meets_all(buildable.conditions, machine)
-    and subscription.condition.formula.holds(machine)
-    and passage.condition.formula.holds(machine)
-}
+// Returns the machines that the rules allow.
+pub fn buildable_variants(rules: Rulebook) -> Frozen<Variants> {
+  claim if succeeds { rules.allows_just(result) }
 
-spec fn is_addressed(delivery: Delivery, passage: Passage, subscription: Subscription) -> Bool {
-  delivery.to == subscription.id
-    and delivery.notice.manual == subscription.manual
-    and identical(delivery.notice.passage, passage.wording)
-}
-
-spec fn is_touched(passage: Passage, subscription: Subscription, buildable: Variants) -> Bool {
-  any machine: Machine { fits(machine, passage, subscription, buildable) }
-}
-
-spec fn is_justified(
-  reason: Reason,
-  passage: Passage,
-  subscription: Subscription,
-  buildable: Variants,
-) -> Bool {
-  reason is :undecided or any machine: Machine {
-    reason.shows(machine) and fits(machine, passage, subscription, buildable)
-  }
-}
-
-spec fn misses_nobody(
-  deliveries: [Delivery],
-  passage: Passage,
-  subscriptions: [Subscription],
-  buildable: Variants,
-) -> Bool {
-  every subscription in subscriptions {
-    if is_touched(passage, subscription, buildable) {
-      any delivery in deliveries { is_addressed(delivery, passage, subscription) }
-    }
-  }
-}
-
-spec fn misleads_nobody(
-  deliveries: [Delivery],
-  passage: Passage,
-  subscriptions: [Subscription],
-  buildable: Variants,
-) -> Bool {
-  every delivery in deliveries {
-    any subscription in subscriptions {
-      is_addressed(delivery, passage, subscription)
-        and is_justified(delivery.notice.reason, passage, subscription, buildable)
-    }
-  }
-}
-
-// Returns the rules' revision, and the machines that they allow.
-fn buildable_variants() -> (Int, Frozen<Variants>) {
-  claim if succeeds {
-    any saved_state.Database<Rulebook>.state returned rules {
-      result.0 == rules.revision and every machine: Machine {
-        matching.meets_all(result.1.conditions, machine) == rules.allows(machine)
-      }
-    }
-  }
-
-  rules = database.state()
   conditions = rules.conditions()
   buildable = compute(() => Frozen.of(Variants.of(conditions)))
   prove buildable.conditions == conditions
-  (rules.revision, buildable)
-}
-
-fn deliveries_for(
-  subscriptions: [Subscription],
-  passage: Passage,
-  buildable: Frozen<Variants>,
-  allowance: Size,
-) -> List<Delivery> {
-  claim if succeeds { misses_nobody(result, passage, subscriptions, buildable) }
-  claim if succeeds { misleads_nobody(result, passage, subscriptions, buildable) }
-
-  outcomes = tasks.map(subscriptions, max_tasks: cores.count(), subscription => {
-    compute(() => delivery_for(subscription, passage, buildable, allowance))
-  })
-
-  prove every at, subscription in subscriptions {
-    if outcomes[at] is some(delivery) {
-      is_addressed(delivery, passage, subscription)
-        and is_justified(delivery.notice.reason, passage, subscription, buildable)
-    } else {
-      not is_touched(passage, subscription, buildable)
-    }
-  }
-
-  outcomes.filter_map(delivery => delivery)
-}
-
-fn delivery_for(
-  subscription: Subscription,
-  passage: Passage,
-  buildable: Variants,
-  allowance: Size,
-) -> Delivery? {
-  // An editor gets a delivery whenever a buildable machine meets both conditions.
-  claim if is_touched(passage, subscription, buildable) { result is not none }
-
-  claim if result is some(delivery) {
-    is_addressed(delivery, passage, subscription)
-      and is_justified(delivery.notice.reason, passage, subscription, buildable)
-  }
-
-  // It's marked as undecided just when the solver gave up, and otherwise shows the solver's
-  // example.
-  claim if matching.judge(
-    buildable, passage.condition, subscription.condition, allowance,
-  ) returns found {
-    match found {
-      :example(machine) => result is some(delivery) and delivery.notice.reason.shows(machine)
-      :undecided => result is some(delivery) and delivery.notice.reason is :undecided
-      :impossible => result is none
-    }
-  }
-
-  verdict = matching.judge(buildable, passage.condition, subscription.condition, allowance)
-  reason: Reason = match verdict {
-    :example(machine) => notice.example(machine)
-    :undecided => :undecided
-    :impossible => return none
-  }
-
-  Delivery {
-    to: subscription.id,
-    notice: Notice { manual: subscription.manual, passage: passage.wording, reason },
-  }
+  buildable
 }
 
 fn check_memory() {

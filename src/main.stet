@@ -14,17 +14,22 @@ import ./hub
 import ./rulebook { database }
 import ./talk
 
-// Once the rules are loaded, they change only through the function that takes an Engineer.
-claim never uses saved_state.Database.change except [rulebook.change, rulebook.load]
+// Once the rules are loaded, they change only through the function that takes an Engineer. The
+// one for passages reaches only the shelf.
+claim never uses saved_state.Database.change except [
+  rulebook.change,
+  rulebook.change_shelf,
+  rulebook.load,
+]
 
 // Notices are queued only by a publish, which has the claims about who gets them.
-claim never uses hub.Hub.deliver except [broker.try_to_publish]
+claim never uses hub.Hub.deliver except [broker.deliver]
 
 type Allowance = Int where 0 <= it <= 100_000_000
 
 data Options is cli.Cli {
-  listen: net.Address,               // where clients connect
-  data: cli.File?,                   // the folder that holds the rules (data by default)
+  listen: net.Address,  // where clients connect
+  data: cli.File?,  // the folder that holds the rules and passages (data by default)
   allowance: Allowance = 1_000_000,  // how many steps the solver may take for each match
 }
 

@@ -76,7 +76,7 @@ test "a passage goes to the editors that it could touch, with an example machine
     subscribe("bob", "export motor")
     expect publish("Heated tank and\r no export motor") == "OK 1 matched 0 undecided\n"
     expect receive("ann")
-      == "CHANGE care ann\nIF Heated tank and no export motor\nEXAMPLE heated tank, pump\nDrain it.\n.\n"
+      == "CHANGE care ann 1\nIF Heated tank and no export motor\nEXAMPLE heated tank, pump\nDrain it.\n.\n"
     expect receive("bob") == ""
   })
 }
@@ -86,8 +86,8 @@ test "each of a connection's manuals gets a notice, until it unsubscribes" {
     _ = send("ann", "SUBSCRIBE basic no pump\nSUBSCRIBE deluxe pump\n")
     expect publish("always") == "OK 2 matched 0 undecided\n"
     expect receive("ann")
-      == "CHANGE care basic\nIF always\nEXAMPLE\nDrain it.\n.\n"
-        + "CHANGE care deluxe\nIF always\nEXAMPLE pump\nDrain it.\n.\n"
+      == "CHANGE care basic 1\nIF always\nEXAMPLE\nDrain it.\n.\n"
+        + "CHANGE care deluxe 1\nIF always\nEXAMPLE pump\nDrain it.\n.\n"
 
     expect send("ann", "UNSUBSCRIBE deluxe\n") == "OK\n"
     expect publish("pump") == "OK 0 matched 0 undecided\n"
@@ -99,7 +99,7 @@ test "if the solver runs out of allowance, the passage is delivered as undecided
   with_server(allowance: "0", () => {
     subscribe("ann", "pump or fan")
     expect publish("tank") == "OK 0 matched 1 undecided\n"
-    expect receive("ann") == "CHANGE care ann\nIF tank\nUNDECIDED\nDrain it.\n.\n"
+    expect receive("ann") == "CHANGE care ann 1\nIF tank\nUNDECIDED\nDrain it.\n.\n"
   })
 }
 
@@ -107,7 +107,7 @@ test "a passage's lines arrive as they were sent" {
   with_server(() => {
     subscribe("ann", "always")
     _ = send("author", "PUBLISH care a\r\n\t40 °C\r\n\r\n..\r\nOK\r\n.\r\n")
-    expect receive("ann") == "CHANGE care ann\nIF a\nEXAMPLE a\n\t40 °C\n\n..\nOK\n.\n"
+    expect receive("ann") == "CHANGE care ann 1\nIF a\nEXAMPLE a\n\t40 °C\n\n..\nOK\n.\n"
   })
 }
 
@@ -136,7 +136,8 @@ test "passages that are published at once reach every editor once, in the same o
     })
 
     notices = receive("ann")
-    for i in 0..3 { expect notices.count("CHANGE p{i} ann\n") == 1 }
+    for i in 0..3 { expect notices.count("CHANGE p{i} ann ") == 1 }
+    expect notices.lines().filter_map(line => line.words().get(3)) == ["1", "2", "3"]
     expect receive("bob") == notices.replace("ann", "bob")
   })
 }
@@ -321,9 +322,9 @@ test "an editor isn't missed if the rule that kept them out is dropped or loosen
       simulate(only: [], () => tasks.all(() => publish("tank"), () => send("engineer", change)))
 
     output = reply + receive("engineer")
-    expect output.count("CHANGE care witness\n") == 1
+    expect output.count("CHANGE care witness 1\n") == 1
     expect tally == "OK {output.count("CHANGE")} matched 0 undecided\n"
-    if output.starts_with("OK\n") { expect output.count("CHANGE care engineer\n") == 1 }
+    if output.starts_with("OK\n") { expect output.count("CHANGE care engineer 1\n") == 1 }
   })
 }
 
@@ -334,9 +335,9 @@ test "a question that's too hard is undecided only for the editors whom it's har
     subscribe("ann", "pump")
     subscribe("bob", "no crowded")
     expect send("cy", "SUBSCRIBE cy crowded\n") == "OK undecided\n"
-    for wording in ["crowded", "not (no crowded and (fan or no fan))"] {
+    for at, wording in ["crowded", "not (no crowded and (fan or no fan))"] {
       expect publish(wording) == "OK 0 matched 2 undecided\n"
-      expect receive("ann") == "CHANGE care ann\nIF {wording}\nUNDECIDED\nDrain it.\n.\n"
+      expect receive("ann") == "CHANGE care ann {at + 1}\nIF {wording}\nUNDECIDED\nDrain it.\n.\n"
       expect receive("bob") == ""
     }
   })
@@ -362,19 +363,25 @@ test "a rule that can't be saved isn't in force" {
     sign_in("engineer")
     set_disk_fault(:full)
     expect send("engineer", "RULE gone no tank\n").starts_with("ERR down ")
+    set_disk_fault(:ok)
     expect publish("tank") == "OK 1 matched 0 undecided\n"
   })
 }
 
-test "a rule that's stuck on its way to the disk holds up no subscription or passage" {
+test "a rule that's stuck on its way to the disk holds up no subscription" {
   with_server(() => {
     sign_in("engineer")
     set_disk_fault(:slow(30s))
     expect send("engineer", "RULE gone no tank\n") == ""
     (reply, _) =
-      simulate(only: [], () => tasks.all(() => publish("tank"), () => subscribe("ann", "always")))
-    expect reply.starts_with("OK ")
-    expect publish("tank") == "OK 1 matched 0 undecided\n"
+      simulate(only: [], () => tasks.all(() => publish("fan"), () => subscribe("ann", "always")))
+
+    // The passage has to be saved too, so it follows the rule.
+    expect reply == ""
+    set_disk_fault(:ok)
+    wait(1m)
+    expect receive("author") == "OK 1 matched 0 undecided\n"
+    expect publish("tank") == "OK 0 matched 0 undecided\n"
   })
 }
 
@@ -408,6 +415,34 @@ test "whatever fails, a rule whose drop was confirmed doesn't come back" {
     expect send("author", "RULES\n")
       == if is_dropped { "OK 0\n" } else { "OK 1\npower tank excludes battery\n" }
     if reply == "OK\n" { expect is_dropped }
+  })
+}
+
+// ## Keeping passages
+
+test "a passage that can't be saved reaches nobody, and takes no number" {
+  with_server(() => {
+    subscribe("ann", "always")
+    set_disk_fault(:full)
+    expect publish("tank") == "ERR down it wasn't saved\n"
+    expect receive("ann") == ""
+
+    set_disk_fault(:ok)
+    expect publish("tank") == "OK 1 matched 0 undecided\n"
+    expect receive("ann").starts_with("CHANGE care ann 1\n")
+  })
+}
+
+test "a passage on its way to the disk is told to nobody, and holds up no subscription" {
+  with_server(() => {
+    subscribe("ann", "always")
+    set_disk_fault(:slow(30s))
+    expect publish("tank") == ""
+    expect send("ann", "SUBSCRIBE newer tank\nUNSUBSCRIBE ann\n") == "OK\nOK\n"
+
+    wait(1m)
+    expect receive("author") == "OK 1 matched 0 undecided\n"
+    expect receive("ann") == "CHANGE care newer 1\nIF tank\nEXAMPLE tank\nDrain it.\n.\n"
   })
 }
 
@@ -479,7 +514,7 @@ test "a list of variants is delivered as undecided if the allowance runs out" {
   with_server(allowance: "0", () => {
     subscribe("ann", "always")
     expect publish(samples.pairs(13)) == "OK 0 matched 1 undecided\n"
-    expect receive("ann") == "CHANGE care ann\nIF {samples.pairs(13)}\nUNDECIDED\nDrain it.\n.\n"
+    expect receive("ann") == "CHANGE care ann 1\nIF {samples.pairs(13)}\nUNDECIDED\nDrain it.\n.\n"
   })
 }
 
@@ -496,13 +531,15 @@ test "an editor who stops reading delays nobody, and is cut off with no gap in w
 
     subscribe("bob", "tank")
     expect publish("tank") == "OK 1 matched 0 undecided\n"
-    expect receive("bob").starts_with("CHANGE care bob\n")
+    expect receive("bob").starts_with("CHANGE care bob 7\n")
 
     output = write_bytes_until("ann", "", 30s, _ => false)
     expect output.is_closed() and output.bytes().ends_with("\n.\nBYE behind\n")
     headings = output.bytes().utf8_lossy().lines().filter(line => line.starts_with("CHANGE"))
     expect headings.join(",")
-      == List.filled_by(64 * accepted, i => "CHANGE p{i / 64} manual-{i % 64}").join(",")
+      == List
+        .filled_by(64 * accepted, i => "CHANGE p{i / 64} manual-{i % 64} {i / 64 + 1}")
+        .join(",")
   })
 }
 
@@ -583,6 +620,38 @@ test "a shutdown sends an editor the notices that were waiting" {
   })
 }
 
+test "a shutdown waits for a passage that's on its way to the disk, and editors get it" {
+  with_server(() => {
+    editors = List.filled_by(200, i => "editor-{i}")
+    for editor in editors { subscribe(editor, "always") }
+    set_disk_fault(:slow(2s))
+    expect publish("tank") == ""
+    has_author_left = each(false, true)
+    if has_author_left { close("author") }
+
+    send_sigterm()
+    if not has_author_left {
+      expect read_to_end("author") == "OK 200 matched 0 undecided\nBYE stopping\n"
+    }
+
+    for editor in editors {
+      expect read_to_end(editor)
+        == "CHANGE care {editor} 1\nIF tank\nEXAMPLE tank\nDrain it.\n.\nBYE stopping\n"
+    }
+  })
+}
+
+test "a shutdown doesn't wait for a disk that's stuck, and still tells the editors" {
+  with_server(() => {
+    subscribe("ann", "always")
+    set_disk_fault(:slow(30s))
+    expect publish("tank") == ""
+    send_sigterm()
+    expect read_to_end("ann") == "BYE stopping\n"
+    expect read_to_end("author") == "ERR down it may have been saved\nBYE stopping\n"
+  })
+}
+
 test "whenever a shutdown begins, editors get just the notices that authors were told of" {
   with_server(() => {
     editors: List<Text> = ["ann", "bob"]
@@ -654,8 +723,8 @@ fn reconnect(edit plain: Model, person: Person) {
   connect(edit plain, person)
 }
 
-fn publish_to_both(plain: Model, passage: Sample) {
-  touched = plain.touched_by(passage)
+fn publish_to_both(edit plain: Model, passage: Sample) {
+  touched = plain.publish(passage)
   expect publish(passage.text()) == "OK {touched.size} matched 0 undecided\n"
   for person in Person.all {
     notices = receive(person.name).split_text("\n.\n").map(notice => "{notice}\n.\n")
@@ -688,7 +757,7 @@ fn expect_to_agree(rounds: [Round]) {
       }
 
       expect send("author", "RULES\n") == plain.listing()
-      publish_to_both(plain, round.passage)
+      publish_to_both(edit plain, round.passage)
     }
   })
 }

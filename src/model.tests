@@ -23,6 +23,7 @@ pub type Model {
   rules: Map<Label, Sample> = Map(),
   engineers: Set<Person> = Set(),
   manuals: List<Manual> = [],
+  last_number: Int = 0,
 }
 
 pub fn Model.new() -> Model { Model {} }
@@ -54,7 +55,7 @@ fn Model.find_manual(self, editor: Person, name: Label) -> Size? {
   @manuals.find_where(manual => manual.editor == editor and manual.name == name)
 }
 
-// Only the rules outlast a connection.
+// Only the rules and the passages outlast a connection.
 pub fn Model.disconnect(edit self, person: Person) {
   _ = @engineers.swap_remove(person)
   @manuals.retain(manual => manual.editor != person)
@@ -66,8 +67,9 @@ pub fn Model.listing(self) -> Text {
   "OK {lines.size}\n{lines.join("")}"
 }
 
-// The manuals that get a passage, from the oldest subscription to the newest.
-pub fn Model.touched_by(self, passage: Sample) -> List<Manual> {
+// Returns the manuals that get a passage, from the oldest subscription to the newest.
+pub fn Model.publish(edit self, passage: Sample) -> List<Manual> {
+  @last_number += 1
   @manuals.filter(manual => not @buildable([passage, manual.covers]).is_empty())
 }
 
@@ -75,7 +77,8 @@ pub fn Model.touched_by(self, passage: Sample) -> List<Manual> {
 pub fn Model.notices_for(self, manual: Manual, passage: Sample) -> List<Text> {
   @buildable([passage, manual.covers]).map(machine => {
     example = "EXAMPLE {machine.keys().sorted().join(", ")}"
-    "CHANGE care {manual.name.name}\nIF {passage.text()}\n{example.trim()}\nDrain it.\n.\n"
+    heading = "CHANGE care {manual.name.name} {@last_number}"
+    "{heading}\nIF {passage.text()}\n{example.trim()}\nDrain it.\n.\n"
   })
 }
 

@@ -72,7 +72,7 @@ proof fn joined_options_split(options: [[u8]]) {
 
 // A notice can wait for a long time, so it holds only what `size` counts. A Condition can take
 // thousands of times the memory of its text.
-pub data Notice { manual: Name, passage: Frozen<Wording>, reason: Reason }
+pub data Notice { manual: Name, passage: Frozen<Wording>, number: Int, reason: Reason }
 
 pub fn Notice.text(self) -> Text {
   // The third line says why the editor gets the passage, whatever the names and the text are.
@@ -92,13 +92,9 @@ pub fn Notice.text(self) -> Text {
     :undecided => "UNDECIDED"
   }
 
-  proof third_line(
-    "CHANGE {@passage.name} {@manual}",
-    "IF {@passage.condition}",
-    reason,
-    "{@passage.text}.\n",
-  )
-  "CHANGE {@passage.name} {@manual}\nIF {@passage.condition}\n{reason}\n{@passage.text}.\n"
+  heading = "CHANGE {@passage.name} {@manual} {@number}"
+  proof third_line(heading, "IF {@passage.condition}", reason, "{@passage.text}.\n")
+  "{heading}\nIF {@passage.condition}\n{reason}\n{@passage.text}.\n"
 }
 
 proof fn third_line(first: [u8], second: [u8], third: [u8], rest: [u8]) {
@@ -112,6 +108,6 @@ pub fn Notice.size(self) -> Int {
   claim @text().size <= result <= @text().size + 16
 
   example_size = if @reason is :example(options) { options.size } else { 0 }
-  labels_size = 32 + @passage.name.size + @manual.size
+  labels_size = 33 + @passage.name.size + @manual.size + "{@number}".size
   labels_size + @passage.condition.size + example_size + @passage.text.size
 }

@@ -16,5 +16,7 @@ pub fn Refusal.new(code: Code, detail: Str) -> Refusal { Refusal { code, detail 
 
 pub fn stopping() -> Refusal { Refusal(:down, "the broker is stopping") }
 
+pub fn maybe_saved() -> Refusal { Refusal(:down, "it may have been saved") }
+
 // Such a client may be speaking another protocol or guessing, so its later lines aren't run.
 pub fn Refusal.ends_connection(self) -> Bool { @code is :unknown | :token }

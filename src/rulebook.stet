@@ -1,5 +1,6 @@
-// The option rules, which are the only thing that the broker saves.
+// All that the broker saves: the option rules, and beside them the shelf of passages.
 import error
+import server/listener
 import server/rules
 import server/saved_state
 import server/store
@@ -9,6 +10,7 @@ import ./formula { Machine }
 import ./matching { Variants, Verdict }
 import ./protocol { Name }
 import ./refusal { Refusal }
+import ./shelf { Shelf }
 import ./turns
 
 const max_rules = 5_000
@@ -23,8 +25,10 @@ pub type Rulebook {
   // The same rules, ready for use. `load` fills this at startup.
   parsed: store.Table<Name, Condition, store.Unsaved> = store.Table(),
 
-  // This grows with each change.
+  // This grows with each change to the rules.
   pub readonly revision: Int = 0,
+
+  pub readonly shelf: Shelf = Shelf.new(),
 }
 
 pub Rulebook is store.Tables
@@ -55,6 +59,12 @@ fn Rulebook.agrees_on(self, name: Name) -> Bool {
 pub spec fn Rulebook.allows(self, machine: Machine) -> Bool {
   every name: Name {
     if @parsed.row(name) is some(rule) { rule.formula.holds(machine) }
+  }
+}
+
+pub spec fn Rulebook.allows_just(self, buildable: Variants) -> Bool {
+  every machine: Machine {
+    matching.meets_all(buildable.conditions, machine) == @allows(machine)
   }
 }
 
@@ -134,19 +144,31 @@ pub fn change<T: Copy + Owned>(
 ) -> T fails Refusal {
   claim if succeeds { saved_state.Database.change returned _ }
 
-  turns.run(:saving, () => {
-    // This doesn't keep its place, or a stuck disk would hold up passages.
-    turns.run(:changes, () => {})
+  turns.run(:saving, () => save("{engineer.name}'s change to the rules", make_edit))
+}
 
-    database.change(
-      rules.no_caller(),
-      (rulebook, _) => make_edit(edit rulebook),
-    ) catch error.Error(e) {
-      Log.line("can't save {engineer.name}'s change to the rules: {e}")
-      fail Refusal(
-        :down,
-        if e.had_no_effect() { "it wasn't saved" } else { "it may have been saved" },
-      )
-    }
-  })
+// Like `change`, but anyone may change the passages. The caller has the turn for saving.
+pub fn change_shelf<T: Copy + Owned>(
+  make_edit: pure fn(edit Shelf) -> T fails Refusal uses nothing,
+) -> T fails Refusal {
+  claim if succeeds { saved_state.Database.change returned _ }
+
+  save("a change to the passages", rulebook => make_edit(edit rulebook.shelf))
+}
+
+fn save<T: Copy + Owned>(
+  what: Str,
+  make_edit: pure fn(edit Rulebook) -> T fails Refusal uses nothing,
+) -> T fails Refusal {
+  // Nothing is begun during a shutdown, since the editors may not be there to hear of it.
+  claim before saved_state.Database.change { last listener.is_stopping returned false }
+
+  if listener.is_stopping() { fail refusal.stopping() }
+  database.change(
+    rules.no_caller(),
+    (rulebook, _) => make_edit(edit rulebook),
+  ) catch error.Error(e) {
+    Log.line("can't save {what}: {e}")
+    fail if e.had_no_effect() { Refusal(:down, "it wasn't saved") } else { refusal.maybe_saved() }
+  }
 }

@@ -21,6 +21,8 @@ pub type Shelf {
 
 pub Shelf is store.Tables
 
+pub fn Shelf.new() -> Shelf { Shelf {} }
+
 // Keeps a passage in place of any that has its name, and returns its number.
 pub fn Shelf.put(edit self, wording: Wording) -> Int {
   claim if succeeds {

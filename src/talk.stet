@@ -11,6 +11,7 @@ import ./notice { Passage }
 import ./protocol { Request }
 import ./refusal { Refusal }
 import ./rulebook
+import ./turns
 
 const max_line_size = 8 << 10
 const max_text_size = 64 << 10
@@ -36,7 +37,10 @@ fn Session.as_engineer(self) -> read Engineer fails Refusal {
 pub fn handle_connection(edit connection: listener.Connection, settings: Settings) {
   var session = Session { client: shared_state.change(Shared, (hub, _) => hub.join()) }
   answer_requests(edit session, edit connection, settings) catch :draining {
-    // Authors have been told that the editor will get these.
+    // Authors have been told that the editor will get these, or will be once a save has ended.
+    send_notices(edit connection, session.client)
+    connection.flush()
+    turns.run(:saving, () => {}) catch _ {}
     send_notices(edit connection, session.client)
     connection.mark_idle()
     fail listener.EndReason.draining

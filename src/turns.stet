@@ -7,11 +7,12 @@ pub table Queue | places: Int {
   subscribing   | 4
   publishing    | 4
 
-  // A change to the rules keeps its place here until it's on disk.
+  // A change to the rules or the passages keeps its place here until it's on disk, and its notices
+  // have been queued.
   saving        | 1
 
-  // New subscriptions and changes to the rules pass through here, so a publish can hold them off.
-  changes       | 1
+  // New subscriptions pass through here, so a publish can hold them off.
+  joining       | 1
 }
 
 // Waits for a place, and keeps it while `work` runs.
