@@ -5,9 +5,8 @@ import server/config
 import server/saved_state
 import ./condition { Condition }
 import ./hub { ClientId, Hub, Shared, Tally }
-import ./impact { Impact }
+import ./impact { Edition, Impact }
 import ./matching { Variants, Verdict }
-import ./notice { Passage }
 import ./protocol { Name }
 import ./refusal { Refusal }
 import ./rulebook { Rulebook, database }
@@ -33,37 +32,48 @@ pub fn subscribe(client: ClientId, manual: Name, condition: Condition, allowance
   verdict
 }
 
-// Keeps a passage, and sends it to each subscription that it could touch. If it fails, nobody gets
-// the passage.
-pub fn publish(passage: Passage, allowance: Size) -> Tally {
+// Saves a publish or a withdrawal, and tells each subscription that it affects. If it fails, nobody
+// is told.
+pub fn revise(edition: Edition, allowance: Size) -> Tally {
   // Whatever other clients do meanwhile, they can't keep it matching forever.
   claim Impact.with_newcomers.calls.size <= 3
 
+  // It's matched against the latest rules, and the passage that it replaces.
   claim before save_and_deliver(impact) {
-    identical(impact.question.passage, passage) and impact.question.allowance == allowance
+    identical(impact.question.edition, edition)
+      and impact.question.allowance == allowance
+      and last saved_state.Database<Rulebook>.state returned latest
+      and impact.is_current(latest)
   }
 
   claim succeeds == Hub.deliver called
 
-  check_memory()
+  if edition is :publish(_) { check_memory() }
   turns.run(:publishing, () => {
-    draft = Impact(passage, database.state(), allowance).with_newcomers()
+    draft = Impact(edition, database.state(), allowance).with_newcomers()
     turns.run(:saving, () => {
       // No other change can be saved now, so this stays current.
-      rules = database.state()
-      impact = if draft.is_current(rules) { draft } else { Impact(passage, rules, allowance) }
+      saved = database.state()
+      impact = if draft.is_current(saved) { draft } else { Impact(edition, saved, allowance) }
       save_and_deliver(impact.with_newcomers())
     })
   })
 }
 
 fn save_and_deliver(impact: Impact) -> Tally {
-  // No editor hears of a passage before it's on disk.
+  // No editor hears of a change before it's on disk.
   claim before deliver(_, number) {
     last rulebook.change_shelf<Int> returned saved and number == saved
   }
 
-  number = rulebook.change_shelf(shelf => shelf.put(impact.question.passage.wording))
+  number = rulebook.change_shelf(shelf => {
+    match impact.question.edition {
+      :publish(passage) => _ = shelf.put(passage.wording)
+      :withdraw(name) => shelf.remove(name)
+    }
+
+    shelf.last_number
+  })
 
   // Subscriptions don't wait for the disk, so there may be more by now.
   turns.run(:joining, () => deliver(impact.with_newcomers(), number)) catch _ {

@@ -268,9 +268,11 @@ pub fn Hub.deliver(edit self, edit tx: Tx, deliveries: [Delivery]) -> Tally {
 
     client.outbox.push(delivery.notice)
     tx.wake_all(news_for(subscription.client))
-    match delivery.notice.reason {
-      :example(_) => tally.matched += 1
-      :undecided => tally.undecided += 1
+    if delivery.notice.news is :change(change) {
+      match change.reason {
+        :example(_) => tally.matched += 1
+        :undecided => tally.undecided += 1
+      }
     }
   }
 

@@ -1,23 +1,50 @@
-// Works out what a publish means for each subscription. That's done before the publish is saved,
-// and so before it has a number.
+// Works out what a publish or a withdrawal means for each subscription. That's done before it's
+// saved, and so before a passage has its number.
 import cores
 import shared_state
 import tasks
 import ./broker { compute }
+import ./condition { Condition }
 import ./formula { Machine }
-import ./hub { Delivery, Hub, Shared, Subscription }
+import ./hub { Delivery, Shared, Subscription }
 import ./matching { Variants }
-import ./notice { Notice, Passage, Reason }
+import ./notice { Change, News, Notice, Passage, Reason, Wording }
+import ./protocol { Name }
 import ./rulebook { Rulebook }
+import ./shelf
+
+pub type Edition = publish(Passage) | withdraw(Name)
+
+fn Edition.name(self) -> Name {
+  match self {
+    :publish(passage) => passage.wording.name
+    :withdraw(name) => name
+  }
+}
+
+// The kept condition that this takes away, if any. Most publishes change only the text, and then no
+// manual can lose the passage.
+fn Edition.replaced_condition(self, saved: Rulebook) -> Text? {
+  kept = try saved.shelf.condition_of(@name())
+  if self is :publish(passage) and passage.condition.text == kept { none } else { kept }
+}
 
 // What each subscription is matched against.
-pub data Question { passage: Passage, buildable: Frozen<Variants>, allowance: Size }
+pub data Question {
+  edition: Edition,
+  replaced: Condition?,
+  buildable: Frozen<Variants>,
+  allowance: Size,
+}
 
-type Effect = reached(Reason) | untouched
+type Effect = reached(Frozen<Wording>, Reason) | lost | untouched
 
 pub type Impact {
   pub readonly question: Question,
-  pub readonly revision: Int,  // Of the rules.
+
+  // What the question was made from.
+  pub readonly revision: Int,
+  replaced_text: Text?,
 
   // Those that have been matched, from the oldest to the newest, and the effect on each.
   pub readonly subscriptions: List<Subscription> = [],
@@ -29,25 +56,37 @@ pub type Impact {
   }
 
 // The result has no subscriptions yet.
-pub fn Impact.new(passage: Passage, rules: Rulebook, allowance: Size) -> Impact {
+pub fn Impact.new(edition: Edition, saved: Rulebook, allowance: Size) -> Impact {
   claim if succeeds {
-    identical(result.question.passage, passage)
+    identical(result.question.edition, edition)
       and result.question.allowance == allowance
-      and result.revision == rules.revision
-      and rules.allows_just(result.question.buildable)
+      and result.is_current(saved)
+      and saved.allows_just(result.question.buildable)
   }
 
-  buildable = broker.buildable_variants(rules)
-  Impact { question: Question { passage, buildable, allowance }, revision: rules.revision }
+  replaced_text = edition.replaced_condition(saved)
+  replaced = replaced_text.map(text => compute(() => shelf.parse(text)))
+  buildable = broker.buildable_variants(saved)
+  Impact {
+    question: Question { edition, replaced, buildable, allowance },
+    revision: saved.revision,
+    replaced_text,
+  }
 }
 
 // Returns whether what it was worked out from is still so.
-pub fn Impact.is_current(self, rules: Rulebook) -> Bool { rules.revision == @revision }
+pub fn Impact.is_current(self, saved: Rulebook) -> Bool {
+  saved.revision == @revision and @question.edition.replaced_condition(saved) == @replaced_text
+}
 
 // Matches each of the hub's subscriptions that hasn't been matched yet.
 pub fn Impact.with_newcomers(self) -> Impact {
   claim if succeeds {
-    identical(result.question, @question) and result.revision == @revision
+    identical(result, Impact {
+      ..self,
+      subscriptions: result.subscriptions,
+      effects: result.effects,
+    })
   }
 
   matched = Set.of(@subscriptions.map(subscription => subscription.id))
@@ -63,28 +102,50 @@ pub fn Impact.with_newcomers(self) -> Impact {
   Impact { ..self, subscriptions: @subscriptions + newcomers, effects: @effects + effects }
 }
 
-// The machine can be built, is in the manual, and could include the passage.
-spec fn Question.fits(self, machine: Machine, subscription: Subscription) -> Bool {
+// The machine can be built, is in the manual, and could include a passage that has this condition.
+spec fn Question.fits(
+  self,
+  machine: Machine,
+  passage: Condition,
+  subscription: Subscription,
+) -> Bool {
   matching.meets_all(@buildable.conditions, machine)
     and subscription.condition.formula.holds(machine)
-    and @passage.condition.formula.holds(machine)
+    and passage.formula.holds(machine)
 }
 
+spec fn Question.is_in(self, passage: Condition, subscription: Subscription) -> Bool {
+  any machine: Machine { @fits(machine, passage, subscription) }
+}
+
+// A buildable machine in the manual could include the new passage.
 spec fn Question.touches(self, subscription: Subscription) -> Bool {
-  any machine: Machine { @fits(machine, subscription) }
+  @edition is :publish(passage) and @is_in(passage.condition, subscription)
 }
 
-spec fn Question.justifies(self, reason: Reason, subscription: Subscription) -> Bool {
-  reason is :undecided
-    or any machine: Machine { reason.shows(machine) and @fits(machine, subscription) }
+// One could include the passage that it replaces.
+spec fn Question.touched_before(self, subscription: Subscription) -> Bool {
+  @replaced is some(replaced) and @is_in(replaced, subscription)
 }
 
-// An editor gets the passage whenever a buildable machine meets both conditions.
+spec fn Question.justifies(
+  self,
+  wording: Wording,
+  reason: Reason,
+  subscription: Subscription,
+) -> Bool {
+  @edition is :publish(passage)
+    and identical(wording, passage.wording.value)
+    and (reason is :undecided or any machine: Machine {
+      reason.shows(machine) and @fits(machine, passage.condition, subscription)
+    })
+}
+
 spec fn Question.has_effect(self, subscription: Subscription, effect: Effect) -> Bool {
-  if effect is :reached(reason) {
-    @justifies(reason, subscription)
-  } else {
-    not @touches(subscription)
+  match effect {
+    :reached(wording, reason) => @justifies(wording, reason, subscription)
+    :lost => not @touches(subscription)
+    :untouched => not @touches(subscription) and not @touched_before(subscription)
   }
 }
 
@@ -93,26 +154,45 @@ fn Question.effect_on(self, subscription: Subscription) -> Effect {
 
   // It's marked as undecided just when the solver gave up, and otherwise shows the solver's
   // example.
-  claim if matching.judge(
-    @buildable, @passage.condition, subscription.condition, @allowance,
-  ) returns found {
+  claim if @edition is :publish(passage)
+      and matching.judge(
+        @buildable, passage.condition, subscription.condition, @allowance,
+      ) returns found {
     match found {
-      :example(machine) => result is :reached(reason) and reason.shows(machine)
-      :undecided => result is :reached(:undecided)
-      :impossible => result is not :reached(_)
+      :example(machine) => result is :reached(_, reason) and reason.shows(machine)
+      :undecided => result is :reached(_, :undecided)
+      :impossible => result is not :reached(_, _)
     }
   }
 
-  match matching.judge(@buildable, @passage.condition, subscription.condition, @allowance) {
-    :example(machine) => :reached(notice.example(machine))
-    :undecided => :reached(:undecided)
-    :impossible => :untouched
+  // A manual loses just a passage that had an example or was undecided, and now has neither.
+  claim if @replaced is none { result is not :lost }
+  claim if @replaced is some(replaced)
+      and matching.judge(@buildable, replaced, subscription.condition, @allowance) returns found {
+    (result is :lost) == (found is not :impossible and result is not :reached(_, _))
+  }
+
+  if @edition is :publish(passage)
+      and @reason_for(passage.condition, subscription) is some(reason) {
+    return :reached(passage.wording, reason)
+  }
+
+  replaced = @replaced else return :untouched
+  verdict = matching.judge(@buildable, replaced, subscription.condition, @allowance)
+  if verdict is :impossible { :untouched } else { :lost }
+}
+
+fn Question.reason_for(self, passage: Condition, subscription: Subscription) -> Reason? {
+  match matching.judge(@buildable, passage, subscription.condition, @allowance) {
+    :example(machine) => notice.example(machine)
+    :undecided => :undecided
+    :impossible => none
   }
 }
 
 // ## The notices
 
-spec fn Question.is_sent(
+spec fn Question.is_right(
   self,
   delivery: Delivery,
   subscription: Subscription,
@@ -120,41 +200,45 @@ spec fn Question.is_sent(
 ) -> Bool {
   delivery.to == subscription.id
     and delivery.notice.manual == subscription.manual
-    and identical(delivery.notice.passage, @passage.wording)
-    and delivery.notice.number == number
+    and match delivery.notice.news {
+      :change(change) =>
+        change.number == number and @justifies(change.passage, change.reason, subscription)
+      :gone(name) => name == @edition.name() and not @touches(subscription)
+    }
 }
 
+// A manual that could include the new passage gets it, and one that could include only the old one
+// is told that it's gone.
 pub spec fn Impact.misses_nobody(self, deliveries: [Delivery], number: Int) -> Bool {
   every subscription in @subscriptions {
-    if @question.touches(subscription) {
-      any delivery in deliveries { @question.is_sent(delivery, subscription, number) }
+    if @question.touches(subscription) or @question.touched_before(subscription) {
+      any delivery in deliveries { @question.is_right(delivery, subscription, number) }
     }
   }
 }
 
 pub spec fn Impact.misleads_nobody(self, deliveries: [Delivery], number: Int) -> Bool {
   every delivery in deliveries {
-    any subscription in @subscriptions {
-      @question.is_sent(delivery, subscription, number)
-        and @question.justifies(delivery.notice.reason, subscription)
-    }
+    any subscription in @subscriptions { @question.is_right(delivery, subscription, number) }
   }
 }
 
+// `number` is the one that a publish took.
 pub fn Impact.deliveries(self, number: Int) -> List<Delivery> {
   claim @misses_nobody(result, number) and @misleads_nobody(result, number)
 
   var deliveries = List<Delivery>()
   for at, subscription in @subscriptions {
-    :reached(reason) = @effects[at] else continue
-    notice = Notice {
-      manual: subscription.manual,
-      passage: @question.passage.wording,
-      number,
-      reason,
+    news: News = match @effects[at] {
+      :reached(passage, reason) => :change(Change { passage, number, reason })
+      :lost => :gone(@question.edition.name())
+      :untouched => continue
     }
 
-    deliveries.push(Delivery { to: subscription.id, notice })
+    deliveries.push(Delivery {
+      to: subscription.id,
+      notice: Notice { manual: subscription.manual, news },
+    })
   }
 
   deliveries

@@ -5,7 +5,7 @@ import server/scenarios {
   checkpoint, close, kill, power_loss, send_sigterm, set_disk_fault, start, wait, write_bytes,
   write_bytes_until,
 }
-import ./model { Label, Model, Person, Request, ShortSample }
+import ./model { Due, Label, Model, Person, Request, ShortSample }
 import ./samples { Sample }
 import ./syntax
 
@@ -91,7 +91,7 @@ test "each of a connection's manuals gets a notice, until it unsubscribes" {
 
     expect send("ann", "UNSUBSCRIBE deluxe\n") == "OK\n"
     expect publish("pump") == "OK 0 matched 0 undecided\n"
-    expect receive("ann") == ""
+    expect receive("ann") == "GONE care basic\n"
   })
 }
 
@@ -420,6 +420,13 @@ test "whatever fails, a rule whose drop was confirmed doesn't come back" {
 
 // ## Keeping passages
 
+// The first line of each notice.
+fn headings(output: Str) -> List<Text> {
+  output.lines()
+    .filter(line => line.words().first() is some("CHANGE" | "GONE"))
+    .map(line => Text(line))
+}
+
 test "a passage that can't be saved reaches nobody, and takes no number" {
   with_server(() => {
     subscribe("ann", "always")
@@ -443,6 +450,52 @@ test "a passage on its way to the disk is told to nobody, and holds up no subscr
     wait(1m)
     expect receive("author") == "OK 1 matched 0 undecided\n"
     expect receive("ann") == "CHANGE care newer 1\nIF tank\nEXAMPLE tank\nDrain it.\n.\n"
+  })
+}
+
+test "a manual that loses a passage is told so once, and no other is" {
+  with_server(() => {
+    _ = send(
+      "ann",
+      "SUBSCRIBE portable battery\nSUBSCRIBE fixed no battery\nSUBSCRIBE dry no pump\n",
+    )
+    expect publish("pump") == "OK 2 matched 0 undecided\n"
+    _ = receive("ann")
+
+    expect publish("pump and no battery") == "OK 1 matched 0 undecided\n"
+    expect headings(receive("ann")) == ["GONE care portable", "CHANGE care fixed 2"]
+    expect publish("pump and no battery") == "OK 1 matched 0 undecided\n"
+    expect headings(receive("ann")) == ["CHANGE care fixed 3"]
+
+    expect send("author", "WITHDRAW care\n") == "OK\n"
+    expect receive("ann") == "GONE care fixed\n"
+    expect send("author", "WITHDRAW care\n").starts_with("ERR missing ")
+    expect send("author", "WITHDRAW\n").starts_with("ERR syntax ")
+    expect receive("ann") == ""
+  })
+}
+
+test "whether a passage was in a manual goes by today's rules, and not by what was sent" {
+  with_server(() => {
+    subscribe("ann", "battery")
+    expect publish("tank") == "OK 1 matched 0 undecided\n"
+    _ = receive("ann")
+    subscribe("bob", "pump")
+    add_rule("power", "tank excludes battery")
+
+    expect send("author", each("WITHDRAW care\n", "PUBLISH care never\n.\n")).starts_with("OK")
+    expect receive("ann") == ""
+    expect receive("bob") == "GONE care bob\n"
+  })
+}
+
+test "of two requests that take a passage out of a manual at once, just one says that it's gone" {
+  with_server(() => {
+    _ = publish("tank")
+    subscribe("ann", "tank")
+    requests: List<Text> = ["WITHDRAW care\n", each("WITHDRAW care\n", "PUBLISH care no tank\n.\n")]
+    simulate(only: [], () => _ = tasks.map_index(2, i => send("author-{i}", requests[i])))
+    expect receive("ann") == "GONE care ann\n"
   })
 }
 
@@ -478,6 +531,11 @@ fn expect_to_reach(passage: Str, reached: [Str], editors: Map<Text, Text>, rules
     for condition in [passage, subscription, rules] {
       expect syntax.parse(condition).holds(machine)
     }
+  }
+
+  expect send("author", "WITHDRAW care\n") == "OK\n"
+  for editor, _ in editors {
+    expect receive(editor) == if reached.has(editor) { "GONE care {editor}\n" } else { "" }
   }
 }
 
@@ -686,10 +744,10 @@ test "whenever a shutdown begins, editors get just the notices that authors were
 // ## The whole broker against a model
 
 type Stop = killed | unpowered | terminated
-type Event = request(Person, Request) | hang_up(Person) | restart(Stop)
+type Event = request(Person, Request) | withdraw(Label) | hang_up(Person) | restart(Stop)
 
 // A passage follows each event, to show what that event changed.
-data Round { event: Event, passage: ShortSample }
+data Round { event: Event, name: Label, passage: ShortSample }
 type Rounds = List<Round> where it.size <= 24
 
 fn line_for(request: Request) -> Text {
@@ -723,15 +781,32 @@ fn reconnect(edit plain: Model, person: Person) {
   connect(edit plain, person)
 }
 
-fn publish_to_both(edit plain: Model, passage: Sample) {
-  touched = plain.publish(passage)
-  expect publish(passage.text()) == "OK {touched.size} matched 0 undecided\n"
+// Each person has been sent just these notices, in this order.
+fn expect_notices(due: [Due]) {
   for person in Person.all {
-    notices = receive(person.name).split_text("\n.\n").map(notice => "{notice}\n.\n")
-    manuals = touched.filter(manual => manual.editor == person)
-    expect notices[manuals.size..] == ["\n.\n"]  // Nothing follows the last notice.
-    for at, manual in manuals { expect plain.notices_for(manual, passage).has(notices[at]) }
+    var output = receive(person.name)
+    for notice in due.filter(notice => notice.editor == person) {
+      sent = notice.texts.first_where(text => output.starts_with(text)) else notice.texts[0]
+      expect output.starts_with(sent)
+      output = output[sent.size..]
+    }
+
+    expect output == ""
   }
+}
+
+fn publish_to_both(edit plain: Model, name: Label, passage: Sample) {
+  due = plain.revise(name, passage)
+  matched = due.count(notice => notice.texts[0].starts_with("CHANGE"))
+  expect send("author", "PUBLISH {name.name} {passage.text()}\nDrain it.\n.\n")
+    == "OK {matched} matched 0 undecided\n"
+  expect_notices(due)
+}
+
+fn withdraw_from_both(edit plain: Model, name: Label) {
+  expect send("author", "WITHDRAW {name.name}\n")
+    .starts_with(if plain.keeps(name) { "OK\n" } else { "ERR missing " })
+  expect_notices(plain.revise(name, none))
 }
 
 fn expect_to_agree(rounds: [Round]) {
@@ -742,6 +817,7 @@ fn expect_to_agree(rounds: [Round]) {
     for round in rounds {
       match round.event {
         :request(person, request) => ask_both(edit plain, person, request)
+        :withdraw(name) => withdraw_from_both(edit plain, name)
         :hang_up(person) => reconnect(edit plain, person)
         :restart(stop) => {
           match stop {
@@ -757,7 +833,7 @@ fn expect_to_agree(rounds: [Round]) {
       }
 
       expect send("author", "RULES\n") == plain.listing()
-      publish_to_both(edit plain, round.passage)
+      publish_to_both(edit plain, round.name, round.passage)
     }
   })
 }
@@ -767,13 +843,14 @@ test "the broker agrees with a plain model" (rounds: Rounds) { expect_to_agree(r
 fn draw_event(edit rng: random.Rng) -> Event {
   person = Person.all[rng.below(Person.all.size)]
   name = Label.all[rng.below(Label.all.size)]
-  match rng.below(30) {
+  match rng.below(33) {
     0 => :restart(Stop.all[rng.below(Stop.all.size)])
     1 => :hang_up(person)
     2..=4 => :request(person, :sign_in)
     5..=12 => :request(person, :put_rule(name, samples.draw(edit rng, 2)))
     13..=16 => :request(person, :drop_rule(name))
     17..=19 => :request(person, :unsubscribe(name))
+    20..=22 => :withdraw(name)
     else => :request(person, :subscribe(name, samples.draw(edit rng, 2)))
   }
 }
@@ -783,6 +860,7 @@ test "the broker agrees with a plain model over a long, busy run" (seed: u32) {
   var rng = random.new(seed)
   expect_to_agree(List.filled_by(100, _ => Round {
     event: draw_event(edit rng),
+    name: Label.all[rng.below(Label.all.size)],
     passage: samples.draw(edit rng, 2),
   }))
 }

@@ -17,12 +17,18 @@ pub type Request =
   | subscribe(Label, ShortSample)
   | unsubscribe(Label)
 
-pub data Manual { editor: Person, name: Label, covers: Sample }
+data Manual { editor: Person, name: Label, covers: Sample }
+
+data Kept { condition: Sample, number: Int }
+
+// A notice that an editor has to get. Any of the texts is right, and they differ in their examples.
+pub data Due { editor: Person, texts: List<Text> }
 
 pub type Model {
   rules: Map<Label, Sample> = Map(),
   engineers: Set<Person> = Set(),
   manuals: List<Manual> = [],
+  passages: Map<Label, Kept> = Map(),
   last_number: Int = 0,
 }
 
@@ -67,18 +73,37 @@ pub fn Model.listing(self) -> Text {
   "OK {lines.size}\n{lines.join("")}"
 }
 
-// Returns the manuals that get a passage, from the oldest subscription to the newest.
-pub fn Model.publish(edit self, passage: Sample) -> List<Manual> {
-  @last_number += 1
-  @manuals.filter(manual => not @buildable([passage, manual.covers]).is_empty())
+pub fn Model.keeps(self, name: Label) -> Bool { @passages.has(name) }
+
+// Publishes a passage, or withdraws it if there's no condition. Returns the notices, from the
+// oldest subscription to the newest.
+pub fn Model.revise(edit self, name: Label, condition: Sample?) -> List<Due> {
+  had_it = @manuals.map(manual => not @changes_for(manual, name).is_empty())
+  if condition is some(published) {
+    @last_number += 1
+    @passages[name] = Kept { condition: published, number: @last_number }
+  } else {
+    _ = @passages.swap_remove(name)
+  }
+
+  var due = List<Due>()
+  for at, manual in @manuals {
+    var texts = @changes_for(manual, name)
+    if texts.is_empty() and had_it[at] { texts = ["GONE {name.name} {manual.name.name}\n"] }
+    if not texts.is_empty() { due.push(Due { editor: manual.editor, texts }) }
+  }
+
+  due
 }
 
-// Each notice that a manual could rightly get for a passage. They differ in their examples.
-pub fn Model.notices_for(self, manual: Manual, passage: Sample) -> List<Text> {
-  @buildable([passage, manual.covers]).map(machine => {
+// Each notice that a manual could rightly get for a passage. There's none unless it's in the
+// manual.
+fn Model.changes_for(self, manual: Manual, name: Label) -> List<Text> {
+  kept = @passages.get(name) else return []
+  @buildable([kept.condition, manual.covers]).map(machine => {
+    heading = "CHANGE {name.name} {manual.name.name} {kept.number}"
     example = "EXAMPLE {machine.keys().sorted().join(", ")}"
-    heading = "CHANGE care {manual.name.name} {@last_number}"
-    "{heading}\nIF {passage.text()}\n{example.trim()}\nDrain it.\n.\n"
+    "{heading}\nIF {kept.condition.text()}\n{example.trim()}\nDrain it.\n.\n"
   })
 }
 

@@ -1,4 +1,4 @@
-// What an editor is sent when a passage changes.
+// What an editor is sent when their manual changes.
 import ./condition { Condition }
 import ./formula { Machine }
 import ./protocol { Name }
@@ -72,9 +72,22 @@ proof fn joined_options_split(options: [[u8]]) {
 
 // A notice can wait for a long time, so it holds only what `size` counts. A Condition can take
 // thousands of times the memory of its text.
-pub data Notice { manual: Name, passage: Frozen<Wording>, number: Int, reason: Reason }
+pub data Notice { manual: Name, news: News }
+
+pub type News = change(Change) | gone(passage: Name)
+
+pub data Change { passage: Frozen<Wording>, number: Int, reason: Reason }
 
 pub fn Notice.text(self) -> Text {
+  claim if @news is :change(change) { result == change.text(@manual) }
+
+  match @news {
+    :change(change) => change.text(@manual)
+    :gone(passage) => "GONE {passage} {@manual}\n"
+  }
+}
+
+fn Change.text(self, manual: Name) -> Text {
   // The third line says why the editor gets the passage, whatever the names and the text are.
   claim every machine: Machine {
     if @reason.shows(machine) {
@@ -92,7 +105,7 @@ pub fn Notice.text(self) -> Text {
     :undecided => "UNDECIDED"
   }
 
-  heading = "CHANGE {@passage.name} {@manual} {@number}"
+  heading = "CHANGE {@passage.name} {manual} {@number}"
   proof third_line(heading, "IF {@passage.condition}", reason, "{@passage.text}.\n")
   "{heading}\nIF {@passage.condition}\n{reason}\n{@passage.text}.\n"
 }
@@ -107,7 +120,12 @@ proof fn third_line(first: [u8], second: [u8], third: [u8], rest: [u8]) {
 pub fn Notice.size(self) -> Int {
   claim @text().size <= result <= @text().size + 16
 
-  example_size = if @reason is :example(options) { options.size } else { 0 }
-  labels_size = 33 + @passage.name.size + @manual.size + "{@number}".size
-  labels_size + @passage.condition.size + example_size + @passage.text.size
+  match @news {
+    :change(Change { passage, number, reason }) => {
+      example_size = if reason is :example(options) { options.size } else { 0 }
+      labels_size = 33 + passage.name.size + @manual.size + "{number}".size
+      labels_size + passage.condition.size + example_size + passage.text.size
+    }
+    :gone(passage) => 16 + passage.size + @manual.size
+  }
 }

@@ -15,6 +15,7 @@ pub type Request =
   | subscribe(manual: Name, condition: Condition)
   | unsubscribe(manual: Name)
   | publish(passage: Name, condition: Condition, text: Text)
+  | withdraw(passage: Name)
   | sign_in(token: Text)
   | put_rule(name: Name, rule: Condition)
   | drop_rule(name: Name)
@@ -30,6 +31,7 @@ pub fn parse(line: Str, text: [u8]) -> Request {
     "SUBSCRIBE" => :subscribe(parse_name(name), condition.parse(rest))
     "UNSUBSCRIBE" => :unsubscribe(parse_name(arguments))
     "PUBLISH" => :publish(parse_name(name), condition.parse(rest), parse_text(text))
+    "WITHDRAW" => :withdraw(parse_name(arguments))
     "SIGNIN" => :sign_in(arguments)
     "RULE" => :put_rule(parse_name(name), condition.parse(rest))
     "DROP" => :drop_rule(parse_name(arguments))

@@ -1,5 +1,6 @@
 // The passages that the broker keeps.
 import server/store
+import ./condition { Condition }
 import ./notice { Wording }
 import ./protocol { Name }
 import ./refusal { Refusal }
@@ -13,6 +14,11 @@ pub data Kept { number: Int, condition: Text, text: Text }
 
 fn Kept.size(self) -> Int { @condition.size + @text.size }
 
+// Reads a kept passage's condition.
+pub fn parse(text: Str) -> Condition {
+  condition.parse(text) catch _ { panic("only a valid condition is kept") }
+}
+
 pub type Shelf {
   pub readonly passages: store.Table<Name, Kept> = store.Table(),
   pub readonly last_number: Int = 0,
@@ -22,6 +28,12 @@ pub type Shelf {
 pub Shelf is store.Tables
 
 pub fn Shelf.new() -> Shelf { Shelf {} }
+
+pub fn Shelf.condition_of(self, name: Name) -> Text? {
+  claim result == @passages.row(name)?.condition
+
+  @passages.read(name, kept => kept.condition)
+}
 
 // Keeps a passage in place of any that has its name, and returns its number.
 pub fn Shelf.put(edit self, wording: Wording) -> Int {

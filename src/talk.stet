@@ -118,8 +118,12 @@ fn respond(
       "OK"
     }
     :publish(name, condition, text) => {
-      tally = broker.publish(Passage(name, condition, text), allowance)
+      tally = broker.revise(:publish(Passage(name, condition, text)), allowance)
       "OK {tally.matched} matched {tally.undecided} undecided"
+    }
+    :withdraw(name) => {
+      _ = broker.revise(:withdraw(name), allowance)
+      "OK"
     }
     :sign_in(token) => {
       session.engineer = access.sign_in(connection.socket, token, settings.engineers)

@@ -5,7 +5,7 @@ import ./refusal { Refusal }
 pub table Queue | places: Int {
   // Each of these requests holds its own copy of the rules' clauses.
   subscribing   | 4
-  publishing    | 4
+  publishing    | 4  // Withdrawals wait here too.
 
   // A change to the rules or the passages keeps its place here until it's on disk, and its notices
   // have been queued.

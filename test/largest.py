@@ -86,7 +86,7 @@ def publish_list():
     condition = " or ".join(f"o{one} and o{other}" for one, other in variants)
     fits = [any(least_machine([option, *pair]) for pair in variants) for option in range(2_000)]
     assert 0 < sum(fits) < 2_000
-    Client().expect(f"PUBLISH care {condition}\n.", f"OK {sum(fits)} matched 0 undecided")
+    Client().expect(f"PUBLISH variants {condition}\n.", f"OK {sum(fits)} matched 0 undecided")
 
     for editor, options in editors:
         for option in filter(fits.__getitem__, options):

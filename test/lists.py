@@ -64,6 +64,7 @@ def is_decided(passage, subscription):
         assert reply == "OK 1 matched 0 undecided", reply
         assert editor.notice()[1] in [{f"model {a}", f"market {b}"} for a, b in fitting]
     editor.expect("UNSUBSCRIBE manual")
+    editor.expect("WITHDRAW care")  # Otherwise the next manual could be told that it's gone.
     return not reply.endswith(" 1 undecided")
 
 
