@@ -1,8 +1,9 @@
-// Carries out the requests that need the solver.
+// Carries out the requests that change something.
 import cores
 import shared_state
 import server/config
 import server/saved_state
+import ./access { Engineer }
 import ./condition { Condition }
 import ./hub { ClientId, Hub, Shared, Tally }
 import ./impact { Edition, Impact }
@@ -95,12 +96,30 @@ fn deliver(impact: Impact, number: Int) -> Tally {
 
   // Nothing may wait between these tests and the delivery. After a change, an example may break a
   // rule, or an editor be left out.
-  has_same_rules = database.state().revision == impact.revision
+  saved = database.state()
   has_no_newcomer = shared_state.read(Shared, hub => hub.has_only(impact.subscriptions))
-  if not (has_same_rules and has_no_newcomer) { panic("the turns hold off other changes") }
+  if not (saved.revision == impact.revision and has_no_newcomer) {
+    panic("the turns hold off other changes")
+  }
 
   deliveries = impact.deliveries(number)
-  shared_state.change(Shared, (hub, tx) => hub.deliver(edit tx, deliveries))
+  shared_state.change(Shared, (hub, tx) => {
+    hub.advance(saved)
+    hub.deliver(edit tx, deliveries)
+  })
+}
+
+// Returns once the change is on disk. If `make_edit` fails, its edits are discarded.
+pub fn change_rules<T: Copy + Owned>(
+  engineer: Engineer,
+  make_edit: pure fn(edit Rulebook) -> T fails Refusal uses nothing,
+) -> T fails Refusal {
+  turns.run(:saving, () => {
+    outcome = rulebook.change(engineer, make_edit)
+    saved = database.state()
+    shared_state.change(Shared, (hub, _) => hub.advance(saved))
+    outcome
+  })
 }
 
 // Returns the machines that the rules allow.

@@ -1,4 +1,4 @@
-// The connected clients, their subscriptions and their outboxes. None of it outlasts a connection.
+// The connected clients, their subscriptions and outboxes, and what they have been told so far.
 import shared_state { SharedState, Table, Tx, Visitor }
 import tasks
 import ./condition { Condition }
@@ -6,6 +6,7 @@ import ./notice { Notice }
 import ./outbox { Outbox }
 import ./protocol { Name }
 import ./refusal { Refusal }
+import ./rulebook { Rulebook }
 
 const max_subscriptions = 2_000
 const max_subscriptions_per_client = 64
@@ -23,6 +24,10 @@ pub data Delivery { to: SubscriptionId, notice: Notice }
 // How many subscriptions a passage was sent to, for each reason.
 pub data Tally { matched: Size = 0, undecided: Size = 0 }
 
+// A subscription, and the rules and passages as they were when `place` notices were waiting for its
+// editor.
+pub data View { subscription: Subscription, saved: Frozen<Rulebook>, place: Size }
+
 type Client {
   manuals: Map<Name, SubscriptionId> = Map(),
   outbox: Outbox = Outbox(),
@@ -35,6 +40,9 @@ pub type Hub {
   clients: Table<ClientId, Client> = Table(),
   subscriptions: Table<SubscriptionId, Subscription> = Table(),
   last_id: Int = 0,
+
+  // What was saved when notices were last queued. The store can be one change ahead of this.
+  announced: Frozen<Rulebook>,
 }
   // The subscriptions are just those that the connected clients list under their manuals.
   claim every id: SubscriptionId {
@@ -80,7 +88,9 @@ spec fn Hub.keeps(self, client: ClientId, earlier: Hub) -> Bool {
 
 pub shared port Shared = SharedState<Hub>
 
-pub fn new() -> SharedState<Hub> { shared_state.new(Hub {}, Hub.visit_tables) }
+pub fn new(saved: Frozen<Rulebook>) -> SharedState<Hub> {
+  shared_state.new(Hub { announced: saved }, Hub.visit_tables)
+}
 
 fn Hub.visit_tables(edit self, edit visitor: Visitor) {
   // The library calls this between changes, and it loses nothing either.
@@ -176,9 +186,26 @@ pub fn Hub.unsubscribe(edit self, client: ClientId, manual: Name) {
     }
   }
 
-  id = @clients.at_to_edit(client).manuals.swap_remove(manual)
-    else fail Refusal(:missing, "you don't subscribe for {manual}")
+  id = @clients.at_to_edit(client).manuals.swap_remove(manual) else fail no_such_manual(manual)
   @subscriptions.remove(id)
+}
+
+fn no_such_manual(manual: Name) -> Refusal { Refusal(:missing, "you don't subscribe for {manual}") }
+
+pub fn Hub.view(self, client: ClientId, manual: Name) -> View {
+  claim if succeeds {
+    identical(@subscriptions.get(result.subscription.id), some(result.subscription))
+      and result.subscription.client == client
+      and result.subscription.manual == manual
+      and identical(result.saved, @announced)
+      and result.place == @clients.at(client).outbox.notices.size
+      and not @clients.at(client).is_behind
+  }
+
+  editor = @clients.at(client)
+  id = editor.manuals.get(manual) else fail no_such_manual(manual)
+  if editor.is_behind { fail Refusal(:down, "you have missed some notices") }
+  View { subscription: @subscriptions.at(id), saved: @announced, place: editor.outbox.size() }
 }
 
 // Lists them from the oldest to the newest.
@@ -241,6 +268,9 @@ spec fn Hub.has_delivered(self, client: ClientId, deliveries: [Delivery], earlie
       identical(after.outbox.notices, before.outbox.notices + due)
     }
 }
+
+// Call this in the same change as `deliver`, so that no view is made between the two.
+pub fn Hub.advance(edit self, saved: Frozen<Rulebook>) { @announced = saved }
 
 // Skips a delivery whose subscription ended while the solver was working.
 pub fn Hub.deliver(edit self, edit tx: Tx, deliveries: [Delivery]) -> Tally {

@@ -47,7 +47,7 @@ fn main() {
 }
 
 fn serve(address: net.Address, settings: talk.Settings) {
-  with hub.Shared = hub.new() {
+  with hub.Shared = hub.new(database.state()) {
     has_listened = listener.serve(
       address.host,
       address.port,

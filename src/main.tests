@@ -499,6 +499,83 @@ test "of two requests that take a passage out of a manual at once, just one says
   })
 }
 
+// ## Catching up
+
+test "the contents are the passages in a manual of the same connection, in byte order" {
+  with_server(() => {
+    add_rule("power", "tank excludes battery")
+    for passage in ["b fan", "a.1 pump", "Z always", "a tank", "a-1 fan", "b pump"] {
+      expect send("author", "PUBLISH {passage}\n.\n") == "OK 0 matched 0 undecided\n"
+    }
+
+    expect send("ann", "SUBSCRIBE portable battery\nSUBSCRIBE empty never\n")
+      == "OK\nOK unbuildable\n"
+    expect send("ann", "CONTENTS portable\n") == "OK 4\nZ 3\na-1 5\na.1 2\nb 6\n"
+    expect send("ann", "CONTENTS empty\n") == "OK 0\n"
+    expect send("bob", "CONTENTS portable\n").starts_with("ERR missing ")
+    expect send("ann", "CONTENTS portable empty\n").starts_with("ERR syntax ")
+  })
+}
+
+test "the contents take in just the changes that were notified before them" {
+  with_server(() => {
+    _ = send("author", "PUBLISH a tank\n.\nPUBLISH b tank\n.\n")
+    subscribe("ann", "pump")
+    (_, reply) = simulate(
+      only: [],
+      () => tasks.all(
+        () => send("author", "PUBLISH a fan\n.\nWITHDRAW b\n"),
+        () => send("ann", "CONTENTS ann\n"),
+      ),
+    )
+
+    change = "CHANGE a ann 3\nIF fan\nEXAMPLE fan, pump\n.\n"
+    expect [
+      "OK 2\na 1\nb 2\n{change}GONE b ann\n",
+      "{change}OK 2\na 3\nb 2\nGONE b ann\n",
+      "{change}GONE b ann\nOK 1\na 3\n",
+    ].has(reply + receive("ann"))
+  })
+}
+
+test "a disk that's stuck holds up no contents, which leave out what isn't saved" {
+  with_server(() => {
+    _ = publish("tank")
+    subscribe("ann", "always")
+    set_disk_fault(:slow(30s))
+    expect send("author", "WITHDRAW care\n") == ""
+    expect send("ann", "CONTENTS ann\n") == "OK 1\ncare 1\n"
+  })
+}
+
+test "whatever fails, what was confirmed or told is kept, and no number is used twice" {
+  with_server(() => {
+    _ = publish("tank")
+    subscribe("ann", "always")
+    is_withdrawal = each(false, true)
+    request = if is_withdrawal { "WITHDRAW care\n" } else { "PUBLISH care fan\n.\n" }
+    (reply, notice) = simulate(() => tasks.all(() => send("author", request), () => receive("ann")))
+    wait(10s)
+    power_loss()
+    start([])
+
+    subscribe("bob", "always")
+    contents = send("bob", "CONTENTS bob\n")
+    is_saved = contents != "OK 1\ncare 1\n"
+    if is_saved {
+      expect contents == if is_withdrawal { "OK 0\n" } else { "OK 1\ncare 2\n" }
+    }
+
+    if reply.starts_with("OK") or notice.contains(" care ") { expect is_saved }
+    if reply.starts_with("ERR") and not reply.contains("it may have been saved") {
+      expect not is_saved
+    }
+
+    number = if is_saved and not is_withdrawal { 3 } else { 2 }
+    expect headings(send("bob", "PUBLISH next tank\n.\n")) == ["CHANGE next bob {number}"]
+  })
+}
+
 // ## Lists of variants
 
 fn with_default_allowance(scenario: fn()) {

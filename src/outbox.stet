@@ -30,6 +30,12 @@ pub fn Outbox.is_empty(self) -> Bool {
   @queue.is_empty()
 }
 
+pub fn Outbox.size(self) -> Size {
+  claim result == @notices.size
+
+  @queue.size()
+}
+
 pub fn Outbox.push(edit self, notice: Notice) {
   claim identical(@notices, old @notices + [notice])
   claim @backlog == old @backlog + notice.size()

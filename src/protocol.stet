@@ -16,10 +16,14 @@ pub type Request =
   | unsubscribe(manual: Name)
   | publish(passage: Name, condition: Condition, text: Text)
   | withdraw(passage: Name)
+  | contents(manual: Name)
   | sign_in(token: Text)
   | put_rule(name: Name, rule: Condition)
   | drop_rule(name: Name)
   | list_rules
+
+// If there's a `place`, just that many of the waiting notices go before the text. Otherwise all do.
+pub data Reply { text: Text, place: Size? = none }
 
 // Returns whether lines of text follow this one, which they do even if it's malformed.
 pub fn has_text(line: Str) -> Bool { line.words().first() == "PUBLISH" }
@@ -32,6 +36,7 @@ pub fn parse(line: Str, text: [u8]) -> Request {
     "UNSUBSCRIBE" => :unsubscribe(parse_name(arguments))
     "PUBLISH" => :publish(parse_name(name), condition.parse(rest), parse_text(text))
     "WITHDRAW" => :withdraw(parse_name(arguments))
+    "CONTENTS" => :contents(parse_name(arguments))
     "SIGNIN" => :sign_in(arguments)
     "RULE" => :put_rule(parse_name(name), condition.parse(rest))
     "DROP" => :drop_rule(parse_name(arguments))

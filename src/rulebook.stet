@@ -11,7 +11,6 @@ import ./matching { Variants, Verdict }
 import ./protocol { Name }
 import ./refusal { Refusal }
 import ./shelf { Shelf }
-import ./turns
 
 const max_rules = 5_000
 const max_total_size = 1 << 20   // In bytes. This also bounds the size of an example.
@@ -137,17 +136,18 @@ pub fn Rulebook.remove(edit self, name: Name) {
   @revision += 1
 }
 
-// Returns once the change is on disk. If `make_edit` fails, its edits are discarded.
+// Returns once the change is on disk. If `make_edit` fails, its edits are discarded. The caller has
+// to have the turn for saving.
 pub fn change<T: Copy + Owned>(
   engineer: Engineer,
   make_edit: pure fn(edit Rulebook) -> T fails Refusal uses nothing,
 ) -> T fails Refusal {
   claim if succeeds { saved_state.Database.change returned _ }
 
-  turns.run(:saving, () => save("{engineer.name}'s change to the rules", make_edit))
+  save("{engineer.name}'s change to the rules", make_edit)
 }
 
-// Like `change`, but anyone may change the passages. The caller has the turn for saving.
+// Like `change`, but anyone may change the passages.
 pub fn change_shelf<T: Copy + Owned>(
   make_edit: pure fn(edit Shelf) -> T fails Refusal uses nothing,
 ) -> T fails Refusal {

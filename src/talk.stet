@@ -5,10 +5,11 @@ import server/config
 import server/listener
 import ./access { Engineer }
 import ./broker
+import ./catch_up
 import ./hub { ClientId, Shared }
 import ./matching { Verdict }
-import ./notice { Passage }
-import ./protocol { Request }
+import ./notice { Notice, Passage }
+import ./protocol { Reply, Request }
 import ./refusal { Refusal }
 import ./rulebook
 import ./turns
@@ -79,16 +80,25 @@ fn answer_requests(
       continue
     }
 
-    // Notices go first, so that none follows the reply that ends its subscription.
-    send_notices(edit connection, session.client)
-    connection.send("{reply}\n")
+    send_reply(edit connection, session.client, reply)
   }
 }
 
+// Notices normally go first, so that none follows the reply that ends its subscription.
+fn send_reply(edit connection: listener.Connection, client: ClientId, reply: Reply) {
+  notices = take_notices(client)
+  place = reply.place else notices.size
+  for notice in notices[..place] { connection.send(notice.text()) }
+  connection.send("{reply.text}\n")
+  for notice in notices[place..] { connection.send(notice.text()) }
+}
+
 fn send_notices(edit connection: listener.Connection, client: ClientId) {
-  for notice in shared_state.change(Shared, (hub, _) => hub.take_notices(client)) {
-    connection.send(notice.text())
-  }
+  for notice in take_notices(client) { connection.send(notice.text()) }
+}
+
+fn take_notices(client: ClientId) -> List<Notice> {
+  shared_state.change(Shared, (hub, _) => hub.take_notices(client))
 }
 
 // Reads lines up to a lone ".".
@@ -108,9 +118,9 @@ fn respond(
   connection: listener.Connection,
   request: Request,
   settings: Settings,
-) -> Text {
+) -> Reply {
   allowance = settings.allowance
-  match request {
+  text: Text = match request {
     :subscribe(manual, condition) =>
       accepted(broker.subscribe(session.client, manual, condition, allowance))
     :unsubscribe(manual) => {
@@ -125,14 +135,16 @@ fn respond(
       _ = broker.revise(:withdraw(name), allowance)
       "OK"
     }
+    :contents(manual) => return catch_up.contents(session.client, manual, allowance)
     :sign_in(token) => {
       session.engineer = access.sign_in(connection.socket, token, settings.engineers)
       "OK"
     }
-    :put_rule(name, rule) =>
-      accepted(rulebook.change(session.as_engineer(), rules => rules.put(name, rule, allowance)))
+    :put_rule(name, rule) => accepted(
+      broker.change_rules(session.as_engineer(), rules => rules.put(name, rule, allowance))
+    )
     :drop_rule(name) => {
-      rulebook.change(session.as_engineer(), rules => rules.remove(name))
+      broker.change_rules(session.as_engineer(), rules => rules.remove(name))
       "OK"
     }
     :list_rules => {
@@ -140,6 +152,8 @@ fn respond(
       "OK {lines.size}{lines.join("")}"
     }
   }
+
+  Reply { text }
 }
 
 // Accepts a rule or a subscription, with a warning unless a buildable machine is known to meet it.
