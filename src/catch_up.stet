@@ -1,4 +1,4 @@
-// Answers CONTENTS. The answer is worked out from one view of the hub, however long that
+// Answers CONTENTS and FETCH. Each answer is worked out from one view of the hub, however long that
 // takes, and is sent in that view's place among the editor's notices.
 import cores
 import shared_state
@@ -7,9 +7,11 @@ import server/listener
 import ./broker { compute }
 import ./condition { Condition }
 import ./hub { ClientId, Shared, View }
+import ./impact
 import ./matching { Variants }
+import ./notice { Change, Notice, Passage }
 import ./protocol { Name, Reply }
-import ./refusal
+import ./refusal { Refusal }
 import ./shelf { Kept }
 import ./turns
 
@@ -51,4 +53,36 @@ fn entry_for(
   verdict = matching.judge(buildable, shelf.parse(kept.condition), covered, allowance)
   if verdict is :impossible { return none }
   Entry { passage: name, number: kept.number, is_undecided: verdict is :undecided }
+}
+
+pub fn fetch(client: ClientId, name: Name, manual: Name, allowance: Size) -> Reply {
+  turns.run(:fetching, () => {
+    view = shared_state.read(Shared, hub => hub.view(client, manual))
+    text = if change_in(view, name, allowance) is some(change) {
+      "{Notice { manual, news: :change(change) }.text()}OK"
+    } else {
+      Refusal(:missing, "{name} isn't in {manual}").text()
+    }
+
+    Reply { text, place: view.place }
+  })
+}
+
+fn change_in(view: View, name: Name, allowance: Size) -> Change? {
+  kept = try view.saved.shelf.passages.get(name)
+  buildable = broker.buildable_variants(view.saved)
+  covered = view.subscription.condition
+  compute(() => change_for(name, kept, covered, buildable, allowance))
+}
+
+fn change_for(
+  name: Name,
+  kept: Kept,
+  covered: Condition,
+  buildable: Variants,
+  allowance: Size,
+) -> Change? {
+  passage = Passage(name, shelf.parse(kept.condition), kept.text)
+  reason = try impact.reason_for(buildable, passage.condition, covered, allowance)
+  Change { passage: passage.wording, number: kept.number, reason }
 }

@@ -172,18 +172,25 @@ fn Question.effect_on(self, subscription: Subscription) -> Effect {
     (result is :lost) == (found is not :impossible and result is not :reached(_, _))
   }
 
+  covered = subscription.condition
   if @edition is :publish(passage)
-      and @reason_for(passage.condition, subscription) is some(reason) {
+      and reason_for(@buildable, passage.condition, covered, @allowance) is some(reason) {
     return :reached(passage.wording, reason)
   }
 
   replaced = @replaced else return :untouched
-  verdict = matching.judge(@buildable, replaced, subscription.condition, @allowance)
+  verdict = matching.judge(@buildable, replaced, covered, @allowance)
   if verdict is :impossible { :untouched } else { :lost }
 }
 
-fn Question.reason_for(self, passage: Condition, subscription: Subscription) -> Reason? {
-  match matching.judge(@buildable, passage, subscription.condition, @allowance) {
+// Says why a passage is in a manual, or returns none if it isn't.
+pub fn reason_for(
+  buildable: Variants,
+  passage: Condition,
+  covered: Condition,
+  allowance: Size,
+) -> Reason? {
+  match matching.judge(buildable, passage, covered, allowance) {
     :example(machine) => notice.example(machine)
     :undecided => :undecided
     :impossible => none

@@ -538,6 +538,65 @@ test "the contents take in just the changes that were notified before them" {
   })
 }
 
+test "a fetched passage goes to one subscription, with an example under today's rules" {
+  with_server(() => {
+    _ = send("author", "PUBLISH care Heated  tank\r\n\t40 °C\r\n..\r\n.\r\n")
+    add_rule("heat", "heated tank requires thermostat")
+    _ = send("ann", "SUBSCRIBE one pump\nSUBSCRIBE other pump\nSUBSCRIBE cold no thermostat\n")
+    subscribe("bob", "pump")
+    expect send("ann", "FETCH care one\n")
+      == "CHANGE care one 1\nIF Heated tank\nEXAMPLE heated tank, pump, thermostat\n"
+        + "\t40 °C\n..\n.\nOK\n"
+    expect receive("bob") == ""
+
+    for arguments in ["care cold", "care bob", "Care one"] {
+      expect send("ann", "FETCH {arguments}\n").starts_with("ERR missing ")
+    }
+
+    for arguments in ["care", "care one other"] {
+      expect send("ann", "FETCH {arguments}\n").starts_with("ERR syntax ")
+    }
+  })
+}
+
+test "a fetch takes in just the changes that were notified before it" {
+  with_server(() => {
+    _ = send("author", "PUBLISH care tank\n.\n")
+    subscribe("ann", "pump")
+    (_, reply) = simulate(
+      only: [],
+      () => tasks.all(
+        () => send("author", "WITHDRAW care\nPUBLISH care fan\n.\n"),
+        () => send("ann", "FETCH care ann\n"),
+      ),
+    )
+
+    change = "CHANGE care ann 2\nIF fan\nEXAMPLE fan, pump\n.\n"
+    expect [
+      "CHANGE care ann 1\nIF tank\nEXAMPLE pump, tank\n.\nOK\nGONE care ann\n{change}",
+      "GONE care ann\nERR missing care isn't in ann\n{change}",
+      "GONE care ann\n{change}{change}OK\n",
+    ].has(reply + receive("ann"))
+  })
+}
+
+test "an editor who has missed a notice gets no answer that's newer" {
+  with_server(() => {
+    _ = send("ann", List.filled_by(64, i => "SUBSCRIBE manual-{i} tank\n").join(""))
+
+    // Notices wait while a request is unfinished.
+    expect send("ann", "PUBLISH draft never\n") == ""
+    for i in 0..4 {
+      _ = send("author", "PUBLISH p{i} tank\n{"x".repeat(60_000)}\n.\n")
+    }
+
+    request = each("CONTENTS manual-0", "FETCH p3 manual-0")
+    output = write_bytes_until("ann", ".\n{request}\n", 30s, _ => false).bytes().utf8_lossy()
+    expect output.count("CHANGE") == 3 * 64 and not output.contains("p3")
+    expect output.ends_with("\nBYE behind\n")
+  })
+}
+
 test "a disk that's stuck holds up no contents, which leave out what isn't saved" {
   with_server(() => {
     _ = publish("tank")

@@ -17,6 +17,7 @@ pub type Request =
   | publish(passage: Name, condition: Condition, text: Text)
   | withdraw(passage: Name)
   | contents(manual: Name)
+  | fetch(passage: Name, manual: Name)
   | sign_in(token: Text)
   | put_rule(name: Name, rule: Condition)
   | drop_rule(name: Name)
@@ -37,6 +38,7 @@ pub fn parse(line: Str, text: [u8]) -> Request {
     "PUBLISH" => :publish(parse_name(name), condition.parse(rest), parse_text(text))
     "WITHDRAW" => :withdraw(parse_name(arguments))
     "CONTENTS" => :contents(parse_name(arguments))
+    "FETCH" => :fetch(parse_name(name), parse_name(rest))
     "SIGNIN" => :sign_in(arguments)
     "RULE" => :put_rule(parse_name(name), condition.parse(rest))
     "DROP" => :drop_rule(parse_name(arguments))

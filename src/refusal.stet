@@ -1,4 +1,4 @@
-// Why a request was refused. The client gets "ERR", the code and the detail.
+// Why a request was refused.
 pub data Refusal { code: Code, detail: Text }
 
 pub type Code =
@@ -13,6 +13,8 @@ pub type Code =
   | down      // The broker can't do that at the moment.
 
 pub fn Refusal.new(code: Code, detail: Str) -> Refusal { Refusal { code, detail } }
+
+pub fn Refusal.text(self) -> Text { "ERR {@code.name} {@detail}" }
 
 pub fn stopping() -> Refusal { Refusal(:down, "the broker is stopping") }
 

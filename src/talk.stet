@@ -75,7 +75,7 @@ fn answer_requests(
       request = broker.compute(() => protocol.parse(line, text))
       respond(edit session, connection, request, settings)
     } catch refusal {
-      connection.send("ERR {refusal.code.name} {refusal.detail}\n")
+      connection.send("{refusal.text()}\n")
       if refusal.ends_connection() { return }
       continue
     }
@@ -136,6 +136,7 @@ fn respond(
       "OK"
     }
     :contents(manual) => return catch_up.contents(session.client, manual, allowance)
+    :fetch(name, manual) => return catch_up.fetch(session.client, name, manual, allowance)
     :sign_in(token) => {
       session.engineer = access.sign_in(connection.socket, token, settings.engineers)
       "OK"

@@ -7,6 +7,7 @@ pub table Queue | places: Int {
   subscribing   | 4
   publishing    | 4  // Withdrawals wait here too.
   listing       | 4
+  fetching      | 4
 
   // A change to the rules or the passages keeps its place here until it's on disk, and its notices
   // have been queued.
