@@ -109,7 +109,8 @@ fn deliver(impact: Impact, number: Int) -> Tally {
   })
 }
 
-// Returns once the change is on disk. If `make_edit` fails, its edits are discarded.
+// Saves a change, and tells the editors whose contents it may have changed. If `make_edit` fails,
+// its edits are discarded.
 pub fn change_rules<T: Copy + Owned>(
   engineer: Engineer,
   make_edit: pure fn(edit Rulebook) -> T fails Refusal uses nothing,
@@ -117,7 +118,11 @@ pub fn change_rules<T: Copy + Owned>(
   turns.run(:saving, () => {
     outcome = rulebook.change(engineer, make_edit)
     saved = database.state()
-    shared_state.change(Shared, (hub, _) => hub.advance(saved))
+    shared_state.change(Shared, (hub, tx) => {
+      hub.advance(saved)
+      _ = hub.deliver(edit tx, hub.take_rechecks())
+    })
+
     outcome
   })
 }

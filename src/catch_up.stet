@@ -19,7 +19,7 @@ data Entry { passage: Name, number: Int, is_undecided: Bool }
 
 pub fn contents(client: ClientId, manual: Name, allowance: Size) -> Reply {
   turns.run(:listing, () => {
-    view = shared_state.read(Shared, hub => hub.view(client, manual))
+    view = shared_state.change(Shared, (hub, _) => hub.view_to_list(client, manual))
     lines = entries_in(view, allowance).map(entry => {
       "\n{entry.passage} {entry.number}{if entry.is_undecided { " undecided" } else { "" }}"
     })

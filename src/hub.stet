@@ -41,6 +41,9 @@ pub type Hub {
   subscriptions: Table<SubscriptionId, Subscription> = Table(),
   last_id: Int = 0,
 
+  // The subscriptions that have been given their contents, and have had no RECHECK since.
+  listed: Table<SubscriptionId, ()> = Table(),
+
   // What was saved when notices were last queued. The store can be one change ahead of this.
   announced: Frozen<Rulebook>,
 }
@@ -108,6 +111,7 @@ fn Hub.visit_tables(edit self, edit visitor: Visitor) {
 
   @clients.visit_with_rows(edit visitor, Client.visit_tables)
   @subscriptions.visit(edit visitor)
+  @listed.visit(edit visitor)
 }
 
 fn Client.visit_tables(edit self, edit visitor: Visitor) { @outbox.visit_tables(edit visitor) }
@@ -145,6 +149,7 @@ pub fn Hub.leave(edit self, client: ClientId) {
     }
 
     @subscriptions.remove(ending)
+    @listed.remove(ending)
   }
 
   @clients.remove(client)
@@ -188,6 +193,7 @@ pub fn Hub.unsubscribe(edit self, client: ClientId, manual: Name) {
 
   id = @clients.at_to_edit(client).manuals.swap_remove(manual) else fail no_such_manual(manual)
   @subscriptions.remove(id)
+  @listed.remove(id)
 }
 
 fn no_such_manual(manual: Name) -> Refusal { Refusal(:missing, "you don't subscribe for {manual}") }
@@ -206,6 +212,38 @@ pub fn Hub.view(self, client: ClientId, manual: Name) -> View {
   id = editor.manuals.get(manual) else fail no_such_manual(manual)
   if editor.is_behind { fail Refusal(:down, "you have missed some notices") }
   View { subscription: @subscriptions.at(id), saved: @announced, place: editor.outbox.size() }
+}
+
+// Like `view`, but the next change to the rules sends the subscription a RECHECK.
+pub fn Hub.view_to_list(edit self, client: ClientId, manual: Name) -> View {
+  claim if succeeds {
+    identical(result, (old self).view(client, manual)) and @listed.has(result.subscription.id)
+  }
+
+  view = @view(client, manual)
+  @listed.put(view.subscription.id, ())
+  view
+}
+
+// Returns a RECHECK for each subscription that's due one, which it then no longer is.
+pub fn Hub.take_rechecks(edit self) -> List<Delivery> {
+  claim every id: SubscriptionId {
+    result.any(delivery => delivery.to == id) == ((old @listed).has(id) and @subscriptions.has(id))
+  }
+
+  claim every delivery in result {
+    delivery.notice.news is :recheck
+      and @subscriptions.get(delivery.to)?.manual == delivery.notice.manual
+  }
+
+  claim every id: SubscriptionId { not @listed.has(id) }
+
+  ids = @listed.keys().sorted()
+  @listed.retain((_, _) => false)
+  ids.map(id => Delivery {
+    to: id,
+    notice: Notice { manual: @subscriptions.at(id).manual, news: :recheck },
+  })
 }
 
 // Lists them from the oldest to the newest.

@@ -211,6 +211,7 @@ spec fn Question.is_right(
       :change(change) =>
         change.number == number and @justifies(change.passage, change.reason, subscription)
       :gone(name) => name == @edition.name() and not @touches(subscription)
+      :recheck => false
     }
 }
 

@@ -22,8 +22,8 @@ claim never uses saved_state.Database.change except [
   rulebook.load,
 ]
 
-// Notices are queued only by a publish, which has the claims about who gets them.
-claim never uses hub.Hub.deliver except [broker.deliver]
+// Notices are queued only by these two, which have the claims about who gets them.
+claim never uses hub.Hub.deliver except [broker.deliver, broker.change_rules]
 
 type Allowance = Int where 0 <= it <= 100_000_000
 

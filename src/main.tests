@@ -597,6 +597,46 @@ test "an editor who has missed a notice gets no answer that's newer" {
   })
 }
 
+test "a change to the rules sends one RECHECK for each time that contents were given" {
+  with_server(() => {
+    _ = send("ann", "SUBSCRIBE one pump\nSUBSCRIBE other fan\nCONTENTS one\nCONTENTS one\n")
+    _ = send("bob", "SUBSCRIBE one pump\nCONTENTS one\nUNSUBSCRIBE one\nSUBSCRIBE one pump\n")
+    _ = send("cy", "SUBSCRIBE one pump\nCONTENTS one\n")
+    close("cy")
+
+    sign_in("engineer")
+    expect send("engineer", "RULE bad never\nDROP absent\n").count("ERR ") == 2
+    expect receive("ann") == ""
+
+    add_rule("fill", "tank requires pump")
+    add_rule("cool", "pump requires fan")
+    expect receive("ann") == "RECHECK one\n"
+    expect receive("bob") == ""
+
+    expect send("ann", "CONTENTS other\n") == "OK 0\n"
+    add_rule("fill", "tank requires pump")
+    expect receive("ann") == "RECHECK other\n"
+  })
+}
+
+test "contents that miss a change to the rules are followed by a RECHECK, and no others are" {
+  with_server(() => {
+    add_rule("power", "tank excludes battery")
+    _ = publish("tank")
+    subscribe("ann", "battery")
+    was_listed = each(false, true)
+    if was_listed { expect send("ann", "CONTENTS ann\n") == "OK 0\n" }
+    (_, reply) = simulate(
+      only: [],
+      () => tasks.all(() => send("engineer", "DROP power\n"), () => send("ann", "CONTENTS ann\n")),
+    )
+
+    output = reply + receive("ann")
+    expect output == "OK 0\nRECHECK ann\n"
+      or output == "{if was_listed { "RECHECK ann\n" } else { "" }}OK 1\ncare 1\n"
+  })
+}
+
 test "a disk that's stuck holds up no contents, which leave out what isn't saved" {
   with_server(() => {
     _ = publish("tank")
@@ -792,6 +832,25 @@ test "a passage that's still being published when a shutdown begins is refused" 
 
     expect reply == "ERR down the broker is stopping\nBYE stopping\n"
     expect receive("ann") == "BYE stopping\n"
+  })
+}
+
+test "a shutdown refuses a withdrawal, a change to the rules and contents that are unfinished" {
+  with_server(() => {
+    add_rule("fill", "tank requires pump")
+    _ = publish("tank")
+    expect send("engineer", "SUBSCRIBE all always\nCONTENTS all\n") == "OK\nOK 1\ncare 1\n"
+    expect send("engineer", "PUBLISH care tank\n") == ""
+    request = each("WITHDRAW care", "DROP fill", "CONTENTS all")
+    (_, reply) = tasks.all(
+      () => send_sigterm(),
+      () => {
+        wait(500ms)
+        send("engineer", ".\n{request}\n")
+      },
+    )
+
+    expect reply == "{"ERR down the broker is stopping\n".repeat(2)}BYE stopping\n"
   })
 }
 

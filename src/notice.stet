@@ -74,7 +74,7 @@ proof fn joined_options_split(options: [[u8]]) {
 // thousands of times the memory of its text.
 pub data Notice { manual: Name, news: News }
 
-pub type News = change(Change) | gone(passage: Name)
+pub type News = change(Change) | gone(passage: Name) | recheck
 
 pub data Change { passage: Frozen<Wording>, number: Int, reason: Reason }
 
@@ -84,6 +84,7 @@ pub fn Notice.text(self) -> Text {
   match @news {
     :change(change) => change.text(@manual)
     :gone(passage) => "GONE {passage} {@manual}\n"
+    :recheck => "RECHECK {@manual}\n"
   }
 }
 
@@ -127,5 +128,6 @@ pub fn Notice.size(self) -> Int {
       labels_size + passage.condition.size + example_size + passage.text.size
     }
     :gone(passage) => 16 + passage.size + @manual.size
+    :recheck => 16 + @manual.size
   }
 }
