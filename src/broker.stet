@@ -1,6 +1,7 @@
 // Carries out the requests that change something.
 import cores
 import shared_state
+import tasks
 import server/config
 import server/saved_state
 import ./access { Engineer }
@@ -104,7 +105,7 @@ fn deliver(impact: Impact, number: Int) -> Tally {
 
   deliveries = impact.deliveries(number)
   shared_state.change(Shared, (hub, tx) => {
-    hub.advance(saved)
+    hub.advance(edit tx, saved, own_changes: 1)
     hub.deliver(edit tx, deliveries)
   })
 }
@@ -119,12 +120,25 @@ pub fn change_rules<T: Copy + Owned>(
     outcome = rulebook.change(engineer, make_edit)
     saved = database.state()
     shared_state.change(Shared, (hub, tx) => {
-      hub.advance(saved)
+      hub.advance(edit tx, saved, own_changes: 1)
       _ = hub.deliver(edit tx, hub.take_rechecks())
     })
 
     outcome
   })
+}
+
+// A request can be killed after its change is on its way to the disk, as when memory runs out. Then
+// nobody queues its notices, so this ends the editors' connections.
+pub fn watch_for_lost_notices() {
+  while tasks.sleep(1s) is :woke {
+    turns.run(:saving, () => {
+      saved = database.state()
+      shared_state.change(Shared, (hub, tx) => hub.advance(edit tx, saved, own_changes: 0))
+    }) catch _ {
+      return
+    }
+  }
 }
 
 // Returns the machines that the rules allow.

@@ -76,7 +76,7 @@ pub type Hub {
   }
 
   // Nor is a client lost, or a notice that's waiting for one.
-  claim every pub method except [deliver, take_notices, leave] {
+  claim every pub method except [advance, deliver, take_notices, leave] {
     every client: ClientId { @keeps(client, old self) }
   }
 
@@ -307,8 +307,30 @@ spec fn Hub.has_delivered(self, client: ClientId, deliveries: [Delivery], earlie
     }
 }
 
-// Call this in the same change as `deliver`, so that no view is made between the two.
-pub fn Hub.advance(edit self, saved: Frozen<Rulebook>) { @announced = saved }
+// Moves on to what's saved now. The caller delivers the notices for `own_changes` of the changes
+// since last time, in the same change to the hub, so that no view is made between the two. If there
+// were any others, every editor has missed them.
+pub fn Hub.advance(edit self, edit tx: Tx, saved: Frozen<Rulebook>, own_changes: Size) {
+  claim identical(@announced, saved)
+
+  spec has_missed = saved.change_count() != (old @announced).change_count() + own_changes
+  claim every client: ClientId {
+    if (old self).clients.get(client) is some(before) {
+      @clients.get(client) is some(after)
+        and identical(after.outbox, before.outbox)
+        and after.is_behind == (before.is_behind or (has_missed and before.manuals.size > 0))
+    }
+  }
+
+  if saved.change_count() != @announced.change_count() + own_changes {
+    for editor in @clients.keys_where((_, client) => client.manuals.size > 0) {
+      @clients.at_to_edit(editor).is_behind = true
+      tx.wake_all(news_for(editor))
+    }
+  }
+
+  @announced = saved
+}
 
 // Skips a delivery whose subscription ended while the solver was working.
 pub fn Hub.deliver(edit self, edit tx: Tx, deliveries: [Delivery]) -> Tally {

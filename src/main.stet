@@ -55,6 +55,7 @@ fn serve(address: net.Address, settings: talk.Settings) {
       port => Console.line("listening on {address.line_with_port(port)}"),
       connection => talk.handle_connection(edit connection, settings),
       talk.send_goodbye,
+      background: broker.watch_for_lost_notices,
     )
     if not has_listened { tasks.quit(1) }
   }

@@ -2,10 +2,12 @@
 import random
 import tasks
 import server/scenarios {
-  checkpoint, close, kill, power_loss, send_sigterm, set_disk_fault, start, wait, write_bytes,
-  write_bytes_until,
+  becomes_true, checkpoint, close, kill, power_loss, send_sigterm, set_disk_fault, start,
+  stored_rows, wait, write_bytes, write_bytes_until,
 }
+import ./condition
 import ./model { Due, Label, Model, Person, Request, ShortSample }
+import ./notice { Passage }
 import ./samples { Sample }
 import ./syntax
 
@@ -774,6 +776,43 @@ test "an editor who stops reading delays nobody, and is cut off with no gap in w
       == List
         .filled_by(64 * accepted, i => "CHANGE p{i / 64} manual-{i % 64} {i / 64 + 1}")
         .join(",")
+  })
+}
+
+// Like main, but it saves a passage and sends no notices, as a request that's killed may.
+fn serve_and_lose_notices() {
+  options = cli.read<Options>("broker")
+  settings = talk.Settings { allowance: options.allowance, engineers: access.read_tokens() }
+  with saved_state.Store = database.open_in("data", saved_state.Options {}) {
+    _ = database.upkeep().run(
+      () => tasks.all(
+        () => serve(options.listen, settings),
+        () => {
+          _ = tasks.sleep(10s)
+          passage = Passage("lost", condition.parse("tank"), "")
+          _ = rulebook.change_shelf(shelf => shelf.put(passage.wording))
+        },
+      )
+    )
+  }
+}
+
+fn main_that_loses_notices() -> u8 {
+  serve_and_lose_notices() catch _ { return 1 }
+  0
+}
+
+test "if a saved change's notices are lost, the editors are cut off, and can then catch up" {
+  scenarios.run(main_that_loses_notices, settings: ["--listen", "127.0.0.1:8090"], () => {
+    subscribe("ann", "always")
+    expect send("author", "RULES\n") == "OK 0\n"
+    is_busy = each(false, true)
+    expect becomes_true(20s, () => stored_rows("shelf.passages").size == 1)
+    if is_busy { expect publish("tank") == "OK 0 matched 0 undecided\n" }
+    expect read_to_end("ann") == "BYE behind\n"
+
+    expect send("author", "SUBSCRIBE all always\nCONTENTS all\n")
+      == "OK\n{if is_busy { "OK 2\ncare 2" } else { "OK 1" }}\nlost 1\n"
   })
 }
 

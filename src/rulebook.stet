@@ -80,6 +80,9 @@ pub fn load() {
   })
 }
 
+// Each change to a rule or a passage adds one to this.
+pub fn Rulebook.change_count(self) -> Int { @revision + @shelf.change_count }
+
 // Lists the rules in order of their names.
 pub fn Rulebook.entries(self) -> List<(Name, Condition)> { @parsed.all().to_list() }
 

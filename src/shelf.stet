@@ -22,6 +22,7 @@ pub fn parse(text: Str) -> Condition {
 pub type Shelf {
   pub readonly passages: store.Table<Name, Kept> = store.Table(),
   pub readonly last_number: Int = 0,
+  pub readonly change_count: Int = 0,
   total_size: Int = 0,
 }
 
@@ -66,6 +67,7 @@ pub fn Shelf.put(edit self, wording: Wording) -> Int {
 
   @passages.put(wording.name, kept)
   @total_size = total_size
+  @change_count += 1
   @last_number += 1
   @last_number
 }
@@ -79,4 +81,5 @@ pub fn Shelf.remove(edit self, name: Name) {
   removed = @passages.get(name) else fail Refusal(:missing, "there's no passage named {name}")
   @passages.remove(name)
   @total_size -= removed.size()
+  @change_count += 1
 }

@@ -63,7 +63,10 @@ fn answer_requests(
     bytes = connection.read_line_or(
       max_line_size,
       hub.news_for(session.client),
-      () => shared_state.read(Shared, hub => hub.has_news(session.client)),
+      () => shared_state.read(
+        Shared,
+        hub => hub.has_news(session.client) or hub.is_cut_off(session.client),
+      ),
     ) else continue
 
     line = bytes.utf8_lossy()
