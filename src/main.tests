@@ -639,6 +639,50 @@ test "contents that miss a change to the rules are followed by a RECHECK, and no
   })
 }
 
+// What an editor believes is in their manual, as lines of its contents.
+type Binder { numbers: Map<Text, Text> = Map(), is_stale: Bool = true }
+
+// Follows notices and contents. The passages have no text, and names that are one letter.
+fn Binder.follow(edit self, output: Str) {
+  for line in output.lines() {
+    match line.words().list() {
+      ["CHANGE", passage, _, number] => @numbers[passage] = number
+      ["GONE", passage, _] => expect @numbers.swap_remove(passage) is not none or @is_stale
+      ["RECHECK", _] => @is_stale = true
+      ["OK", _] => self = Binder { is_stale: false }
+      [passage, number] if passage.size == 1 => @numbers[passage] = number
+      else => {}
+    }
+  }
+}
+
+test "whatever others do meanwhile, an editor who follows the notices has just their passages" {
+  with_server(() => {
+    add_rule("power", "tank excludes battery")
+    _ = send("author", "PUBLISH a tank\n.\nPUBLISH b pump\n.\nPUBLISH c no battery\n.\n")
+    rule_change = each("DROP power\n", "RULE noise pump excludes battery\n", "")
+    (output, _, _, _) = simulate(
+      only: [],
+      () => tasks.all(
+        () => send("ann", "SUBSCRIBE ann battery\nCONTENTS ann\n"),
+        () => send("author", "PUBLISH b no battery\n.\nPUBLISH c pump\n.\n"),
+        () => send("rival", "PUBLISH c tank\n.\nWITHDRAW a\nPUBLISH b fan\n.\n"),
+        () => send("engineer", rule_change),
+      ),
+    )
+
+    var binder = Binder {}
+    binder.follow(output + receive("ann"))
+    if binder.is_stale { binder.follow(send("ann", "CONTENTS ann\n")) }
+
+    kill()
+    start([])
+    var latest = Binder {}
+    latest.follow(send("bob", "SUBSCRIBE bob battery\nCONTENTS bob\n"))
+    expect binder == latest and not latest.is_stale
+  })
+}
+
 test "a disk that's stuck holds up no contents, which leave out what isn't saved" {
   with_server(() => {
     _ = publish("tank")
@@ -674,6 +718,104 @@ test "whatever fails, what was confirmed or told is kept, and no number is used 
 
     number = if is_saved and not is_withdrawal { 3 } else { 2 }
     expect headings(send("bob", "PUBLISH next tank\n.\n")) == ["CHANGE next bob {number}"]
+  })
+}
+
+// ## The ticket's cases
+
+fn expect_reply(connection: Str, request: Str, reply: Str) {
+  expect send(connection, "{request}\n") == "{reply}\n"
+}
+
+fn expect_missing(connection: Str, request: Str) {
+  expect send(connection, "{request}\n").starts_with("ERR missing ")
+}
+
+test "a manual is brought up to date through publishes, rules, withdrawals and restarts" {
+  with_default_allowance(() => {
+    add_rule("heating", "heated tank requires thermostat")
+    add_rule("power", "thermostat excludes battery")
+    expect_reply("editor", "SUBSCRIBE workshop pump\nSUBSCRIBE portable battery", "OK\nOK")
+    expect_reply(
+      "author",
+      "PUBLISH draining heated tank\nLet it cool.\n.",
+      "OK 1 matched 0 undecided",
+    )
+    expect_reply("author", "PUBLISH lifting always\n.", "OK 2 matched 0 undecided")
+    expect headings(receive("editor"))
+      == ["CHANGE draining workshop 1", "CHANGE lifting workshop 2", "CHANGE lifting portable 2"]
+
+    expect_reply("editor", "CONTENTS workshop", "OK 2\ndraining 1\nlifting 2")
+    expect_reply("editor", "CONTENTS portable", "OK 1\nlifting 2")
+    expect_missing("editor", "FETCH draining portable")
+    expect_missing("author", "CONTENTS workshop")
+
+    expect_reply("author", "PUBLISH lifting no battery\n.", "OK 1 matched 0 undecided")
+    expect headings(receive("editor")) == ["CHANGE lifting workshop 3", "GONE lifting portable"]
+    expect_reply("author", "PUBLISH lifting no battery\n.", "OK 1 matched 0 undecided")
+    expect headings(receive("editor")) == ["CHANGE lifting workshop 4"]
+
+    expect_reply("editor", "SUBSCRIBE spares always", "OK")
+    expect send("engineer", "RULE bad never\n").starts_with("ERR conflict ")
+    expect receive("editor") == ""
+    expect_reply("engineer", "DROP power", "OK")
+    expect receive("editor") == "RECHECK workshop\nRECHECK portable\n"
+    expect_reply("engineer", "RULE cooling pump requires fan", "OK")
+    expect_reply("editor", "CONTENTS portable", "OK 1\ndraining 1")
+    expect_reply(
+      "editor",
+      "FETCH draining portable",
+      """
+        CHANGE draining portable 1
+        IF heated tank
+        EXAMPLE battery, heated tank, thermostat
+        Let it cool.
+        .
+        OK
+        """,
+    )
+
+    expect_reply("author", "WITHDRAW lifting", "OK")
+    expect receive("editor") == "GONE lifting workshop\nGONE lifting spares\n"
+    expect_missing("author", "WITHDRAW lifting")
+    expect_missing("editor", "FETCH lifting workshop")
+
+    close("editor")
+    for passage in [
+      "Wiring fan",
+      "draining heated tank\nLet it cool for an hour.",
+      "scrap always",
+    ] {
+      expect_reply("author", "PUBLISH {passage}\n.", "OK 0 matched 0 undecided")
+    }
+
+    expect_reply("author", "WITHDRAW scrap", "OK")
+    kill()
+    start([])
+    close("author")
+    expect_reply("editor", "SUBSCRIBE workshop pump", "OK")
+    expect_reply("editor", "CONTENTS workshop", "OK 2\nWiring 5\ndraining 6")
+    expect send("editor", "FETCH draining workshop\n")
+      .ends_with("\nLet it cool for an hour.\n.\nOK\n")
+    expect_reply("author", "PUBLISH scrap always\n.", "OK 1 matched 0 undecided")
+    expect headings(receive("editor")) == ["CHANGE scrap workshop 8"]
+
+    send_sigterm()
+    start(["--listen", "127.0.0.1:8090", "--allowance", "0"])
+    for connection in ["author", "editor"] { close(connection) }
+    expect send("editor", "SUBSCRIBE workshop pump\n").starts_with("OK")
+    expect_reply(
+      "editor",
+      "CONTENTS workshop",
+      "OK 3\nWiring 5 undecided\ndraining 6\nscrap 8 undecided",
+    )
+    expect_reply(
+      "editor",
+      "FETCH Wiring workshop",
+      "CHANGE Wiring workshop 5\nIF fan\nUNDECIDED\n.\nOK",
+    )
+    expect_reply("author", "WITHDRAW Wiring", "OK")
+    expect receive("editor") == "GONE Wiring workshop\n"
   })
 }
 
@@ -978,7 +1120,13 @@ test "whenever a shutdown begins, editors get just the notices that authors were
 // ## The whole broker against a model
 
 type Stop = killed | unpowered | terminated
-type Event = request(Person, Request) | withdraw(Label) | hang_up(Person) | restart(Stop)
+
+type Event =
+  | request(Person, Request)
+  | withdraw(Label)
+  | catch_up(Person, Label)
+  | hang_up(Person)
+  | restart(Stop)
 
 // A passage follows each event, to show what that event changed.
 data Round { event: Event, name: Label, passage: ShortSample }
@@ -995,9 +1143,36 @@ fn line_for(request: Request) -> Text {
 }
 
 fn ask_both(edit plain: Model, person: Person, request: Request) {
-  reply = send(person.name, line_for(request))
+  output = send(person.name, line_for(request))
+  answer = plain.answer(person, request)
+  due = plain.take_rechecks()
+  own_notices =
+    due.filter(notice => notice.editor == person).map(notice => notice.texts[0]).join("")
+  expect output.starts_with(own_notices)
+
+  reply = output[own_notices.size..]
   expect reply.count("\n") == 1
-  expect reply.words().list().first_items(2).join(" ") == plain.answer(person, request)
+  expect reply.words().list().first_items(2).join(" ") == answer
+  expect_notices(due.filter(notice => notice.editor != person))
+}
+
+fn catch_up_with_both(edit plain: Model, person: Person, manual: Label) {
+  contents = send(person.name, "CONTENTS {manual.name}\n")
+  if plain.contents(person, manual) is some(expected) {
+    expect contents == expected
+  } else {
+    expect contents.starts_with("ERR missing ")
+  }
+
+  for passage in Label.all {
+    fetched = send(person.name, "FETCH {passage.name} {manual.name}\n")
+    replies = plain.fetch(person, passage, manual)
+    expect if replies.is_empty() {
+      fetched.starts_with("ERR missing ")
+    } else {
+      replies.has(fetched)
+    }
+  }
 }
 
 // Eve signs in and subscribes whenever she connects, so that there's always something to compare.
@@ -1052,6 +1227,7 @@ fn expect_to_agree(rounds: [Round]) {
       match round.event {
         :request(person, request) => ask_both(edit plain, person, request)
         :withdraw(name) => withdraw_from_both(edit plain, name)
+        :catch_up(person, manual) => catch_up_with_both(edit plain, person, manual)
         :hang_up(person) => reconnect(edit plain, person)
         :restart(stop) => {
           match stop {
@@ -1077,7 +1253,7 @@ test "the broker agrees with a plain model" (rounds: Rounds) { expect_to_agree(r
 fn draw_event(edit rng: random.Rng) -> Event {
   person = Person.all[rng.below(Person.all.size)]
   name = Label.all[rng.below(Label.all.size)]
-  match rng.below(33) {
+  match rng.below(40) {
     0 => :restart(Stop.all[rng.below(Stop.all.size)])
     1 => :hang_up(person)
     2..=4 => :request(person, :sign_in)
@@ -1085,6 +1261,7 @@ fn draw_event(edit rng: random.Rng) -> Event {
     13..=16 => :request(person, :drop_rule(name))
     17..=19 => :request(person, :unsubscribe(name))
     20..=22 => :withdraw(name)
+    23..=29 => :catch_up(person, name)
     else => :request(person, :subscribe(name, samples.draw(edit rng, 2)))
   }
 }

@@ -17,7 +17,7 @@ pub type Request =
   | subscribe(Label, ShortSample)
   | unsubscribe(Label)
 
-data Manual { editor: Person, name: Label, covers: Sample }
+data Manual { editor: Person, name: Label, covers: Sample, is_listed: Bool = false }
 
 data Kept { condition: Sample, number: Int }
 
@@ -30,6 +30,7 @@ pub type Model {
   manuals: List<Manual> = [],
   passages: Map<Label, Kept> = Map(),
   last_number: Int = 0,
+  rechecks: List<Due> = [],
 }
 
 pub fn Model.new() -> Model { Model {} }
@@ -44,8 +45,12 @@ pub fn Model.answer(edit self, person: Person, request: Request) -> Str {
       rules[name] = rule
       if machines_for(rules.values()).is_empty() { return "ERR conflict" }
       @rules = rules
+      @recheck()
     }
-    :drop_rule(name) => if @rules.swap_remove(name) is none { return "ERR missing" }
+    :drop_rule(name) => {
+      if @rules.swap_remove(name) is none { return "ERR missing" }
+      @recheck()
+    }
     :subscribe(name, covers) => {
       if @find_manual(person, name) is not none { return "ERR exists" }
       @manuals.push(Manual { editor: person, name, covers })
@@ -56,6 +61,19 @@ pub fn Model.answer(edit self, person: Person, request: Request) -> Str {
 
   "OK"
 }
+
+fn Model.recheck(edit self) {
+  for edit manual in @manuals {
+    if manual.is_listed {
+      @rechecks.push(Due { editor: manual.editor, texts: ["RECHECK {manual.name.name}\n"] })
+    }
+
+    manual.is_listed = false
+  }
+}
+
+// The notices that the last request caused.
+pub fn Model.take_rechecks(edit self) -> List<Due> { replace(edit @rechecks, []) }
 
 fn Model.find_manual(self, editor: Person, name: Label) -> Size? {
   @manuals.find_where(manual => manual.editor == editor and manual.name == name)
@@ -94,6 +112,25 @@ pub fn Model.revise(edit self, name: Label, condition: Sample?) -> List<Due> {
   }
 
   due
+}
+
+// The reply to CONTENTS, or none for ERR missing.
+pub fn Model.contents(edit self, person: Person, name: Label) -> Text? {
+  at = try @find_manual(person, name)
+  @manuals[at].is_listed = true
+  lines = @passages
+    .filter_map((passage, kept) => {
+      if @changes_for(@manuals[at], passage).is_empty() { return none }
+      "{passage.name} {kept.number}\n"
+    })
+    .sorted()
+  "OK {lines.size}\n{lines.join("")}"
+}
+
+// Each right reply to FETCH. There's none for ERR missing.
+pub fn Model.fetch(self, person: Person, passage: Label, name: Label) -> List<Text> {
+  at = @find_manual(person, name) else return []
+  @changes_for(@manuals[at], passage).map(notice => "{notice}OK\n")
 }
 
 // Each notice that a manual could rightly get for a passage. There's none unless it's in the
