@@ -1,18 +1,10 @@
 #!/usr/bin/env python3
 """Drives the built broker at the sizes that its quotas allow, and checks every notice."""
 import random
-import time
 
-from running import SMALL_MACHINE, TOKEN, Client, ask_at_once, start
+from running import SMALL_MACHINE, TOKEN, Client, ask_at_once, start, timed
 
 OPTIONS = 2_500
-
-
-def timed(name, work):
-    began = time.monotonic()
-    work()
-    print(f"{name}: {time.monotonic() - began:.2f} s", flush=True)
-
 
 rng = random.Random(1)
 rules = [

@@ -4,10 +4,7 @@ import itertools
 import random
 from contextlib import contextmanager
 
-from running import SMALL_MACHINE, TOKEN, Client, ask_at_once, start
-
-# It has under 300 bytes, and its normal form has 8,190 nodes.
-TANGLED = " or ".join(f"model {at} and market {at}" for at in range(12))
+from running import SMALL_MACHINE, TANGLED, TOKEN, Client, ask_at_once, start
 
 run_numbers = itertools.count()
 

@@ -2,10 +2,14 @@
 import os
 import socket
 import subprocess
+import time
 
 PORT = int(os.environ["PORT"])
 TOKEN = "a-token-that-is-only-for-tests"
 SMALL_MACHINE = {"STET_MEMORY": "256M", "STET_CORES": "4"}
+
+# It has under 300 bytes, and its normal form has 8,190 nodes.
+TANGLED = " or ".join(f"model {at} and market {at}" for at in range(12))
 
 
 class Client:
@@ -45,6 +49,12 @@ def ask_at_once(requests):
     for client, request in zip(clients, requests):
         client.send(request)
     return [client.line() for client in clients]
+
+
+def timed(name, work):
+    began = time.monotonic()
+    work()
+    print(f"{name}: {time.monotonic() - began:.2f} s", flush=True)
 
 
 def start(*options, **settings):

@@ -1,0 +1,126 @@
+#!/usr/bin/env python3
+"""Fills the built broker with passages, to each of its limits, and has editors catch up."""
+import itertools
+import time
+from concurrent.futures import ThreadPoolExecutor
+
+from running import SMALL_MACHINE, TANGLED, Client, start, timed
+
+MAX_PASSAGES = 20_000
+MAX_SIZE = 64 << 20
+
+
+def restart(server, *options, **settings):
+    server.kill()
+    server.wait()
+    began = time.monotonic()
+    server = start(*options, **settings)
+    assert time.monotonic() - began < 10, "kept passages slow the start"
+    return server
+
+
+def publish_all(passages):
+    author = Client()
+    for name, condition, text in passages:
+        author.expect(f"PUBLISH {name} {condition}\n{text}.", "OK 0 matched")
+
+
+def follow(editor, request, numbers):
+    """Asks for contents, and brings `numbers` up to date with the notices that come first."""
+    line = editor.ask(request)
+    while not line.startswith("OK "):
+        kind, passage, _, *number = line.split()
+        if kind == "CHANGE":
+            numbers[passage] = number[0]
+            list(iter(editor.line, "."))
+        else:
+            assert kind == "GONE", line
+            del numbers[passage]
+        line = editor.line()
+    return [tuple(editor.line().split()) for _ in range(int(line.split()[1]))]
+
+
+def check_count():
+    """This is the ticket's case 8."""
+    publish_all((f"p{at}", "always", "Drain it.\n") for at in range(1, MAX_PASSAGES + 1))
+    author, editor = Client(), Client()
+    editor.expect("SUBSCRIBE all always")
+    author.expect("PUBLISH extra always\n.", "ERR full ")
+    author.expect("PUBLISH p1 always\n.", "OK 1 matched")
+    author.expect("WITHDRAW p2")
+    author.expect("PUBLISH extra always\n.", "OK 1 matched")
+    rest = ["IF always", "EXAMPLE", "."]
+    notices = ["CHANGE p1 all 20001", *rest, "GONE p2 all", "CHANGE extra all 20002", *rest]
+    assert [editor.line() for _ in notices] == notices
+
+
+def check_busy_contents():
+    """Contents finish while authors publish, and agree with the notices around them."""
+    editor = Client()
+    editor.expect("SUBSCRIBE manual pump")
+    numbers = dict(follow(editor, "CONTENTS manual", {}))
+    assert len(numbers) == MAX_PASSAGES
+
+    def catch_up():
+        for _ in range(3):
+            assert follow(editor, "CONTENTS manual", numbers) == sorted(numbers.items())
+
+    def keep_publishing(first):
+        author = Client()
+        for at in itertools.takewhile(lambda _: not caught_up.done(), itertools.count(first)):
+            author.expect(f"PUBLISH p{3 + at % 50} {['fan', 'no pump', 'tank'][at % 3]}\n.")
+
+    with ThreadPoolExecutor(4) as pool:
+        caught_up = pool.submit(catch_up)
+        list(pool.map(keep_publishing, range(3)))
+        caught_up.result()
+
+
+# Each condition takes long to read, and has a normal form that's far larger than its text.
+LARGE = [(f"p{at}", f"{TANGLED} or o{at:04}") for at in range(1_024)]
+TEXT = "x" * (MAX_SIZE // len(LARGE) - len(LARGE[0][1]) - 1) + "\n"
+
+
+def check_size():
+    author, editor = Client(), Client()
+    author.expect("PUBLISH extra a\n.", "ERR full ")
+    author.expect(f"PUBLISH p0 {LARGE[0][1]}\nx{TEXT}.", "ERR full ")
+    editor.expect("SUBSCRIBE manual pump")
+    contents = follow(editor, "CONTENTS manual", {})
+    assert contents == sorted((name, str(at + 1)) for at, (name, _) in enumerate(LARGE))
+    editor.send("FETCH p7 manual")
+    assert editor.notice()[2] == TEXT and editor.line() == "OK"
+    author.expect("WITHDRAW p7")
+    assert editor.line() == "GONE p7 manual"
+    author.expect("PUBLISH extra a\n.", "OK 1 matched")
+
+
+def check_shutdown(server):
+    """A shutdown doesn't wait for contents, and the notices behind them still go out."""
+    editors = [Client() for _ in range(12)]
+    for editor in editors:
+        editor.expect("SUBSCRIBE manual pump")
+    for editor in editors:
+        editor.send("CONTENTS manual")
+    Client().expect("WITHDRAW p8")
+    server.terminate()
+    refused = 0
+    for editor in editors:
+        lines = list(iter(editor.line, ""))
+        assert "GONE p8 manual" in lines and lines[-1] == "BYE stopping", lines[-3:]
+        refused += "ERR down the broker is stopping" in lines
+    assert refused > 0 and server.wait(10) == 0
+
+
+server = start()
+try:
+    timed("20,000 passages", check_count)
+    server = restart(server)
+    timed("their contents, while authors publish", check_busy_contents)
+    server = restart(server, "--data", "large", **SMALL_MACHINE)
+    timed("64 MiB of passages", lambda: publish_all((*passage, TEXT) for passage in LARGE))
+    server = restart(server, "--data", "large", **SMALL_MACHINE)
+    timed("their contents", check_size)
+    check_shutdown(server)
+finally:
+    server.kill()
