@@ -84,5 +84,5 @@ fn change_for(
 ) -> Change? {
   passage = Passage(name, shelf.parse(kept.condition), kept.text)
   reason = try impact.reason_for(buildable, passage.condition, covered, allowance)
-  Change { passage: passage.wording, number: kept.number, reason }
+  Change { passage: passage.wording, number: kept.number, reason: Frozen.of(reason) }
 }

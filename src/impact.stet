@@ -37,7 +37,7 @@ pub data Question {
   allowance: Size,
 }
 
-type Effect = reached(Frozen<Wording>, Reason) | lost | untouched
+type Effect = reached(Frozen<Wording>, Frozen<Reason>) | lost | untouched
 
 pub type Impact {
   pub readonly question: Question,
@@ -175,7 +175,7 @@ fn Question.effect_on(self, subscription: Subscription) -> Effect {
   covered = subscription.condition
   if @edition is :publish(passage)
       and reason_for(@buildable, passage.condition, covered, @allowance) is some(reason) {
-    return :reached(passage.wording, reason)
+    return :reached(passage.wording, Frozen.of(reason))
   }
 
   replaced = @replaced else return :untouched

@@ -76,7 +76,8 @@ pub data Notice { manual: Name, news: News }
 
 pub type News = change(Change) | gone(passage: Name) | recheck
 
-pub data Change { passage: Frozen<Wording>, number: Int, reason: Reason }
+// An example can have 1 MiB, so it's shared as it's passed along.
+pub data Change { passage: Frozen<Wording>, number: Int, reason: Frozen<Reason> }
 
 pub fn Notice.text(self) -> Text {
   claim if @news is :change(change) { result == change.text(@manual) }
