@@ -46,6 +46,9 @@ pub fn revise(edition: Edition, allowance: Size) -> Tally {
       and impact.question.allowance == allowance
       and last saved_state.Database<Rulebook>.state returned latest
       and impact.is_current(latest)
+      and any saved_state.Database<Rulebook>.state returned rules {
+        rules.revision == impact.revision and rules.allows_just(impact.question.buildable)
+      }
   }
 
   claim succeeds == Hub.deliver called
@@ -64,8 +67,11 @@ pub fn revise(edition: Edition, allowance: Size) -> Tally {
 
 fn save_and_deliver(impact: Impact) -> Tally {
   // No editor hears of a change before it's on disk.
-  claim before deliver(_, number) {
-    last rulebook.change_shelf<Int> returned saved and number == saved
+  claim before deliver(delivered, number) {
+    last rulebook.change_shelf<Int> returned saved
+      and number == saved
+      and identical(delivered.question, impact.question)
+      and delivered.revision == impact.revision
   }
 
   number = rulebook.change_shelf(shelf => {
@@ -116,6 +122,14 @@ pub fn change_rules<T: Copy + Owned>(
   engineer: Engineer,
   make_edit: pure fn(edit Rulebook) -> T fails Refusal uses nothing,
 ) -> T fails Refusal {
+  claim before Hub.deliver(_, _, deliveries) {
+    rulebook.change returned _
+      and last Hub.take_rechecks returned rechecks
+      and identical(deliveries, rechecks)
+  }
+
+  claim succeeds == Hub.deliver called
+
   turns.run(:saving, () => {
     outcome = rulebook.change(engineer, make_edit)
     saved = database.state()

@@ -17,7 +17,13 @@ const outbox_filled = tasks.Notify.new()
 pub type ClientId = distinct Int
 pub type SubscriptionId = distinct Int
 
-pub data Subscription { id: SubscriptionId, client: ClientId, manual: Name, condition: Condition }
+// Only the hub can make one, so two that have the same id are the same.
+pub type Subscription {
+  pub readonly id: SubscriptionId,
+  pub readonly client: ClientId,
+  pub readonly manual: Name,
+  pub readonly condition: Condition,
+}
 
 pub data Delivery { to: SubscriptionId, notice: Notice }
 
@@ -228,21 +234,26 @@ pub fn Hub.view_to_list(edit self, client: ClientId, manual: Name) -> View {
 // Returns a RECHECK for each subscription that's due one, which it then no longer is.
 pub fn Hub.take_rechecks(edit self) -> List<Delivery> {
   claim every id: SubscriptionId {
-    result.any(delivery => delivery.to == id) == ((old @listed).has(id) and @subscriptions.has(id))
+    if @subscriptions.has(id) and (old @listed).has(id) {
+      not @listed.has(id) and any delivery in result { delivery.to == id }
+    }
   }
 
   claim every delivery in result {
     delivery.notice.news is :recheck
+      and (old @listed).has(delivery.to)
       and @subscriptions.get(delivery.to)?.manual == delivery.notice.manual
   }
 
-  claim every id: SubscriptionId { not @listed.has(id) }
+  due = @all_subscriptions().filter(subscription => @listed.has(subscription.id))
+  for at, subscription in due {
+    invariant every done in due[..at] { not @listed.has(done.id) }
 
-  ids = @listed.keys().sorted()
-  @listed.retain((_, _) => false)
-  ids.map(id => Delivery {
-    to: id,
-    notice: Notice { manual: @subscriptions.at(id).manual, news: :recheck },
+    @listed.remove(subscription.id)
+  }
+
+  due.map(subscription => {
+    Delivery { to: subscription.id, notice: Notice { manual: subscription.manual, news: :recheck } }
   })
 }
 
@@ -314,22 +325,36 @@ pub fn Hub.advance(edit self, edit tx: Tx, saved: Frozen<Rulebook>, own_changes:
   claim identical(@announced, saved)
 
   spec has_missed = saved.change_count() != (old @announced).change_count() + own_changes
-  claim every client: ClientId {
-    if (old self).clients.get(client) is some(before) {
-      @clients.get(client) is some(after)
-        and identical(after.outbox, before.outbox)
-        and after.is_behind == (before.is_behind or (has_missed and before.manuals.size > 0))
-    }
-  }
+  claim every client: ClientId { @cuts_off(client, has_missed, old self) }
 
   if saved.change_count() != @announced.change_count() + own_changes {
-    for editor in @clients.keys_where((_, client) => client.manuals.size > 0) {
-      @clients.at_to_edit(editor).is_behind = true
-      tx.wake_all(news_for(editor))
+    ids = @clients.keys()
+    prove every client: ClientId {
+      if @clients.has(client) { ids.has(client) }
+    }
+
+    for at, id in ids {
+      invariant identical(@subscriptions, old @subscriptions)
+      invariant every client: ClientId { @cuts_off(client, ids[..at].has(client), old self) }
+
+      edit client = @clients.at_to_edit(id)
+      if client.manuals.size > 0 { client.is_behind = true }
+      tx.wake_all(news_for(id))
     }
   }
 
   @announced = saved
+}
+
+// A client keeps its notices, and is newly behind just if it has a subscription and missed a
+// change.
+spec fn Hub.cuts_off(self, client: ClientId, has_missed: Bool, earlier: Hub) -> Bool {
+  if earlier.clients.get(client) is some(before) {
+    @clients.get(client) is some(after)
+      and identical(after.outbox, before.outbox)
+      and identical(after.manuals, before.manuals)
+      and after.is_behind == (before.is_behind or (has_missed and before.manuals.size > 0))
+  }
 }
 
 // Skips a delivery whose subscription ended while the solver was working.

@@ -12,6 +12,7 @@ import ./notice { Change, News, Notice, Passage, Reason, Wording }
 import ./protocol { Name }
 import ./rulebook { Rulebook }
 import ./shelf
+import ./syntax
 
 pub type Edition = publish(Passage) | withdraw(Name)
 
@@ -64,8 +65,25 @@ pub fn Impact.new(edition: Edition, saved: Rulebook, allowance: Size) -> Impact 
       and saved.allows_just(result.question.buildable)
   }
 
+  // What's replaced is the kept passage's condition, unless the new one is worded the same.
+  claim if succeeds {
+    kept = saved.shelf.passages.row(edition.name())?.condition
+    if kept is some(text)
+        and not (edition is :publish(passage) and passage.condition.text == text) {
+      result.question.replaced is some(replaced)
+        and if syntax.parse(text) returns written { replaced.formula == written }
+    } else {
+      result.question.replaced is none
+    }
+  }
+
   replaced_text = edition.replaced_condition(saved)
-  replaced = replaced_text.map(text => compute(() => shelf.parse(text)))
+  replaced: Condition? = if replaced_text is some(text) {
+    compute(() => shelf.parse(text))
+  } else {
+    none
+  }
+
   buildable = broker.buildable_variants(saved)
   Impact {
     question: Question { edition, replaced, buildable, allowance },
@@ -94,12 +112,19 @@ pub fn Impact.with_newcomers(self) -> Impact {
     .read(Shared, hub => hub.all_subscriptions())
     .filter(subscription => not matched.has(subscription.id))
 
-  question = @question
-  effects = tasks.map(newcomers, max_tasks: cores.count(), subscription => {
-    compute(() => question.effect_on(subscription))
-  })
-
+  effects = @question.effects_on(newcomers)
   Impact { ..self, subscriptions: @subscriptions + newcomers, effects: @effects + effects }
+}
+
+fn Question.effects_on(self, subscriptions: [Subscription]) -> List<Effect> {
+  claim if succeeds {
+    result.size == subscriptions.size
+      and every at, subscription in subscriptions { @has_effect(subscription, result[at]) }
+  }
+
+  tasks.map(subscriptions, max_tasks: cores.count(), subscription => {
+    compute(() => @effect_on(subscription))
+  })
 }
 
 // The machine can be built, is in the manual, and could include a passage that has this condition.

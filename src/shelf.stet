@@ -4,6 +4,7 @@ import ./condition { Condition }
 import ./notice { Wording }
 import ./protocol { Name }
 import ./refusal { Refusal }
+import ./syntax
 
 const max_passages = 20_000
 const max_total_size = 64 << 20  // In bytes.
@@ -16,6 +17,8 @@ fn Kept.size(self) -> Int { @condition.size + @text.size }
 
 // Reads a kept passage's condition.
 pub fn parse(text: Str) -> Condition {
+  claim if syntax.parse(text) returns written { result.formula == written }
+
   condition.parse(text) catch _ { panic("only a valid condition is kept") }
 }
 
@@ -49,6 +52,7 @@ pub fn Shelf.put(edit self, wording: Wording) -> Int {
 
   claim @passages.differs_only_at(old @passages, wording.name)
   claim if fails { identical(self, old self) }
+  claim if succeeds { @change_count == old @change_count + 1 }
 
   // The total moves by as much as the passages do, and stays within its limit.
   claim @total_size - old @total_size == @passages.sum_change(old @passages, Kept.size)
@@ -76,6 +80,7 @@ pub fn Shelf.remove(edit self, name: Name) {
   claim fails == ((old @passages).row(name) is none)
   claim @passages.row(name) is none and @passages.differs_only_at(old @passages, name)
   claim @last_number == old @last_number
+  claim if succeeds { @change_count == old @change_count + 1 }
   claim @total_size - old @total_size == @passages.sum_change(old @passages, Kept.size)
 
   removed = @passages.get(name) else fail Refusal(:missing, "there's no passage named {name}")
