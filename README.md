@@ -1,15 +1,15 @@
 # Which Manuals Does This Touch
-A broker that sends a changed passage to the editors whose machine variants could include it. Engineers give it rules about which options go together, and editors subscribe with the machines that their manuals cover. For each published passage, a small satisfiability solver looks for a buildable machine that meets both conditions, and the editor gets the passage with that machine as an example.
+A broker that sends a changed passage to the editors whose machine variants could include it. Engineers give it rules about which options go together, and editors subscribe with the machines that their manuals cover. For each published passage, a small satisfiability solver looks for a buildable machine that meets both conditions, and the editor gets the passage with that machine as an example. The broker keeps the passages, so an editor can bring a manual up to date.
 
 ## Running it
     stet build
     ENGINEERS=eve:choose-a-long-random-token tmp/main --listen 127.0.0.1:7000
 
 - `ENGINEERS` lists `name:token` pairs, between commas. Without it, nobody can change the rules.
-- `--data DIR` is where the rules are saved (`data` by default). Subscriptions last as long as their connections.
+- `--data DIR` is where the rules and passages are saved (`data` by default). Subscriptions last as long as their connections.
 - `--allowance STEPS` is how much searching the solver may do for each match. The default, 1,000,000, is about 10 ms.
 
-There's no TLS, and anyone who can connect can subscribe and publish, so keep it on a network that you trust.
+There's no TLS, and anyone who can connect can subscribe, publish and withdraw, so keep it on a network that you trust.
 
 Connect with a tool such as `nc 127.0.0.1 7000`, and type the lines marked `>`. One client plays every part here.
 
@@ -26,7 +26,7 @@ Connect with a tool such as `nc 127.0.0.1 7000`, and type the lines marked `>`. 
     > PUBLISH draining heated tank and no export motor
     > Let the tank cool before you drain it.
     > .
-    CHANGE draining workshop
+    CHANGE draining workshop 1
     IF heated tank and no export motor
     EXAMPLE heated tank, pump, thermostat
     Let the tank cool before you drain it.
@@ -35,8 +35,47 @@ Connect with a tool such as `nc 127.0.0.1 7000`, and type the lines marked `>`. 
 
 The portable manual isn't touched, since the two rules keep a heated tank and a battery apart.
 
+## Catching up
+Subscribing sends no old passages. An editor who has been away asks for the manual's `CONTENTS`, fetches each passage whose number is new to them, and removes any that isn't listed. From then on they follow each `CHANGE` and `GONE`, and ask again after a `RECHECK`. This goes on from the session above, on a new connection.
+
+    > SUBSCRIBE portable battery
+    OK
+    > CONTENTS portable
+    OK 0
+
+An engineer now sends `DROP power`, which brings a passage into the manual.
+
+    RECHECK portable
+    > CONTENTS portable
+    OK 1
+    draining 1
+    > FETCH draining portable
+    CHANGE draining portable 1
+    IF heated tank and no export motor
+    EXAMPLE battery, heated tank, thermostat
+    Let the tank cool before you drain it.
+    .
+    OK
+
+Then an author narrows that passage to `heated tank and no battery`, or withdraws it.
+
+    GONE draining portable
+
+A kept passage is *in* a manual if publishing it now would reach that subscription, with an example or as undecided. `CONTENTS` matches every kept passage, so on a full broker, with four cores, it takes about:
+
+| Rules | `CONTENTS` of 20,000 passages |
+|-|-|
+| None | 0.1 s |
+| 170 | 2 s |
+| 5,000 | 25 s |
+| The most complex that are allowed | 3 to 8 minutes |
+
+Add about 90 s if none of the passages' conditions has a normal form, and 50 s if every match uses up the default allowance. Requests that run at once share the cores. The editor's notices wait meanwhile, and count towards the 8 MiB that puts them behind.
+
 ## Conditions
-An option is one or more words, made of ASCII letters, digits and `-_./`. Case doesn't matter, and options needn't be declared. Rules, subscriptions and passages all use these forms, which are listed from the tightest binding to the loosest.
+An option is one or more words, made of ASCII letters, digits and `-_./`. Case doesn't matter. Options aren't declared, so **a misspelt option is a new option**, and nothing warns of it: a rule about `thermostst` says nothing about `thermostat`, and `heated tank without export motor` is one option.
+
+Rules, subscriptions and passages all use these forms, which are listed from the tightest binding to the loosest.
 
 | Form | Meaning |
 |-|-|
@@ -55,17 +94,25 @@ A request is a line that ends with LF or CR LF. A name is one word of printable 
 |-|-|
 | `SUBSCRIBE manual condition` | `OK`. It's `OK unbuildable` if the rules allow no such machine at present, and `OK undecided` if the solver can't tell |
 | `UNSUBSCRIBE manual` | `OK` |
-| `PUBLISH passage condition`, then lines of UTF-8 text, then a lone `.` | `OK n matched m undecided`, which counts the notices that were queued |
+| `PUBLISH passage condition`, then lines of UTF-8 text, then a lone `.` | `OK n matched m undecided` once it's saved, in place of any passage of that name. That counts the `CHANGE` notices that were queued |
+| `WITHDRAW passage` | `OK` once it's saved, or `ERR missing` |
+| `CONTENTS manual` | `OK n`, then a line `passage number` for each passage in the manual, in byte order of their names. An undecided one's line ends with ` undecided` |
+| `FETCH passage manual` | The passage's `CHANGE` notice, with an example under today's rules, and then `OK`. It's `ERR missing` if the passage isn't in the manual |
 | `SIGNIN token` | `OK` |
 | `RULE name condition` (engineers) adds or replaces a rule | `OK` once it's saved, or `OK undecided` if the solver can't tell whether anything is still buildable |
 | `DROP name` (engineers) | `OK` once it's saved |
 | `RULES` | `OK n`, then n lines of `name condition` |
 
+`CONTENTS` and `FETCH` name a manual of the same connection, and get `ERR missing` for any other. Either answer takes in every change that was notified before it, and none that's notified after it.
+
 A refusal is `ERR code detail`, and src/refusal.stet explains the codes. It changes nothing, unless its detail is `it may have been saved`.
 
-A notice can arrive between any two replies. It has `CHANGE passage manual`, then `IF condition`, then either `EXAMPLE options` or `UNDECIDED`, then the text and a lone `.`. The example machine has the listed options and no others. The text's lines are passed on unchanged, so by convention a publisher doubles a `.` that begins a line, and an editor undoes that.
+A notice can arrive between any two replies, and there are three kinds.
+- **`CHANGE passage manual number`** is followed by `IF condition`, then either `EXAMPLE options` or `UNDECIDED`, then the text and a lone `.`. Each publish that's saved takes the next number, from 1, and no number is used twice. The example machine has the listed options and no others. The text's lines are passed on unchanged, so by convention a publisher doubles a `.` that begins a line, and an editor undoes that.
+- **`GONE passage manual`** says that a publish or a withdrawal took the passage out of the manual.
+- **`RECHECK manual`** says that a rule has changed since the subscription was given its `CONTENTS`. It gets no more of these until it asks again. A change to the rules sends no `CHANGE` or `GONE`.
 
-Where it can, the broker says why it ends a connection: `BYE behind`, `stopping`, `full`, `timeout` or `too_long`. An editor gets nothing that's published until they subscribe again.
+Where it can, the broker says why it ends a connection: `BYE behind`, `stopping`, `full`, `timeout` or `too_long`. An editor then has to subscribe again, and catch up.
 
 | Limit | |
 |-|-|
@@ -73,15 +120,25 @@ Where it can, the broker says why it ends a connection: `BYE behind`, `stopping`
 | A condition | Nested 1,000 deep |
 | Subscriptions | 64 for each connection, 2,000 in all |
 | Rules | 5,000, with 1 MiB of text and 100,000 nodes in all |
+| Kept passages | 20,000, with 64 MiB of conditions and text in all |
 
 No condition is refused as too complex. Each is put in a normal form if that has at most 10,000 nodes and takes at most 100,000 steps to build. Otherwise it's matched as it was written, as a list of 13 or more variants such as `model 1 and market 1 or model 2 and market 2 or …` is.
 - **Equivalent conditions** that both get a normal form reach the very same editors, and agree on who is undecided. If one is matched as it was written, they may differ in who gets `UNDECIDED`: where the allowance runs out for one, the other may give an example or nothing. They may also show different examples.
 - **Towards the quota of nodes,** a rule counts the nodes of its normal form, which is typically about one for each option. A rule that's matched as it was written counts one node each time that it names an option, `always` or `never`. Both kinds count alike towards the number of rules and their text.
 
-On four cores, publishing to 2,000 subscriptions takes about 0.3 s under 170 rules, 3 s under 5,000, and up to 50 s under the most complex rules that are allowed. It can take three times as long if rules or subscriptions arrive meanwhile. Finding that a condition has no normal form takes about 25 ms, and is done again for each such rule at startup, so 2,500 of them take a minute to load.
+On four cores, publishing to 2,000 subscriptions takes about 0.3 s under 170 rules, 3 s under 5,000, and up to 50 s under the most complex rules that are allowed. It can take twice as long if it changes a kept passage's condition, and twice as long again if a rule or that condition changes meanwhile. A withdrawal takes as long as a new passage. Finding that a condition has no normal form takes about 25 ms, and is done again for each such rule at startup, so 2,500 of them take a minute to load. Kept passages' conditions aren't read at startup, and a full broker's passages add about 0.2 s.
+
+The quotas don't bound memory, and their extremes need this much, which adds up. Once memory is short, every publish and subscription gets `ERR full`, and a request that runs out has its connection reset.
+
+| Extreme | Memory |
+|-|-|
+| 2,000 subscriptions of the most complex kind | 2.1 GB |
+| A publish to 2,000 subscriptions, if the rules put 1 MiB of options in every example | 2.2 GB, for each that's being matched or sent |
+| Matching under the most complex rules | 0.3 GB |
+| 64 MiB of kept passages | 0.1 GB, and as much again for each `CONTENTS` during which they're all replaced |
 
 ## The allowance
-How long a list of variants the default allowance decides depends on the rules, and **no length is safe under all rules**. Where it runs out, the editor gets the passage as undecided, so nobody is missed.
+How long a list of variants the default allowance decides depends on the rules, and **no length is safe under all rules**. Where it runs out, the editor gets the passage as undecided, so nobody is missed. That's a right answer for a long list, and the table below is the default's limit.
 
 It decides a list that fills a line, against one option, beside thousands of small rules such as `A requires B`. It goes much less far if a machine can be only one model for one market, by rules such as `model 0 excludes model 1 or model 2 or …`, since each model that the solver tries brings in most of those rules. These lengths are for two lists of variants such as `model 7 and market 3`, under just such rules, whether the lists share a variant or not.
 
@@ -96,18 +153,18 @@ It decides a list that fills a line, against one option, beside thousands of sma
 Between the last two columns, it depends on the lists and on the order of the rules' names. In each row, a list of up to 280 variants, which about fills a line, is decided against a single variant. More rules can lower all of these lengths. With 200 models, one list of 100 variants is undecided by itself if a different rule bans each of them. These are results on drawn lists, which test/lists.py repeats, and not bounds for every list.
 
 ## How it works
-**syntax** reads a condition into a **formula**, and **diagram** puts that in a normal form, so that the solver doesn't see how it was worded. **encoding** turns the diagram, or the formula if there's no diagram, into **clauses** for the **solver**, and **matching** checks the solver's answer. **broker** matches a passage against each subscription in the **hub**, under the saved **rulebook**, and the hub puts each **notice** in its editor's **outbox**. **talk** and **protocol** handle the connections, and **turns** has the queues where requests wait for each other. **tree** is only for proofs.
+**syntax** reads a condition into a **formula**, and **diagram** puts that in a normal form, so that the solver doesn't see how it was worded. **encoding** turns the diagram, or the formula if there's no diagram, into **clauses** for the **solver**, and **matching** checks the solver's answer. For a publish or a withdrawal, **broker** works out the **impact** on each subscription in the **hub**, under the saved **rulebook**, and saves the change on the **shelf**. The hub then puts each **notice** in its editor's **outbox**. **catch_up** answers `CONTENTS` and `FETCH` from what the hub has announced so far. **talk** and **protocol** handle the connections, and **turns** has the queues where requests wait for each other. **tree** is only for proofs.
 
 ## What's proved, checked and tested
 The proofs are about calls that return, and assume that the store and some other library code work as their authors say.
 
 ### Checked as it runs
-The solver's search isn't proved. Instead its answer is **checked on every match**, and if a check ever failed, the publisher's connection would end and nobody would get the passage.
+The solver's search isn't proved. Instead its answer is **checked on every match**, and if a check ever failed, the connection that asked would end and nobody would get the answer.
 - An example is tried on the passage's condition, the subscription and every rule.
 - "No such machine" has to come with an argument, which is followed step by step.
 - No option in an example is empty, or has a comma or a newline.
 
-Each change to the rules is checked too: a rule is in force with just the text that's saved for it.
+Each change to the rules is checked too: a rule is in force with just the text that's saved for it. So is each publish and withdrawal, just before its notices are queued: the rules' revision is the one that it was matched under, and it has matched every subscription.
 
 ### Proved
 Of conditions, once their syntax has been read:
@@ -115,28 +172,38 @@ Of conditions, once their syntax has been read:
 - Equivalent conditions that both get a normal form get the very same one. Under the same rules, a match then has the same verdict for either wording, down to the example and whether it's undecided. That holds for passages and for subscriptions.
 - Of two equivalent passages, one is never ruled out where the other gets an example, even without a normal form.
 
-Of a publish:
-- It uses every rule and every subscription. After the matching and before the notices are queued, it has found that the rules' revision is the same, that no subscription is new, and that no shutdown has begun. Every change to the saved rules raises the revision. That nothing happens between those findings and the queuing is only tested.
-- It matches the passage at most three times. That it then goes out, however busy other clients are, is only tested.
-- There's a notice for each subscription where a buildable machine meets both conditions. That covers the normal form, the clauses for conditions with and without one, and the second check.
-- Each notice has that passage and its subscription's manual. Its third line is either `UNDECIDED`, or `EXAMPLE` and the options of one machine, with none added or left out. Because of the first check, that machine satisfies both conditions and all the rules.
-- Each match gives an undecided notice just when the solver gave up. That the publish gives each match the whole allowance, and marks nothing else as undecided, is only tested.
-- Each notice is queued for its subscription's connection and no other, after those that were waiting, unless the subscription has ended or the editor is behind. An editor is marked as behind only if over 8 MiB was waiting, and then has nothing more queued. Each notice counts as its size, or at most 16 bytes more.
-- A publish that's refused queues nothing, and nothing else queues a notice.
+Of a publish or a withdrawal:
+- It uses every rule, and its notices aren't queued unless the last of those checks passes. Every change to the saved rules raises the revision. It has also found, just before its last matching and its save, that the kept condition is the one that it used. That nothing happens between those findings and the queuing is only tested.
+- Its notices are queued only once the store has said that it's saved, and no save begins once a shutdown has.
+- It has at most three rounds of matching. That it then goes out, however busy other clients are, is only tested.
+- There's a `CHANGE` for each subscription where a buildable machine meets both conditions. That covers the normal form, the clauses for conditions with and without one, and the second check.
+- Each `CHANGE` has that passage and its subscription's manual. Its third line is either `UNDECIDED`, or `EXAMPLE` and the options of one machine, with none added or left out. Because of the first check, that machine satisfies both conditions and all the rules.
+- No subscription gets `GONE` if a buildable machine in it could include the new passage. If the condition's text changes, one that could include the old passage gets `CHANGE` or `GONE`.
+- Each match gives an undecided notice just when the solver gave up, and gives `GONE` just when the old condition has an example or is undecided and the new one doesn't reach the manual. That nothing else is marked as undecided or gone is only tested.
+- Each notice is queued for its subscription's connection and no other, after those that were waiting, unless the subscription has ended or the editor is behind. An editor is marked as behind only if over 8 MiB was waiting or the hub finds a saved change that it wasn't told of, and then has nothing more queued. Each notice counts as its size, or at most 16 bytes more.
+- One that's refused queues nothing, and nothing else queues a notice but a change to the rules.
+- Putting a passage on the shelf gives it the next number, and touches no other. A withdrawal gives no number back.
 
-Between publishes:
+Of catching up, for the rules and passages that the hub has announced:
+- The list for `CONTENTS` has each passage that a buildable machine in the manual could include. All that it lists are kept, at their latest numbers, and have such a machine unless they're marked as undecided.
+- `FETCH` finds each such passage too, with its kept number and text, and its example is such a machine.
+- A change to the rules is saved before its notices are queued. Those are a `RECHECK` for each subscription that's marked as having been given its contents, and nothing for any other.
+
+Between changes:
 - A subscription stays as it is until it's unsubscribed or its connection leaves, and neither of those ends anyone else's.
 - A notice stays in its outbox until its connection takes it, in order, or leaves. Writing it to the socket is only tested.
-- After startup, the rules change only through a function that needs an engineer's sign-in, and that returns only once the store has said that the change is saved. Adding or dropping a rule touches no other. Checking the token is left to a library.
+- After startup, the store changes only through two functions, which return only once it has said that the change is saved. One needs an engineer's sign-in, and the other is given just the shelf to edit. Adding or dropping a rule touches no other. Checking the token is left to a library.
 
 ### Only tested
 - The solver's answers pass the checks, it gives up only when its allowance is spent, and the default goes as far as "The allowance" says.
 - Which conditions get a normal form.
-- Reading requests and conditions, passing each request on for the right connection, a notice's other lines, and the counts in a reply.
+- Reading requests and conditions, passing each request on for the right connection, a notice's other lines, the counts in a reply, and the lines and order of `CONTENTS`.
+- That a saved condition's text reads back as the same condition.
 - That a subscription gets a passage only once, that all editors get passages in the same order, and that an editor who's behind is told and disconnected.
-- Sign-in, quotas, and that confirmed rules and drops survive a crash and are loaded again.
+- That an editor who follows the notices ends up with exactly their manual's passages. That includes where an answer goes among the notices, and that each `CONTENTS` finishes while authors publish.
+- Sign-in, quotas, and that confirmed rules, drops, publishes and withdrawals survive a crash and are loaded again, with no number used twice.
 - Requests that overlap, such as a rule or a subscription that changes during a publish.
-- That a shutdown sends the notices that were queued.
-- That 256 MB is enough for hundreds of requests at once under rules of about 10,000 nodes, or for 1,500 passages that wait for one editor.
+- That a shutdown sends the notices of every change that was saved in time.
+- That 256 MB is enough for hundreds of requests at once under rules of about 10,000 nodes, for 1,500 passages that wait for one editor, or for 64 MiB of kept passages.
 
-The whole server is also run against a plain model, src/model.tests, through drawn rules, drops, subscriptions, passages, hang-ups and restarts. That uses four options and one request at a time, so it never runs out of allowance.
+The whole server is also run against a plain model, src/model.tests, through drawn rules, drops, subscriptions, passages, withdrawals, contents, fetches, hang-ups and restarts. That uses four options and one request at a time, so it never runs out of allowance.
