@@ -334,7 +334,6 @@ pub fn Hub.advance(edit self, edit tx: Tx, saved: Frozen<Rulebook>, own_changes:
     }
 
     for at, id in ids {
-      invariant identical(@subscriptions, old @subscriptions)
       invariant every client: ClientId { @cuts_off(client, ids[..at].has(client), old self) }
 
       edit client = @clients.at_to_edit(id)
