@@ -173,7 +173,7 @@ Of conditions, once their syntax has been read:
 - Of two equivalent passages, one is never ruled out where the other gets an example, even without a normal form.
 
 Of a publish or a withdrawal:
-- It uses every rule, and its notices aren't queued unless the last of those checks passes. Every change to the saved rules raises the revision. It has also found, just before its last matching and its save, that the kept condition is the one that it used. That nothing happens between those findings and the queuing is only tested.
+- It uses every rule. Before it's saved, it has found that the rules' revision and the kept condition are the ones that it used, and every change to the saved rules raises the revision. The revision and the subscriptions are checked before its notices are queued. That nothing happens between those findings and the queuing is only tested.
 - Its notices are queued only once the store has said that it's saved, and no save begins once a shutdown has.
 - It has at most three rounds of matching. That it then goes out, however busy other clients are, is only tested.
 - There's a `CHANGE` for each subscription where a buildable machine meets both conditions. That covers the normal form, the clauses for conditions with and without one, and the second check.
