@@ -34,7 +34,9 @@ fn subscribe(editor: Str, condition: Str) {
   expect send(editor, "SUBSCRIBE {editor} {condition}\n").starts_with("OK")
 }
 
-fn publish(condition: Str) -> Text { send("author", "PUBLISH care {condition}\nDrain it.\n.\n") }
+fn publish(condition: Str, line: Str = "Drain it.") -> Text {
+  send("author", "PUBLISH care {condition}\n{line}\n.\n")
+}
 
 // ## Subscribing
 
@@ -92,7 +94,7 @@ test "each of a connection's manuals gets a notice, until it unsubscribes" {
         + "CHANGE care deluxe 1\nIF always\nEXAMPLE pump\nDrain it.\n.\n"
 
     expect send("ann", "UNSUBSCRIBE deluxe\n") == "OK\n"
-    expect publish("pump") == "OK 0 matched 0 undecided\n"
+    expect publish("pump", "Fill it.") == "OK 0 matched 0 undecided\n"
     expect receive("ann") == "GONE care basic\n"
   })
 }
@@ -248,12 +250,12 @@ test "rules shape each match until they're replaced or dropped" {
     expect publish("heated tank") == "OK 0 matched 0 undecided\n"
 
     add_rule("power", "thermostat and battery requires charger")
-    expect publish("heated tank") == "OK 1 matched 0 undecided\n"
+    expect publish("heated tank", "Fill it.") == "OK 1 matched 0 undecided\n"
     expect receive("ann").contains("\nEXAMPLE battery, charger, heated tank, thermostat\n")
 
     expect send("engineer", "DROP heat\n") == "OK\n"
     expect send("engineer", "DROP heat\n").starts_with("ERR missing ")
-    expect publish("heated tank") == "OK 1 matched 0 undecided\n"
+    expect publish("heated tank", "Rinse it.") == "OK 1 matched 0 undecided\n"
     expect receive("ann").contains("\nEXAMPLE battery, heated tank\n")
     expect send("ann", "RULES\n") == "OK 1\npower thermostat and battery requires charger\n"
   })
@@ -265,7 +267,7 @@ test "a subscription that covers no buildable machine gets a warning, and stands
     expect send("ann", "SUBSCRIBE ann pump and battery\n") == "OK unbuildable\n"
     expect publish("always") == "OK 0 matched 0 undecided\n"
     expect send("engineer", "DROP power\n") == "OK\n"
-    expect publish("always") == "OK 1 matched 0 undecided\n"
+    expect publish("always", "Fill it.") == "OK 1 matched 0 undecided\n"
   })
 }
 
@@ -338,8 +340,8 @@ test "a question that's too hard is undecided only for the editors whom it's har
     subscribe("bob", "no crowded")
     expect send("cy", "SUBSCRIBE cy crowded\n") == "OK undecided\n"
     for at, wording in ["crowded", "not (no crowded and (fan or no fan))"] {
-      expect publish(wording) == "OK 0 matched 2 undecided\n"
-      expect receive("ann") == "CHANGE care ann {at + 1}\nIF {wording}\nUNDECIDED\nDrain it.\n.\n"
+      expect publish(wording, "Draft {at}.") == "OK 0 matched 2 undecided\n"
+      expect receive("ann") == "CHANGE care ann {at + 1}\nIF {wording}\nUNDECIDED\nDraft {at}.\n.\n"
       expect receive("bob") == ""
     }
   })
@@ -383,7 +385,7 @@ test "a rule that's stuck on its way to the disk holds up no subscription" {
     set_disk_fault(:ok)
     wait(1m)
     expect receive("author") == "OK 1 matched 0 undecided\n"
-    expect publish("tank") == "OK 0 matched 0 undecided\n"
+    expect publish("tank", "Fill it.") == "OK 0 matched 0 undecided\n"
   })
 }
 
@@ -464,9 +466,9 @@ test "a manual that loses a passage is told so once, and no other is" {
     expect publish("pump") == "OK 2 matched 0 undecided\n"
     _ = receive("ann")
 
-    expect publish("pump and no battery") == "OK 1 matched 0 undecided\n"
+    expect publish("pump and no battery", "Fill it.") == "OK 1 matched 0 undecided\n"
     expect headings(receive("ann")) == ["GONE care portable", "CHANGE care fixed 2"]
-    expect publish("pump and no battery") == "OK 1 matched 0 undecided\n"
+    expect publish("pump and no battery", "Rinse it.") == "OK 1 matched 0 undecided\n"
     expect headings(receive("ann")) == ["CHANGE care fixed 3"]
 
     expect send("author", "WITHDRAW care\n") == "OK\n"
@@ -506,7 +508,7 @@ test "of two requests that take a passage out of a manual at once, just one says
 test "the contents are the passages in a manual of the same connection, in byte order" {
   with_server(() => {
     add_rule("power", "tank excludes battery")
-    for passage in ["b fan", "a.1 pump", "Z always", "a tank", "a-1 fan", "b pump"] {
+    for passage in ["b fan", "a.1 pump", "Z always", "a tank", "a-1 fan", "b pump\nNew."] {
       expect send("author", "PUBLISH {passage}\n.\n") == "OK 0 matched 0 undecided\n"
     }
 
@@ -526,12 +528,12 @@ test "the contents take in just the changes that were notified before them" {
     (_, reply) = simulate(
       only: [],
       () => tasks.all(
-        () => send("author", "PUBLISH a fan\n.\nWITHDRAW b\n"),
+        () => send("author", "PUBLISH a fan\nNew.\n.\nWITHDRAW b\n"),
         () => send("ann", "CONTENTS ann\n"),
       ),
     )
 
-    change = "CHANGE a ann 3\nIF fan\nEXAMPLE fan, pump\n.\n"
+    change = "CHANGE a ann 3\nIF fan\nEXAMPLE fan, pump\nNew.\n.\n"
     expect [
       "OK 2\na 1\nb 2\n{change}GONE b ann\n",
       "{change}OK 2\na 3\nb 2\nGONE b ann\n",
@@ -642,7 +644,7 @@ test "contents that miss a change to the rules are followed by a RECHECK, and no
 // What an editor believes is in their manual, as lines of its contents.
 type Binder { numbers: Map<Text, Text> = Map(), is_stale: Bool = true }
 
-// Follows notices and contents. The passages have no text, and names that are one letter.
+// Follows notices and contents. The passages' texts are at most a word, and their names a letter.
 fn Binder.follow(edit self, output: Str) {
   for line in output.lines() {
     match line.words().list() {
@@ -665,8 +667,8 @@ test "whatever others do meanwhile, an editor who follows the notices has just t
       only: [],
       () => tasks.all(
         () => send("ann", "SUBSCRIBE ann battery\nCONTENTS ann\n"),
-        () => send("author", "PUBLISH b no battery\n.\nPUBLISH c pump\n.\n"),
-        () => send("rival", "PUBLISH c tank\n.\nWITHDRAW a\nPUBLISH b fan\n.\n"),
+        () => send("author", "PUBLISH b no battery\nMine.\n.\nPUBLISH c pump\nMine.\n.\n"),
+        () => send("rival", "PUBLISH c tank\nOurs.\n.\nWITHDRAW a\nPUBLISH b fan\nOurs.\n.\n"),
         () => send("engineer", rule_change),
       ),
     )
@@ -750,9 +752,13 @@ test "a manual is brought up to date through publishes, rules, withdrawals and r
     expect_missing("editor", "FETCH draining portable")
     expect_missing("author", "CONTENTS workshop")
 
-    expect_reply("author", "PUBLISH lifting no battery\n.", "OK 1 matched 0 undecided")
+    expect_reply("author", "PUBLISH lifting no battery\nLift it.\n.", "OK 1 matched 0 undecided")
     expect headings(receive("editor")) == ["CHANGE lifting workshop 3", "GONE lifting portable"]
-    expect_reply("author", "PUBLISH lifting no battery\n.", "OK 1 matched 0 undecided")
+    expect_reply(
+      "author",
+      "PUBLISH lifting no battery\nLift it slowly.\n.",
+      "OK 1 matched 0 undecided",
+    )
     expect headings(receive("editor")) == ["CHANGE lifting workshop 4"]
 
     expect_reply("editor", "SUBSCRIBE spares always", "OK")
@@ -961,8 +967,8 @@ test "if a saved change's notices are lost, the editors are cut off, and can the
 test "an editor who keeps reading is never cut off" {
   with_server(() => {
     _ = send("ann", List.filled_by(64, i => "SUBSCRIBE manual-{i} tank\n").join(""))
-    for _ in 0..5 {
-      expect send("author", "PUBLISH care tank\n{"x".repeat(60_000)}\n.\n").starts_with("OK 64 ")
+    for i in 0..5 {
+      expect publish("tank", "{i}".repeat(60_000)).starts_with("OK 64 ")
       expect receive("ann").count("CHANGE") == 64
     }
   })
@@ -1038,8 +1044,8 @@ test "a shutdown refuses a withdrawal, a change to the rules and contents that a
 test "a shutdown sends an editor the notices that were waiting" {
   with_server(() => {
     subscribe("ann", "always")
-    for _ in 0..5 {
-      expect send("author", "PUBLISH care tank\n{"x".repeat(60_000)}\n.\n").starts_with("OK 1 ")
+    for i in 0..5 {
+      expect publish("tank", "{i}".repeat(60_000)).starts_with("OK 1 ")
     }
 
     (_, output) = tasks.all(
@@ -1092,12 +1098,13 @@ test "whenever a shutdown begins, editors get just the notices that authors were
     for editor in editors { subscribe(editor, "always") }
 
     // The longer text doesn't fit in a socket, so the broker has to wait for Bob to read.
-    request = "PUBLISH care tank\n{"x".repeat(each(1, 60_000))}\n.\n"
+    size = each(1, 60_000)
+    requests = List.filled_by(4, i => "PUBLISH care tank\n{"{i}".repeat(size)}\n.\n")
     delay = each(0s, 50ms)
     (replies, outputs, _) = simulate(
       only: [],
       () => tasks.all(
-        () => tasks.map_index(2, i => send("author-{i}", request.repeat(2))),
+        () => tasks.map_index(2, i => send("author-{i}", requests[i] + requests[i + 2])),
         () => tasks.map(editors, editor => {
           if editor == "bob" { wait(1s) }
           read_to_end(editor)

@@ -20,7 +20,7 @@ test "a shelf holds 20,000 passages, and a replacement counts in place of the ol
   var shelf = Shelf {}
   for i in 0..20_000 { _ = put(edit shelf, "p{i}") }
   expect put(edit shelf, "extra") fails Refusal { code: :full, .. }
-  expect put(edit shelf, "p0") == 20_001
+  expect put(edit shelf, "p0", "Drain it.\n") == 20_001
 
   shelf.remove("p1")
   expect put(edit shelf, "extra") == 20_002

@@ -1,5 +1,6 @@
 #!/usr/bin/env python3
 """Checks that a slow publish ends while other clients keep changing what it depends on."""
+import itertools
 import time
 from concurrent.futures import ThreadPoolExecutor
 
@@ -7,6 +8,8 @@ from running import TOKEN, Client, start
 
 SLOTS = 11
 MANUALS = 60
+
+drafts = itertools.count()
 
 
 def crowding_rules():
@@ -30,7 +33,7 @@ def keep_asking(requests, reply):
 
 def publish_during(*clients_requests):
     with ThreadPoolExecutor(1 + len(clients_requests)) as pool:
-        reply = pool.submit(Client().ask, "PUBLISH care crowded\n.")
+        reply = pool.submit(Client().ask, f"PUBLISH care crowded\nDraft {next(drafts)}.\n.")
         list(pool.map(lambda requests: keep_asking(requests, reply), clients_requests))
     assert reply.result() == f"OK 0 matched {MANUALS} undecided", reply.result()
 

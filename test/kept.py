@@ -68,7 +68,8 @@ def check_busy_contents():
     def keep_publishing(first):
         author = Client()
         for at in itertools.takewhile(lambda _: not caught_up.done(), itertools.count(first)):
-            author.expect(f"PUBLISH p{3 + at % 50} {['fan', 'no pump', 'tank'][at % 3]}\n.")
+            condition = ["fan", "no pump", "tank"][at % 3]
+            author.expect(f"PUBLISH p{3 + at % 50} {condition}\nDraft {first}-{at}.\n.")
 
     with ThreadPoolExecutor(4) as pool:
         caught_up = pool.submit(catch_up)

@@ -19,7 +19,7 @@ def broker():
         server.wait()
 
 
-PUBLISH = ("PUBLISH care tank\n.", "OK 0 matched 0 undecided")
+PUBLISH = ("PUBLISH care tank\nDraft {at}.\n.", "OK 0 matched 0 undecided")
 SUBSCRIBE = ("SUBSCRIBE manual no tank", "OK")
 RULES = ("RULES", "OK 1")
 
@@ -33,6 +33,7 @@ def check_crowd(exchanges):
         for at in range(4):
             editor.expect(f"SUBSCRIBE m{at} no tank")
         requests, replies = zip(*exchanges)
+        requests = [request.format(at=at) for at, request in enumerate(requests)]
         assert ask_at_once(requests) == list(replies)
 
 
@@ -43,6 +44,7 @@ check_crowd(([PUBLISH, RULES] * 44 + [SUBSCRIBE]) * 10)
 
 def check_backlog(passages):
     """Passages that wait for an editor take about their own size, so the broker has room."""
+    passages = [(condition, f"{at}\n{text}") for at, (condition, text) in enumerate(passages)]
     with broker():
         editor, author = Client(), Client()
         editor.expect("SUBSCRIBE manual always")
