@@ -12,6 +12,7 @@ import ./matching { Variants, Verdict }
 import ./protocol { Name }
 import ./refusal { Refusal }
 import ./rulebook { Rulebook, database }
+import ./shelf { Receipt }
 import ./turns
 
 // Returns whether any buildable machine meets the condition. The subscription stands either way,
@@ -34,9 +35,11 @@ pub fn subscribe(client: ClientId, manual: Name, condition: Condition, allowance
   verdict
 }
 
+pub type Outcome = changed(Tally) | repeated
+
 // Saves a publish or a withdrawal, and tells each subscription that it affects. If it fails, nobody
 // is told.
-pub fn revise(edition: Edition, allowance: Size) -> Tally {
+pub fn revise(edition: Edition, allowance: Size) -> Outcome {
   // Whatever other clients do meanwhile, they can't keep it matching forever.
   claim Impact.with_newcomers.calls.size <= 3
 
@@ -65,28 +68,32 @@ pub fn revise(edition: Edition, allowance: Size) -> Tally {
   })
 }
 
-fn save_and_deliver(impact: Impact) -> Tally {
+fn save_and_deliver(impact: Impact) -> Outcome {
   // No editor hears of a change before it's on disk.
   claim before deliver(delivered, number) {
-    last rulebook.change_shelf<Int> returned saved
-      and number == saved
+    last rulebook.change_shelf<Receipt> returned saved
+      and number == saved.number
       and identical(delivered.question, impact.question)
       and delivered.revision == impact.revision
   }
 
-  number = rulebook.change_shelf(shelf => {
+  receipt = rulebook.change_shelf(shelf => {
     match impact.question.edition {
-      :publish(passage) => _ = shelf.put(passage.wording)
-      :withdraw(name) => shelf.remove(name)
+      :publish(passage) => shelf.put(passage.wording)
+      :withdraw(name) => {
+        shelf.remove(name)
+        Receipt { number: shelf.last_number, is_repeat: false }
+      }
     }
-
-    shelf.last_number
   })
 
   // Subscriptions don't wait for the disk, so there may be more by now.
-  turns.run(:joining, () => deliver(impact.with_newcomers(), number)) catch _ {
+  tally = turns.run(:joining, () => deliver(impact.with_newcomers(), receipt.number)) catch _ {
     fail refusal.maybe_saved()
   }
+
+  // The shelf has the last word, since only it sees an earlier save that was left unconfirmed.
+  if receipt.is_repeat { :repeated } else { :changed(tally) }
 }
 
 fn deliver(impact: Impact, number: Int) -> Tally {

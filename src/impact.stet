@@ -30,9 +30,14 @@ fn Edition.replaced_condition(self, saved: Rulebook) -> Text? {
   if self is :publish(passage) and passage.condition.text == kept { none } else { kept }
 }
 
+fn Edition.is_repeat(self, saved: Rulebook) -> Bool {
+  self is :publish(passage) and saved.shelf.is_repeat(passage.wording)
+}
+
 // What each subscription is matched against.
 pub data Question {
   edition: Edition,
+  is_repeat: Bool,
   replaced: Condition?,
   buildable: Frozen<Variants>,
   allowance: Size,
@@ -86,7 +91,13 @@ pub fn Impact.new(edition: Edition, saved: Rulebook, allowance: Size) -> Impact 
 
   buildable = broker.buildable_variants(saved)
   Impact {
-    question: Question { edition, replaced, buildable, allowance },
+    question: Question {
+      edition,
+      is_repeat: edition.is_repeat(saved),
+      replaced,
+      buildable,
+      allowance,
+    },
     revision: saved.revision,
     replaced_text,
   }
@@ -94,7 +105,9 @@ pub fn Impact.new(edition: Edition, saved: Rulebook, allowance: Size) -> Impact 
 
 // Returns whether what it was worked out from is still so.
 pub fn Impact.is_current(self, saved: Rulebook) -> Bool {
-  saved.revision == @revision and @question.edition.replaced_condition(saved) == @replaced_text
+  saved.revision == @revision
+    and @question.edition.replaced_condition(saved) == @replaced_text
+    and @question.edition.is_repeat(saved) == @question.is_repeat
 }
 
 // Matches each of the hub's subscriptions that hasn't been matched yet.
@@ -122,10 +135,14 @@ fn Question.effects_on(self, subscriptions: [Subscription]) -> List<Effect> {
       and every at, subscription in subscriptions { @has_effect(subscription, result[at]) }
   }
 
+  if @changes_nothing() { return subscriptions.map(_ => :untouched) }
   tasks.map(subscriptions, max_tasks: cores.count(), subscription => {
     compute(() => @effect_on(subscription))
   })
 }
+
+// Returns whether it's a repeat that can't move the passage into a manual or out of one.
+fn Question.changes_nothing(self) -> Bool { @is_repeat and @replaced is none }
 
 // The machine can be built, is in the manual, and could include a passage that has this condition.
 spec fn Question.fits(
@@ -200,12 +217,17 @@ fn Question.effect_on(self, subscription: Subscription) -> Effect {
   covered = subscription.condition
   if @edition is :publish(passage)
       and reason_for(@buildable, passage.condition, covered, @allowance) is some(reason) {
+    // A repeat goes only to a manual that its condition newly brings it into.
+    if @is_repeat and @replaced_reaches(covered) { return :untouched }
     return :reached(passage.wording, Frozen.of(reason))
   }
 
-  replaced = @replaced else return :untouched
-  verdict = matching.judge(@buildable, replaced, covered, @allowance)
-  if verdict is :impossible { :untouched } else { :lost }
+  if @replaced_reaches(covered) { :lost } else { :untouched }
+}
+
+fn Question.replaced_reaches(self, covered: Condition) -> Bool {
+  @replaced is some(replaced)
+    and matching.judge(@buildable, replaced, covered, @allowance) is not :impossible
 }
 
 // Says why a passage is in a manual, or returns none if it isn't.
@@ -256,7 +278,7 @@ pub spec fn Impact.misleads_nobody(self, deliveries: [Delivery], number: Int) ->
   }
 }
 
-// `number` is the one that a publish took.
+// `number` is the one that a publish took, or that a repeat kept.
 pub fn Impact.deliveries(self, number: Int) -> List<Delivery> {
   claim @misses_nobody(result, number) and @misleads_nobody(result, number)
 

@@ -6,9 +6,9 @@ import server/scenarios {
   stored_rows, wait, write_bytes, write_bytes_until,
 }
 import ./condition
-import ./model { Due, Label, Model, Person, Request, ShortSample }
+import ./model { Draft, Due, Label, Model, Person, Request }
 import ./notice { Passage }
-import ./samples { Sample }
+import ./samples
 import ./syntax
 
 with scenarios
@@ -723,7 +723,58 @@ test "whatever fails, what was confirmed or told is kept, and no number is used 
   })
 }
 
-// ## The ticket's cases
+// ## Repeats
+
+test "a repeat is sent to nobody, and keeps its number" {
+  with_server(() => {
+    subscribe("ann", "pump")
+    _ = publish("tank")
+    _ = receive("ann")
+
+    wording = each("tank", "not no Tank", "tank and no fan")
+    expect publish(wording) == "OK unchanged\n"
+    expect send("ann", "FETCH care ann\n")
+      == "CHANGE care ann 1\nIF {wording}\nEXAMPLE pump, tank\nDrain it.\n.\nOK\n"
+    expect publish(wording, "drain it.") == "OK 1 matched 0 undecided\n"
+    expect headings(receive("ann")) == ["CHANGE care ann 2"]
+  })
+}
+
+test "a repeat that moves a passage is told to just the manuals that gain it or lose it" {
+  with_server(() => {
+    _ = send("ann", "SUBSCRIBE portable battery\nSUBSCRIBE fixed no battery\n")
+    _ = send("bob", "SUBSCRIBE all always\nSUBSCRIBE dry no pump\n")
+    _ = publish("pump and no battery")
+    _ = send("author", "PUBLISH later never\n.\n")
+    expect headings(receive("ann") + receive("bob")) == ["CHANGE care fixed 1", "CHANGE care all 1"]
+
+    expect publish("pump and battery") == "OK unchanged\n"
+    expect receive("ann")
+      == "CHANGE care portable 1\nIF pump and battery\nEXAMPLE battery, pump\nDrain it.\n.\n"
+        + "GONE care fixed\n"
+    expect publish("pump and battery") == "OK unchanged\n"
+    expect send("ann", "CONTENTS portable\nCONTENTS fixed\n") == "OK 1\ncare 1\nOK 0\n"
+    expect receive("bob") == ""
+  })
+}
+
+test "a manual has a repeat's passage even if that's undecided" {
+  with_server(() => {
+    for at, rule in samples.crowding_rules(7) { add_rule("r{at}", rule) }
+    subscribe("ann", "pump")
+    _ = publish("no pump")
+    expect publish("crowded") == "OK unchanged\n"
+    expect receive("ann") == "CHANGE care ann 1\nIF crowded\nUNDECIDED\nDrain it.\n.\n"
+
+    for condition in ["no crowded", "crowded", "no pump"] {
+      expect publish(condition) == "OK unchanged\n"
+    }
+
+    expect receive("ann") == "GONE care ann\n"
+  })
+}
+
+// ## The tickets' cases
 
 fn expect_reply(connection: Str, request: Str, reply: Str) {
   expect send(connection, "{request}\n") == "{reply}\n"
@@ -1136,7 +1187,7 @@ type Event =
   | restart(Stop)
 
 // A passage follows each event, to show what that event changed.
-data Round { event: Event, name: Label, passage: ShortSample }
+data Round { event: Event, name: Label, passage: model.Passage }
 type Rounds = List<Round> where it.size <= 24
 
 fn line_for(request: Request) -> Text {
@@ -1211,17 +1262,18 @@ fn expect_notices(due: [Due]) {
   }
 }
 
-fn publish_to_both(edit plain: Model, name: Label, passage: Sample) {
+fn publish_to_both(edit plain: Model, name: Label, passage: model.Passage) {
+  is_repeat = plain.kept(name)?.draft == passage.draft
   due = plain.revise(name, passage)
   matched = due.count(notice => notice.texts[0].starts_with("CHANGE"))
-  expect send("author", "PUBLISH {name.name} {passage.text()}\nDrain it.\n.\n")
-    == "OK {matched} matched 0 undecided\n"
+  expect send("author", "PUBLISH {name.name} {passage.condition.text()}\n{passage.draft.text}.\n")
+    == if is_repeat { "OK unchanged\n" } else { "OK {matched} matched 0 undecided\n" }
   expect_notices(due)
 }
 
 fn withdraw_from_both(edit plain: Model, name: Label) {
   expect send("author", "WITHDRAW {name.name}\n")
-    .starts_with(if plain.keeps(name) { "OK\n" } else { "ERR missing " })
+    .starts_with(if plain.kept(name) is none { "ERR missing " } else { "OK\n" })
   expect_notices(plain.revise(name, none))
 }
 
@@ -1279,6 +1331,9 @@ test "the broker agrees with a plain model over a long, busy run" (seed: u32) {
   expect_to_agree(List.filled_by(100, _ => Round {
     event: draw_event(edit rng),
     name: Label.all[rng.below(Label.all.size)],
-    passage: samples.draw(edit rng, 2),
+    passage: model.Passage {
+      condition: samples.draw(edit rng, 2),
+      draft: Draft.all[rng.below(Draft.all.size)],
+    },
   }))
 }

@@ -7,6 +7,13 @@ import ./samples { Sample }
 pub type Person = ann | bob | eve
 pub type Label = first | second | third
 
+pub table Draft | text: Str {
+  draining      | "Drain it.\n"
+  spaced        | "Drain it. \n"
+  blank         | "\n"
+  empty         | ""
+}
+
 // A longer one wouldn't fit in a request's line.
 pub type ShortSample = Sample where it.text().size <= 8_000
 
@@ -19,7 +26,9 @@ pub type Request =
 
 data Manual { editor: Person, name: Label, covers: Sample, is_listed: Bool = false }
 
-data Kept { condition: Sample, number: Int }
+pub data Passage { condition: ShortSample, draft: Draft }
+
+data Kept { passage: Passage, number: Int }
 
 // A notice that an editor has to get. Any of the texts is right, and they differ in their examples.
 pub data Due { editor: Person, texts: List<Text> }
@@ -91,15 +100,20 @@ pub fn Model.listing(self) -> Text {
   "OK {lines.size}\n{lines.join("")}"
 }
 
-pub fn Model.keeps(self, name: Label) -> Bool { @passages.has(name) }
+pub fn Model.kept(self, name: Label) -> Passage? { @passages.get(name)?.passage }
 
-// Publishes a passage, or withdraws it if there's no condition. Returns the notices, from the
-// oldest subscription to the newest.
-pub fn Model.revise(edit self, name: Label, condition: Sample?) -> List<Due> {
+// Publishes a passage, or withdraws it if there's none. Returns the notices, from the oldest
+// subscription to the newest.
+pub fn Model.revise(edit self, name: Label, passage: Passage?) -> List<Due> {
   had_it = @manuals.map(manual => not @changes_for(manual, name).is_empty())
-  if condition is some(published) {
-    @last_number += 1
-    @passages[name] = Kept { condition: published, number: @last_number }
+  earlier_number = @passages.get(name)?.number
+  if passage is some(published) {
+    if edit @passages.get(name) is some(kept) and kept.passage.draft == published.draft {
+      kept.passage = published
+    } else {
+      @last_number += 1
+      @passages[name] = Kept { passage: published, number: @last_number }
+    }
   } else {
     _ = @passages.swap_remove(name)
   }
@@ -107,6 +121,8 @@ pub fn Model.revise(edit self, name: Label, condition: Sample?) -> List<Due> {
   var due = List<Due>()
   for at, manual in @manuals {
     var texts = @changes_for(manual, name)
+    is_up_to_date = had_it[at] and @passages.get(name)?.number == earlier_number
+    if is_up_to_date and not texts.is_empty() { continue }
     if texts.is_empty() and had_it[at] { texts = ["GONE {name.name} {manual.name.name}\n"] }
     if not texts.is_empty() { due.push(Due { editor: manual.editor, texts }) }
   }
@@ -137,10 +153,11 @@ pub fn Model.fetch(self, person: Person, passage: Label, name: Label) -> List<Te
 // manual.
 fn Model.changes_for(self, manual: Manual, name: Label) -> List<Text> {
   kept = @passages.get(name) else return []
-  @buildable([kept.condition, manual.covers]).map(machine => {
+  Passage { condition, draft } = kept.passage
+  @buildable([condition, manual.covers]).map(machine => {
     heading = "CHANGE {name.name} {manual.name.name} {kept.number}"
     example = "EXAMPLE {machine.keys().sorted().join(", ")}"
-    "{heading}\nIF {kept.condition.text()}\n{example.trim()}\nDrain it.\n.\n"
+    "{heading}\nIF {condition.text()}\n{example.trim()}\n{draft.text}.\n"
   })
 }
 

@@ -39,13 +39,31 @@ pub fn Shelf.condition_of(self, name: Name) -> Text? {
   @passages.read(name, kept => kept.condition)
 }
 
-// Keeps a passage in place of any that has its name, and returns its number.
-pub fn Shelf.put(edit self, wording: Wording) -> Int {
+// A repeat has the same text as the kept passage with its name, whatever its condition is.
+pub fn Shelf.is_repeat(self, wording: Wording) -> Bool {
+  claim result == (@passages.row(wording.name)?.text == wording.text)
+
+  @passages.read(wording.name, kept => kept.text == wording.text) else false
+}
+
+pub data Receipt { number: Int, is_repeat: Bool }
+
+// Keeps a passage in place of any that has its name.
+pub fn Shelf.put(edit self, wording: Wording) -> Receipt {
+  // The same text keeps its number and uses none up. Any other text takes the next.
   claim if succeeds {
-    result == old @last_number + 1
-      and @last_number == result
-      and @passages.row(wording.name) is some(kept)
-      and kept.number == result
+    if (old @passages).row(wording.name) is some(before) and before.text == wording.text {
+      result.is_repeat and result.number == before.number and @last_number == old @last_number
+    } else {
+      not result.is_repeat
+        and result.number == old @last_number + 1
+        and @last_number == result.number
+    }
+  }
+
+  claim if succeeds {
+    @passages.row(wording.name) is some(kept)
+      and kept.number == result.number
       and kept.condition == wording.condition
       and kept.text == wording.text
   }
@@ -58,8 +76,10 @@ pub fn Shelf.put(edit self, wording: Wording) -> Int {
   claim @total_size - old @total_size == @passages.sum_change(old @passages, Kept.size)
   claim if succeeds { @total_size <= max_total_size }
 
-  kept = Kept { number: @last_number + 1, condition: wording.condition, text: wording.text }
   replaced = @passages.get(wording.name)
+  is_repeat = @is_repeat(wording)
+  number = if is_repeat and replaced is some(repeated) { repeated.number } else { @last_number + 1 }
+  kept = Kept { number, condition: wording.condition, text: wording.text }
   if replaced is none and @passages.size() >= max_passages {
     fail Refusal(:full, "the broker keeps {max_passages} passages")
   }
@@ -72,8 +92,8 @@ pub fn Shelf.put(edit self, wording: Wording) -> Int {
   @passages.put(wording.name, kept)
   @total_size = total_size
   @change_count += 1
-  @last_number += 1
-  @last_number
+  if not is_repeat { @last_number = number }
+  Receipt { number, is_repeat }
 }
 
 pub fn Shelf.remove(edit self, name: Name) {

@@ -1,11 +1,11 @@
 import ./condition
 import ./notice { Passage }
 
-fn put(edit shelf: Shelf, name: Name, text: Str = "") -> Int {
-  shelf.put(Passage(name, condition.parse("pump"), text).wording)
+fn put(edit shelf: Shelf, name: Name, text: Str = "", applies_to: Str = "pump") -> Int {
+  shelf.put(Passage(name, condition.parse(applies_to), text).wording).number
 }
 
-test "each publish takes the next number, even after a withdrawal" {
+test "each new text takes the next number, even after a withdrawal" {
   var shelf = Shelf {}
   expect put(edit shelf, "care") == 1
   expect put(edit shelf, "care", "Drain it.\n") == 2
@@ -16,10 +16,20 @@ test "each publish takes the next number, even after a withdrawal" {
   expect put(edit shelf, "care") == 3
 }
 
+test "a repeat keeps its number and its new condition, and uses no number up" {
+  var shelf = Shelf {}
+  expect put(edit shelf, "care") == 1
+  expect put(edit shelf, "other") == 2
+  expect put(edit shelf, "care", applies_to: "(Pump)") == 1
+  expect shelf.passages.get("care") == Kept { number: 1, condition: "(Pump)", text: "" }
+  expect put(edit shelf, "care", "\n") == 3
+}
+
 test "a shelf holds 20,000 passages, and a replacement counts in place of the old one" {
   var shelf = Shelf {}
   for i in 0..20_000 { _ = put(edit shelf, "p{i}") }
   expect put(edit shelf, "extra") fails Refusal { code: :full, .. }
+  expect put(edit shelf, "p0") == 1
   expect put(edit shelf, "p0", "Drain it.\n") == 20_001
 
   shelf.remove("p1")
@@ -32,6 +42,8 @@ test "a shelf holds 64 MiB of conditions and text" {
   for i in 0..1_024 { _ = put(edit shelf, "p{i}", text) }
   expect put(edit shelf, "extra") fails Refusal { code: :full, .. }
   expect put(edit shelf, "p0", "{text}x") fails Refusal { code: :full, .. }
+  expect put(edit shelf, "p0", text, "pumps") fails Refusal { code: :full, .. }
+  expect put(edit shelf, "p0", text, "Pump") == 1
   expect put(edit shelf, "p0", text[4..]) == 1_025
   expect put(edit shelf, "extra") == 1_026
 

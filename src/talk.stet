@@ -130,9 +130,12 @@ fn respond(
       shared_state.change(Shared, (hub, _) => hub.unsubscribe(session.client, manual))
       "OK"
     }
-    :publish(name, condition, text) => {
-      tally = broker.revise(:publish(Passage(name, condition, text)), allowance)
-      "OK {tally.matched} matched {tally.undecided} undecided"
+    :publish(name, condition, text) => match broker.revise(
+      :publish(Passage(name, condition, text)),
+      allowance,
+    ) {
+      :changed(tally) => "OK {tally.matched} matched {tally.undecided} undecided"
+      :repeated => "OK unchanged"
     }
     :withdraw(name) => {
       _ = broker.revise(:withdraw(name), allowance)
