@@ -663,12 +663,15 @@ test "whatever others do meanwhile, an editor who follows the notices has just t
     add_rule("power", "tank excludes battery")
     _ = send("author", "PUBLISH a tank\n.\nPUBLISH b pump\n.\nPUBLISH c no battery\n.\n")
     rule_change = each("DROP power\n", "RULE noise pump excludes battery\n", "")
+
+    // A publish with no text is a repeat, unless another text has been saved first.
+    (mine, ours) = each(("Mine.\n", "Ours.\n"), ("", ""), ("", "Ours.\n"))
     (output, _, _, _) = simulate(
       only: [],
       () => tasks.all(
         () => send("ann", "SUBSCRIBE ann battery\nCONTENTS ann\n"),
-        () => send("author", "PUBLISH b no battery\nMine.\n.\nPUBLISH c pump\nMine.\n.\n"),
-        () => send("rival", "PUBLISH c tank\nOurs.\n.\nWITHDRAW a\nPUBLISH b fan\nOurs.\n.\n"),
+        () => send("author", "PUBLISH b no battery\n{mine}.\nPUBLISH c pump\n{mine}.\n"),
+        () => send("rival", "PUBLISH c tank\n{ours}.\nWITHDRAW a\nPUBLISH b fan\n{ours}.\n"),
         () => send("engineer", rule_change),
       ),
     )
@@ -774,6 +777,90 @@ test "a manual has a repeat's passage even if that's undecided" {
   })
 }
 
+test "two authors who publish the very same passage at once send one notice, with one number" {
+  with_server(() => {
+    // Either the text is new, or it's a repeat that brings the passage into the manual.
+    is_new = each(false, true)
+    _ = publish(if is_new { "tank" } else { "no pump" })
+    subscribe("ann", "pump")
+
+    request = "PUBLISH care tank\n{if is_new { "Fill" } else { "Drain" }} it.\n.\n"
+    replies = simulate(only: [], () => tasks.map_index(2, i => send("author-{i}", request)))
+    expect replies.sorted()
+      == [if is_new { "OK 1 matched 0 undecided\n" } else { "OK unchanged\n" }, "OK unchanged\n"]
+
+    number = if is_new { 2 } else { 1 }
+    _ = publish("tank", "Rinse it.")
+    expect headings(receive("ann")) == ["CHANGE care ann {number}", "CHANGE care ann {number + 1}"]
+  })
+}
+
+test "a publish isn't a repeat if another author replaced or withdrew its text meanwhile" {
+  with_server(() => {
+    _ = publish("tank")
+    subscribe("ann", "pump")
+    wording = each("tank", "(Tank)")
+    is_withdrawal = each(false, true)
+    request = if is_withdrawal { "WITHDRAW care\n" } else { "PUBLISH care tank\nFill it.\n.\n" }
+    (reply, _) =
+      simulate(only: [], () => tasks.all(() => publish(wording), () => send("rival", request)))
+
+    from_rival = if is_withdrawal {
+      "GONE care ann\n"
+    } else {
+      "CHANGE care ann 2\nIF tank\nEXAMPLE pump, tank\nFill it.\n.\n"
+    }
+
+    if reply == "OK unchanged\n" {
+      expect receive("ann") == from_rival
+      expect send("ann", "CONTENTS ann\n")
+        == if is_withdrawal { "OK 0\n" } else { "OK 1\ncare 2\n" }
+    } else {
+      number = if is_withdrawal { 2 } else { 3 }
+      expect reply == "OK 1 matched 0 undecided\n"
+      expect receive("ann")
+        == "{from_rival}CHANGE care ann {number}\nIF {wording}\nEXAMPLE pump, tank\nDrain it.\n.\n"
+    }
+  })
+}
+
+test "a repeat is confirmed only once it's saved, and an editor who joins meanwhile is told" {
+  with_server(() => {
+    _ = publish("no pump")
+    set_disk_fault(:full)
+    expect publish("tank") == "ERR down it wasn't saved\n"
+
+    set_disk_fault(:slow(30s))
+    expect publish("tank") == ""
+    expect send("ann", "SUBSCRIBE ann pump\nCONTENTS ann\n") == "OK\nOK 0\n"
+    wait(1m)
+    expect receive("author") == "OK unchanged\n"
+    expect headings(receive("ann")) == ["CHANGE care ann 1"]
+  })
+}
+
+test "whatever fails, a repeat that was confirmed or told is kept, and uses no number" {
+  with_server(() => {
+    _ = publish("no pump")
+    subscribe("ann", "pump")
+    (reply, notice) = simulate(() => tasks.all(() => publish("tank"), () => receive("ann")))
+    wait(10s)
+    power_loss()
+    start([])
+
+    subscribe("bob", "pump")
+    contents = send("bob", "CONTENTS bob\n")
+    is_saved = contents != "OK 0\n"
+    if is_saved { expect contents == "OK 1\ncare 1\n" }
+    if reply.starts_with("OK") or notice.contains(" care ") { expect is_saved }
+    if reply.starts_with("ERR") and not reply.contains("it may have been saved") {
+      expect not is_saved
+    }
+
+    expect headings(send("bob", "PUBLISH next tank\n.\n")) == ["CHANGE next bob 2"]
+  })
+}
+
 // ## The tickets' cases
 
 fn expect_reply(connection: Str, request: Str, reply: Str) {
@@ -873,6 +960,70 @@ test "a manual is brought up to date through publishes, rules, withdrawals and r
     )
     expect_reply("author", "WITHDRAW Wiring", "OK")
     expect receive("editor") == "GONE Wiring workshop\n"
+  })
+}
+
+// Publishes a passage, which has to be sent to the editor's workshop manual with this number.
+fn expect_change(name: Str, condition: Str, text: Str, number: Int) {
+  expect_reply("author", "PUBLISH {name} {condition}\n{text}.", "OK 1 matched 0 undecided")
+  expect headings(receive("editor")) == ["CHANGE {name} workshop {number}"]
+}
+
+fn expect_repeat(name: Str, condition: Str, text: Str) {
+  expect_reply("author", "PUBLISH {name} {condition}\n{text}.", "OK unchanged")
+  expect receive("editor") == ""
+}
+
+test "only the kept text makes a repeat, however it's worded, and after a restart" {
+  with_default_allowance(() => {
+    text = "Let it cool.\n"
+    usual = "heated tank and no export motor"
+    add_rule("heating", "heated tank requires thermostat")
+    expect_reply("editor", "SUBSCRIBE workshop pump", "OK")
+    expect_change("draining", usual, text, 1)
+    expect_repeat("draining", usual, text)
+    expect_reply("editor", "CONTENTS workshop", "OK 1\ndraining 1")
+
+    expect_reply(
+      "author",
+      "PUBLISH draining not (Export Motor or no Heated Tank)\r\nLet it cool.\r\n.\r",
+      "OK unchanged",
+    )
+    expect_reply(
+      "editor",
+      "FETCH draining workshop",
+      """
+        CHANGE draining workshop 1
+        IF not (Export Motor or no Heated Tank)
+        EXAMPLE heated tank, pump, thermostat
+        Let it cool.
+        .
+        OK
+        """,
+    )
+
+    expect_change("draining", usual, "Let it cool. \n", 2)
+    expect_change("draining", usual, text, 3)
+
+    expect_change("filling", "heated tank", text, 4)
+    expect_reply("author", "WITHDRAW filling", "OK")
+    expect receive("editor") == "GONE filling workshop\n"
+    expect_change("filling", "heated tank", text, 5)
+
+    expect send("author", "PUBLISH draining heated tank and\n{text}.\n").starts_with("ERR syntax ")
+    expect_change("blank", "always", "", 6)
+    expect_repeat("blank", "always", "")
+
+    reordered = "no export motor and heated tank"
+    expect_repeat("draining", reordered, text)
+    kill()
+    start([])
+    for connection in ["author", "editor"] { close(connection) }
+    expect_reply("editor", "SUBSCRIBE workshop pump", "OK")
+    expect_reply("editor", "CONTENTS workshop", "OK 3\nblank 6\ndraining 3\nfilling 5")
+    expect send("editor", "FETCH draining workshop\n").lines()[1] == "IF {reordered}"
+    expect_repeat("draining", reordered, text)
+    expect_change("draining", reordered, "Let it cool for an hour.\n", 7)
   })
 }
 
@@ -1012,6 +1163,25 @@ test "if a saved change's notices are lost, the editors are cut off, and can the
 
     expect send("author", "SUBSCRIBE all always\nCONTENTS all\n")
       == "OK\n{if is_busy { "OK 2\ncare 2" } else { "OK 1" }}\nlost 1\n"
+  })
+}
+
+test "a publish is compared with an earlier save that was left on its way to the disk" {
+  scenarios.run(main_that_loses_notices, settings: ["--listen", "127.0.0.1:8090"], () => {
+    expect send("author", "PUBLISH lost tank\nOld.\n.\n") == "OK 0 matched 0 undecided\n"
+    subscribe("ann", "always")
+    set_disk_fault(:slow(20s))
+    wait(12s)
+
+    // The passage that has no text is now being saved.
+    is_repeat = each(false, true)
+    expect send("author", "PUBLISH lost tank\n{if is_repeat { "" } else { "Old.\n" }}.\n") == ""
+    wait(2m)
+    expect receive("author")
+      == if is_repeat { "OK unchanged\n" } else { "OK 0 matched 0 undecided\n" }
+    expect read_to_end("ann") == "BYE behind\n"
+    expect send("author", "SUBSCRIBE all always\nCONTENTS all\n")
+      == "OK\nOK 1\nlost {if is_repeat { 2 } else { 3 }}\n"
   })
 }
 
