@@ -142,7 +142,12 @@ fn Question.effects_on(self, subscriptions: [Subscription]) -> List<Effect> {
 }
 
 // Returns whether it's a repeat that can't move the passage into a manual or out of one.
-fn Question.changes_nothing(self) -> Bool { @is_repeat and @replaced is none }
+// That saves matching it, when a tool exports all of its passages in its own words.
+fn Question.changes_nothing(self) -> Bool {
+  :publish(passage) = @edition else return false
+  replaced = @replaced else return @is_repeat
+  @is_repeat and replaced.diagram is not none and replaced.diagram == passage.condition.diagram
+}
 
 // The machine can be built, is in the manual, and could include a passage that has this condition.
 spec fn Question.fits(

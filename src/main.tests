@@ -6,7 +6,7 @@ import server/scenarios {
   stored_rows, wait, write_bytes, write_bytes_until,
 }
 import ./condition
-import ./model { Draft, Due, Label, Model, Person, Request }
+import ./model { Draft, Due, Label, Model, Person, Request, ShortSample }
 import ./notice { Passage }
 import ./samples
 import ./syntax
@@ -761,6 +761,17 @@ test "a repeat that moves a passage is told to just the manuals that gain it or 
   })
 }
 
+test "a repeat can move a passage between two conditions that have no normal form" {
+  with_default_allowance(() => {
+    subscribe("ann", "{none_of("model", 13)} and pump")
+    expect publish(samples.pairs(13)) == "OK 0 matched 0 undecided\n"
+    expect publish(samples.pairs(14)) == "OK unchanged\n"
+    expect publish("({samples.pairs(14)})") == "OK unchanged\n"
+    expect publish(samples.pairs(13)) == "OK unchanged\n"
+    expect headings(receive("ann")) == ["CHANGE care ann 1", "GONE care ann"]
+  })
+}
+
 test "a manual has a repeat's passage even if that's undecided" {
   with_server(() => {
     for at, rule in samples.crowding_rules(7) { add_rule("r{at}", rule) }
@@ -1352,6 +1363,7 @@ type Stop = killed | unpowered | terminated
 type Event =
   | request(Person, Request)
   | withdraw(Label)
+  | export(Label, is_reworded: Bool)
   | catch_up(Person, Label)
   | hang_up(Person)
   | restart(Stop)
@@ -1441,6 +1453,16 @@ fn publish_to_both(edit plain: Model, name: Label, passage: model.Passage) {
   expect_notices(due)
 }
 
+// Publishes a kept passage again, as an authoring tool does.
+fn export_to_both(edit plain: Model, name: Label, is_reworded: Bool) {
+  var passage = plain.kept(name) else return
+  if is_reworded {
+    passage.condition = ShortSample.of(:both(:always, passage.condition)) else passage.condition
+  }
+
+  publish_to_both(edit plain, name, passage)
+}
+
 fn withdraw_from_both(edit plain: Model, name: Label) {
   expect send("author", "WITHDRAW {name.name}\n")
     .starts_with(if plain.kept(name) is none { "ERR missing " } else { "OK\n" })
@@ -1456,6 +1478,7 @@ fn expect_to_agree(rounds: [Round]) {
       match round.event {
         :request(person, request) => ask_both(edit plain, person, request)
         :withdraw(name) => withdraw_from_both(edit plain, name)
+        :export(name, is_reworded) => export_to_both(edit plain, name, is_reworded)
         :catch_up(person, manual) => catch_up_with_both(edit plain, person, manual)
         :hang_up(person) => reconnect(edit plain, person)
         :restart(stop) => {
@@ -1482,7 +1505,7 @@ test "the broker agrees with a plain model" (rounds: Rounds) { expect_to_agree(r
 fn draw_event(edit rng: random.Rng) -> Event {
   person = Person.all[rng.below(Person.all.size)]
   name = Label.all[rng.below(Label.all.size)]
-  match rng.below(40) {
+  match rng.below(44) {
     0 => :restart(Stop.all[rng.below(Stop.all.size)])
     1 => :hang_up(person)
     2..=4 => :request(person, :sign_in)
@@ -1491,6 +1514,7 @@ fn draw_event(edit rng: random.Rng) -> Event {
     17..=19 => :request(person, :unsubscribe(name))
     20..=22 => :withdraw(name)
     23..=29 => :catch_up(person, name)
+    30..=33 => :export(name, rng.below(2) == 0)
     else => :request(person, :subscribe(name, samples.draw(edit rng, 2)))
   }
 }
