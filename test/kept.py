@@ -19,10 +19,10 @@ def restart(server, *options, **settings):
     return server
 
 
-def publish_all(passages):
+def publish_all(passages, reply="OK 0 matched"):
     author = Client()
     for name, condition, text in passages:
-        author.expect(f"PUBLISH {name} {condition}\n{text}.", "OK 0 matched")
+        author.expect(f"PUBLISH {name} {condition}\n{text}.", reply)
 
 
 def follow(editor, request, numbers):
@@ -41,10 +41,12 @@ def follow(editor, request, numbers):
 
 
 def check_count():
-    """This is the ticket's case 8."""
-    publish_all((f"p{at}", "always", "Drain it.\n") for at in range(1, MAX_PASSAGES + 1))
+    """A full broker takes repeats and replacements, and a new passage only after a withdrawal."""
+    passages = [(f"p{at}", "always", "Drain it.\n") for at in range(1, MAX_PASSAGES + 1)]
+    publish_all(passages)
     author, editor = Client(), Client()
     editor.expect("SUBSCRIBE all always")
+    publish_all(passages, "OK unchanged")
     author.expect("PUBLISH extra always\n.", "ERR full ")
     author.expect("PUBLISH p1 always\n.", "OK 1 matched")
     author.expect("WITHDRAW p2")
@@ -66,10 +68,12 @@ def check_busy_contents():
             assert follow(editor, "CONTENTS manual", numbers) == sorted(numbers.items())
 
     def keep_publishing(first):
+        """The odd passages keep their text, so only their conditions move them in and out."""
         author = Client()
         for at in itertools.takewhile(lambda _: not caught_up.done(), itertools.count(first)):
             condition = ["fan", "no pump", "tank"][at % 3]
-            author.expect(f"PUBLISH p{3 + at % 50} {condition}\nDraft {first}-{at}.\n.")
+            text = f"Draft {first}-{at}." if at % 2 else "Drain it."
+            author.expect(f"PUBLISH p{3 + at % 50} {condition}\n{text}\n.")
 
     with ThreadPoolExecutor(4) as pool:
         caught_up = pool.submit(catch_up)
@@ -87,6 +91,8 @@ def check_size():
     author.expect("PUBLISH extra a\n.", "ERR full ")
     author.expect(f"PUBLISH p0 {LARGE[0][1]}\nx{TEXT}.", "ERR full ")
     editor.expect("SUBSCRIBE manual pump")
+    author.expect(f"PUBLISH p0 ({LARGE[0][1]})\n{TEXT}.", "ERR full ")
+    author.expect(f"PUBLISH p0 {LARGE[0][1].upper()}\n{TEXT}.", "OK unchanged")
     contents = follow(editor, "CONTENTS manual", {})
     assert contents == sorted((name, str(at + 1)) for at, (name, _) in enumerate(LARGE))
     editor.send("FETCH p7 manual")

@@ -72,6 +72,17 @@ def publish():
             assert editor.notice() == (f"m{option}", machine, text), option
         editor.expect("UNSUBSCRIBE none", "ERR missing")  # No other notice came first.
 
+    # The first repeat is only reworded. The second takes the passage out of a few manuals.
+    banned = max(filter(expected.get, expected.keys() - least_machine([subject])))
+    for repeated in condition.upper(), f"{condition} and no o{banned}":
+        Client().expect(f"PUBLISH care {repeated}\n{text}.", "OK unchanged")
+
+    for editor, options in editors:
+        for option in filter(expected.get, options):
+            if banned in expected[option]:
+                assert editor.line() == f"GONE care m{option}", option
+        editor.expect("UNSUBSCRIBE none", "ERR missing")
+
 
 def publish_list():
     variants = [rng.sample(range(OPTIONS), 2) for _ in range(430)]  # About a line's worth.
@@ -101,7 +112,7 @@ try:
     server.wait()
     server = start()
     timed("2,000 subscriptions", subscribe)
-    timed("the largest passage", publish)
+    timed("the largest passage, and its repeats", publish)
     timed("the longest list of variants", publish_list)
     server.terminate()
     assert server.wait(10) == 0
