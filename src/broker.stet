@@ -77,6 +77,11 @@ fn save_and_deliver(impact: Impact) -> Outcome {
       and delivered.revision == impact.revision
   }
 
+  // An author hears that it's a repeat just when the shelf said so, as it was saved.
+  claim if succeeds {
+    last rulebook.change_shelf<Receipt> returned saved and (result is :repeated) == saved.is_repeat
+  }
+
   receipt = rulebook.change_shelf(shelf => {
     match impact.question.edition {
       :publish(passage) => shelf.put(passage.wording)

@@ -31,6 +31,10 @@ fn Edition.replaced_condition(self, saved: Rulebook) -> Text? {
 }
 
 fn Edition.is_repeat(self, saved: Rulebook) -> Bool {
+  claim result
+    == (self is :publish(passage)
+      and saved.shelf.passages.row(passage.wording.name)?.text == passage.wording.text)
+
   self is :publish(passage) and saved.shelf.is_repeat(passage.wording)
 }
 
@@ -144,6 +148,20 @@ fn Question.effects_on(self, subscriptions: [Subscription]) -> List<Effect> {
 // Returns whether it's a repeat that can't move the passage into a manual or out of one.
 // That saves matching it, when a tool exports all of its passages in its own words.
 fn Question.changes_nothing(self) -> Bool {
+  claim if @replaced is none { result == (@is_repeat and @edition is :publish(_)) }
+  claim if result { @is_repeat and @edition is :publish(_) }
+
+  // Matching either condition would give the same verdict, whatever the manual.
+  claim every covered: Condition {
+    if result
+        and @edition is :publish(passage)
+        and @replaced is some(replaced)
+        and matching.judge(@buildable, replaced, covered, @allowance) returns before
+        and matching.judge(@buildable, passage.condition, covered, @allowance) returns after {
+      identical(before, after)
+    }
+  }
+
   :publish(passage) = @edition else return false
   replaced = @replaced else return @is_repeat
   @is_repeat and replaced.diagram is not none and replaced.diagram == passage.condition.diagram
@@ -175,6 +193,20 @@ spec fn Question.touched_before(self, subscription: Subscription) -> Bool {
   @replaced is some(replaced) and @is_in(replaced, subscription)
 }
 
+// The solver finds an example for such a passage in the manual, or gives up.
+spec fn Question.reaches(self, passage: Condition, subscription: Subscription) -> Bool {
+  matching.judge(@buildable, passage, subscription.condition, @allowance) is not :impossible
+}
+
+// It's a repeat, and the passage is in the manual afterwards just if it was before.
+spec fn Question.stays(self, subscription: Subscription) -> Bool {
+  @changes_nothing()
+    or (@is_repeat
+      and @edition is :publish(passage)
+      and @replaced is some(replaced)
+      and @reaches(replaced, subscription) == @reaches(passage.condition, subscription))
+}
+
 spec fn Question.justifies(
   self,
   wording: Wording,
@@ -183,12 +215,14 @@ spec fn Question.justifies(
 ) -> Bool {
   @edition is :publish(passage)
     and identical(wording, passage.wording.value)
+    and not (@is_repeat and @touched_before(subscription))
     and (reason is :undecided or any machine: Machine {
       reason.shows(machine) and @fits(machine, passage.condition, subscription)
     })
 }
 
 spec fn Question.has_effect(self, subscription: Subscription, effect: Effect) -> Bool {
+  if @stays(subscription) { return effect is :untouched }
   match effect {
     :reached(wording, reason) => @justifies(wording, reason, subscription)
     :lost => not @touches(subscription)
@@ -197,11 +231,13 @@ spec fn Question.has_effect(self, subscription: Subscription, effect: Effect) ->
 }
 
 fn Question.effect_on(self, subscription: Subscription) -> Effect {
+  proved require not @changes_nothing()
   claim @has_effect(subscription, result)
 
   // It's marked as undecided just when the solver gave up, and otherwise shows the solver's
   // example.
   claim if @edition is :publish(passage)
+      and not @stays(subscription)
       and matching.judge(
         @buildable, passage.condition, subscription.condition, @allowance,
       ) returns found {
@@ -216,7 +252,8 @@ fn Question.effect_on(self, subscription: Subscription) -> Effect {
   claim if @replaced is none { result is not :lost }
   claim if @replaced is some(replaced)
       and matching.judge(@buildable, replaced, subscription.condition, @allowance) returns found {
-    (result is :lost) == (found is not :impossible and result is not :reached(_, _))
+    (result is :lost)
+      == (found is not :impossible and result is not :reached(_, _) and not @stays(subscription))
   }
 
   covered = subscription.condition
@@ -258,6 +295,7 @@ spec fn Question.is_right(
   number: Int,
 ) -> Bool {
   delivery.to == subscription.id
+    and not @stays(subscription)
     and delivery.notice.manual == subscription.manual
     and match delivery.notice.news {
       :change(change) =>
@@ -268,10 +306,11 @@ spec fn Question.is_right(
 }
 
 // A manual that could include the new passage gets it, and one that could include only the old one
-// is told that it's gone.
+// is told that it's gone, unless a repeat leaves that manual as it was.
 pub spec fn Impact.misses_nobody(self, deliveries: [Delivery], number: Int) -> Bool {
   every subscription in @subscriptions {
-    if @question.touches(subscription) or @question.touched_before(subscription) {
+    if (@question.touches(subscription) or @question.touched_before(subscription))
+        and not @question.stays(subscription) {
       any delivery in deliveries { @question.is_right(delivery, subscription, number) }
     }
   }
@@ -286,6 +325,11 @@ pub spec fn Impact.misleads_nobody(self, deliveries: [Delivery], number: Int) ->
 // `number` is the one that a publish took, or that a repeat kept.
 pub fn Impact.deliveries(self, number: Int) -> List<Delivery> {
   claim @misses_nobody(result, number) and @misleads_nobody(result, number)
+
+  // The very same passage again, with the kept text and the kept wording, is told to nobody.
+  claim if @question.edition is :publish(_) and @question.is_repeat and @question.replaced is none {
+    result.is_empty()
+  }
 
   var deliveries = List<Delivery>()
   for at, subscription in @subscriptions {
