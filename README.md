@@ -36,7 +36,7 @@ Connect with a tool such as `nc 127.0.0.1 7000`, and type the lines marked `>`. 
 The portable manual isn't touched, since the two rules keep a heated tank and a battery apart.
 
 ## Catching up
-Subscribing sends no old passages. An editor who has been away asks for the manual's `CONTENTS`, fetches each passage whose number is new to them, and removes any that isn't listed. From then on they follow each `CHANGE` and `GONE`, and ask again after a `RECHECK`. This goes on from the session above, on a new connection.
+Subscribing sends no old passages. An editor who has been away asks for the manual's `CONTENTS`, fetches each passage that they don't have at that number, and removes any that isn't listed. From then on they follow each `CHANGE` and `GONE`, and ask again after a `RECHECK`. This goes on from the session above, on a new connection.
 
     > SUBSCRIBE portable battery
     OK
@@ -61,7 +61,7 @@ Then an author narrows that passage to `heated tank and no battery`, or withdraw
 
     GONE draining portable
 
-A kept passage is *in* a manual if publishing it now would reach that subscription, with an example or as undecided. `CONTENTS` matches every kept passage, so on a full broker, with four cores, it takes about:
+A kept passage is *in* a manual if publishing it now, with a new text, would reach that subscription, with an example or as undecided. `CONTENTS` matches every kept passage, so on a full broker, with four cores, it takes about:
 
 | Rules | `CONTENTS` of 20,000 passages |
 |-|-|
@@ -71,6 +71,24 @@ A kept passage is *in* a manual if publishing it now would reach that subscripti
 | The most complex that are allowed | 3 to 8 minutes |
 
 Add about 90 s if none of the passages' conditions has a normal form, and 50 s if every match uses up the default allowance. Requests that run at once share the cores. The editor's notices wait meanwhile, and count towards the 8 MiB that puts them behind.
+
+## Repeats
+An authoring tool can publish all of its passages, changed or not. A `PUBLISH` is a *repeat* if its text is the same as that of the kept passage with its name, however its condition is worded. The lines are compared byte for byte, but CR LF and LF are the same line ending. Two empty texts are the same.
+
+    > PUBLISH filling heated tank
+    > Fill it slowly.
+    > .
+    OK 1 matched 0 undecided
+    > PUBLISH filling not (no Heated Tank)
+    > Fill it slowly.
+    > .
+    OK unchanged
+
+A repeat keeps its number and uses none up, and no manual that has the passage is sent it again. Its condition is saved as it's now worded, which `FETCH` shows. The limits count it like any other replacement.
+
+**A repeat can still move a passage,** if its condition now means something else. A manual that gains the passage gets `CHANGE` with the kept number, so numbers don't always arrive in order, and one that loses it gets `GONE`. The reply is still `OK unchanged`. A manual that keeps the passage isn't told of the new condition, so change the text too if its editor should look again.
+
+Only the kept text counts, and it still does after a restart. Going back to an earlier text isn't a repeat, nor is using another passage's text, or publishing a passage after its withdrawal.
 
 ## Conditions
 An option is one or more words, made of ASCII letters, digits and `-_./`. Case doesn't matter. Options aren't declared, so **a misspelt option is a new option**, and nothing warns of it: a rule about `thermostst` says nothing about `thermostat`, and `heated tank without export motor` is one option.
@@ -94,7 +112,7 @@ A request is a line that ends with LF or CR LF. A name is one word of printable 
 |-|-|
 | `SUBSCRIBE manual condition` | `OK`. It's `OK unbuildable` if the rules allow no such machine at present, and `OK undecided` if the solver can't tell |
 | `UNSUBSCRIBE manual` | `OK` |
-| `PUBLISH passage condition`, then lines of UTF-8 text, then a lone `.` | `OK n matched m undecided` once it's saved, in place of any passage of that name. That counts the `CHANGE` notices that were queued |
+| `PUBLISH passage condition`, then lines of UTF-8 text, then a lone `.` | `OK n matched m undecided` once it's saved, in place of any passage of that name. That counts the `CHANGE` notices that were queued. A repeat gets `OK unchanged` once it's saved |
 | `WITHDRAW passage` | `OK` once it's saved, or `ERR missing` |
 | `CONTENTS manual` | `OK n`, then a line `passage number` for each passage in the manual, in byte order of their names. An undecided one's line ends with ` undecided` |
 | `FETCH passage manual` | The passage's `CHANGE` notice, with an example under today's rules, and then `OK`. It's `ERR missing` if the passage isn't in the manual |
@@ -108,7 +126,7 @@ A request is a line that ends with LF or CR LF. A name is one word of printable 
 A refusal is `ERR code detail`, and src/refusal.stet explains the codes. It changes nothing, unless its detail is `it may have been saved`.
 
 A notice can arrive between any two replies, and there are three kinds.
-- **`CHANGE passage manual number`** is followed by `IF condition`, then either `EXAMPLE options` or `UNDECIDED`, then the text and a lone `.`. Each publish that's saved takes the next number, from 1, and no number is used twice. The example machine has the listed options and no others. The text's lines are passed on unchanged, so by convention a publisher doubles a `.` that begins a line, and an editor undoes that.
+- **`CHANGE passage manual number`** is followed by `IF condition`, then either `EXAMPLE options` or `UNDECIDED`, then the text and a lone `.`. Each publish that's saved takes the next number, from 1, unless it's a repeat, and no number is taken twice. The example machine has the listed options and no others. The text's lines are passed on unchanged, so by convention a publisher doubles a `.` that begins a line, and an editor undoes that.
 - **`GONE passage manual`** says that a publish or a withdrawal took the passage out of the manual.
 - **`RECHECK manual`** says that a rule has changed since the subscription was given its `CONTENTS`. It gets no more of these until it asks again. A change to the rules sends no `CHANGE` or `GONE`.
 
@@ -126,7 +144,7 @@ No condition is refused as too complex. Each is put in a normal form if that has
 - **Equivalent conditions** that both get a normal form reach the very same editors, and agree on who is undecided. If one is matched as it was written, they may differ in who gets `UNDECIDED`: where the allowance runs out for one, the other may give an example or nothing. They may also show different examples.
 - **Towards the quota of nodes,** a rule counts the nodes of its normal form, which is typically about one for each option. A rule that's matched as it was written counts one node each time that it names an option, `always` or `never`. Both kinds count alike towards the number of rules and their text.
 
-On four cores, publishing to 2,000 subscriptions takes about 0.3 s under 170 rules, 3 s under 5,000, and up to 50 s under the most complex rules that are allowed. It can take twice as long if it changes a kept passage's condition, and twice as long again if a rule or that condition changes meanwhile. A withdrawal takes as long as a new passage. Finding that a condition has no normal form takes about 25 ms, and is done again for each such rule at startup, so 2,500 of them take a minute to load. Kept passages' conditions aren't read at startup, and a full broker's passages add about 0.2 s.
+On four cores, publishing to 2,000 subscriptions takes about 0.3 s under 170 rules, 3 s under 5,000, and up to 50 s under the most complex rules that are allowed. It can take twice as long if it changes a kept passage's condition, and twice as long again if a rule or that passage changes meanwhile. A withdrawal takes as long as a new passage. A repeat needs no matching if its condition has the kept one's wording or normal form, and then takes about 10 ms under 5,000 rules. Finding that a condition has no normal form takes about 25 ms, and is done again for each such rule at startup, so 2,500 of them take a minute to load. Kept passages' conditions aren't read at startup, and a full broker's passages add about 0.2 s.
 
 The quotas don't bound memory, and their extremes need this much, which adds up. Once memory is short, every publish and subscription gets `ERR full`, and a request that runs out has its connection reset.
 
@@ -173,16 +191,21 @@ Of conditions, once their syntax has been read:
 - Of two equivalent passages, one is never ruled out where the other gets an example, even without a normal form.
 
 Of a publish or a withdrawal:
-- It uses every rule. Before it's saved, it has found that the rules' revision and the kept condition are the ones that it used, and every change to the saved rules raises the revision. The revision and the subscriptions are checked before its notices are queued. That nothing happens between those findings and the queuing is only tested.
+- It uses every rule. Before it's saved, it has found that the rules' revision and the kept condition are the ones that it used, and that it's a repeat just if it was matched as one, and every change to the saved rules raises the revision. The revision and the subscriptions are checked before its notices are queued. That nothing happens between those findings and the queuing is only tested.
 - Its notices are queued only once the store has said that it's saved, and no save begins once a shutdown has.
 - It has at most three rounds of matching. That it then goes out, however busy other clients are, is only tested.
-- There's a `CHANGE` for each subscription where a buildable machine meets both conditions. That covers the normal form, the clauses for conditions with and without one, and the second check.
+- There's a `CHANGE` for each subscription where a buildable machine meets both conditions, unless it's a repeat and the kept condition has an example there or is undecided. That covers the normal form, the clauses for conditions with and without one, and the second check.
 - Each `CHANGE` has that passage and its subscription's manual. Its third line is either `UNDECIDED`, or `EXAMPLE` and the options of one machine, with none added or left out. Because of the first check, that machine satisfies both conditions and all the rules.
-- No subscription gets `GONE` if a buildable machine in it could include the new passage. If the condition's text changes, one that could include the old passage gets `CHANGE` or `GONE`.
-- Each match gives an undecided notice just when the solver gave up, and gives `GONE` just when the old condition has an example or is undecided and the new one doesn't reach the manual. That nothing else is marked as undecided or gone is only tested.
+- No subscription gets `GONE` if a buildable machine in it could include the new passage. If the condition's text changes, one that could include the old passage gets `CHANGE` or `GONE`, unless it's a repeat and the new condition has an example there or is undecided.
+- Apart from a repeat that leaves a manual as it was, each match gives an undecided notice just when the solver gave up, and gives `GONE` just when the old condition has an example or is undecided and the new one doesn't reach the manual. That nothing else is marked as undecided or gone is only tested.
 - Each notice is queued for its subscription's connection and no other, after those that were waiting, unless the subscription has ended or the editor is behind. An editor is marked as behind only if over 8 MiB was waiting or the hub finds a saved change that it wasn't told of, and then has nothing more queued. Each notice counts as its size, or at most 16 bytes more.
 - One that's refused queues nothing, and nothing else queues a notice but a change to the rules.
-- Putting a passage on the shelf gives it the next number, and touches no other. A withdrawal gives no number back.
+- Putting a passage on the shelf keeps its condition and text, and touches no other. A withdrawal gives no number back.
+
+Of repeats:
+- The shelf takes a passage for a repeat just when its text is the kept text. It then keeps its number and uses none up, and any other takes the next number. The publish is reported as a repeat just when the shelf said so as it was saved.
+- A repeat is never sent to a manual where a buildable machine could include the kept passage. A subscription gets no notice if the passage is in its manual under both conditions, or under neither.
+- A repeat whose condition is worded as the kept one is gives no notice at all. One whose matching is skipped would have had the same verdict as the kept condition, for every manual.
 
 Of catching up, for the rules and passages that the hub has announced:
 - The list for `CONTENTS` has each passage that a buildable machine in the manual could include. All that it lists are kept, at their latest numbers, and have such a machine unless they're marked as undecided.
@@ -201,9 +224,10 @@ Between changes:
 - That a saved condition's text reads back as the same condition.
 - That a subscription gets a passage only once, that all editors get passages in the same order, and that an editor who's behind is told and disconnected.
 - That an editor who follows the notices ends up with exactly their manual's passages. That includes where an answer goes among the notices, and that each `CONTENTS` finishes while authors publish.
-- Sign-in, quotas, and that confirmed rules, drops, publishes and withdrawals survive a crash and are loaded again, with no number used twice.
-- Requests that overlap, such as a rule or a subscription that changes during a publish.
+- Sign-in, quotas, and that confirmed rules, drops, publishes and withdrawals survive a crash and are loaded again, with no number taken twice.
+- Requests that overlap, such as a rule or a subscription that changes during a publish, or two authors who publish the same passage.
+- That CR LF and LF make the same text, and that repeats are recognized after a restart.
 - That a shutdown sends the notices of every change that was saved in time.
 - That 256 MB is enough for hundreds of requests at once under rules of about 10,000 nodes, for 1,500 passages that wait for one editor, or for 64 MiB of kept passages.
 
-The whole server is also run against a plain model, src/model.tests, through drawn rules, drops, subscriptions, passages, withdrawals, contents, fetches, hang-ups and restarts. That uses four options and one request at a time, so it never runs out of allowance.
+The whole server is also run against a plain model, src/model.tests, through drawn rules, drops, subscriptions, passages, repeats, withdrawals, contents, fetches, hang-ups and restarts. That uses four options and one request at a time, so it never runs out of allowance.
