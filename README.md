@@ -86,7 +86,7 @@ An authoring tool can publish all of its passages, changed or not. A `PUBLISH` i
 
 A repeat keeps its number and uses none up, and no manual that has the passage is sent it again. Its condition is saved as it's now worded, which `FETCH` shows. The limits count it like any other replacement.
 
-**A repeat can still move a passage,** if its condition now means something else. A manual that gains the passage gets `CHANGE` with the kept number, so numbers don't always arrive in order, and one that loses it gets `GONE`. The reply is still `OK unchanged`. A manual that keeps the passage isn't told of the new condition, so change the text too if its editor should look again.
+**A repeat can still move a passage,** if its condition now means something else. So can just rewording a condition that has no normal form, where one wording is undecided and the other is ruled out. A manual that gains the passage gets `CHANGE` with the kept number, so numbers don't always arrive in order, and one that loses it gets `GONE`. The reply is still `OK unchanged`. A manual that keeps the passage isn't told of the new condition, so change the text too if its editor should look again.
 
 Only the kept text counts, and it still does after a restart. Going back to an earlier text isn't a repeat, nor is using another passage's text, or publishing a passage after its withdrawal.
 
@@ -185,37 +185,50 @@ The solver's search isn't proved. Instead its answer is **checked on every match
 Each change to the rules is checked too: a rule is in force with just the text that's saved for it. So is each publish and withdrawal, just before its notices are queued: the rules' revision is the one that it was matched under, and it has matched every subscription.
 
 ### Proved
+Below, a passage *fits* a manual if a buildable machine meets both of their conditions. It *reaches* the manual if the solver finds such a machine or gives up.
+
+Four things that these proofs rely on are **only tested**:
+- What a publish or a withdrawal hands the store to save is that very change.
+- If another author replaces or withdraws the passage during the matching, the broker sees that and starts again. So the rules on `GONE` and on who is told of a repeat are proved for the kept passage that the matching used.
+- Nothing else changes between the last check and the queuing of the notices.
+- Requests are read rightly, and replies and notices are written out rightly. Of that text, only a `CHANGE`'s third line is proved.
+
 Of conditions, once their syntax has been read:
 - None is refused for its size or shape. A full quota can still refuse a rule or a subscription.
-- Equivalent conditions that both get a normal form get the very same one. Under the same rules, a match then has the same verdict for either wording, down to the example and whether it's undecided. That holds for passages and for subscriptions.
+- Equivalent conditions that both get a normal form get the very same one. Under the same rules, either wording then gets the same answer, down to the example and whether it's undecided. That holds for passages and for subscriptions.
 - Of two equivalent passages, one is never ruled out where the other gets an example, even without a normal form.
 
 Of a publish or a withdrawal:
-- It uses every rule. Before it's saved, it has found that the rules' revision and the kept condition are the ones that it used, and that it's a repeat just if it was matched as one, and every change to the saved rules raises the revision. The revision and the subscriptions are checked before its notices are queued. That nothing happens between those findings and the queuing is only tested.
-- Its notices are queued only once the store has said that it's saved, and no save begins once a shutdown has.
+- It's matched under all of the latest rules.
+- Each manual that the new passage fits gets a `CHANGE`, unless it's a repeat of a passage that already reached that manual.
+- A `CHANGE` is for that passage and that manual. Its third line is either `UNDECIDED`, or `EXAMPLE` and exactly the options of one machine. Because of the first check above, that machine satisfies both conditions and all the rules.
+- No manual that the new passage fits gets `GONE`.
+- If a passage is withdrawn or its condition changes, each manual that it fitted gets `CHANGE` or `GONE`, unless it's a repeat that still reaches that manual.
+- A match says `UNDECIDED` only if the solver gave up. It says `GONE` just when the old passage reached the manual and no new one does. That notices pass this on unchanged is only tested.
+- Notices are queued only once the store has confirmed the save, and a refused request queues none. No save begins once a shutdown has.
 - It has at most three rounds of matching. That it then goes out, however busy other clients are, is only tested.
-- There's a `CHANGE` for each subscription where a buildable machine meets both conditions, unless it's a repeat and the kept condition has an example there or is undecided. That covers the normal form, the clauses for conditions with and without one, and the second check.
-- Each `CHANGE` has that passage and its subscription's manual. Its third line is either `UNDECIDED`, or `EXAMPLE` and the options of one machine, with none added or left out. Because of the first check, that machine satisfies both conditions and all the rules.
-- No subscription gets `GONE` if a buildable machine in it could include the new passage. If the condition's text changes, one that could include the old passage gets `CHANGE` or `GONE`, unless it's a repeat and the new condition has an example there or is undecided.
-- Apart from a repeat that leaves a manual as it was, each match gives an undecided notice just when the solver gave up, and gives `GONE` just when the old condition has an example or is undecided and the new one doesn't reach the manual. That nothing else is marked as undecided or gone is only tested.
-- Each notice is queued for its subscription's connection and no other, after those that were waiting, unless the subscription has ended or the editor is behind. An editor is marked as behind only if over 8 MiB was waiting or the hub finds a saved change that it wasn't told of, and then has nothing more queued. Each notice counts as its size, or at most 16 bytes more.
-- One that's refused queues nothing, and nothing else queues a notice but a change to the rules.
-- Putting a passage on the shelf keeps its condition and text, and touches no other. A withdrawal gives no number back.
+- Keeping a passage keeps its condition and text, and touches no other passage. A withdrawal frees no number.
 
 Of repeats:
-- The shelf takes a passage for a repeat just when its text is the kept text. It then keeps its number and uses none up, and any other takes the next number. The publish is reported as a repeat just when the shelf said so as it was saved.
-- A repeat is never sent to a manual where a buildable machine could include the kept passage. A subscription gets no notice if the passage is in its manual under both conditions, or under neither.
-- A repeat whose condition is worded as the kept one is gives no notice at all. One whose matching is skipped would have had the same verdict as the kept condition, for every manual.
+- A passage is saved as a repeat just when its text is the kept text. It then keeps its number and uses none up, and any other takes the next number. What's reported to the author goes by how it was saved.
+- A repeat is never sent to a manual that the kept passage fits.
+- A manual gets no notice if both conditions reach it, or neither does. If the condition is worded as the kept one is, nobody gets a notice.
+- Matching is skipped only where both conditions would get the same answer for every manual.
 
-Of catching up, for the rules and passages that the hub has announced:
-- The list for `CONTENTS` has each passage that a buildable machine in the manual could include. All that it lists are kept, at their latest numbers, and have such a machine unless they're marked as undecided.
-- `FETCH` finds each such passage too, with its kept number and text, and its example is such a machine.
-- A change to the rules is saved before its notices are queued. Those are a `RECHECK` for each subscription that's marked as having been given its contents, and nothing for any other.
+Of catching up, for the rules and passages as they were when notices were last queued:
+- `CONTENTS` has every kept passage that fits the manual. Each one that it lists is kept, is at its latest number, and fits unless it's marked as undecided.
+- `FETCH` finds every passage that fits, with its kept number and text. Any example satisfies both conditions and all the rules.
+- Once a change to the rules is saved, each subscription that's due a `RECHECK` gets one, and no other gets anything. That `CONTENTS` makes it due one, until the rules next change, is only tested.
 
-Between changes:
+Of notices and subscriptions:
+- Only a publish, a withdrawal or a change to the rules queues a notice.
+- Each notice is queued for its own editor and no other, unless the subscription has ended or the editor is behind. It waits, in order, until that connection takes it or leaves.
+- An editor is put behind only if over 8 MiB of notices were waiting, or a saved change's notices were lost. Nothing more is then queued for them. A notice counts as its size, or at most 16 bytes more.
 - A subscription stays as it is until it's unsubscribed or its connection leaves, and neither of those ends anyone else's.
-- A notice stays in its outbox until its connection takes it, in order, or leaves. Writing it to the socket is only tested.
-- After startup, the store changes only through two functions, which return only once it has said that the change is saved. One needs an engineer's sign-in, and the other is given just the shelf to edit. Adding or dropping a rule touches no other. Checking the token is left to a library.
+
+Of what's saved:
+- After startup, there are just two ways to change it, and each succeeds only once the store has confirmed the save. The one for rules needs an engineer's sign-in, and the other is handed only the passages. Checking the token is left to a library.
+- Adding or dropping a rule touches no other.
 
 ### Only tested
 - The solver's answers pass the checks, it gives up only when its allowance is spent, and the default goes as far as "The allowance" says.
