@@ -1038,6 +1038,44 @@ test "only the kept text makes a repeat, however it's worded, and after a restar
   })
 }
 
+const unplug = "Unplug it first.\n"
+
+test "a corrected condition reaches the editor, though the text is the same" {
+  with_default_allowance(() => {
+    expect_reply("editor", "SUBSCRIBE workshop pump\nSUBSCRIBE portable battery", "OK\nOK")
+    expect_reply("author", "PUBLISH warn battery\n{unplug}.", "OK 2 matched 0 undecided")
+    expect headings(receive("editor")) == ["CHANGE warn workshop 1", "CHANGE warn portable 1"]
+
+    expect_reply("author", "PUBLISH warn no battery\n{unplug}.", "OK 1 matched 0 undecided")
+    expect receive("editor")
+      == "CHANGE warn workshop 2\nIF no battery\nEXAMPLE pump\n{unplug}.\nGONE warn portable\n"
+    expect_repeat("warn", "not (Battery)", unplug)
+    expect_reply("editor", "CONTENTS workshop", "OK 1\nwarn 2")
+
+    kill()
+    start([])
+    close("editor")
+    expect_reply("editor", "SUBSCRIBE workshop pump\nCONTENTS workshop", "OK\nOK 1\nwarn 2")
+  })
+}
+
+test "neither the rules nor the order of a list play a part in what's equivalent" {
+  with_default_allowance(() => {
+    add_rule("heating", "heated tank requires thermostat")
+    expect_reply("editor", "SUBSCRIBE workshop pump", "OK")
+    expect_change("draining", "heated tank", unplug, 1)
+    expect_change("draining", "heated tank and thermostat", unplug, 2)
+
+    expect_change("list", samples.pairs(20), unplug, 3)
+    expect_repeat(
+      "list",
+      samples.pairs(20).split_text(" or ").list().reversed().join(" or "),
+      unplug,
+    )
+    expect_change("list", samples.pairs(21), unplug, 4)
+  })
+}
+
 // ## Lists of variants
 
 fn with_default_allowance(scenario: fn()) {
