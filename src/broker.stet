@@ -84,7 +84,7 @@ fn save_and_deliver(impact: Impact) -> Outcome {
 
   receipt = rulebook.change_shelf(shelf => {
     match impact.question.edition {
-      :publish(passage) => shelf.put(passage.wording)
+      :publish(passage) => shelf.put(passage)
       :withdraw(name) => {
         shelf.remove(name)
         Receipt { number: shelf.last_number, is_repeat: false }

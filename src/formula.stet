@@ -20,6 +20,11 @@ pub fn Formula.holds(self, machine: Machine) -> Bool {
   }
 }
 
+// They're true of just the same machines, buildable or not.
+pub spec fn Formula.is_equivalent(self, other: Formula) -> Bool {
+  every machine: Machine { @holds(machine) == other.holds(machine) }
+}
+
 // How many times it names an option or a constant.
 pub fn Formula.term_count(self) -> Int {
   match self {

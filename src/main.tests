@@ -1189,7 +1189,7 @@ fn serve_and_lose_notices() {
         () => {
           _ = tasks.sleep(10s)
           passage = Passage("lost", condition.parse("tank"), "")
-          _ = rulebook.change_shelf(shelf => shelf.put(passage.wording))
+          _ = rulebook.change_shelf(shelf => shelf.put(passage))
         },
       )
     )
@@ -1483,7 +1483,7 @@ fn expect_notices(due: [Due]) {
 }
 
 fn publish_to_both(edit plain: Model, name: Label, passage: model.Passage) {
-  is_repeat = plain.kept(name)?.draft == passage.draft
+  is_repeat = plain.is_repeat(name, passage)
   due = plain.revise(name, passage)
   matched = due.count(notice => notice.texts[0].starts_with("CHANGE"))
   expect send("author", "PUBLISH {name.name} {passage.condition.text()}\n{passage.draft.text}.\n")

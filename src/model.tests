@@ -28,6 +28,11 @@ data Manual { editor: Person, name: Label, covers: Sample, is_listed: Bool = fal
 
 pub data Passage { condition: ShortSample, draft: Draft }
 
+// It has the same text, and is for just the same machines, whatever the rules are.
+fn Passage.repeats(self, kept: Passage) -> Bool {
+  @draft == kept.draft and machines_for([@condition]) == machines_for([kept.condition])
+}
+
 data Kept { passage: Passage, number: Int }
 
 // A notice that an editor has to get. Any of the texts is right, and they differ in their examples.
@@ -102,13 +107,17 @@ pub fn Model.listing(self) -> Text {
 
 pub fn Model.kept(self, name: Label) -> Passage? { @passages.get(name)?.passage }
 
+pub fn Model.is_repeat(self, name: Label, passage: Passage) -> Bool {
+  @kept(name) is some(kept) and passage.repeats(kept)
+}
+
 // Publishes a passage, or withdraws it if there's none. Returns the notices, from the oldest
 // subscription to the newest.
 pub fn Model.revise(edit self, name: Label, passage: Passage?) -> List<Due> {
   had_it = @manuals.map(manual => not @changes_for(manual, name).is_empty())
   earlier_number = @passages.get(name)?.number
   if passage is some(published) {
-    if edit @passages.get(name) is some(kept) and kept.passage.draft == published.draft {
+    if edit @passages.get(name) is some(kept) and published.repeats(kept.passage) {
       kept.passage = published
     } else {
       @last_number += 1

@@ -1,7 +1,7 @@
 // The passages that the broker keeps.
 import server/store
 import ./condition { Condition }
-import ./notice { Wording }
+import ./notice { Passage, Wording }
 import ./protocol { Name }
 import ./refusal { Refusal }
 import ./syntax
@@ -20,6 +20,11 @@ pub fn parse(text: Str) -> Condition {
   claim if syntax.parse(text) returns written { result.formula == written }
 
   condition.parse(text) catch _ { panic("only a valid condition is kept") }
+}
+
+// A kept condition is for just the machines that a passage is for.
+pub spec fn means_the_same(kept: Text, passage: Passage) -> Bool {
+  if syntax.parse(kept) returns written { written.is_equivalent(passage.condition.formula) }
 }
 
 pub type Shelf {
@@ -49,10 +54,17 @@ pub fn Shelf.is_repeat(self, wording: Wording) -> Bool {
 pub data Receipt { number: Int, is_repeat: Bool }
 
 // Keeps a passage in place of any that has its name.
-pub fn Shelf.put(edit self, wording: Wording) -> Receipt {
+pub fn Shelf.put(edit self, passage: Passage) -> Receipt {
+  // A number never stands for two sets of machines.
+  claim if succeeds and result.number <= old @last_number {
+    (old @passages).row(passage.wording.name) is some(before)
+      and (before.condition == passage.condition.text or means_the_same(before.condition, passage))
+  }
+
   // The same text keeps its number and uses none up. Any other text takes the next.
   claim if succeeds {
-    if (old @passages).row(wording.name) is some(before) and before.text == wording.text {
+    if (old @passages).row(passage.wording.name) is some(before)
+        and before.text == passage.wording.text {
       result.is_repeat and result.number == before.number and @last_number == old @last_number
     } else {
       not result.is_repeat
@@ -62,13 +74,13 @@ pub fn Shelf.put(edit self, wording: Wording) -> Receipt {
   }
 
   claim if succeeds {
-    @passages.row(wording.name) is some(kept)
+    @passages.row(passage.wording.name) is some(kept)
       and kept.number == result.number
-      and kept.condition == wording.condition
-      and kept.text == wording.text
+      and kept.condition == passage.wording.condition
+      and kept.text == passage.wording.text
   }
 
-  claim @passages.differs_only_at(old @passages, wording.name)
+  claim @passages.differs_only_at(old @passages, passage.wording.name)
   claim if fails { identical(self, old self) }
   claim if succeeds { @change_count == old @change_count + 1 }
 
@@ -76,6 +88,7 @@ pub fn Shelf.put(edit self, wording: Wording) -> Receipt {
   claim @total_size - old @total_size == @passages.sum_change(old @passages, Kept.size)
   claim if succeeds { @total_size <= max_total_size }
 
+  wording = passage.wording
   replaced = @passages.get(wording.name)
   is_repeat = @is_repeat(wording)
   number = if is_repeat and replaced is some(repeated) { repeated.number } else { @last_number + 1 }

@@ -2,7 +2,7 @@ import ./condition
 import ./notice { Passage }
 
 fn put(edit shelf: Shelf, name: Name, text: Str = "", applies_to: Str = "pump") -> Int {
-  shelf.put(Passage(name, condition.parse(applies_to), text).wording).number
+  shelf.put(Passage(name, condition.parse(applies_to), text)).number
 }
 
 test "each new text takes the next number, even after a withdrawal" {
