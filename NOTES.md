@@ -1,7 +1,7 @@
 # Notes
 
 ## Open questions
-- **What should a repeat send if its condition now means something else?** It can then move the passage into a manual or out of one, and saying nothing would break rules 2 and 7. So a manual that gains the passage gets `CHANGE` with the kept number, and one that loses it gets `GONE`. The author still gets `OK unchanged`. A manual that keeps the passage is sent nothing, so its editor sees the new condition only by `FETCH`, even if the passage now applies to other machines in that manual.
+None.
 
 ## Rules that must always hold
 1. Every example machine satisfies the passage's condition, the subscription and all the option rules.
@@ -15,6 +15,7 @@
 9. A publish or a withdrawal that was confirmed, or that any editor was told of, is never lost.
 10. Publishing the very same passage twice in a row never sends a second notice, or uses a second number, even if two authors do it at once.
 11. A publish whose text differs from the kept text is never taken for a repeat, whatever other authors do meanwhile.
+12. If a publish changes which machines a passage is for, it takes a new number, and every manual that either condition fits is told, whatever others do meanwhile.
 
 ## Other rules
 - A wrong token, or a line that isn't a command, closes the connection. Blank lines between requests are ignored.
@@ -23,9 +24,10 @@
 - Every editor hears of publishes, withdrawals and changes to the rules in the order that they were saved. A publisher's own subscriptions get the notices too.
 - No notice for a subscription follows the `OK` that ends it.
 - A rule that would leave no machine buildable is refused, since no passage would then reach anyone. If the solver can't tell, the rule is accepted with a warning.
-- A publish or a withdrawal is matched against the rules, the kept passage and the subscriptions that there are when its notices are queued. If a rule or that passage's condition changes during the matching, or whether the publish is a repeat, it starts again, and other publishes, withdrawals and changes to the rules wait for it. Subscriptions that were added meanwhile are matched afterwards, and `SUBSCRIBE` can wait for that, but never for the disk.
+- A publish or a withdrawal is matched against the rules, the kept passage and the subscriptions that there are when its notices are queued. If a rule or that passage's condition changes during the matching, or whether it has the publish's text, it starts again, and other publishes, withdrawals and changes to the rules wait for it. Subscriptions that were added meanwhile are matched afterwards, and `SUBSCRIBE` can wait for that, but never for the disk.
 - Whether a manual had a repeat's passage goes by today's rules, and not by what was sent, as it does for `GONE`. Undecided counts as having it, so a change between an example and undecided sends nothing.
 - A repeat is saved like any other publish, even if its condition is worded the same, so a full disk or a shutdown refuses it.
+- If an earlier publish of the same passage was left on its way to the disk, as when its request was killed, only the same wording is sure to repeat it.
 - Towards the 64 MiB, a passage counts its condition as `IF` shows it, and its text with one byte for each line's end. Its name doesn't count.
 - A `RULE` takes effect, and so sends `RECHECK`, even if it's the same as the rule that it replaces.
 - Four publishes or withdrawals, four subscriptions, four `CONTENTS` and four `FETCH` requests are worked on at a time, and the rest wait their turn. A connection is sent no notices while its own request is waiting or being carried out.

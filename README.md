@@ -73,7 +73,7 @@ A kept passage is *in* a manual if publishing it now, with a new text, would rea
 Add about 90 s if none of the passages' conditions has a normal form, and 50 s if every match uses up the default allowance. Requests that run at once share the cores. The editor's notices wait meanwhile, and count towards the 8 MiB that puts them behind.
 
 ## Repeats
-An authoring tool can publish all of its passages, changed or not. A `PUBLISH` is a *repeat* if its text is the same as that of the kept passage with its name, however its condition is worded. The lines are compared byte for byte, but CR LF and LF are the same line ending. Two empty texts are the same.
+An authoring tool can publish all of its passages, changed or not. A `PUBLISH` is a *repeat* if it has the same text as the kept passage with its name, and an equivalent condition. Any other is an ordinary publish, with the next number. The lines are compared byte for byte, but CR LF and LF are the same line ending. Two empty texts are the same. Conditions are *equivalent* if they're true of just the same machines, buildable or not, so the rules play no part.
 
     > PUBLISH filling heated tank
     > Fill it slowly.
@@ -86,9 +86,11 @@ An authoring tool can publish all of its passages, changed or not. A `PUBLISH` i
 
 A repeat keeps its number and uses none up, and no manual that has the passage is sent it again. Its condition is saved as it's now worded, which `FETCH` shows. The limits count it like any other replacement.
 
-**A repeat can still move a passage,** if its condition now means something else. So can just rewording a condition that has no normal form, where one wording is undecided and the other is ruled out. A manual that gains the passage gets `CHANGE` with the kept number, so numbers don't always arrive in order, and one that loses it gets `GONE`. The reply is still `OK unchanged`. A manual that keeps the passage isn't told of the new condition, so change the text too if its editor should look again.
+The same wording, or the same normal form, is always equivalent. If either condition has no normal form, the solver looks for a machine that meets just the one, and then just the other, with the whole allowance for each. **If that runs out, it's an ordinary publish.** The default is enough for a reordered list of variants that fills a line.
 
-Only the kept text counts, and it still does after a restart. Going back to an earlier text isn't a repeat, nor is using another passage's text, or publishing a passage after its withdrawal.
+**A repeat can still move a passage,** if a wording that has no normal form is undecided where the other is ruled out, or the other way round. A manual that gains the passage gets `CHANGE` with the kept number, so numbers don't always arrive in order, and one that loses it gets `GONE`. The reply is still `OK unchanged`.
+
+Only the kept passage counts, and it still does after a restart. Going back to an earlier text or condition isn't a repeat, nor is using another passage's text, or publishing a passage after its withdrawal.
 
 ## Conditions
 An option is one or more words, made of ASCII letters, digits and `-_./`. Case doesn't matter. Options aren't declared, so **a misspelt option is a new option**, and nothing warns of it: a rule about `thermostst` says nothing about `thermostat`, and `heated tank without export motor` is one option.
@@ -203,14 +205,15 @@ Of a publish or a withdrawal:
 - Each manual that the new passage fits gets a `CHANGE`, unless it's a repeat of a passage that already reached that manual.
 - A `CHANGE` is for that passage and that manual. Its third line is either `UNDECIDED`, or `EXAMPLE` and exactly the options of one machine. Because of the first check above, that machine satisfies both conditions and all the rules.
 - No manual that the new passage fits gets `GONE`.
-- If a passage is withdrawn or its condition changes, each manual that it fitted gets `CHANGE` or `GONE`, unless it's a repeat that still reaches that manual.
+- If a passage is withdrawn, or is now for other machines, each manual that it fitted gets `CHANGE` or `GONE`.
 - A match says `UNDECIDED` only if the solver gave up. It says `GONE` just when the old passage reached the manual and no new one does. That notices pass this on unchanged is only tested.
 - Notices are queued only once the store has confirmed the save, and a refused request queues none. No save begins once a shutdown has.
 - It has at most three rounds of matching. That it then goes out, however busy other clients are, is only tested.
 - Keeping a passage keeps its condition and text, and touches no other passage. A withdrawal frees no number.
 
 Of repeats:
-- A passage is saved as a repeat just when its text is the kept text. It then keeps its number and uses none up, and any other takes the next number. What's reported to the author goes by how it was saved.
+- A passage is saved as a repeat only if it has the kept text, and the kept wording or an equivalent condition. It then keeps its number and uses none up, and any other takes the next number. What's reported to the author goes by how it was saved.
+- With the kept text, the same wording or the same normal form is always taken for a repeat. That the solver recognizes other equivalent conditions is only tested.
 - A repeat is never sent to a manual that the kept passage fits.
 - A manual gets no notice if both conditions reach it, or neither does. If the condition is worded as the kept one is, nobody gets a notice.
 - Matching is skipped only where both conditions would get the same answer for every manual.

@@ -84,7 +84,7 @@ fn save_and_deliver(impact: Impact) -> Outcome {
 
   receipt = rulebook.change_shelf(shelf => {
     match impact.question.edition {
-      :publish(passage) => shelf.put(passage)
+      :publish(passage) => shelf.put(passage, impact.equivalent_text())
       :withdraw(name) => {
         shelf.remove(name)
         Receipt { number: shelf.last_number, is_repeat: false }

@@ -30,12 +30,12 @@ fn Edition.replaced_condition(self, saved: Rulebook) -> Text? {
   if self is :publish(passage) and passage.condition.text == kept { none } else { kept }
 }
 
-fn Edition.is_repeat(self, saved: Rulebook) -> Bool {
+fn Edition.has_kept_text(self, saved: Rulebook) -> Bool {
   claim result
     == (self is :publish(passage)
       and saved.shelf.passages.row(passage.wording.name)?.text == passage.wording.text)
 
-  self is :publish(passage) and saved.shelf.is_repeat(passage.wording)
+  self is :publish(passage) and saved.shelf.has_text_of(passage.wording)
 }
 
 // What each subscription is matched against.
@@ -47,6 +47,13 @@ pub data Question {
   allowance: Size,
 }
 
+// The kept passage is for some other machines than the new one, buildable or not.
+spec fn Question.changes_machines(self) -> Bool {
+  @edition is :publish(passage)
+    and @replaced is some(replaced)
+    and not replaced.formula.is_equivalent(passage.condition.formula)
+}
+
 type Effect = reached(Frozen<Wording>, Frozen<Reason>) | lost | untouched
 
 pub type Impact {
@@ -55,11 +62,16 @@ pub type Impact {
   // What the question was made from.
   pub readonly revision: Int,
   replaced_text: Text?,
+  has_kept_text: Bool,
 
   // Those that have been matched, from the oldest to the newest, and the effect on each.
   pub readonly subscriptions: List<Subscription> = [],
   effects: List<Effect> = [],
 }
+  claim if @question.is_repeat { @has_kept_text and not @question.changes_machines() }
+  claim if @question.edition is :publish(passage) and @replaced_text is some(text) {
+    if @question.is_repeat { shelf.means_the_same(text, passage) }
+  }
   claim @effects.size == @subscriptions.size
   claim every at, subscription in @subscriptions {
     @question.has_effect(subscription, @effects[at])
@@ -86,6 +98,15 @@ pub fn Impact.new(edition: Edition, saved: Rulebook, allowance: Size) -> Impact 
     }
   }
 
+  // With the kept text, the same wording or the same normal form always makes a repeat.
+  claim if succeeds and edition is :publish(passage) and edition.has_kept_text(saved) {
+    if result.question.replaced is some(replaced) {
+      if matching.is_rewording(replaced, passage.condition) { result.question.is_repeat }
+    } else {
+      result.question.is_repeat
+    }
+  }
+
   replaced_text = edition.replaced_condition(saved)
   replaced: Condition? = if replaced_text is some(text) {
     compute(() => shelf.parse(text))
@@ -93,25 +114,32 @@ pub fn Impact.new(edition: Edition, saved: Rulebook, allowance: Size) -> Impact 
     none
   }
 
+  has_kept_text = edition.has_kept_text(saved)
+  is_repeat = if has_kept_text and edition is :publish(passage) and replaced is some(kept) {
+    compute(() => matching.are_equivalent(kept, passage.condition, allowance))
+  } else {
+    has_kept_text
+  }
+
   buildable = broker.buildable_variants(saved)
   Impact {
-    question: Question {
-      edition,
-      is_repeat: edition.is_repeat(saved),
-      replaced,
-      buildable,
-      allowance,
-    },
+    question: Question { edition, is_repeat, replaced, buildable, allowance },
     revision: saved.revision,
     replaced_text,
+    has_kept_text,
   }
+}
+
+// The kept condition, if this repeats it in other words.
+pub fn Impact.equivalent_text(self) -> Text? {
+  if @question.is_repeat { @replaced_text } else { none }
 }
 
 // Returns whether what it was worked out from is still so.
 pub fn Impact.is_current(self, saved: Rulebook) -> Bool {
   saved.revision == @revision
     and @question.edition.replaced_condition(saved) == @replaced_text
-    and @question.edition.is_repeat(saved) == @question.is_repeat
+    and @question.edition.has_kept_text(saved) == @has_kept_text
 }
 
 // Matches each of the hub's subscriptions that hasn't been matched yet.
@@ -259,7 +287,7 @@ fn Question.effect_on(self, subscription: Subscription) -> Effect {
   covered = subscription.condition
   if @edition is :publish(passage)
       and reason_for(@buildable, passage.condition, covered, @allowance) is some(reason) {
-    // A repeat goes only to a manual that its condition newly brings it into.
+    // A repeat goes only to a manual that the old wording ruled out, where this one is undecided.
     if @is_repeat and @replaced_reaches(covered) { return :untouched }
     return :reached(passage.wording, Frozen.of(reason))
   }
@@ -325,6 +353,14 @@ pub spec fn Impact.misleads_nobody(self, deliveries: [Delivery], number: Int) ->
 // `number` is the one that a publish took, or that a repeat kept.
 pub fn Impact.deliveries(self, number: Int) -> List<Delivery> {
   claim @misses_nobody(result, number) and @misleads_nobody(result, number)
+
+  // If the passage is now for other machines, every manual that either condition fits is told.
+  claim every subscription in @subscriptions {
+    if @question.changes_machines()
+        and (@question.touches(subscription) or @question.touched_before(subscription)) {
+      any delivery in result { @question.is_right(delivery, subscription, number) }
+    }
+  }
 
   // The very same passage again, with the kept text and the kept wording, is told to nobody.
   claim if @question.edition is :publish(_) and @question.is_repeat and @question.replaced is none {

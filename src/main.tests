@@ -734,7 +734,7 @@ test "a repeat is sent to nobody, and keeps its number" {
     _ = publish("tank")
     _ = receive("ann")
 
-    wording = each("tank", "not no Tank", "tank and no fan")
+    wording = each("tank", "not no Tank", "tank and (fan or no fan)")
     expect publish(wording) == "OK unchanged\n"
     expect send("ann", "FETCH care ann\n")
       == "CHANGE care ann 1\nIF {wording}\nEXAMPLE pump, tank\nDrain it.\n.\nOK\n"
@@ -743,7 +743,7 @@ test "a repeat is sent to nobody, and keeps its number" {
   })
 }
 
-test "a repeat that moves a passage is told to just the manuals that gain it or lose it" {
+test "the kept text for other machines is told to every manual that has it or had it" {
   with_server(() => {
     _ = send("ann", "SUBSCRIBE portable battery\nSUBSCRIBE fixed no battery\n")
     _ = send("bob", "SUBSCRIBE all always\nSUBSCRIBE dry no pump\n")
@@ -751,58 +751,110 @@ test "a repeat that moves a passage is told to just the manuals that gain it or 
     _ = send("author", "PUBLISH later never\n.\n")
     expect headings(receive("ann") + receive("bob")) == ["CHANGE care fixed 1", "CHANGE care all 1"]
 
-    expect publish("pump and battery") == "OK unchanged\n"
+    expect publish("pump and battery") == "OK 2 matched 0 undecided\n"
     expect receive("ann")
-      == "CHANGE care portable 1\nIF pump and battery\nEXAMPLE battery, pump\nDrain it.\n.\n"
+      == "CHANGE care portable 3\nIF pump and battery\nEXAMPLE battery, pump\nDrain it.\n.\n"
         + "GONE care fixed\n"
     expect publish("pump and battery") == "OK unchanged\n"
-    expect send("ann", "CONTENTS portable\nCONTENTS fixed\n") == "OK 1\ncare 1\nOK 0\n"
-    expect receive("bob") == ""
+    expect send("ann", "CONTENTS portable\nCONTENTS fixed\n") == "OK 1\ncare 3\nOK 0\n"
+    expect headings(receive("bob")) == ["CHANGE care all 3"]
   })
 }
 
-test "a repeat can move a passage between two conditions that have no normal form" {
+test "conditions that have no normal form make a repeat just if they're equivalent" {
   with_default_allowance(() => {
     subscribe("ann", "{none_of("model", 13)} and pump")
     expect publish(samples.pairs(13)) == "OK 0 matched 0 undecided\n"
-    expect publish(samples.pairs(14)) == "OK unchanged\n"
-    expect publish("({samples.pairs(14)})") == "OK unchanged\n"
-    expect publish(samples.pairs(13)) == "OK unchanged\n"
-    expect headings(receive("ann")) == ["CHANGE care ann 1", "GONE care ann"]
+    expect publish(samples.pairs(14)) == "OK 1 matched 0 undecided\n"
+    expect publish("never or {samples.pairs(14)}") == "OK unchanged\n"
+    expect publish(samples.pairs(13)) == "OK 0 matched 0 undecided\n"
+    expect headings(receive("ann")) == ["CHANGE care ann 2", "GONE care ann"]
   })
 }
 
-test "a manual has a repeat's passage even if that's undecided" {
+test "with no allowance, only the same wording or normal form makes a repeat" {
+  with_server(allowance: "0", () => {
+    _ = publish("tank or pump")
+    expect publish("not (no pump and no tank)") == "OK unchanged\n"
+    _ = publish(samples.pairs(13))
+    expect publish(samples.pairs(13)) == "OK unchanged\n"
+    expect publish("({samples.pairs(13).upper_ascii()})") == "OK unchanged\n"
+    expect publish("never or {samples.pairs(13)}") == "OK 0 matched 0 undecided\n"
+  })
+}
+
+// These are equivalent. Once `crowd` has run, the first is ruled out of a manual for "pump". The
+// second has no normal form, and is undecided there.
+const direct = "crowded and no pump"
+
+const roundabout: Text = "crowded and (pump requires (a or b) and (a or no b) and (no a or b)"
+  + " and (no a or no b)) and (crowded or {samples.pairs(16)})"
+
+fn crowd() {
+  rules = samples.crowding_rules(7)
+  requests = List.filled_by(rules.size, at => "RULE r{at} {rules[at]}\n")
+  _ = write_bytes_until(
+    "engineer",
+    "SIGNIN {token}\n{requests.join("")}",
+    30s,
+    reply => reply.bytes().utf8_lossy().count("OK\n") > rules.size,
+  )
+}
+
+test "a repeat is told to just the manuals where its wording changes whether it's undecided" {
   with_server(() => {
-    for at, rule in samples.crowding_rules(7) { add_rule("r{at}", rule) }
+    crowd()
     subscribe("ann", "pump")
-    _ = publish("no pump")
-    expect publish("crowded") == "OK unchanged\n"
-    expect receive("ann") == "CHANGE care ann 1\nIF crowded\nUNDECIDED\nDrain it.\n.\n"
+    subscribe("bob", "always")
+    expect publish(direct) == "OK 0 matched 1 undecided\n"
+    expect headings(receive("bob")) == ["CHANGE care bob 1"]
 
-    for condition in ["no crowded", "crowded", "no pump"] {
-      expect publish(condition) == "OK unchanged\n"
-    }
-
+    expect publish(roundabout) == "OK unchanged\n"
+    expect receive("ann") == "CHANGE care ann 1\nIF {roundabout}\nUNDECIDED\nDrain it.\n.\n"
+    for condition in ["({roundabout})", direct] { expect publish(condition) == "OK unchanged\n" }
     expect receive("ann") == "GONE care ann\n"
+    expect receive("bob") == ""
   })
 }
 
 test "two authors who publish the very same passage at once send one notice, with one number" {
   with_server(() => {
-    // Either the text is new, or it's a repeat that brings the passage into the manual.
+    // Either the text is new, or the condition is.
     is_new = each(false, true)
     _ = publish(if is_new { "tank" } else { "no pump" })
     subscribe("ann", "pump")
 
     request = "PUBLISH care tank\n{if is_new { "Fill" } else { "Drain" }} it.\n.\n"
     replies = simulate(only: [], () => tasks.map_index(2, i => send("author-{i}", request)))
-    expect replies.sorted()
-      == [if is_new { "OK 1 matched 0 undecided\n" } else { "OK unchanged\n" }, "OK unchanged\n"]
+    expect replies.sorted() == ["OK 1 matched 0 undecided\n", "OK unchanged\n"]
 
-    number = if is_new { 2 } else { 1 }
     _ = publish("tank", "Rinse it.")
-    expect headings(receive("ann")) == ["CHANGE care ann {number}", "CHANGE care ann {number + 1}"]
+    expect headings(receive("ann")) == ["CHANGE care ann 2", "CHANGE care ann 3"]
+  })
+}
+
+test "a publish isn't a repeat if another author changed its condition meanwhile" {
+  with_server(() => {
+    _ = publish("tank")
+    subscribe("ann", "pump")
+    wording = each("tank", "(Tank)")
+    (reply, rival_reply) = simulate(
+      only: [],
+      () => tasks.all(
+        () => publish(wording),
+        () => send("rival", "PUBLISH care fan\nDrain it.\n.\n"),
+      ),
+    )
+
+    expect rival_reply == "OK 1 matched 0 undecided\n"
+    from_rival = "CHANGE care ann 2\nIF fan\nEXAMPLE fan, pump\nDrain it.\n.\n"
+    if reply == "OK unchanged\n" {
+      expect send("ann", "CONTENTS ann\n") == "{from_rival}OK 1\ncare 2\n"
+    } else {
+      expect reply == "OK 1 matched 0 undecided\n"
+      expect receive("ann")
+        == "{from_rival}CHANGE care ann 3\nIF {wording}\nEXAMPLE pump, tank\nDrain it.\n.\n"
+    }
   })
 }
 
@@ -837,12 +889,13 @@ test "a publish isn't a repeat if another author replaced or withdrew its text m
 
 test "a repeat is confirmed only once it's saved, and an editor who joins meanwhile is told" {
   with_server(() => {
-    _ = publish("no pump")
+    crowd()
+    _ = publish(direct)
     set_disk_fault(:full)
-    expect publish("tank") == "ERR down it wasn't saved\n"
+    expect publish(roundabout) == "ERR down it wasn't saved\n"
 
     set_disk_fault(:slow(30s))
-    expect publish("tank") == ""
+    expect publish(roundabout) == ""
     expect send("ann", "SUBSCRIBE ann pump\nCONTENTS ann\n") == "OK\nOK 0\n"
     wait(1m)
     expect receive("author") == "OK unchanged\n"
@@ -852,9 +905,10 @@ test "a repeat is confirmed only once it's saved, and an editor who joins meanwh
 
 test "whatever fails, a repeat that was confirmed or told is kept, and uses no number" {
   with_server(() => {
-    _ = publish("no pump")
+    crowd()
+    _ = publish(direct)
     subscribe("ann", "pump")
-    (reply, notice) = simulate(() => tasks.all(() => publish("tank"), () => receive("ann")))
+    (reply, notice) = simulate(() => tasks.all(() => publish(roundabout), () => receive("ann")))
     wait(10s)
     power_loss()
     start([])
@@ -862,7 +916,7 @@ test "whatever fails, a repeat that was confirmed or told is kept, and uses no n
     subscribe("bob", "pump")
     contents = send("bob", "CONTENTS bob\n")
     is_saved = contents != "OK 0\n"
-    if is_saved { expect contents == "OK 1\ncare 1\n" }
+    if is_saved { expect contents == "OK 1\ncare 1 undecided\n" }
     if reply.starts_with("OK") or notice.contains(" care ") { expect is_saved }
     if reply.starts_with("ERR") and not reply.contains("it may have been saved") {
       expect not is_saved

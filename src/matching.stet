@@ -3,7 +3,7 @@ import ./clauses
 import ./condition { Condition }
 import ./diagram
 import ./encoding { Encoding }
-import ./formula { Machine }
+import ./formula { Formula, Machine }
 import ./solver
 
 pub type Verdict = example(Machine) | impossible | undecided
@@ -46,18 +46,26 @@ pub fn Variants.find_example(self, allowance: Size) -> Verdict {
     every machine: Machine { not meets_all(@conditions, machine) }
   }
 
-  trials = @encoding.conjunctions.keys()
-  match solver.solve(@encoding.clauses, @encoding.variable_count(), allowance, trials) {
-    :solved(values) => {
-      machine = @encoding.machine(values)
-      if not @conditions.all(condition => condition.formula.holds(machine)) {
-        panic("the solver's example breaks a condition")
-      }
+  verdict = search(@encoding, allowance)
+  if verdict is :example(machine)
+      and not @conditions.all(condition => condition.formula.holds(machine)) {
+    panic("the solver's example breaks a condition")
+  }
 
-      :example(machine)
-    }
+  verdict
+}
+
+// An example is left for the caller to check.
+fn search(encoding: Encoding, allowance: Size) -> Verdict {
+  claim if result is :impossible {
+    every machine: Machine { not encoding.admits(machine) }
+  }
+
+  trials = encoding.conjunctions.keys()
+  match solver.solve(encoding.clauses, encoding.variable_count(), allowance, trials) {
+    :solved(values) => :example(encoding.machine(values))
     :refuted(steps) => {
-      if not clauses.is_refutation(@encoding.clauses, steps) {
+      if not clauses.is_refutation(encoding.clauses, steps) {
         panic("the solver's refutation has a gap")
       }
 
@@ -65,6 +73,36 @@ pub fn Variants.find_example(self, allowance: Size) -> Verdict {
     }
     :out_of_allowance => :undecided
   }
+}
+
+// Returns whether two conditions are true of just the same machines, or false if the allowance runs
+// out before that's known.
+pub fn are_equivalent(one: Condition, other: Condition, allowance: Size) -> Bool {
+  claim if result { one.formula.is_equivalent(other.formula) }
+  claim if one.formula == other.formula or is_rewording(one, other) { result }
+
+  if one.diagram is some(normal_form) and other.diagram is some(other_normal_form) {
+    prove if one.formula.is_equivalent(other.formula) { normal_form == other_normal_form } by {
+      diagram.equivalent_diagrams_are_identical(normal_form, other_normal_form)
+    }
+
+    return normal_form == other_normal_form
+  }
+
+  one.formula == other.formula
+    or (implies(one.formula, other.formula, allowance)
+      and implies(other.formula, one.formula, allowance))
+}
+
+fn implies(one: Formula, other: Formula, allowance: Size) -> Bool {
+  claim every machine: Machine {
+    if result and one.holds(machine) { other.holds(machine) }
+  }
+
+  var exceptions = Encoding()
+  exceptions.add_formula(one)
+  exceptions.add_formula(:negation(other))
+  search(exceptions, allowance) is :impossible
 }
 
 // Decides whether a passage could be in a manual. `buildable` is made of the option rules.
@@ -104,7 +142,7 @@ pub proof fn equivalent_conditions_agree(
   subscription: Condition,
   allowance: Size,
 ) {
-  require every machine: Machine { one.formula.holds(machine) == other.formula.holds(machine) }
+  require one.formula.is_equivalent(other.formula)
   claim if judge(buildable, one, subscription, allowance) returns :example(_) {
     if judge(buildable, other, subscription, allowance) returns verdict {
       verdict is not :impossible
@@ -142,5 +180,5 @@ pub spec fn is_rewording(one: Condition, other: Condition) -> Bool {
   identical(one, other)
     or (one.diagram is not none
       and other.diagram is not none
-      and every machine: Machine { one.formula.holds(machine) == other.formula.holds(machine) })
+      and one.formula.is_equivalent(other.formula))
 }

@@ -126,6 +126,27 @@ test "a wording of any size agrees with trying every machine" (rule: Sample, a: 
   }
 }
 
+test "conditions are equivalent just if they allow the same machines" (a: Sample, b: Sample) {
+  is_same = samples.all_machines().all(machine => a.allows(machine) == b.allows(machine))
+  ones = [a.text(), padded(a)].map(text => condition.parse(text))
+  others = [b.text(), padded(b)].map(text => condition.parse(text))
+  expect are_equivalent(ones[0], ones[1], plenty)
+  for one in ones {
+    for other in others { expect are_equivalent(one, other, plenty) == is_same }
+  }
+}
+
+test "the longest list is equivalent to itself in any order, and not if it loses a variant" {
+  list = condition.parse(samples.pairs(280))
+  var variants = samples.pairs(280).split_text(" or ").map(variant => Text(variant))
+  var rng = random.new(1)
+  rng.shuffle(edit variants)
+  expect are_equivalent(list, condition.parse(variants.join(" or ")), plenty)
+
+  shorter = condition.parse(variants[1..].join(" or "))
+  expect not are_equivalent(list, shorter, plenty) and not are_equivalent(shorter, list, plenty)
+}
+
 test "the longest lists are decided beside thousands of other rules" {
   list = samples.pairs(280)
   var rules = List.filled_by(4_000, i => "part {i} requires part {i + 1}")

@@ -44,8 +44,7 @@ pub fn Shelf.condition_of(self, name: Name) -> Text? {
   @passages.read(name, kept => kept.condition)
 }
 
-// A repeat has the same text as the kept passage with its name, whatever its condition is.
-pub fn Shelf.is_repeat(self, wording: Wording) -> Bool {
+pub fn Shelf.has_text_of(self, wording: Wording) -> Bool {
   claim result == (@passages.row(wording.name)?.text == wording.text)
 
   @passages.read(wording.name, kept => kept.text == wording.text) else false
@@ -53,18 +52,22 @@ pub fn Shelf.is_repeat(self, wording: Wording) -> Bool {
 
 pub data Receipt { number: Int, is_repeat: Bool }
 
-// Keeps a passage in place of any that has its name.
-pub fn Shelf.put(edit self, passage: Passage) -> Receipt {
+// Keeps a passage in place of any that has its name. `equivalent` is another wording of its
+// condition, if the caller found one on the shelf. Comparing two takes too long to do here.
+pub fn Shelf.put(edit self, passage: Passage, equivalent: Text? = none) -> Receipt {
+  proved require if equivalent is some(text) { means_the_same(text, passage) }
+
   // A number never stands for two sets of machines.
   claim if succeeds and result.number <= old @last_number {
     (old @passages).row(passage.wording.name) is some(before)
       and (before.condition == passage.condition.text or means_the_same(before.condition, passage))
   }
 
-  // The same text keeps its number and uses none up. Any other text takes the next.
+  // A repeat keeps its number and uses none up. Any other passage takes the next.
   claim if succeeds {
     if (old @passages).row(passage.wording.name) is some(before)
-        and before.text == passage.wording.text {
+        and before.text == passage.wording.text
+        and (before.condition == passage.wording.condition or before.condition == equivalent) {
       result.is_repeat and result.number == before.number and @last_number == old @last_number
     } else {
       not result.is_repeat
@@ -90,7 +93,8 @@ pub fn Shelf.put(edit self, passage: Passage) -> Receipt {
 
   wording = passage.wording
   replaced = @passages.get(wording.name)
-  is_repeat = @is_repeat(wording)
+  is_repeat = @has_text_of(wording)
+    and (replaced?.condition == wording.condition or replaced?.condition == equivalent)
   number = if is_repeat and replaced is some(repeated) { repeated.number } else { @last_number + 1 }
   kept = Kept { number, condition: wording.condition, text: wording.text }
   if replaced is none and @passages.size() >= max_passages {

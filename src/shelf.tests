@@ -1,8 +1,14 @@
 import ./condition
 import ./notice { Passage }
 
-fn put(edit shelf: Shelf, name: Name, text: Str = "", applies_to: Str = "pump") -> Int {
-  shelf.put(Passage(name, condition.parse(applies_to), text)).number
+fn put(
+  edit shelf: Shelf,
+  name: Name,
+  text: Str = "",
+  applies_to: Str = "pump",
+  equivalent: Text? = none,
+) -> Int {
+  shelf.put(Passage(name, condition.parse(applies_to), text), equivalent).number
 }
 
 test "each new text takes the next number, even after a withdrawal" {
@@ -20,9 +26,16 @@ test "a repeat keeps its number and its new condition, and uses no number up" {
   var shelf = Shelf {}
   expect put(edit shelf, "care") == 1
   expect put(edit shelf, "other") == 2
-  expect put(edit shelf, "care", applies_to: "(Pump)") == 1
+  expect put(edit shelf, "care", applies_to: "(Pump)", equivalent: "pump") == 1
   expect shelf.passages.get("care") == Kept { number: 1, condition: "(Pump)", text: "" }
-  expect put(edit shelf, "care", "\n") == 3
+  expect put(edit shelf, "care", "\n", "(Pump)") == 3
+}
+
+test "the kept text takes the next number, unless the kept condition is known to be equivalent" {
+  var shelf = Shelf {}
+  expect put(edit shelf, "care", applies_to: "fan") == 1
+  expect put(edit shelf, "care", applies_to: "no pump") == 2
+  expect put(edit shelf, "care", applies_to: "(Fan)", equivalent: "fan") == 3
 }
 
 test "a shelf holds 20,000 passages, and a replacement counts in place of the old one" {
@@ -43,7 +56,7 @@ test "a shelf holds 64 MiB of conditions and text" {
   expect put(edit shelf, "extra") fails Refusal { code: :full, .. }
   expect put(edit shelf, "p0", "{text}x") fails Refusal { code: :full, .. }
   expect put(edit shelf, "p0", text, "pumps") fails Refusal { code: :full, .. }
-  expect put(edit shelf, "p0", text, "Pump") == 1
+  expect put(edit shelf, "p0", text, "Pump", "pump") == 1
   expect put(edit shelf, "p0", text[4..]) == 1_025
   expect put(edit shelf, "extra") == 1_026
 

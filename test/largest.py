@@ -72,15 +72,20 @@ def publish():
             assert editor.notice() == (f"m{option}", machine, text), option
         editor.expect("UNSUBSCRIBE none", "ERR missing")  # No other notice came first.
 
-    # The first repeat is only reworded. The second takes the passage out of a few manuals.
+    # The repeat is only reworded. The correction takes the passage out of a few manuals.
+    Client().expect(f"PUBLISH care {condition.upper()}\n{text}.", "OK unchanged")
     banned = max(filter(expected.get, expected.keys() - least_machine([subject])))
-    for repeated in condition.upper(), f"{condition} and no o{banned}":
-        Client().expect(f"PUBLISH care {repeated}\n{text}.", "OK unchanged")
+    kept = sum(banned not in machine for machine in filter(None, expected.values()))
+    corrected = f"{condition} and no o{banned}"
+    Client().expect(f"PUBLISH care {corrected}\n{text}.", f"OK {kept} matched 0 undecided")
 
     for editor, options in editors:
         for option in filter(expected.get, options):
             if banned in expected[option]:
                 assert editor.line() == f"GONE care m{option}", option
+            else:
+                machine = {f"o{number}" for number in expected[option]}
+                assert editor.notice() == (f"m{option}", machine, text), option
         editor.expect("UNSUBSCRIBE none", "ERR missing")
 
 
@@ -112,7 +117,7 @@ try:
     server.wait()
     server = start()
     timed("2,000 subscriptions", subscribe)
-    timed("the largest passage, and its repeats", publish)
+    timed("the largest passage, a repeat and a correction", publish)
     timed("the longest list of variants", publish_list)
     server.terminate()
     assert server.wait(10) == 0
