@@ -10,6 +10,7 @@ import ./model { Draft, Due, Label, Model, Person, Request, ShortSample }
 import ./notice { Passage }
 import ./samples
 import ./syntax
+import ./turns
 
 with scenarios
 
@@ -1413,6 +1414,65 @@ test "a shutdown doesn't wait for a disk that's stuck, and still tells the edito
     send_sigterm()
     expect read_to_end("ann") == "BYE stopping\n"
     expect read_to_end("author") == "ERR down it may have been saved\nBYE stopping\n"
+  })
+}
+
+// Like main, but after 10 s it takes every place in the queue that BUSY names, for a minute. Work
+// takes no time here, so this stands in for other clients' slow requests.
+fn serve_while_busy() {
+  options = cli.read<Options>("broker")
+  settings = talk.Settings { allowance: options.allowance, engineers: access.read_tokens() }
+  queue = turns.Queue.from_name(Env.get("BUSY") else "") else panic("BUSY names a queue")
+  with saved_state.Store = database.open_in("data", saved_state.Options {}) {
+    database.upkeep().run(
+      () => tasks.cancel_when(
+        () => serve(options.listen, settings),
+        () => {
+          _ = tasks.sleep(10s)
+          tasks.each_index(
+            queue.places,
+            _ => turns.run(queue, () => _ = tasks.sleep(1m)) catch _ {},
+          )
+          _ = tasks.sleep(forever)
+        },
+      )
+    )
+  }
+}
+
+fn busy_main() -> u8 {
+  serve_while_busy() catch _ { return 1 }
+  0
+}
+
+fn with_busy_queue(queue: turns.Queue, scenario: fn()) {
+  scenarios.run(
+    busy_main,
+    settings: ["--listen", "127.0.0.1:8090", "BUSY={queue.name}", "ENGINEERS=eve:{token}"],
+    scenario,
+  )
+}
+
+// Saves a passage for the editor's manuals while their request waits in the busy queue.
+fn publish_behind(request: Str, manuals: Size, text: Str) {
+  sign_in("editor")
+  _ = send("editor", List.filled_by(manuals, i => "SUBSCRIBE m{i} always\n").join(""))
+  expect send("author", "PUBLISH kept never\n.\n") == "OK 0 matched 0 undecided\n"
+  set_disk_fault(:slow(15s))
+  expect send("author", "PUBLISH warn pump\n{text}.\n") == ""
+  wait(10s)
+  expect send("editor", request) == ""
+  wait(5s)
+  expect receive("author") == "OK {manuals} matched 0 undecided\n"
+}
+
+test "a shutdown sends a notice that was waiting behind the editor's own publish or withdrawal" {
+  with_busy_queue(:saving, () => {
+    publish_behind(each("PUBLISH mine pump\n{unplug}.\n", "WITHDRAW kept\n"), 1, unplug)
+    send_sigterm()
+    expect read_to_end("editor")
+      == "ERR down the broker is stopping\n"
+        + "CHANGE warn m0 2\nIF pump\nEXAMPLE pump\n{unplug}.\nBYE stopping\n"
   })
 }
 
