@@ -1476,6 +1476,85 @@ test "a shutdown sends a notice that was waiting behind the editor's own publish
   })
 }
 
+test "whatever an editor asked for, BYE stopping follows the notices of all that was saved" {
+  (queue, request): (turns.Queue, Str) = each(
+    (:subscribing, "SUBSCRIBE other never\n"),
+    (:listing, "CONTENTS m0\n"),
+    (:fetching, "FETCH kept m0\n"),
+    (:fetching, "FETCH kept m0\nFETCH kept m0\nRULES\n"),
+    (:saving, "PUBLISH mine pump\n.\n"),
+    (:saving, "WITHDRAW kept\n"),
+    (:saving, "RULE fill tank requires pump\n"),
+    (:publishing, "PUBLISH mine pump\n.\n"),  // This one gets as far as the slow disk.
+    (:listing, "PUBLISH mine pump\nThe first half\n"),
+    (:listing, "RUL"),
+  )
+
+  // The longer notices don't fit in a socket together.
+  (manuals, text): (Size, Text) = each((1, ""), (3, ""), (3, "{"x".repeat(60_000)}\n"))
+  with_busy_queue(queue, () => {
+    publish_behind(request, manuals, text)
+    signalled = Clock.monotonic()
+    (took, output) = tasks.all(
+      () => {
+        send_sigterm()
+        Clock.monotonic() - signalled
+      },
+      () => read_to_end("editor"),
+    )
+
+    expect took < 4s
+    for i in 0..manuals {
+      expect output.count("CHANGE warn m{i} 2\nIF pump\nEXAMPLE pump\n{text}.\n") == 1
+    }
+
+    set_disk_fault(:ok)
+    start([])
+    has_missed = send("later", "SUBSCRIBE all always\nCONTENTS all\n") != "OK\nOK 1\nwarn 2\n"
+    expect output.ends_with(if has_missed { "\nBYE behind\n" } else { "\nBYE stopping\n" })
+  })
+}
+
+test "an editor who has missed a notice isn't told that the broker is just stopping" {
+  with_server(() => {
+    _ = send("ann", List.filled_by(64, i => "SUBSCRIBE manual-{i} tank\n").join(""))
+    expect send("ann", "PUBLISH draft never\n") == ""
+    for i in 0..4 {
+      _ = send("author", "PUBLISH p{i} tank\n{"x".repeat(60_000)}\n.\n")
+    }
+
+    (_, output) = tasks.all(() => send_sigterm(), () => read_to_end("ann"))
+    expect output.count("CHANGE") == 3 * 64 and output.ends_with("\n.\nBYE behind\n")
+  })
+}
+
+test "a shutdown sends all of the last change's notices to editors who were only listening" {
+  with_server(() => {
+    editors: List<Text> = ["ann", "bob"]
+    for editor in editors {
+      _ = send(editor, "SUBSCRIBE one pump\nSUBSCRIBE other fan\n")
+    }
+
+    set_disk_fault(:slow(2s))
+    expect publish("tank", "x".repeat(each(1, 60_000))) == ""
+
+    // Bob's request ends during the shutdown.
+    expect send("bob", "RUL") == ""
+    (_, from_ann, from_bob) = simulate(
+      only: [],
+      () => tasks.all(
+        () => send_sigterm(),
+        () => read_to_end("ann"),
+        () => write_bytes_until("bob", "ES\n", 30s, _ => false).bytes().utf8_lossy(),
+      ),
+    )
+
+    for output in [from_ann, from_bob] {
+      expect output.count("CHANGE") == 2 and output.ends_with("\nBYE stopping\n")
+    }
+  })
+}
+
 test "whenever a shutdown begins, editors get just the notices that authors were told of" {
   with_server(() => {
     editors: List<Text> = ["ann", "bob"]
