@@ -16,6 +16,7 @@ None.
 10. Publishing the very same passage twice in a row never sends a second notice, or uses a second number, even if two authors do it at once.
 11. A publish whose text differs from the kept text is never taken for a repeat, whatever other authors do meanwhile.
 12. If a publish changes which machines a passage is for, it takes a new number, and every manual that either condition fits is told, whatever others do meanwhile.
+13. If I keep reading, `BYE stopping` never comes before the notice of a saved change, whatever I had asked for.
 
 ## Other rules
 - A wrong token, or a line that isn't a command, closes the connection. Blank lines between requests are ignored.
@@ -33,4 +34,4 @@ None.
 - Four publishes or withdrawals, four subscriptions, four `CONTENTS` and four `FETCH` requests are worked on at a time, and the rest wait their turn. A connection is sent no notices while its own request is waiting or being carried out.
 - An editor with over 8 MiB of notices waiting gets those, then `BYE behind`, and nothing newer, so their `CONTENTS` or `FETCH` is refused with `ERR down`. One who reads nothing for a minute while notices wait is disconnected.
 - If a change is saved but its notices can't be queued, as when its request runs out of memory, every connection that has a subscription gets `BYE behind`.
-- Once a shutdown has begun, a publish, a withdrawal or a change to the rules that isn't yet on its way to the disk is refused with `ERR down`, and so is a `CONTENTS` that's unfinished. Editors have about 3 s to read the notices of the changes that were saved, which come before `BYE stopping`.
+- Once a shutdown has begun, a publish, a withdrawal or a change to the rules that isn't yet on its way to the disk is refused with `ERR down`, and so is a `CONTENTS` that's unfinished. Editors have about 3 s to read the notices of the changes that were saved, or 0.2 s if their own request lasts until then, and one who doesn't manage it is disconnected with no goodbye. An editor gets `BYE behind` in place of `BYE stopping` if they had missed a notice, or if a change may have been saved without its notices, as when the disk is stuck.

@@ -132,7 +132,7 @@ A notice can arrive between any two replies, and there are three kinds.
 - **`GONE passage manual`** says that a publish or a withdrawal took the passage out of the manual.
 - **`RECHECK manual`** says that a rule has changed since the subscription was given its `CONTENTS`. It gets no more of these until it asks again. A change to the rules sends no `CHANGE` or `GONE`.
 
-Where it can, the broker says why it ends a connection: `BYE behind`, `stopping`, `full`, `timeout` or `too_long`. An editor then has to subscribe again, and catch up.
+Where it can, the broker says why it ends a connection: `BYE behind`, `stopping`, `full`, `timeout` or `too_long`. An editor then has to subscribe again, and catch up. `BYE stopping` comes only after the notices of every change that was saved.
 
 | Limit | |
 |-|-|
@@ -227,6 +227,7 @@ Of notices and subscriptions:
 - Only a publish, a withdrawal or a change to the rules queues a notice.
 - Each notice is queued for its own editor and no other, unless the subscription has ended or the editor is behind. It waits, in order, until that connection takes it or leaves.
 - An editor is put behind only if over 8 MiB of notices were waiting, or a saved change's notices were lost. Nothing more is then queued for them. A notice counts as its size, or at most 16 bytes more.
+- A connection's own code ends with `BYE stopping` only after finding that no notice waits, the editor isn't behind, and no save is unaccounted for. That the notices which it took were written out, and that saves are counted rightly, is only tested.
 - A subscription stays as it is until it's unsubscribed or its connection leaves, and neither of those ends anyone else's.
 
 Of what's saved:
@@ -243,7 +244,7 @@ Of what's saved:
 - Sign-in, quotas, and that confirmed rules, drops, publishes and withdrawals survive a crash and are loaded again, with no number taken twice.
 - Requests that overlap, such as a rule or a subscription that changes during a publish, or two authors who publish the same passage.
 - That CR LF and LF make the same text, and that repeats are recognized after a restart.
-- That a shutdown sends the notices of every change that was saved in time.
+- That a shutdown sends the notices of every change that was saved in time, whatever the editor had asked for.
 - That 256 MB is enough for hundreds of requests at once under rules of about 10,000 nodes, for 1,500 passages that wait for one editor, or for 64 MiB of kept passages.
 
 The whole server is also run against a plain model, src/model.tests, through drawn rules, drops, subscriptions, passages, repeats, withdrawals, contents, fetches, hang-ups and restarts. That uses four options and one request at a time, so it never runs out of allowance.

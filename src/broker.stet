@@ -58,14 +58,33 @@ pub fn revise(edition: Edition, allowance: Size) -> Outcome {
 
   if edition is :publish(_) { check_memory() }
   turns.run(:publishing, () => {
-    draft = Impact(edition, database.state(), allowance).with_newcomers()
+    draft = until_shutdown(() => Impact(edition, database.state(), allowance).with_newcomers())
     turns.run(:saving, () => {
       // No other change can be saved now, so this stays current.
       saved = database.state()
-      impact = if draft.is_current(saved) { draft } else { Impact(edition, saved, allowance) }
-      save_and_deliver(impact.with_newcomers())
+      save_and_deliver(until_shutdown(() => {
+        impact = if draft.is_current(saved) { draft } else { Impact(edition, saved, allowance) }
+        impact.with_newcomers()
+      }))
     })
   })
+}
+
+// A shutdown would refuse the save, so the matching stops, and its client has time for notices.
+fn until_shutdown(match_all: fn() -> Impact fails Refusal) -> Impact fails Refusal {
+  tasks.cancel_when(match_all, () => _ = Signal.wait_for_term())
+}
+
+// Has the hub count a save as open, until its notices are queued or it's known to have failed.
+fn as_open_save<T>(save: fn() -> T fails Refusal) -> T fails Refusal {
+  shared_state.change(Shared, (hub, _) => hub.begin_save())
+  save() catch failure {
+    if failure != refusal.maybe_saved() {
+      shared_state.change(Shared, (hub, _) => hub.abandon_save())
+    }
+
+    fail failure
+  }
 }
 
 fn save_and_deliver(impact: Impact) -> Outcome {
@@ -82,7 +101,7 @@ fn save_and_deliver(impact: Impact) -> Outcome {
     last rulebook.change_shelf<Receipt> returned saved and (result is :repeated) == saved.is_repeat
   }
 
-  receipt = rulebook.change_shelf(shelf => {
+  receipt = as_open_save(() => rulebook.change_shelf(shelf => {
     match impact.question.edition {
       :publish(passage) => shelf.put(passage, impact.equivalent_text())
       :withdraw(name) => {
@@ -90,7 +109,7 @@ fn save_and_deliver(impact: Impact) -> Outcome {
         Receipt { number: shelf.last_number, is_repeat: false }
       }
     }
-  })
+  }))
 
   // Subscriptions don't wait for the disk, so there may be more by now.
   tally = turns.run(:joining, () => deliver(impact.with_newcomers(), receipt.number)) catch _ {
@@ -143,7 +162,7 @@ pub fn change_rules<T: Copy + Owned>(
   claim succeeds == Hub.deliver called
 
   turns.run(:saving, () => {
-    outcome = rulebook.change(engineer, make_edit)
+    outcome = as_open_save(() => rulebook.change(engineer, make_edit))
     saved = database.state()
     shared_state.change(Shared, (hub, tx) => {
       hub.advance(edit tx, saved, own_changes: 1)

@@ -52,6 +52,9 @@ pub type Hub {
 
   // What was saved when notices were last queued. The store can be one change ahead of this.
   announced: Frozen<Rulebook>,
+
+  // The saves that have begun since then, and aren't known to have failed.
+  open_saves: Int = 0,
 }
   // The subscriptions are just those that the connected clients list under their manuals.
   claim every id: SubscriptionId {
@@ -342,8 +345,14 @@ pub fn Hub.advance(edit self, edit tx: Tx, saved: Frozen<Rulebook>, own_changes:
     }
   }
 
+  if saved.change_count() != @announced.change_count() { @open_saves = 0 }
   @announced = saved
 }
+
+pub fn Hub.begin_save(edit self) { @open_saves += 1 }
+
+// Call this if the save is known to have changed nothing.
+pub fn Hub.abandon_save(edit self) { @open_saves -= 1 }
 
 // A client keeps its notices, and is newly behind just if it has a subscription and missed a
 // change.
@@ -411,4 +420,10 @@ pub fn Hub.take_notices(edit self, client: ClientId) -> List<Notice> {
 // Returns whether a client fell behind, and has taken the last notice that it will get.
 pub fn Hub.is_cut_off(self, client: ClientId) -> Bool {
   @clients.at(client).is_behind and not @has_news(client)
+}
+
+// Returns whether a client has taken the notices of every change that may have been saved.
+pub fn Hub.is_up_to_date(self, client: ClientId) -> Bool {
+  editor = @clients.at(client)
+  not editor.is_behind and not @has_news(client) and (editor.manuals.is_empty() or @open_saves == 0)
 }

@@ -1412,7 +1412,7 @@ test "a shutdown doesn't wait for a disk that's stuck, and still tells the edito
     set_disk_fault(:slow(30s))
     expect publish("tank") == ""
     send_sigterm()
-    expect read_to_end("ann") == "BYE stopping\n"
+    expect read_to_end("ann") == "BYE behind\n"
     expect read_to_end("author") == "ERR down it may have been saved\nBYE stopping\n"
   })
 }

@@ -1,12 +1,13 @@
 // Handles one connection: it reads each request, carries it out, and sends the reply.
 import net
 import shared_state
+import tasks
 import server/config
 import server/listener
 import ./access { Engineer }
 import ./broker
 import ./catch_up
-import ./hub { ClientId, Shared }
+import ./hub { ClientId, Hub, Shared }
 import ./matching { Verdict }
 import ./notice { Notice, Passage }
 import ./protocol { Reply, Request }
@@ -16,6 +17,7 @@ import ./turns
 
 const max_line_size = 8 << 10
 const max_text_size = 64 << 10
+const last_words_time = 200ms  // It has to fit in the 0.6 s that the listener leaves for goodbyes.
 
 pub const options: listener.Options = listener.Options {
   idle_timeout: forever,  // An editor may only listen. TCP keepalive drops a dead one.
@@ -36,6 +38,9 @@ fn Session.as_engineer(self) -> read Engineer fails Refusal {
 }
 
 pub fn handle_connection(edit connection: listener.Connection, settings: Settings) {
+  // BYE stopping goes only to a client that's owed no notice.
+  claim if fails :draining { last Hub.is_up_to_date returned true }
+
   var session = Session { client: shared_state.change(Shared, (hub, _) => hub.join()) }
   answer_requests(edit session, edit connection, settings) catch :draining {
     // Authors have been told that the editor will get these, or will be once a save has ended.
@@ -43,6 +48,10 @@ pub fn handle_connection(edit connection: listener.Connection, settings: Setting
     connection.flush()
     turns.run(:saving, () => {}) catch _ {}
     send_notices(edit connection, session.client)
+    if not shared_state.read(Shared, hub => hub.is_up_to_date(session.client)) {
+      return send_behind(edit connection)
+    }
+
     connection.mark_idle()
     fail listener.EndReason.draining
   }
@@ -56,7 +65,7 @@ fn answer_requests(
   loop {
     send_notices(edit connection, session.client)
     if shared_state.read(Shared, hub => hub.is_cut_off(session.client)) {
-      return connection.send("BYE behind\n")
+      return send_behind(edit connection)
     }
 
     connection.mark_idle()
@@ -78,7 +87,7 @@ fn answer_requests(
       request = broker.compute(() => protocol.parse(line, text))
       respond(edit session, connection, request, settings)
     } catch refusal {
-      connection.send("{refusal.text()}\n")
+      send_whole(edit connection, out => out.send("{refusal.text()}\n"))
       if refusal.ends_connection() { return }
       continue
     }
@@ -91,13 +100,40 @@ fn answer_requests(
 fn send_reply(edit connection: listener.Connection, client: ClientId, reply: Reply) {
   notices = take_notices(client)
   place = reply.place else notices.size
-  for notice in notices[..place] { connection.send(notice.text()) }
-  connection.send("{reply.text}\n")
-  for notice in notices[place..] { connection.send(notice.text()) }
+  send_whole(edit connection, out => {
+    for notice in notices[..place] { out.send(notice.text()) }
+    out.send("{reply.text}\n")
+    for notice in notices[place..] { out.send(notice.text()) }
+  })
 }
 
 fn send_notices(edit connection: listener.Connection, client: ClientId) {
-  for notice in take_notices(client) { connection.send(notice.text()) }
+  notices = take_notices(client)
+  send_whole(edit connection, out => {
+    for notice in notices { out.send(notice.text()) }
+  })
+}
+
+fn send_behind(edit connection: listener.Connection) {
+  send_whole(edit connection, out => out.send("BYE behind\n"))
+  connection.mark_idle()  // Otherwise a shutdown could reset the connection, and lose that.
+}
+
+// A shutdown ends by canceling the connections, which may still have notices to send. If some of
+// them can't go out, the connection is aborted, so that no goodbye follows the gap.
+fn send_whole(
+  edit connection: listener.Connection,
+  send: fn(edit listener.Connection) fails listener.EndReason,
+) {
+  {
+    if not tasks.is_canceled() { return send(edit connection) }
+    tasks.uncanceled(last_words_time, () => {
+      send(edit connection)
+      connection.flush()
+    })
+  } catch :draining {
+    fail listener.EndReason.aborted
+  }
 }
 
 fn take_notices(client: ClientId) -> List<Notice> {

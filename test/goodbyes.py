@@ -1,0 +1,52 @@
+#!/usr/bin/env python3
+"""Stops the built broker while more notices wait than a real socket holds."""
+import itertools
+import time
+
+from running import Client, start
+
+MANUALS = 64
+
+run_numbers = itertools.count()
+
+
+def read_to_end(editor, pause):
+    output = b""
+    try:
+        while piece := editor.stream.read1(1 << 16):
+            output += piece
+            time.sleep(pause)
+    except ConnectionResetError:
+        pass
+    return output
+
+
+def stop_while_reading(request, size, pause):
+    """Returns whether the editor got every notice, and whether they got BYE stopping."""
+    text = "x" * size
+    server = start("--data", f"data-{next(run_numbers)}")
+    try:
+        editor = Client()
+        for at in range(MANUALS):
+            editor.expect(f"SUBSCRIBE m{at} always")
+        editor.send(request)
+        for at in range(2):
+            Client().expect(f"PUBLISH p{at} pump\n{text}\n.", f"OK {MANUALS} matched")
+        server.terminate()
+        output = read_to_end(editor, pause)
+        assert server.wait(10) == 0
+        return output.count(f"{text}\n.\n".encode()) == 2 * MANUALS, b"BYE stopping" in output
+    finally:
+        server.kill()
+
+
+# Notices wait behind this until the time is up, and then have just a moment.
+UNFINISHED = "PUBLISH draft never"
+
+assert stop_while_reading("", 60_000, 0.002) == (True, True)
+assert stop_while_reading(UNFINISHED, 1_000, 0) == (True, True)
+
+# An editor who reads too slowly gets no goodbye after the gap.
+for request in "", UNFINISHED:
+    has_all, has_goodbye = stop_while_reading(request, 60_000, 0.08)
+    assert has_all or not has_goodbye, request
