@@ -1200,6 +1200,31 @@ test "a list of variants is matched as a passage, a subscription or a rule, in a
   })
 }
 
+test "a list of up to 20 variants is ruled out if a rule bans each of them" {
+  count = each(1..=20)
+  list = samples.pairs(count)
+  with_default_allowance(() => {
+    for i in 1..=count { add_rule("r{i}", "model {i} excludes market {i}") }
+    expect_reply("editor", "SUBSCRIBE m pump", "OK")
+    expect_reply("author", "PUBLISH p {list}\n{unplug}.", "OK 0 matched 0 undecided")
+    expect_reply("editor", "SUBSCRIBE v {list}", "OK unbuildable")
+    expect send("engineer", "RULE variants {list}\n").starts_with("ERR conflict ")
+
+    expect_reply("engineer", "DROP r1", "OK")
+    expect send("editor", "FETCH p m\n").lines()[2] == "EXAMPLE market 1, model 1, pump"
+  })
+}
+
+test "a list of up to 20 variants is ruled out by its opposite" {
+  list = samples.pairs(each(1..=20))
+  with_default_allowance(() => {
+    expect_reply("editor", "SUBSCRIBE m not ({list})", "OK")
+    expect_reply("author", "PUBLISH p {list}\n{unplug}.", "OK 0 matched 0 undecided")
+    add_rule("a", list)
+    expect send("engineer", "RULE b not ({list})\n").starts_with("ERR conflict ")
+  })
+}
+
 test "a list of variants is delivered as undecided if the allowance runs out" {
   with_server(allowance: "0", () => {
     subscribe("ann", "always")
