@@ -147,6 +147,44 @@ test "the longest list is equivalent to itself in any order, and not if it loses
   expect not are_equivalent(list, shorter, plenty) and not are_equivalent(shorter, list, plenty)
 }
 
+// Each variant has a model of its own, and up to three options that others may share or rule out.
+fn draw_list(edit rng: random.Rng, count: Size) -> List<Text> {
+  kinds = ["model", "market", "volts", "cable"][..1 + rng.below(4)]
+  choices = 1 + rng.below(2 * count)
+  List.filled_by(count, i => {
+    shared = kinds[1..].map(kind => {
+      "{if rng.below(8) == 0 { "no " } else { "" }}{kind} {rng.below(choices)}"
+    })
+
+    ([Text("model {i}")] + shared).join(" and ")
+  })
+}
+
+test "a list is decided, whatever its length and the size of its normal form" (seed: u32) {
+  var rng = random.new(seed)
+  count = 1 + rng.below(if rng.below(4) == 0 { 60 } else { 16 })
+  variants = draw_list(edit rng, count)
+  list = variants.join(" or ")
+  bans = variants.map(variant => "not ({variant})")
+  expect verdict(bans, list, "pump") == :impossible
+  expect verdict(bans + [list], "always", "always") == :impossible
+  expect verdict([], list, "not ({variants.reversed().join(" or ")})") == :impossible
+  expect verdict([bans.join(" and ")], "pump", list) == :impossible
+  expect verdict(bans[1..], list, "pump") is :example(_)
+}
+
+test "a list is decided beside thousands of other rules, whatever its length" {
+  others = List.filled_by(4_000, i => condition.parse("o{i} requires q{i}"))
+  pump = condition.parse("pump")
+  for count in 1..=14 {
+    list = condition.parse(samples.pairs(count))
+    bans = List.filled_by(count, i => condition.parse("model {i + 1} excludes market {i + 1}"))
+    opposite = condition.parse("not ({samples.pairs(count)})")
+    expect judge(Variants.of(others + bans), list, pump, plenty) == :impossible
+    expect judge(Variants.of(others), list, opposite, plenty) == :impossible
+  }
+}
+
 test "the longest lists are decided beside thousands of other rules" {
   list = samples.pairs(280)
   var rules = List.filled_by(4_000, i => "part {i} requires part {i + 1}")
