@@ -158,22 +158,26 @@ The quotas don't bound memory, and their extremes need this much, which adds up.
 | 64 MiB of kept passages | 0.1 GB, and as much again for each `CONTENTS` during which they're all replaced |
 
 ## The allowance
-How long a list of variants the default allowance decides depends on the rules, and **no length is safe under all rules**. Where it runs out, the editor gets the passage as undecided, so nobody is missed. That's a right answer for a long list, and the table below is the default's limit.
+How long a list of variants the default allowance decides depends on the rules, and **no length is safe under all rules**. Where it runs out, the editor gets the passage as undecided, so nobody is missed. That's a right answer for a long list, and these are the default's limits.
 
-It decides a list that fills a line, against one option, beside thousands of small rules such as `A requires B`. It goes much less far if a machine can be only one model for one market, by rules such as `model 0 excludes model 1 or model 2 or …`, since each model that the solver tries brings in most of those rules. These lengths are for two lists of variants such as `model 7 and market 3`, under just such rules, whether the lists share a variant or not.
+Beside thousands of small rules such as `A requires B`, it decides a list such as `model 1 and market 1 or model 2 and market 2 or …` of any length that fits in a line, against one option or against its own opposite. That's so where the rules lead straight from each banned variant to a clash. Two other kinds of list run out sooner.
+- **A list whose variants differ in just one option,** such as `model 1 or model 2 or …`, can cost a pass over all of the rules' options for each variant that's ruled out. So can one whose variants take a search to rule out. Beside 4,600 small rules with 8,600 options, by which `battery` bans each model, a plain list of 25 models is decided against `battery`, and **one of 30 is undecided**.
+- **A list in which some variants have an option and others have `no` that option** can run out from about 50 variants, even with no rules.
+
+It also goes much less far if a machine can be only one model for one market, by rules such as `model 0 excludes model 1 or model 2 or …`, since each model that the solver tries brings in most of those rules. These lengths are for two lists of variants such as `model 7 and market 3`, under just such rules, whether the lists share a variant or not.
 
 | Models | Markets | Decided in every draw, up to | Can run out at |
 |-|-|-|-|
 | 20 | 10 | 100 variants each | |
-| 50 | 10 | 12 | 50 |
-| 100 | 10 | 5 | 30 |
+| 50 | 10 | 12 | 100 |
+| 100 | 10 | 5 | 50 |
 | 200 | 4 | 2 | 20 |
 | 400 | 4 | 1 | 5 |
 
-Between the last two columns, it depends on the lists and on the order of the rules' names. In each row, a list of up to 280 variants, which about fills a line, is decided against a single variant. More rules can lower all of these lengths. With 200 models, one list of 100 variants is undecided by itself if a different rule bans each of them. These are results on drawn lists, which test/lists.py repeats, and not bounds for every list.
+Between the last two columns, it depends on the lists and on the order of the rules' names. In each row, a list of up to 280 variants, which about fills a line, is decided against a single variant. More rules can lower all of these lengths. These are results on drawn lists, which test/lists.py repeats, and not bounds for every list.
 
 ## How it works
-**syntax** reads a condition into a **formula**, and **diagram** puts that in a normal form, so that the solver doesn't see how it was worded. **encoding** turns the diagram, or the formula if there's no diagram, into **clauses** for the **solver**, and **matching** checks the solver's answer. For a publish or a withdrawal, **broker** works out the **impact** on each subscription in the **hub**, under the saved **rulebook**, and saves the change on the **shelf**. The hub then puts each **notice** in its editor's **outbox**. **catch_up** answers `CONTENTS` and `FETCH` from what the hub has announced so far. **talk** and **protocol** handle the connections, and **turns** has the queues where requests wait for each other. **tree** is only for proofs.
+**syntax** reads a condition into a **formula**, and **diagram** puts that in a normal form, so that the solver doesn't see how it was worded. A diagram can double with each variant of a list, so **cover** words a large one as a list again, from the diagram alone. **encoding** turns that list, or else the diagram, or the formula if there's no diagram, into **clauses** for the **solver**, and **matching** checks the solver's answer. For a publish or a withdrawal, **broker** works out the **impact** on each subscription in the **hub**, under the saved **rulebook**, and saves the change on the **shelf**. The hub then puts each **notice** in its editor's **outbox**. **catch_up** answers `CONTENTS` and `FETCH` from what the hub has announced so far. **talk** and **protocol** handle the connections, and **turns** has the queues where requests wait for each other. **tree** is only for proofs.
 
 ## What's proved, checked and tested
 The proofs are about calls that return, and assume that the store and some other library code work as their authors say.
@@ -198,6 +202,7 @@ Four things that these proofs rely on are **only tested**:
 Of conditions, once their syntax has been read:
 - None is refused for its size or shape. A full quota can still refuse a rule or a subscription.
 - Equivalent conditions that both get a normal form get the very same one. Under the same rules, either wording then gets the same answer, down to the example and whether it's undecided. That holds for passages and for subscriptions.
+- A normal form that's worded as a list again is true of just the same machines.
 - Of two equivalent passages, one is never ruled out where the other gets an example, even without a normal form.
 
 Of a publish or a withdrawal:
@@ -236,7 +241,7 @@ Of what's saved:
 
 ### Only tested
 - The solver's answers pass the checks, it gives up only when its allowance is spent, and the default goes as far as "The allowance" says.
-- Which conditions get a normal form.
+- Which conditions get a normal form, and which of those are worded as lists again.
 - Reading requests and conditions, passing each request on for the right connection, a notice's other lines, the counts in a reply, and the lines and order of `CONTENTS`.
 - That a saved condition's text reads back as the same condition.
 - That a subscription gets a passage only once, that all editors get passages in the same order, and that an editor who's behind is told and disconnected.

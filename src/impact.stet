@@ -192,7 +192,10 @@ fn Question.changes_nothing(self) -> Bool {
 
   :publish(passage) = @edition else return false
   replaced = @replaced else return @is_repeat
-  @is_repeat and replaced.diagram is not none and replaced.diagram == passage.condition.diagram
+  @is_repeat
+    and replaced.diagram is not none
+    and replaced.diagram == passage.condition.diagram
+    and replaced.cover == passage.condition.cover
 }
 
 // The machine can be built, is in the manual, and could include a passage that has this condition.

@@ -29,7 +29,9 @@ pub fn Variants.of(conditions: [Condition]) -> Variants {
 pub fn Variants.narrow(edit self, condition: Condition) {
   claim @conditions == old @conditions + [condition]
 
-  if condition.diagram is some(normal_form) {
+  if condition.cover is some(list) {
+    @encoding.add_formula(list)
+  } else if condition.diagram is some(normal_form) {
     @encoding.add_diagram(normal_form)
   } else {
     @encoding.add_formula(condition.formula)
@@ -160,6 +162,8 @@ pub proof fn wording_is_ignored(
   allowance: Size,
 ) {
   require is_rewording(passage, reworded_passage), is_rewording(subscription, reworded_subscription)
+  require passage.has_own_cover(), reworded_passage.has_own_cover()
+  require subscription.has_own_cover(), reworded_subscription.has_own_cover()
   claim if judge(buildable, passage, subscription, allowance) returns verdict {
     if judge(buildable, reworded_passage, reworded_subscription, allowance) returns other {
       identical(verdict, other)

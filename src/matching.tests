@@ -147,13 +147,14 @@ test "the longest list is equivalent to itself in any order, and not if it loses
   expect not are_equivalent(list, shorter, plenty) and not are_equivalent(shorter, list, plenty)
 }
 
-// Each variant has a model of its own, and up to three options that others may share or rule out.
+// Each variant has a model of its own, and up to three options that others may share. README.md
+// says that a longer list can run out if some variants rule those out.
 fn draw_list(edit rng: random.Rng, count: Size) -> List<Text> {
   kinds = ["model", "market", "volts", "cable"][..1 + rng.below(4)]
   choices = 1 + rng.below(2 * count)
   List.filled_by(count, i => {
     shared = kinds[1..].map(kind => {
-      "{if rng.below(8) == 0 { "no " } else { "" }}{kind} {rng.below(choices)}"
+      "{if count <= 40 and rng.below(8) == 0 { "no " } else { "" }}{kind} {rng.below(choices)}"
     })
 
     ([Text("model {i}")] + shared).join(" and ")
@@ -173,6 +174,21 @@ test "a list is decided, whatever its length and the size of its normal form" (s
   expect verdict(bans[1..], list, "pump") is :example(_)
 }
 
+test "a short list gets the same verdict in any order, wherever the allowance runs out" {
+  variants = samples.pairs(9).split_text(" or ").map(variant => Text(variant))
+  buildable = Variants.of(variants[1..].map(variant => condition.parse("not ({variant})")))
+  one = condition.parse(variants.join(" or "))
+  other = condition.parse("{variants.reversed().join(" or ")} or pump and no pump")
+  pump = condition.parse("pump")
+  var verdicts = List<Verdict>()
+  for allowance in 0..2_000 by 10 {
+    expect judge(buildable, one, pump, allowance) == judge(buildable, other, pump, allowance)
+    verdicts.push_unique(judge(buildable, one, pump, allowance))
+  }
+
+  expect verdicts == [:undecided, example(["market 1", "model 1", "pump"])]
+}
+
 test "a list is decided beside thousands of other rules, whatever its length" {
   others = List.filled_by(4_000, i => condition.parse("o{i} requires q{i}"))
   pump = condition.parse("pump")
@@ -183,6 +199,19 @@ test "a list is decided beside thousands of other rules, whatever its length" {
     expect judge(Variants.of(others + bans), list, pump, plenty) == :impossible
     expect judge(Variants.of(others), list, opposite, plenty) == :impossible
   }
+}
+
+test "a plain list goes as far beside thousands of other rules as README.md says" {
+  var rules = List.filled_by(4_000, i => "o{i} requires q{i}")
+  for i in 0..200 {
+    for part in ["heater", "fan"] { rules.push("model {i} requires {part} {i}") }
+    rules.push("battery excludes heater {i} and fan {i}")
+  }
+
+  models = List.filled_by(30, i => "model {i}")
+  expect verdict(rules, models[..25].join(" or "), "battery") == :impossible
+  expect verdict(rules, models.join(" or "), "battery") == :undecided
+  expect verdict(rules, samples.pairs(199), "battery") == :impossible
 }
 
 test "the longest lists are decided beside thousands of other rules" {

@@ -9,8 +9,8 @@ from running import TOKEN, Client, start
 # README.md's table: models, markets, the length that's decided, and a length that can run out.
 CATALOGS = [
     (20, 10, 100, None),
-    (50, 10, 12, 50),
-    (100, 10, 5, 30),
+    (50, 10, 12, 100),
+    (100, 10, 5, 50),
     (200, 4, 2, 20),
     (400, 4, 1, 5),
 ]
@@ -94,7 +94,7 @@ for models, markets, decided, too_long in CATALOGS:
                 ran_out += count_undecided(models, markets, [(too_long, too_long)] * 4)
     assert ran_out > 0 or not too_long, models
 
-# One list can run out too, if a different rule bans each of its variants.
+# One list is decided by itself, though a different rule bans each of its variants.
 banned = [(model, model % 4) for model in range(100)]
 with broker(catalog_rules(200, 4) + [f"model {a} excludes market {b}" for a, b in banned]):
-    assert Client().ask(f"SUBSCRIBE manual {worded(banned)}") == "OK undecided"
+    assert Client().ask(f"SUBSCRIBE manual {worded(banned)}") == "OK unbuildable"
