@@ -1478,6 +1478,21 @@ fn with_busy_queue(queue: turns.Queue, scenario: fn()) {
   )
 }
 
+test "an editor who hangs up during CONTENTS soon has no subscriptions" {
+  with_busy_queue(:listing, () => {
+    subscribe("live", "pump")
+    wait(10s)
+    for i in 0..4 {
+      expect send("gone-{i}", "SUBSCRIBE m pump\nCONTENTS m\n") == "OK\n"
+      close("gone-{i}")
+      wait(1s)
+    }
+
+    wait(9s)
+    expect publish("pump") == "OK 1 matched 0 undecided\n"
+  })
+}
+
 // Saves a passage for the editor's manuals while their request waits in the busy queue.
 fn publish_behind(request: Str, manuals: Size, text: Str) {
   sign_in("editor")
