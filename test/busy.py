@@ -4,21 +4,11 @@ import itertools
 import time
 from concurrent.futures import ThreadPoolExecutor
 
-from running import TOKEN, Client, start
+from running import TOKEN, Client, crowding_rules, start
 
-SLOTS = 11
 MANUALS = 60
 
 drafts = itertools.count()
-
-
-def crowding_rules():
-    """No machine can be crowded, but that is too hard for the solver to show."""
-    for board in range(SLOTS + 1):
-        yield "crowded requires " + " or ".join(f"board{board} in{slot}" for slot in range(SLOTS))
-        for slot in range(SLOTS):
-            earlier = "".join(f" or board{other} in{slot}" for other in range(board))
-            yield f"board{board} in{slot} excludes never{earlier}"
 
 
 def keep_asking(requests, reply):

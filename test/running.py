@@ -1,20 +1,43 @@
 """Starts the built broker and talks to it, for the scripts in this folder."""
 import os
 import socket
+import struct
 import subprocess
 import time
 
 PORT = int(os.environ["PORT"])
 TOKEN = "a-token-that-is-only-for-tests"
+SLOTS = 11
 SMALL_MACHINE = {"STET_MEMORY": "256M", "STET_CORES": "4"}
 
 # It has under 300 bytes, and its normal form has 8,190 nodes.
 TANGLED = " or ".join(f"model {at} and market {at}" for at in range(12))
 
 
+def crowding_rules():
+    """No machine can be crowded, but that is too hard for the solver to show."""
+    for board in range(SLOTS + 1):
+        yield "crowded requires " + " or ".join(f"board{board} in{slot}" for slot in range(SLOTS))
+        for slot in range(SLOTS):
+            earlier = "".join(f" or board{other} in{slot}" for other in range(board))
+            yield f"board{board} in{slot} excludes never{earlier}"
+
+
 class Client:
     def __init__(self):
-        self.stream = socket.create_connection(("127.0.0.1", PORT), timeout=120).makefile("rwb")
+        self.connection = socket.create_connection(("127.0.0.1", PORT), timeout=120)
+        self.stream = self.connection.makefile("rwb")
+
+    def close(self):
+        self.stream.close()
+        self.connection.close()
+
+    def close_sending(self):
+        self.connection.shutdown(socket.SHUT_WR)
+
+    def reset(self):
+        self.connection.setsockopt(socket.SOL_SOCKET, socket.SO_LINGER, struct.pack("ii", 1, 0))
+        self.close()
 
     def line(self):
         return self.stream.readline().decode().removesuffix("\n")
