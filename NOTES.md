@@ -1,7 +1,7 @@
 # Notes
 
 ## Open questions
-None.
+- **Should a publish be answered if it was sent after a `CONTENTS` that's refused for a close?** The ticket says both that the connection then ends, and that publishes from a client that has closed only its sending side are all answered. So the subscriptions end at once, and the connection ends after its last publish. README.md has the details.
 
 ## Rules that must always hold
 1. Every example machine satisfies the passage's condition, the subscription and all the option rules.
@@ -17,6 +17,7 @@ None.
 11. A publish whose text differs from the kept text is never taken for a repeat, whatever other authors do meanwhile.
 12. If a publish changes which machines a passage is for, it takes a new number, and every manual that either condition fits is told, whatever others do meanwhile.
 13. If I keep reading, `BYE stopping` never comes before the notice of a saved change, whatever I had asked for.
+14. An editor who has hung up soon stops delaying my contents.
 
 ## Other rules
 - A wrong token, or a line that isn't a command, closes the connection. Blank lines between requests are ignored.

@@ -132,6 +132,8 @@ A notice can arrive between any two replies, and there are three kinds.
 - **`GONE passage manual`** says that a publish or a withdrawal took the passage out of the manual.
 - **`RECHECK manual`** says that a rule has changed since the subscription was given its `CONTENTS`. It gets no more of these until it asks again. A change to the rules sends no `CHANGE` or `GONE`.
 
+A client that has closed its connection can look like one that has closed only its sending side, so one rule covers both. **A `CONTENTS` that's still running or waiting 5 s after either close gets `ERR down`, and the connection ends, with its subscriptions.** After a reset, that may be sooner. Publishes from a client that has closed only its sending side are still all answered, even after such a refusal, and each other request between the refusal and a publish gets `ERR down` too. The 5 s count from when the close reaches the broker, and TCP holds it back behind more than about 100 KB of unread requests.
+
 Where it can, the broker says why it ends a connection: `BYE behind`, `stopping`, `full`, `timeout` or `too_long`. An editor then has to subscribe again, and catch up. `BYE stopping` comes only after the notices of every change that was saved.
 
 | Limit | |
@@ -177,7 +179,7 @@ It also goes much less far if a machine can be only one model for one market, by
 Between the last two columns, it depends on the lists and on the order of the rules' names. In each row, a list of up to 280 variants, which about fills a line, is decided against a single variant. More rules can lower all of these lengths. These are results on drawn lists, which test/lists.py repeats, and not bounds for every list.
 
 ## How it works
-**syntax** reads a condition into a **formula**, and **diagram** puts that in a normal form, so that the solver doesn't see how it was worded. A diagram can double with each variant of a list, so **cover** words a large one as a list again, from the diagram alone. **encoding** turns that list, or else the diagram, or the formula if there's no diagram, into **clauses** for the **solver**, and **matching** checks the solver's answer. For a publish or a withdrawal, **broker** works out the **impact** on each subscription in the **hub**, under the saved **rulebook**, and saves the change on the **shelf**. The hub then puts each **notice** in its editor's **outbox**. **catch_up** answers `CONTENTS` and `FETCH` from what the hub has announced so far. **talk** and **protocol** handle the connections, and **turns** has the queues where requests wait for each other. **tree** is only for proofs.
+**syntax** reads a condition into a **formula**, and **diagram** puts that in a normal form, so that the solver doesn't see how it was worded. A diagram can double with each variant of a list, so **cover** words a large one as a list again, from the diagram alone. **encoding** turns that list, or else the diagram, or the formula if there's no diagram, into **clauses** for the **solver**, and **matching** checks the solver's answer. For a publish or a withdrawal, **broker** works out the **impact** on each subscription in the **hub**, under the saved **rulebook**, and saves the change on the **shelf**. The hub then puts each **notice** in its editor's **outbox**. **catch_up** answers `CONTENTS` and `FETCH` from what the hub has announced so far. **talk** and **protocol** handle the connections, **hang_up** notices a close during a request, and **turns** has the queues where requests wait for each other. **tree** is only for proofs.
 
 ## What's proved, checked and tested
 The proofs are about calls that return, and assume that the store and some other library code work as their authors say.
@@ -250,6 +252,9 @@ Of what's saved:
 - Requests that overlap, such as a rule or a subscription that changes during a publish, or two authors who publish the same passage.
 - That CR LF and LF make the same text, and that repeats are recognized after a restart.
 - That a shutdown sends the notices of every change that was saved in time, whatever the editor had asked for.
+- That a client who closes its connection during `CONTENTS` is let go after 5 s, and that its publishes are answered.
 - That 256 MB is enough for hundreds of requests at once under rules of about 10,000 nodes, for 1,500 passages that wait for one editor, or for 64 MiB of kept passages.
 
 The whole server is also run against a plain model, src/model.tests, through drawn rules, drops, subscriptions, passages, repeats, withdrawals, contents, fetches, hang-ups and restarts. That uses four options and one request at a time, so it never runs out of allowance.
+
+The scripts in slow/ try a shutdown and abandoned `CONTENTS` requests at full size, and the gate doesn't run them. After `stet build`, run one as `PROGRAM=tmp/main PORT=7000 slow/contents.py`.

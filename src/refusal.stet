@@ -18,6 +18,8 @@ pub fn Refusal.text(self) -> Text { "ERR {@code.name} {@detail}" }
 
 pub fn stopping() -> Refusal { Refusal(:down, "the broker is stopping") }
 
+pub fn hung_up() -> Refusal { Refusal(:down, "you have closed the connection") }
+
 pub fn maybe_saved() -> Refusal { Refusal(:down, "it may have been saved") }
 
 // Such a client may be speaking another protocol or guessing, so its later lines aren't run.

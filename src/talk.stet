@@ -7,6 +7,7 @@ import server/listener
 import ./access { Engineer }
 import ./broker
 import ./catch_up
+import ./hang_up
 import ./hub { ClientId, Hub, Shared }
 import ./matching { Verdict }
 import ./notice { Notice, Passage }
@@ -31,6 +32,10 @@ pub data Settings { allowance: Size, engineers: config.Tokens }
 // However the connection ends, dropping its Session removes its subscriptions.
 unique type Session { client: ClientId, engineer: Engineer? = none } cleanup leave(client)
 
+fn Session.new() -> Session {
+  Session { client: shared_state.change(Shared, (hub, _) => hub.join()) }
+}
+
 fn leave(client: ClientId) { shared_state.change(Shared, (hub, _) => hub.leave(client)) }
 
 fn Session.as_engineer(self) -> read Engineer fails Refusal {
@@ -41,7 +46,7 @@ pub fn handle_connection(edit connection: listener.Connection, settings: Setting
   // BYE stopping goes only to a client that's owed no notice.
   claim if fails :draining { last Hub.is_up_to_date returned true }
 
-  var session = Session { client: shared_state.change(Shared, (hub, _) => hub.join()) }
+  var session = Session()
   answer_requests(edit session, edit connection, settings) catch :draining {
     // Authors have been told that the editor will get these, or will be once a save has ended.
     send_notices(edit connection, session.client)
@@ -62,6 +67,7 @@ fn answer_requests(
   edit connection: listener.Connection,
   settings: Settings,
 ) {
+  var watch = hang_up.Watch(), has_hung_up = false, skipped: Size = 0
   loop {
     send_notices(edit connection, session.client)
     if shared_state.read(Shared, hub => hub.is_cut_off(session.client)) {
@@ -80,15 +86,35 @@ fn answer_requests(
 
     line = bytes.utf8_lossy()
     if line.is_blank() { continue }
+
+    // The connection is ending, but its publishes are still answered. So that the client can tell
+    // which reply is which, each request that was skipped before one is refused.
+    if has_hung_up and not protocol.has_text(line) {
+      skipped += 1
+      continue
+    }
+
+    for _ in 0..replace(edit skipped, 0) { send_refusal(edit connection, refusal.hung_up()) }
+
     text = if protocol.has_text(line) { read_text(edit connection) } else { [] }
     connection.flush()  // Earlier replies shouldn't wait for the solver.
 
     reply = {
       request = broker.compute(() => protocol.parse(line, text))
-      respond(edit session, connection, request, settings)
-    } catch refusal {
-      send_whole(edit connection, out => out.send("{refusal.text()}\n"))
-      if refusal.ends_connection() { return }
+      watch.run(
+        connection.socket,
+        can_be_dropped: request is :contents(_),
+        () => respond(edit session, connection, request, settings),
+      )
+    } catch failure {
+      if failure == refusal.hung_up() {
+        send_notices(edit connection, session.client)
+        session = Session()  // This ends the subscriptions.
+        has_hung_up = true
+      }
+
+      send_refusal(edit connection, failure)
+      if failure.ends_connection() { return }
       continue
     }
 
@@ -112,6 +138,10 @@ fn send_notices(edit connection: listener.Connection, client: ClientId) {
   send_whole(edit connection, out => {
     for notice in notices { out.send(notice.text()) }
   })
+}
+
+fn send_refusal(edit connection: listener.Connection, failure: Refusal) {
+  send_whole(edit connection, out => out.send("{failure.text()}\n"))
 }
 
 fn send_behind(edit connection: listener.Connection) {

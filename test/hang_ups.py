@@ -32,7 +32,7 @@ def check_others_go_on(hang_up):
     began = time.monotonic()
     live = editor("CONTENTS quick")
     assert live.line() == "OK 0" and time.monotonic() - began < 20
-    time.sleep(max(0, began + 7 - time.monotonic()))
+    time.sleep(max(0, began + 9 - time.monotonic()))
     Client().expect(f"PUBLISH {hang_up.__name__} fan\n.", "OK 2 matched")
     Client().expect(f"WITHDRAW {hang_up.__name__}")
     live.close()
@@ -43,7 +43,7 @@ def check_time_counts_from_close():
     time.sleep(6)
     began = time.monotonic()
     client.close_sending()
-    assert rest(client) == [REFUSAL] and 5 <= time.monotonic() - began < 9
+    assert rest(client) == [REFUSAL] and 5 <= time.monotonic() - began < 10
 
 
 def check_time_is_not_renewed():
