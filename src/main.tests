@@ -1332,6 +1332,18 @@ test "a line that isn't a command closes the connection, and the lines after it 
   })
 }
 
+test "a first request that looks like HTTP is answered, and HTTP itself isn't" {
+  with_default_allowance(() => {
+    expect_reply("editor", "SUBSCRIBE gateway HTTP/2", "OK")
+    expect_reply("author", "PUBLISH api HTTP/1.1\n{unplug}.", "OK 1 matched 0 undecided")
+    expect headings(receive("editor")) == ["CHANGE api gateway 1"]
+
+    reply = write_bytes("browser", "POST / HTTP/1.1\n\nWITHDRAW api\n", 1s)
+    expect reply.is_closed() and reply.bytes().is_empty()
+    expect_reply("editor", "CONTENTS gateway", "OK 1\napi 1")
+  })
+}
+
 test "a line that's too long or never finished closes the connection" {
   with_server(() => {
     expect send("long", "SUBSCRIBE boilers {"x".repeat(8192)}\n") == "BYE too_long\n"
