@@ -179,7 +179,7 @@ It also goes much less far if a machine can be only one model for one market, by
 Between the last two columns, it depends on the lists and on the order of the rules' names. In each row, a list of up to 280 variants, which about fills a line, is decided against a single variant. More rules can lower all of these lengths. These are results on drawn lists, which test/lists.py repeats, and not bounds for every list.
 
 ## How it works
-**syntax** reads a condition into a **formula**, and **diagram** puts that in a normal form, so that the solver doesn't see how it was worded. A diagram can double with each variant of a list, so **cover** words a large one as a list again, from the diagram alone. **encoding** turns that list, or else the diagram, or the formula if there's no diagram, into **clauses** for the **solver**, and **matching** checks the solver's answer. For a publish or a withdrawal, **broker** works out the **impact** on each subscription in the **hub**, under the saved **rulebook**, and saves the change on the **shelf**. The hub then puts each **notice** in its editor's **outbox**. **catch_up** answers `CONTENTS` and `FETCH` from what the hub has announced so far. **talk** and **protocol** handle the connections, **hang_up** notices a close during a request, and **turns** has the queues where requests wait for each other. **tree** is only for proofs.
+**syntax** reads a condition into a **formula**, and **diagram** puts that in a normal form, so that the solver doesn't see how it was worded. A diagram can double with each variant of a list, so **cover** words a large one as a list again, from the diagram alone. **encoding** turns that list, or else the diagram, or the formula if there's no diagram, into **clauses** for the **solver**, and **matching** checks the solver's answer. For a publish or a withdrawal, **broker** works out the **impact** on each subscription in the **hub**, under the saved **rulebook**, and saves the change on the **shelf**. The hub then puts each **notice** in its editor's **outbox**. **catch_up** answers `CONTENTS` and `FETCH` from what the hub has announced so far. **talk** and **protocol** handle the connections, **browser** turns away web pages, **hang_up** notices a close during a request, and **turns** has the queues where requests wait for each other. **tree** is only for proofs.
 
 ## What's proved, checked and tested
 The proofs are about calls that return, and assume that the store and some other library code work as their authors say.
@@ -253,6 +253,7 @@ Of what's saved:
 - That CR LF and LF make the same text, and that repeats are recognized after a restart.
 - That a shutdown sends the notices of every change that was saved in time, whatever the editor had asked for.
 - That a client who closes its connection during `CONTENTS` is let go after 5 s, and that its publishes are answered.
+- That a browser's request closes the connection and changes nothing, while a request that only looks like one is answered.
 - That 256 MB is enough for hundreds of requests at once under rules of about 10,000 nodes, for 1,500 passages that wait for one editor, or for 64 MiB of kept passages.
 
 The whole server is also run against a plain model, src/model.tests, through drawn rules, drops, subscriptions, passages, repeats, withdrawals, contents, fetches, hang-ups and restarts. That uses four options and one request at a time, so it never runs out of allowance.

@@ -2,6 +2,7 @@
 import ./condition { Condition }
 import ./refusal { Refusal }
 
+pub const max_line_size = 8 << 10
 const max_name_size = 80
 
 // The name of a manual, a passage or a rule.
@@ -28,6 +29,11 @@ pub data Reply { text: Text, place: Size? = none }
 
 // Returns whether lines of text follow this one, which they do even if it's malformed.
 pub fn has_text(line: Str) -> Bool { line.words().first() == "PUBLISH" }
+
+pub fn is_command(word: Str) -> Bool {
+  _ = parse(word, []) catch failure { return failure.code is not :unknown }
+  true
+}
 
 pub fn parse(line: Str, text: [u8]) -> Request {
   (command, arguments) = cut_word(line)

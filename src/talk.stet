@@ -6,17 +6,17 @@ import server/config
 import server/listener
 import ./access { Engineer }
 import ./broker
+import ./browser
 import ./catch_up
 import ./hang_up
 import ./hub { ClientId, Hub, Shared }
 import ./matching { Verdict }
 import ./notice { Notice, Passage }
-import ./protocol { Reply, Request }
+import ./protocol { Reply, Request, max_line_size }
 import ./refusal { Refusal }
 import ./rulebook
 import ./turns
 
-const max_line_size = 8 << 10
 const max_text_size = 64 << 10
 const last_words_time = 200ms  // It has to fit in the 0.6 s that the listener leaves for goodbyes.
 
@@ -25,6 +25,7 @@ pub const options: listener.Options = listener.Options {
   read_timeout: 60s,
   shutdown_timeout: 4s,
   memory_per_connection: 128 << 10,
+  http: true,  // The browser module turns web pages away instead.
 }
 
 pub data Settings { allowance: Size, engineers: config.Tokens }
@@ -67,6 +68,9 @@ fn answer_requests(
   edit connection: listener.Connection,
   settings: Settings,
 ) {
+  connection.mark_idle()
+  if browser.has_connected(edit connection) { fail listener.EndReason.closed }
+
   var watch = hang_up.Watch(), has_hung_up = false, skipped: Size = 0
   loop {
     send_notices(edit connection, session.client)
