@@ -21,7 +21,7 @@
 
 ## Other rules
 - A wrong token, or a line that isn't a command, closes the connection. Blank lines between requests are ignored.
-- A connection that begins as a browser's does is closed with no reply. That's TLS, STUN, a line such as `POST / HTTP/1.1` that isn't a command, or one such as `PUBLISH /x HTTP/1.1`, whose name begins with `/`, if the next line begins with `Host:`.
+- A connection that begins as a browser's does is closed with no reply. That's TLS, STUN, a line such as `POST / HTTP/1.1` that isn't a command, or one such as `PUBLISH /x HTTP/1.1`, whose name begins with `/`, if its text begins with headers that include `Host:`.
 - A passage's text may have no ASCII control character below the space, apart from a tab.
 - A manual's name belongs to its connection, so two editors may use the same one. To change a subscription and miss nothing, subscribe under another name before ending the old one.
 - Every editor hears of publishes, withdrawals and changes to the rules in the order that they were saved. A publisher's own subscriptions get the notices too.

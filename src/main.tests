@@ -1368,9 +1368,10 @@ test "whatever a web page has a browser send, the connection closes and nothing 
   method = each("GET", "POST", "OPTIONS", "SUBSCRIBE", "PUBLISH", "WITHDRAW", "RULES", "FETCH")
   path = each("/", "/care", "/{"x".repeat(100)}", "/{"x".repeat(9_000)}")
   body = each("", "\n.\nWITHDRAW care\nPUBLISH other always\n.\n")
+  earlier = each("", "Cookie: {"x".repeat(9_000)}\r\n")
   with_server(() => {
     _ = publish("tank")
-    headers = "Host: broker.example\r\nContent-Length: {body.size}\r\n"
+    headers = "{earlier}Host: broker.example\r\nContent-Length: {body.size}\r\n"
     request = "{method} {path} HTTP/1.1\r\n{headers}\r\n{body}"
     expect write_bytes_until("browser", request, 5s, _ => false).is_closed()
     expect send("ann", "SUBSCRIBE all always\nCONTENTS all\n") == "OK\nOK 1\ncare 1\n"

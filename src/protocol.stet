@@ -3,6 +3,7 @@ import ./condition { Condition }
 import ./refusal { Refusal }
 
 pub const max_line_size = 8 << 10
+pub const max_text_size = 64 << 10
 const max_name_size = 80
 
 // The name of a manual, a passage or a rule.

@@ -12,12 +12,11 @@ import ./hang_up
 import ./hub { ClientId, Hub, Shared }
 import ./matching { Verdict }
 import ./notice { Notice, Passage }
-import ./protocol { Reply, Request, max_line_size }
+import ./protocol { Reply, Request, max_line_size, max_text_size }
 import ./refusal { Refusal }
 import ./rulebook
 import ./turns
 
-const max_text_size = 64 << 10
 const last_words_time = 200ms  // It has to fit in the 0.6 s that the listener leaves for goodbyes.
 
 pub const options: listener.Options = listener.Options {
