@@ -148,7 +148,7 @@ No condition is refused as too complex. Each is put in a normal form if that has
 - **Equivalent conditions** that both get a normal form reach the very same editors, and agree on who is undecided. If one is matched as it was written, they may differ in who gets `UNDECIDED`: where the allowance runs out for one, the other may give an example or nothing. They may also show different examples.
 - **Towards the quota of nodes,** a rule counts the nodes of its normal form, which is typically about one for each option. A rule that's matched as it was written counts one node each time that it names an option, `always` or `never`. Both kinds count alike towards the number of rules and their text.
 
-On four cores, publishing to 2,000 subscriptions takes about 0.3 s under 170 rules, 3 s under 5,000, and up to 50 s under the most complex rules that are allowed. It can take twice as long if it changes a kept passage's condition, and twice as long again if a rule or that passage changes meanwhile. A withdrawal takes as long as a new passage. A repeat needs no matching if its condition has the kept one's wording or normal form, and then takes about 10 ms under 5,000 rules. Finding that a condition has no normal form takes about 25 ms, and is done again for each such rule at startup, so 2,500 of them take a minute to load. Kept passages' conditions aren't read at startup, and a full broker's passages add about 0.2 s.
+On four cores, publishing to 2,000 subscriptions takes about 0.3 s under 170 rules, 3 s under 5,000, and up to 50 s under the most complex rules that are allowed. It can take twice as long if it changes a kept passage's condition or rewords one that has no normal form, and twice as long again if a rule or that passage changes meanwhile. A withdrawal takes as long as a new passage. A repeat needs no matching if its condition has the kept one's wording or normal form, and then takes about 10 ms under 5,000 rules. Finding that a condition has no normal form takes about 25 ms, and is done again for each such rule at startup, so 2,500 of them take a minute to load. Kept passages' conditions aren't read at startup, and a full broker's passages add about 0.2 s.
 
 The quotas don't bound memory, and their extremes need this much, which adds up. Once memory is short, every publish and subscription gets `ERR full`, and a request that runs out has its connection reset.
 
@@ -220,7 +220,7 @@ Of a publish or a withdrawal:
 
 Of repeats:
 - A passage is saved as a repeat only if it has the kept text, and the kept wording or an equivalent condition. It then keeps its number and uses none up, and any other takes the next number. What's reported to the author goes by how it was saved.
-- With the kept text, the same wording or the same normal form is always taken for a repeat. That the solver recognizes other equivalent conditions is only tested.
+- With the kept text, the same wording or the same normal form is always matched as a repeat. That the solver recognizes other equivalent conditions is only tested.
 - A repeat is never sent to a manual that the kept passage fits.
 - A manual gets no notice if both conditions reach it, or neither does. If the condition is worded as the kept one is, nobody gets a notice.
 - Matching is skipped only where both conditions would get the same answer for every manual.
@@ -234,7 +234,7 @@ Of notices and subscriptions:
 - Only a publish, a withdrawal or a change to the rules queues a notice.
 - Each notice is queued for its own editor and no other, unless the subscription has ended or the editor is behind. It waits, in order, until that connection takes it or leaves.
 - An editor is put behind only if over 8 MiB of notices were waiting, or a saved change's notices were lost. Nothing more is then queued for them. A notice counts as its size, or at most 16 bytes more.
-- A connection's own code ends with `BYE stopping` only after finding that no notice waits, the editor isn't behind, and no save is unaccounted for. That the notices which it took were written out, and that saves are counted rightly, is only tested.
+- A connection's own code ends with `BYE stopping` only after the hub has said that the editor is owed no notice. That the hub is right, and that the notices were written out, is only tested.
 - A subscription stays as it is until it's unsubscribed or its connection leaves, and neither of those ends anyone else's.
 
 Of what's saved:
