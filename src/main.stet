@@ -33,17 +33,32 @@ data Options is cli.Cli {
   allowance: Allowance = 1_000_000,  // how many steps the solver may take for each match
 }
 
+data Setup { address: net.Address, folder: Path, settings: talk.Settings }
+
 // The exit code is 2 for a bad option, 3 if the data is in use, 4 if it's damaged, and 1 for any
 // other failure.
 fn main() {
   system.private_file_modes()
+  setup = read_setup()
+  with saved_state.Store = setup.open_data() { setup.load_and_serve() }
+}
+
+fn read_setup() -> Setup {
   options = cli.read<Options>("broker")
-  settings = talk.Settings { allowance: options.allowance, engineers: access.read_tokens() }
-  folder: Path = options.data?.path() else "data"
-  with saved_state.Store = database.open_in(folder, saved_state.Options {}) {
-    rulebook.load()
-    database.upkeep().run(() => serve(options.listen, settings))
+  Setup {
+    address: options.listen,
+    folder: options.data?.path() else "data",
+    settings: talk.Settings { allowance: options.allowance, engineers: access.read_tokens() },
   }
+}
+
+fn Setup.open_data(self) -> saved_state.OpenStore<rulebook.Rulebook> {
+  database.open_in(@folder, saved_state.Options {})
+}
+
+fn Setup.load_and_serve(self) {
+  rulebook.load()
+  database.upkeep().run(() => serve(@address, @settings))
 }
 
 fn serve(address: net.Address, settings: talk.Settings) {

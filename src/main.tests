@@ -16,12 +16,59 @@ with scenarios
 
 const token = "a-token-that-is-only-for-tests"
 
-fn with_server(allowance: Str = "20000", scenario: fn()) {
-  scenarios.run(
-    main,
-    settings: ["--listen", "127.0.0.1:8090", "--allowance", allowance, "ENGINEERS=eve:{token}"],
-    scenario,
-  )
+// These are choices for `with_server`. With the default, no --allowance is passed.
+const small_allowance = 20_000
+const default_allowance: Size? = none
+
+// What goes wrong 10 s after the start. Work takes no time in a scene, and memory never runs out,
+// so no client could cause either.
+type Trouble =
+  | busy(turns.Queue)  // Every place is taken for a minute, as by other clients' slow requests.
+  | lost_notices  // The passage "lost" is saved with no notices, as by a request that's killed.
+
+// Starts the broker on empty data, and plays a scene against it.
+fn with_server(
+  allowance: Size? = small_allowance,
+  has_engineer: Bool = true,
+  trouble: Trouble? = none,
+  scene: fn(),
+) {
+  var settings: List<Text> = ["--listen", "127.0.0.1:8090"]
+  if allowance is some(steps) { settings += ["--allowance", "{steps}"] }
+  if has_engineer { settings.push("ENGINEERS=eve:{token}") }
+
+  if trouble is some(planned) {
+    scenarios.run(() => main_with(planned), settings: settings.map(setting => setting[..]), scene)
+  } else {
+    scenarios.run(main, settings: settings.map(setting => setting[..]), scene)
+  }
+}
+
+fn main_with(trouble: Trouble) -> u8 {
+  {
+    setup = read_setup()
+    with saved_state.Store = setup.open_data() {
+      tasks.cancel_when(() => setup.load_and_serve(), () => trouble.cause())
+    }
+  } catch _ {
+    return 1
+  }
+
+  0
+}
+
+fn Trouble.cause(self) {
+  _ = tasks.sleep(10s)
+  match self {
+    :busy(queue) =>
+      tasks.each_index(queue.places, _ => turns.run(queue, () => _ = tasks.sleep(1m)) catch _ {})
+    :lost_notices => {
+      passage = Passage("lost", condition.parse("tank"), "")
+      _ = rulebook.change_shelf(shelf => shelf.put(passage))
+    }
+  }
+
+  _ = tasks.sleep(forever)  // Returning would stop the broker.
 }
 
 // Sends text on the named connection, which stays open, and returns what arrives within a second.
@@ -101,7 +148,7 @@ test "each of a connection's manuals gets a notice, until it unsubscribes" {
 }
 
 test "if the solver runs out of allowance, the passage is delivered as undecided" {
-  with_server(allowance: "0", () => {
+  with_server(allowance: 0, () => {
     subscribe("ann", "pump or fan")
     expect publish("tank") == "OK 0 matched 1 undecided\n"
     expect receive("ann") == "CHANGE care ann 1\nIF tank\nUNDECIDED\nDrain it.\n.\n"
@@ -237,7 +284,7 @@ test "only an engineer can change the rules" {
 }
 
 test "if no engineers are set, nobody can change the rules" {
-  scenarios.run(main, settings: ["--listen", "127.0.0.1:8090"], () => {
+  with_server(has_engineer: false, () => {
     expect send("ann", "RULE fill no tank\n").starts_with("ERR denied ")
     expect send("ann", "SIGNIN\n").starts_with("ERR token ")
   })
@@ -763,7 +810,7 @@ test "the kept text for other machines is told to every manual that has it or ha
 }
 
 test "conditions that have no normal form make a repeat just if they're equivalent" {
-  with_default_allowance(() => {
+  with_server(allowance: default_allowance, () => {
     subscribe("ann", "{none_of("model", 13)} and pump")
     expect publish(samples.pairs(13)) == "OK 0 matched 0 undecided\n"
     expect publish(samples.pairs(14)) == "OK 1 matched 0 undecided\n"
@@ -774,7 +821,7 @@ test "conditions that have no normal form make a repeat just if they're equivale
 }
 
 test "with no allowance, only the same wording or normal form makes a repeat" {
-  with_server(allowance: "0", () => {
+  with_server(allowance: 0, () => {
     _ = publish("tank or pump")
     expect publish("not (no pump and no tank)") == "OK unchanged\n"
     _ = publish(samples.pairs(13))
@@ -938,7 +985,7 @@ fn expect_missing(connection: Str, request: Str) {
 }
 
 test "a manual is brought up to date through publishes, rules, withdrawals and restarts" {
-  with_default_allowance(() => {
+  with_server(allowance: default_allowance, () => {
     add_rule("heating", "heated tank requires thermostat")
     add_rule("power", "thermostat excludes battery")
     expect_reply("editor", "SUBSCRIBE workshop pump\nSUBSCRIBE portable battery", "OK\nOK")
@@ -1041,7 +1088,7 @@ fn expect_repeat(name: Str, condition: Str, text: Str) {
 }
 
 test "only the kept text makes a repeat, however it's worded, and after a restart" {
-  with_default_allowance(() => {
+  with_server(allowance: default_allowance, () => {
     text = "Let it cool.\n"
     usual = "heated tank and no export motor"
     add_rule("heating", "heated tank requires thermostat")
@@ -1096,7 +1143,7 @@ test "only the kept text makes a repeat, however it's worded, and after a restar
 const unplug = "Unplug it first.\n"
 
 test "a corrected condition reaches the editor, though the text is the same" {
-  with_default_allowance(() => {
+  with_server(allowance: default_allowance, () => {
     expect_reply("editor", "SUBSCRIBE workshop pump\nSUBSCRIBE portable battery", "OK\nOK")
     expect_reply("author", "PUBLISH warn battery\n{unplug}.", "OK 2 matched 0 undecided")
     expect headings(receive("editor")) == ["CHANGE warn workshop 1", "CHANGE warn portable 1"]
@@ -1115,7 +1162,7 @@ test "a corrected condition reaches the editor, though the text is the same" {
 }
 
 test "neither the rules nor the order of a list play a part in what's equivalent" {
-  with_default_allowance(() => {
+  with_server(allowance: default_allowance, () => {
     add_rule("heating", "heated tank requires thermostat")
     expect_reply("editor", "SUBSCRIBE workshop pump", "OK")
     expect_change("draining", "heated tank", unplug, 1)
@@ -1132,10 +1179,6 @@ test "neither the rules nor the order of a list play a part in what's equivalent
 }
 
 // ## Lists of variants
-
-fn with_default_allowance(scenario: fn()) {
-  scenarios.run(main, settings: ["--listen", "127.0.0.1:8090", "ENGINEERS=eve:{token}"], scenario)
-}
 
 fn none_of(option: Str, count: Size) -> Text {
   List.filled_by(count, i => "no {option} {i + 1}").join(" and ")
@@ -1172,7 +1215,7 @@ fn expect_to_reach(passage: Str, reached: [Str], editors: Map<Text, Text>, rules
 }
 
 test "a list of variants is matched as a passage, a subscription or a rule, in any order" {
-  with_default_allowance(() => {
+  with_server(allowance: default_allowance, () => {
     var editors = Map<Text, Text>()
     editors["seven"] = "model 7 and market 7"
     editors["home"] = none_of("market", 14)
@@ -1203,7 +1246,7 @@ test "a list of variants is matched as a passage, a subscription or a rule, in a
 test "a list of up to 20 variants is ruled out if a rule bans each of them" {
   count = each(1..=20)
   list = samples.pairs(count)
-  with_default_allowance(() => {
+  with_server(allowance: default_allowance, () => {
     for i in 1..=count { add_rule("r{i}", "model {i} excludes market {i}") }
     expect_reply("editor", "SUBSCRIBE m pump", "OK")
     expect_reply("author", "PUBLISH p {list}\n{unplug}.", "OK 0 matched 0 undecided")
@@ -1217,7 +1260,7 @@ test "a list of up to 20 variants is ruled out if a rule bans each of them" {
 
 test "a list of up to 20 variants is ruled out by its opposite" {
   list = samples.pairs(each(1..=20))
-  with_default_allowance(() => {
+  with_server(allowance: default_allowance, () => {
     expect_reply("editor", "SUBSCRIBE m not ({list})", "OK")
     expect_reply("author", "PUBLISH p {list}\n{unplug}.", "OK 0 matched 0 undecided")
     add_rule("a", list)
@@ -1226,7 +1269,7 @@ test "a list of up to 20 variants is ruled out by its opposite" {
 }
 
 test "a list of variants is delivered as undecided if the allowance runs out" {
-  with_server(allowance: "0", () => {
+  with_server(allowance: 0, () => {
     subscribe("ann", "always")
     expect publish(samples.pairs(13)) == "OK 0 matched 1 undecided\n"
     expect receive("ann") == "CHANGE care ann 1\nIF {samples.pairs(13)}\nUNDECIDED\nDrain it.\n.\n"
@@ -1258,31 +1301,8 @@ test "an editor who stops reading delays nobody, and is cut off with no gap in w
   })
 }
 
-// Like main, but it saves a passage and sends no notices, as a request that's killed may.
-fn serve_and_lose_notices() {
-  options = cli.read<Options>("broker")
-  settings = talk.Settings { allowance: options.allowance, engineers: access.read_tokens() }
-  with saved_state.Store = database.open_in("data", saved_state.Options {}) {
-    _ = database.upkeep().run(
-      () => tasks.all(
-        () => serve(options.listen, settings),
-        () => {
-          _ = tasks.sleep(10s)
-          passage = Passage("lost", condition.parse("tank"), "")
-          _ = rulebook.change_shelf(shelf => shelf.put(passage))
-        },
-      )
-    )
-  }
-}
-
-fn main_that_loses_notices() -> u8 {
-  serve_and_lose_notices() catch _ { return 1 }
-  0
-}
-
 test "if a saved change's notices are lost, the editors are cut off, and can then catch up" {
-  scenarios.run(main_that_loses_notices, settings: ["--listen", "127.0.0.1:8090"], () => {
+  with_server(trouble: :lost_notices, () => {
     subscribe("ann", "always")
     expect send("author", "RULES\n") == "OK 0\n"
     is_busy = each(false, true)
@@ -1296,7 +1316,7 @@ test "if a saved change's notices are lost, the editors are cut off, and can the
 }
 
 test "a publish is compared with an earlier save that was left on its way to the disk" {
-  scenarios.run(main_that_loses_notices, settings: ["--listen", "127.0.0.1:8090"], () => {
+  with_server(trouble: :lost_notices, () => {
     expect send("author", "PUBLISH lost tank\nOld.\n.\n") == "OK 0 matched 0 undecided\n"
     subscribe("ann", "always")
     set_disk_fault(:slow(20s))
@@ -1333,7 +1353,7 @@ test "a line that isn't a command closes the connection, and the lines after it 
 }
 
 test "a first request that looks like HTTP is answered, and HTTP itself isn't" {
-  with_default_allowance(() => {
+  with_server(allowance: default_allowance, () => {
     expect_reply("editor", "SUBSCRIBE gateway HTTP/2", "OK")
     expect_reply("author", "PUBLISH api HTTP/1.1\n{unplug}.", "OK 1 matched 0 undecided")
     expect headings(receive("editor")) == ["CHANGE api gateway 1"]
@@ -1500,44 +1520,8 @@ test "a shutdown doesn't wait for a disk that's stuck, and still tells the edito
   })
 }
 
-// Like main, but after 10 s it takes every place in the queue that BUSY names, for a minute. Work
-// takes no time here, so this stands in for other clients' slow requests.
-fn serve_while_busy() {
-  options = cli.read<Options>("broker")
-  settings = talk.Settings { allowance: options.allowance, engineers: access.read_tokens() }
-  queue = turns.Queue.from_name(Env.get("BUSY") else "") else panic("BUSY names a queue")
-  with saved_state.Store = database.open_in("data", saved_state.Options {}) {
-    database.upkeep().run(
-      () => tasks.cancel_when(
-        () => serve(options.listen, settings),
-        () => {
-          _ = tasks.sleep(10s)
-          tasks.each_index(
-            queue.places,
-            _ => turns.run(queue, () => _ = tasks.sleep(1m)) catch _ {},
-          )
-          _ = tasks.sleep(forever)
-        },
-      )
-    )
-  }
-}
-
-fn busy_main() -> u8 {
-  serve_while_busy() catch _ { return 1 }
-  0
-}
-
-fn with_busy_queue(queue: turns.Queue, scenario: fn()) {
-  scenarios.run(
-    busy_main,
-    settings: ["--listen", "127.0.0.1:8090", "BUSY={queue.name}", "ENGINEERS=eve:{token}"],
-    scenario,
-  )
-}
-
 test "an editor who hangs up during CONTENTS soon has no subscriptions" {
-  with_busy_queue(:listing, () => {
+  with_server(trouble: :busy(:listing), () => {
     subscribe("live", "pump")
     wait(10s)
     for i in 0..4 {
@@ -1565,7 +1549,7 @@ fn publish_behind(request: Str, manuals: Size, text: Str) {
 }
 
 test "a shutdown sends a notice that was waiting behind the editor's own publish or withdrawal" {
-  with_busy_queue(:saving, () => {
+  with_server(trouble: :busy(:saving), () => {
     publish_behind(each("PUBLISH mine pump\n{unplug}.\n", "WITHDRAW kept\n"), 1, unplug)
     send_sigterm()
     expect read_to_end("editor")
@@ -1590,7 +1574,7 @@ test "whatever an editor asked for, BYE stopping follows the notices of all that
 
   // The longer notices don't fit in a socket together.
   (manuals, text): (Size, Text) = each((1, ""), (3, ""), (3, "{"x".repeat(60_000)}\n"))
-  with_busy_queue(queue, () => {
+  with_server(trouble: :busy(queue), () => {
     publish_behind(request, manuals, text)
     signalled = Clock.monotonic()
     (took, output) = tasks.all(
@@ -1799,7 +1783,7 @@ fn withdraw_from_both(edit plain: Model, name: Label) {
 }
 
 fn expect_to_agree(rounds: [Round]) {
-  with_default_allowance(() => {
+  with_server(allowance: default_allowance, () => {
     var plain = Model()
     expect send("author", "RULES\n") == plain.listing()
     for person in Person.all { connect(edit plain, person) }
