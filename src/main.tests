@@ -9,12 +9,14 @@ import ./condition
 import ./model { Draft, Due, Label, Model, Person, Request, ShortSample }
 import ./notice { Passage }
 import ./samples
+import ./scenes/client {
+  add_rule, expect_reply, fall_behind, headings, publish, read_to_end, receive, send, sign_in,
+  subscribe, subscribe_to_quota, token, unplug,
+}
 import ./syntax
 import ./turns
 
 with scenarios
-
-const token = "a-token-that-is-only-for-tests"
 
 // These are choices for `with_server`. With the default, no --allowance is passed.
 const small_allowance = 20_000
@@ -71,21 +73,6 @@ fn Trouble.cause(self) {
   _ = tasks.sleep(forever)  // Returning would stop the broker.
 }
 
-// Sends text on the named connection, which stays open, and returns what arrives within a second.
-fn send(connection: Str, text: Str) -> Text {
-  write_bytes(connection, text, 1s).bytes().utf8_lossy()
-}
-
-fn receive(connection: Str) -> Text { send(connection, "") }
-
-fn subscribe(editor: Str, condition: Str) {
-  expect send(editor, "SUBSCRIBE {editor} {condition}\n").starts_with("OK")
-}
-
-fn publish(condition: Str, line: Str = "Drain it.") -> Text {
-  send("author", "PUBLISH care {condition}\n{line}\n.\n")
-}
-
 // ## Subscribing
 
 test "each connection has its own names for manuals" {
@@ -109,14 +96,16 @@ test "a malformed subscription is refused, and the connection stays open" {
 
 test "subscriptions have quotas, and a connection that ends gives its share back" {
   with_server(() => {
-    requests = List.filled_by(64, i => "SUBSCRIBE manual-{i} pump\n").join("")
-    for i in 0..31 { expect send("editor-{i}", requests).count("OK") == 64 }
+    for i in 0..31 {
+      expect subscribe_to_quota("editor-{i}", "pump").count("OK") == 64
+    }
+
     expect send("editor-0", "SUBSCRIBE extra pump\n").starts_with("ERR full a connection ")
-    expect send("late", requests).count("OK") == 2_000 - 31 * 64
+    expect subscribe_to_quota("late", "pump").count("OK") == 2_000 - 31 * 64
 
     close("editor-0")
     wait(1s)
-    expect send("later", requests).count("OK") == 64
+    expect subscribe_to_quota("later", "pump").count("OK") == 64
   })
 }
 
@@ -261,12 +250,6 @@ test "however subscriptions come and go during publishes, no editor's passages h
 }
 
 // ## Rules
-
-fn sign_in(connection: Str) { expect send(connection, "SIGNIN {token}\n") == "OK\n" }
-
-fn add_rule(name: Str, rule: Str) {
-  expect send("engineer", "SIGNIN {token}\nRULE {name} {rule}\n") == "OK\nOK\n"
-}
 
 test "only an engineer can change the rules" {
   with_server(() => {
@@ -472,13 +455,6 @@ test "whatever fails, a rule whose drop was confirmed doesn't come back" {
 
 // ## Keeping passages
 
-// The first line of each notice.
-fn headings(output: Str) -> List<Text> {
-  output.lines()
-    .filter(line => line.words().first() is some("CHANGE" | "GONE"))
-    .map(line => Text(line))
-}
-
 test "a passage that can't be saved reaches nobody, and takes no number" {
   with_server(() => {
     subscribe("ann", "always")
@@ -634,16 +610,9 @@ test "a fetch takes in just the changes that were notified before it" {
 
 test "an editor who has missed a notice gets no answer that's newer" {
   with_server(() => {
-    _ = send("ann", List.filled_by(64, i => "SUBSCRIBE manual-{i} tank\n").join(""))
-
-    // Notices wait while a request is unfinished.
-    expect send("ann", "PUBLISH draft never\n") == ""
-    for i in 0..4 {
-      _ = send("author", "PUBLISH p{i} tank\n{"x".repeat(60_000)}\n.\n")
-    }
-
+    fall_behind("ann")
     request = each("CONTENTS manual-0", "FETCH p3 manual-0")
-    output = write_bytes_until("ann", ".\n{request}\n", 30s, _ => false).bytes().utf8_lossy()
+    output = read_to_end("ann", after_sending: ".\n{request}\n")
     expect output.count("CHANGE") == 3 * 64 and not output.contains("p3")
     expect output.ends_with("\nBYE behind\n")
   })
@@ -811,7 +780,7 @@ test "the kept text for other machines is told to every manual that has it or ha
 
 test "conditions that have no normal form make a repeat just if they're equivalent" {
   with_server(allowance: default_allowance, () => {
-    subscribe("ann", "{none_of("model", 13)} and pump")
+    subscribe("ann", "{samples.none_of("model", 13)} and pump")
     expect publish(samples.pairs(13)) == "OK 0 matched 0 undecided\n"
     expect publish(samples.pairs(14)) == "OK 1 matched 0 undecided\n"
     expect publish("never or {samples.pairs(14)}") == "OK unchanged\n"
@@ -976,10 +945,6 @@ test "whatever fails, a repeat that was confirmed or told is kept, and uses no n
 
 // ## The tickets' cases
 
-fn expect_reply(connection: Str, request: Str, reply: Str) {
-  expect send(connection, "{request}\n") == "{reply}\n"
-}
-
 fn expect_missing(connection: Str, request: Str) {
   expect send(connection, "{request}\n").starts_with("ERR missing ")
 }
@@ -1140,8 +1105,6 @@ test "only the kept text makes a repeat, however it's worded, and after a restar
   })
 }
 
-const unplug = "Unplug it first.\n"
-
 test "a corrected condition reaches the editor, though the text is the same" {
   with_server(allowance: default_allowance, () => {
     expect_reply("editor", "SUBSCRIBE workshop pump\nSUBSCRIBE portable battery", "OK\nOK")
@@ -1180,10 +1143,6 @@ test "neither the rules nor the order of a list play a part in what's equivalent
 
 // ## Lists of variants
 
-fn none_of(option: Str, count: Size) -> Text {
-  List.filled_by(count, i => "no {option} {i + 1}").join(" and ")
-}
-
 // The variants "model i and market j", for i <= j <= 14, in order of `key`.
 fn triangle(key: fn(Int, Int) -> (Int, Int)) -> Text {
   var variants = List<(Int, Int)>()
@@ -1218,7 +1177,7 @@ test "a list of variants is matched as a passage, a subscription or a rule, in a
   with_server(allowance: default_allowance, () => {
     var editors = Map<Text, Text>()
     editors["seven"] = "model 7 and market 7"
-    editors["home"] = none_of("market", 14)
+    editors["home"] = samples.none_of("market", 14)
     for editor, condition in editors { subscribe(editor, condition) }
     expect_to_reach(samples.pairs(13), ["seven"], editors)
     expect_to_reach(triangle((i, j) => (i, j)), ["seven"], editors)
@@ -1229,7 +1188,7 @@ test "a list of variants is matched as a passage, a subscription or a rule, in a
     editors["wide"] = samples.pairs(200)
     expect send("wide", "SUBSCRIBE wide {samples.pairs(200)}\n") == "OK\n"
     expect_to_reach("pump", ["seven", "home", "wide"], editors)
-    expect_to_reach(none_of("model", 200), ["home"], editors)
+    expect_to_reach(samples.none_of("model", 200), ["home"], editors)
 
     motors = List.filled_by(13, i => "(model {i + 1} requires motor {i + 1})").join(" and ")
     add_rule("motors", motors)
@@ -1280,7 +1239,7 @@ test "a list of variants is delivered as undecided if the allowance runs out" {
 
 test "an editor who stops reading delays nobody, and is cut off with no gap in what they got" {
   with_server(() => {
-    _ = send("ann", List.filled_by(64, i => "SUBSCRIBE manual-{i} tank\n").join(""))
+    _ = subscribe_to_quota("ann", "tank")
     text = "x".repeat(60_000)
     replies = List.filled_by(6, i => send("author", "PUBLISH p{i} tank\n{text}\n.\n"))
     accepted = replies.count(reply => reply == "OK 64 matched 0 undecided\n")
@@ -1291,13 +1250,10 @@ test "an editor who stops reading delays nobody, and is cut off with no gap in w
     expect publish("tank") == "OK 1 matched 0 undecided\n"
     expect receive("bob").starts_with("CHANGE care bob 7\n")
 
-    output = write_bytes_until("ann", "", 30s, _ => false)
-    expect output.is_closed() and output.bytes().ends_with("\n.\nBYE behind\n")
-    headings = output.bytes().utf8_lossy().lines().filter(line => line.starts_with("CHANGE"))
-    expect headings.join(",")
-      == List
-        .filled_by(64 * accepted, i => "CHANGE p{i / 64} manual-{i % 64} {i / 64 + 1}")
-        .join(",")
+    output = read_to_end("ann")
+    expect output.ends_with("\n.\nBYE behind\n")
+    expect headings(output)
+      == List.filled_by(64 * accepted, i => "CHANGE p{i / 64} manual-{i % 64} {i / 64 + 1}")
   })
 }
 
@@ -1336,7 +1292,7 @@ test "a publish is compared with an earlier save that was left on its way to the
 
 test "an editor who keeps reading is never cut off" {
   with_server(() => {
-    _ = send("ann", List.filled_by(64, i => "SUBSCRIBE manual-{i} tank\n").join(""))
+    _ = subscribe_to_quota("ann", "tank")
     for i in 0..5 {
       expect publish("tank", "{i}".repeat(60_000)).starts_with("OK 64 ")
       expect receive("ann").count("CHANGE") == 64
@@ -1393,7 +1349,7 @@ test "whatever a web page has a browser send, the connection closes and nothing 
     _ = publish("tank")
     headers = "{earlier}Host: broker.example\r\nContent-Length: {body.size}\r\n"
     request = "{method} {path} HTTP/1.1\r\n{headers}\r\n{body}"
-    expect write_bytes_until("browser", request, 5s, _ => false).is_closed()
+    _ = read_to_end("browser", after_sending: request, timeout: 5s)
     expect send("ann", "SUBSCRIBE all always\nCONTENTS all\n") == "OK\nOK 1\ncare 1\n"
   })
 }
@@ -1427,10 +1383,6 @@ test "a shutdown tells an editor who is listening, and doesn't wait for them" {
     expect since.exit_codes() == [0]
     expect receive("ann") == "BYE stopping\n"
   })
-}
-
-fn read_to_end(connection: Str) -> Text {
-  write_bytes_until(connection, "", 30s, _ => false).bytes().utf8_lossy()
 }
 
 test "a passage that's still being published when a shutdown begins is refused" {
@@ -1599,12 +1551,7 @@ test "whatever an editor asked for, BYE stopping follows the notices of all that
 
 test "an editor who has missed a notice isn't told that the broker is just stopping" {
   with_server(() => {
-    _ = send("ann", List.filled_by(64, i => "SUBSCRIBE manual-{i} tank\n").join(""))
-    expect send("ann", "PUBLISH draft never\n") == ""
-    for i in 0..4 {
-      _ = send("author", "PUBLISH p{i} tank\n{"x".repeat(60_000)}\n.\n")
-    }
-
+    fall_behind("ann")
     (_, output) = tasks.all(() => send_sigterm(), () => read_to_end("ann"))
     expect output.count("CHANGE") == 3 * 64 and output.ends_with("\n.\nBYE behind\n")
   })
@@ -1627,7 +1574,7 @@ test "a shutdown sends all of the last change's notices to editors who were only
       () => tasks.all(
         () => send_sigterm(),
         () => read_to_end("ann"),
-        () => write_bytes_until("bob", "ES\n", 30s, _ => false).bytes().utf8_lossy(),
+        () => read_to_end("bob", after_sending: "ES\n"),
       ),
     )
 

@@ -91,3 +91,8 @@ pub fn crowding_rules(slots: Size) -> List<Text> {
 pub fn pairs(count: Size) -> Text {
   List.filled_by(count, i => "model {i + 1} and market {i + 1}").join(" or ")
 }
+
+// A machine that has none of the options such as "model 1", up to `count`.
+pub fn none_of(option: Str, count: Size) -> Text {
+  List.filled_by(count, i => "no {option} {i + 1}").join(" and ")
+}
