@@ -20,16 +20,16 @@ with scenarios
 
 // These are choices for `with_server`. With the default, no --allowance is passed.
 const small_allowance = 20_000
-const default_allowance: Size? = none
+pub const default_allowance: Size? = none
 
 // What goes wrong 10 s after the start. Work takes no time in a scene, and memory never runs out,
 // so no client could cause either.
-type Trouble =
+pub type Trouble =
   | busy(turns.Queue)  // Every place is taken for a minute, as by other clients' slow requests.
   | lost_notices  // The passage "lost" is saved with no notices, as by a request that's killed.
 
 // Starts the broker on empty data, and plays a scene against it.
-fn with_server(
+pub fn with_server(
   allowance: Size? = small_allowance,
   has_engineer: Bool = true,
   trouble: Trouble? = none,
@@ -71,386 +71,6 @@ fn Trouble.cause(self) {
   }
 
   _ = tasks.sleep(forever)  // Returning would stop the broker.
-}
-
-// ## Subscribing
-
-test "each connection has its own names for manuals" {
-  with_server(() => {
-    expect send("ann", "SUBSCRIBE boilers heated tank\n") == "OK\n"
-    expect send("ann", "SUBSCRIBE boilers pump\n").starts_with("ERR exists ")
-    expect send("bob", "UNSUBSCRIBE boilers\n").starts_with("ERR missing ")
-    expect send("bob", "SUBSCRIBE boilers pump\r\n") == "OK\n"
-    expect send("ann", "UNSUBSCRIBE boilers\n\nSUBSCRIBE boilers pump\n") == "OK\nOK\n"
-  })
-}
-
-test "a malformed subscription is refused, and the connection stays open" {
-  with_server(() => {
-    expect send("ann", "SUBSCRIBE boilers pump and\n")
-      == "ERR syntax expected an option at column 9 of the condition\n"
-    expect send("ann", "SUBSCRIBE\n").starts_with("ERR syntax a name ")
-    expect send("ann", "UNSUBSCRIBE boilers\n").starts_with("ERR missing ")
-  })
-}
-
-test "subscriptions have quotas, and a connection that ends gives its share back" {
-  with_server(() => {
-    for i in 0..31 {
-      expect subscribe_to_quota("editor-{i}", "pump").count("OK") == 64
-    }
-
-    expect send("editor-0", "SUBSCRIBE extra pump\n").starts_with("ERR full a connection ")
-    expect subscribe_to_quota("late", "pump").count("OK") == 2_000 - 31 * 64
-
-    close("editor-0")
-    wait(1s)
-    expect subscribe_to_quota("later", "pump").count("OK") == 64
-  })
-}
-
-// ## Publishing
-
-test "a passage goes to the editors that it could touch, with an example machine" {
-  with_server(() => {
-    subscribe("ann", "pump")
-    subscribe("bob", "export motor")
-    expect publish("Heated tank and\r no export motor") == "OK 1 matched 0 undecided\n"
-    expect receive("ann")
-      == "CHANGE care ann 1\nIF Heated tank and no export motor\nEXAMPLE heated tank, pump\nDrain it.\n.\n"
-    expect receive("bob") == ""
-  })
-}
-
-test "each of a connection's manuals gets a notice, until it unsubscribes" {
-  with_server(() => {
-    _ = send("ann", "SUBSCRIBE basic no pump\nSUBSCRIBE deluxe pump\n")
-    expect publish("always") == "OK 2 matched 0 undecided\n"
-    expect receive("ann")
-      == "CHANGE care basic 1\nIF always\nEXAMPLE\nDrain it.\n.\n"
-        + "CHANGE care deluxe 1\nIF always\nEXAMPLE pump\nDrain it.\n.\n"
-
-    expect send("ann", "UNSUBSCRIBE deluxe\n") == "OK\n"
-    expect publish("pump", "Fill it.") == "OK 0 matched 0 undecided\n"
-    expect receive("ann") == "GONE care basic\n"
-  })
-}
-
-test "if the solver runs out of allowance, the passage is delivered as undecided" {
-  with_server(allowance: 0, () => {
-    subscribe("ann", "pump or fan")
-    expect publish("tank") == "OK 0 matched 1 undecided\n"
-    expect receive("ann") == "CHANGE care ann 1\nIF tank\nUNDECIDED\nDrain it.\n.\n"
-  })
-}
-
-test "a passage's lines arrive as they were sent" {
-  with_server(() => {
-    subscribe("ann", "always")
-    _ = send("author", "PUBLISH care a\r\n\t40 °C\r\n\r\n..\r\nOK\r\n.\r\n")
-    expect receive("ann") == "CHANGE care ann 1\nIF a\nEXAMPLE a\n\t40 °C\n\n..\nOK\n.\n"
-  })
-}
-
-test "a refused passage goes to nobody, and its text isn't run as commands" {
-  with_server(() => {
-    subscribe("ann", "always")
-    expect send("ann", "PUBLISH care a and\nUNSUBSCRIBE ann\n.\n")
-      == "ERR syntax expected an option at column 6 of the condition\n"
-    expect send("ann", "PUBLISH care a\nfake\r.\rend\n.\n")
-      == "ERR syntax the text has a control character\n"
-    expect write_bytes("ann", concat(["PUBLISH care a\n", [0xff], "\n.\n"]), 1s).bytes()
-      == "ERR syntax the text isn't UTF-8\n"
-
-    expect send("long", "PUBLISH care a\n{"line\n".repeat(14_000)}.\n") == "BYE too_long\n"
-    _ = send("cut", "PUBLISH care a\nThe first half\n")
-    close("cut")
-    expect receive("ann") == ""
-  })
-}
-
-test "passages that are published at once reach every editor once, in the same order" {
-  with_server(() => {
-    for editor in ["ann", "bob"] { subscribe(editor, "pump") }
-    simulate(only: [], () => {
-      _ = tasks.map_index(3, i => send("author-{i}", "PUBLISH p{i} tank\n.\n"))
-    })
-
-    notices = receive("ann")
-    for i in 0..3 { expect notices.count("CHANGE p{i} ann ") == 1 }
-    expect notices.lines().filter_map(line => line.words().get(3)) == ["1", "2", "3"]
-    expect receive("bob") == notices.replace("ann", "bob")
-  })
-}
-
-test "an editor who changes a subscription during a match gets no example for the old one" {
-  with_server(() => {
-    subscribe("ann", "pump")
-    (_, replies) = simulate(
-      only: [],
-      () => tasks.all(
-        () => publish("tank"),
-        () => send("ann", "UNSUBSCRIBE ann\nSUBSCRIBE ann no pump\n"),
-      ),
-    )
-
-    (_, after_unsubscribing) = (replies + receive("ann")).cut_text("OK\n")
-    expect after_unsubscribing is some(rest) and not rest.contains("EXAMPLE pump")
-  })
-}
-
-test "an editor who replaces a subscription during a match, with no gap, gets the passage" {
-  with_server(() => {
-    subscribe("ann", "pump")
-    (_, replies) = simulate(
-      only: [],
-      () => tasks.all(
-        () => publish("tank"),
-        () => send("ann", "SUBSCRIBE wider pump or fan\nUNSUBSCRIBE ann\n"),
-      ),
-    )
-
-    expect (replies + receive("ann")).contains("CHANGE care ")
-  })
-}
-
-fn passages_in(output: Str) -> List<Text> {
-  output.lines().filter_map(line => Text(try (try line.strip_prefix("CHANGE ")).words().first()))
-}
-
-test "however subscriptions come and go during publishes, no editor's passages have a gap" {
-  with_server(() => {
-    for editor in ["ann", "bob"] { subscribe(editor, "pump") }
-    replacements = each(1, 3)
-    (_, from_bob, from_cy) = simulate(
-      only: [],
-      () => tasks.all(
-        () => tasks.map_index(2, i => send("author-{i}", "PUBLISH p{i} a\n.\nPUBLISH q{i} a\n.\n")),
-        () => send(
-          "bob",
-          "SUBSCRIBE new fan\nUNSUBSCRIBE bob\nSUBSCRIBE bob pump\nUNSUBSCRIBE new\n".repeat(
-            replacements
-          ),
-        ),
-        () => send("cy", "SUBSCRIBE cy fan\n"),
-      ),
-    )
-
-    published = passages_in(receive("ann"))
-    expect published.size == 4
-
-    // Bob always has a subscription, and at times has two.
-    var for_bob = passages_in(from_bob + receive("bob"))
-    for_bob.dedup()
-    expect for_bob == published
-
-    for_cy = passages_in(from_cy + receive("cy"))
-    expect for_cy == published.last_items(for_cy.size)
-  })
-}
-
-// ## Rules
-
-test "only an engineer can change the rules" {
-  with_server(() => {
-    add_rule("fill", "tank requires pump")
-    expect send("ann", "RULE fill no tank\n").starts_with("ERR denied ")
-    expect send("ann", "DROP fill\n").starts_with("ERR denied ")
-    for at, guess in ["", "eve", "{token}x"] {
-      reply = write_bytes("guesser-{at}", "SIGNIN {guess}\nDROP fill\n", 1s)
-      expect reply.bytes() == "ERR token that isn't an engineer's token\n"
-      expect reply.is_closed()
-    }
-
-    expect send("ann", "RULES\n") == "OK 1\nfill tank requires pump\n"
-  })
-}
-
-test "if no engineers are set, nobody can change the rules" {
-  with_server(has_engineer: false, () => {
-    expect send("ann", "RULE fill no tank\n").starts_with("ERR denied ")
-    expect send("ann", "SIGNIN\n").starts_with("ERR token ")
-  })
-}
-
-test "rules shape each match until they're replaced or dropped" {
-  with_server(() => {
-    subscribe("ann", "battery")
-    add_rule("heat", "heated tank requires thermostat")
-    add_rule("power", "thermostat excludes battery")
-    expect publish("heated tank") == "OK 0 matched 0 undecided\n"
-
-    add_rule("power", "thermostat and battery requires charger")
-    expect publish("heated tank", "Fill it.") == "OK 1 matched 0 undecided\n"
-    expect receive("ann").contains("\nEXAMPLE battery, charger, heated tank, thermostat\n")
-
-    expect send("engineer", "DROP heat\n") == "OK\n"
-    expect send("engineer", "DROP heat\n").starts_with("ERR missing ")
-    expect publish("heated tank", "Rinse it.") == "OK 1 matched 0 undecided\n"
-    expect receive("ann").contains("\nEXAMPLE battery, heated tank\n")
-    expect send("ann", "RULES\n") == "OK 1\npower thermostat and battery requires charger\n"
-  })
-}
-
-test "a subscription that covers no buildable machine gets a warning, and stands" {
-  with_server(() => {
-    add_rule("power", "pump excludes battery")
-    expect send("ann", "SUBSCRIBE ann pump and battery\n") == "OK unbuildable\n"
-    expect publish("always") == "OK 0 matched 0 undecided\n"
-    expect send("engineer", "DROP power\n") == "OK\n"
-    expect publish("always", "Fill it.") == "OK 1 matched 0 undecided\n"
-  })
-}
-
-test "a rule that leaves nothing buildable is refused, and the one that it would replace stays" {
-  with_server(() => {
-    add_rule("base", "tank")
-    add_rule("fill", "tank requires pump")
-    add_rule("quiet", "no fan")
-    expect send("engineer", "RULE quiet no pump\n").starts_with("ERR conflict ")
-    expect send("engineer", "RULES\n") == "OK 3\nbase tank\nfill tank requires pump\nquiet no fan\n"
-  })
-}
-
-test "of two rules that contradict each other and arrive at once, just one is accepted" {
-  with_server(() => {
-    for connection in ["engineer", "colleague"] { sign_in(connection) }
-    replies = simulate(
-      only: [],
-      () => tasks.all(
-        () => send("engineer", "RULE with pump\n"),
-        () => send("colleague", "RULE without no pump\n"),
-      ),
-    )
-    expect (replies.0 == "OK\n") != (replies.1 == "OK\n")
-    expect send("engineer", "RULES\n").starts_with("OK 1\n")
-  })
-}
-
-test "no example that follows a rule's confirmation breaks that rule" {
-  with_server(() => {
-    sign_in("engineer")
-    subscribe("engineer", "pump")
-    (_, reply) = simulate(
-      only: [],
-      () => tasks.all(
-        () => publish("tank"),
-        () => send("engineer", "RULE fill tank requires valve\n"),
-      ),
-    )
-
-    output = reply + receive("engineer")
-    expect output.count("CHANGE") == 1
-    if output.starts_with("OK\n") { expect output.contains("\nEXAMPLE pump, tank, valve\n") }
-  })
-}
-
-test "an editor isn't missed if the rule that kept them out is dropped or loosened meanwhile" {
-  with_server(() => {
-    add_rule("power", "tank excludes battery")
-    subscribe("engineer", "battery")
-
-    // This manual always gets the passage, and so shows whether that was queued before the change.
-    expect send("engineer", "SUBSCRIBE witness always\n") == "OK\n"
-    change = each("DROP power\n", "RULE power tank and battery requires charger\n")
-    (tally, reply) =
-      simulate(only: [], () => tasks.all(() => publish("tank"), () => send("engineer", change)))
-
-    output = reply + receive("engineer")
-    expect output.count("CHANGE care witness 1\n") == 1
-    expect tally == "OK {output.count("CHANGE")} matched 0 undecided\n"
-    if output.starts_with("OK\n") { expect output.count("CHANGE care engineer 1\n") == 1 }
-  })
-}
-
-test "a question that's too hard is undecided only for the editors whom it's hard for" {
-  with_server(() => {
-    rules = samples.crowding_rules(7)
-    for at, rule in rules { add_rule("r{at}", rule) }
-    subscribe("ann", "pump")
-    subscribe("bob", "no crowded")
-    expect send("cy", "SUBSCRIBE cy crowded\n") == "OK undecided\n"
-    for at, wording in ["crowded", "not (no crowded and (fan or no fan))"] {
-      expect publish(wording, "Draft {at}.") == "OK 0 matched 2 undecided\n"
-      expect receive("ann") == "CHANGE care ann {at + 1}\nIF {wording}\nUNDECIDED\nDraft {at}.\n.\n"
-      expect receive("bob") == ""
-    }
-  })
-}
-
-test "confirmed rules are in force after a power failure" {
-  with_server(() => {
-    add_rule("fill", "tank requires pump")
-    add_rule("old", "tank requires fan")
-    expect send("engineer", "DROP old\n") == "OK\n"
-
-    power_loss()
-    start([])
-    subscribe("ann", "always")
-    _ = publish("tank")
-    expect receive("ann").contains("\nEXAMPLE pump, tank\n")
-  })
-}
-
-test "a rule that can't be saved isn't in force" {
-  with_server(() => {
-    subscribe("ann", "always")
-    sign_in("engineer")
-    set_disk_fault(:full)
-    expect send("engineer", "RULE gone no tank\n").starts_with("ERR down ")
-    set_disk_fault(:ok)
-    expect publish("tank") == "OK 1 matched 0 undecided\n"
-  })
-}
-
-test "a rule that's stuck on its way to the disk holds up no subscription" {
-  with_server(() => {
-    sign_in("engineer")
-    set_disk_fault(:slow(30s))
-    expect send("engineer", "RULE gone no tank\n") == ""
-    (reply, _) =
-      simulate(only: [], () => tasks.all(() => publish("fan"), () => subscribe("ann", "always")))
-
-    // The passage has to be saved too, so it follows the rule.
-    expect reply == ""
-    set_disk_fault(:ok)
-    wait(1m)
-    expect receive("author") == "OK 1 matched 0 undecided\n"
-    expect publish("tank", "Fill it.") == "OK 0 matched 0 undecided\n"
-  })
-}
-
-// A change whose connection was cut may still be on its way to a slow disk.
-fn wait_for_unconfirmed_change(reply: Str) {
-  if reply != "OK\n" { wait(10s) }
-}
-
-test "whatever fails, a confirmed rule is kept, and the rules that are listed are in force" {
-  with_server(() => {
-    add_rule("fill", "tank requires pump")
-    reply = simulate(() => send("engineer", "RULE fill tank requires valve\n"))
-    wait_for_unconfirmed_change(reply)
-
-    subscribe("ann", "always")
-    _ = publish("tank")
-    option = if receive("ann").contains("\nEXAMPLE tank, valve\n") { "valve" } else { "pump" }
-    expect send("ann", "RULES\n") == "OK 1\nfill tank requires {option}\n"
-    if reply == "OK\n" { expect option == "valve" }
-  })
-}
-
-test "whatever fails, a rule whose drop was confirmed doesn't come back" {
-  with_server(() => {
-    add_rule("power", "tank excludes battery")
-    reply = simulate(() => send("engineer", "DROP power\n"))
-    wait_for_unconfirmed_change(reply)
-
-    subscribe("ann", "battery")
-    is_dropped = publish("tank") == "OK 1 matched 0 undecided\n"
-    expect send("author", "RULES\n")
-      == if is_dropped { "OK 0\n" } else { "OK 1\npower tank excludes battery\n" }
-    if reply == "OK\n" { expect is_dropped }
-  })
 }
 
 // ## Keeping passages
