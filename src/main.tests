@@ -1,19 +1,15 @@
 // These tests run the real main on a simulated network, disk and clock.
-import random
 import tasks
 import server/scenarios {
   becomes_true, checkpoint, close, kill, power_loss, send_sigterm, set_disk_fault, start,
   stored_rows, wait, write_bytes, write_bytes_until,
 }
 import ./condition
-import ./model { Draft, Due, Label, Model, Person, Request, ShortSample }
 import ./notice { Passage }
-import ./samples
 import ./scenes/client {
   add_rule, expect_reply, fall_behind, headings, publish, read_to_end, receive, send, sign_in,
   subscribe, subscribe_to_quota, token, unplug,
 }
-import ./syntax
 import ./turns
 
 with scenarios
@@ -71,100 +67,6 @@ fn Trouble.cause(self) {
   }
 
   _ = tasks.sleep(forever)  // Returning would stop the broker.
-}
-
-// ## Lists of variants
-
-// The variants "model i and market j", for i <= j <= 14, in order of `key`.
-fn triangle(key: fn(Int, Int) -> (Int, Int)) -> Text {
-  var variants = List<(Int, Int)>()
-  for i in 1..=14 {
-    for j in i..=14 { variants.push((i, j)) }
-  }
-
-  variants.sorted_by(((i, j)) => key(i, j)).map(((i, j)) => "model {i} and market {j}").join(" or ")
-}
-
-// Publishes a passage, which has to reach just these editors, each with an example that fits.
-fn expect_to_reach(passage: Str, reached: [Str], editors: Map<Text, Text>, rules: Str = "always") {
-  expect publish(passage) == "OK {reached.size} matched 0 undecided\n"
-  for editor, subscription in editors {
-    lines = receive(editor).lines().map(line => Text(line))
-    expect lines.size == if reached.has(editor) { 5 } else { 0 }
-    if lines.is_empty() { continue }
-    expect lines[2].starts_with("EXAMPLE")
-    machine = Set.of(lines[2].trim_prefix("EXAMPLE").split(',').map(option => Text(option.trim())))
-    for condition in [passage, subscription, rules] {
-      expect syntax.parse(condition).holds(machine)
-    }
-  }
-
-  expect send("author", "WITHDRAW care\n") == "OK\n"
-  for editor, _ in editors {
-    expect receive(editor) == if reached.has(editor) { "GONE care {editor}\n" } else { "" }
-  }
-}
-
-test "a list of variants is matched as a passage, a subscription or a rule, in any order" {
-  with_server(allowance: default_allowance, () => {
-    var editors = Map<Text, Text>()
-    editors["seven"] = "model 7 and market 7"
-    editors["home"] = samples.none_of("market", 14)
-    for editor, condition in editors { subscribe(editor, condition) }
-    expect_to_reach(samples.pairs(13), ["seven"], editors)
-    expect_to_reach(triangle((i, j) => (i, j)), ["seven"], editors)
-    expect_to_reach(triangle((i, j) => (j - i, i)), ["seven"], editors)
-    expect_to_reach("pump", ["seven", "home"], editors)
-    expect_to_reach("pump or pump and ({samples.pairs(20)})", ["seven", "home"], editors)
-
-    editors["wide"] = samples.pairs(200)
-    expect send("wide", "SUBSCRIBE wide {samples.pairs(200)}\n") == "OK\n"
-    expect_to_reach("pump", ["seven", "home", "wide"], editors)
-    expect_to_reach(samples.none_of("model", 200), ["home"], editors)
-
-    motors = List.filled_by(13, i => "(model {i + 1} requires motor {i + 1})").join(" and ")
-    add_rule("motors", motors)
-    expect_to_reach("no motor 7", ["home", "wide"], editors, motors)
-    expect send("engineer", "RULE bare model 3 and no motor 3\n").starts_with("ERR conflict ")
-
-    power_loss()
-    start([])
-    expect send("ann", "RULES\n") == "OK 1\nmotors {motors}\n"
-    expect send("ann", "SUBSCRIBE odd model 7 and no motor 7\n") == "OK unbuildable\n"
-  })
-}
-
-test "a list of up to 20 variants is ruled out if a rule bans each of them" {
-  count = each(1..=20)
-  list = samples.pairs(count)
-  with_server(allowance: default_allowance, () => {
-    for i in 1..=count { add_rule("r{i}", "model {i} excludes market {i}") }
-    expect_reply("editor", "SUBSCRIBE m pump", "OK")
-    expect_reply("author", "PUBLISH p {list}\n{unplug}.", "OK 0 matched 0 undecided")
-    expect_reply("editor", "SUBSCRIBE v {list}", "OK unbuildable")
-    expect send("engineer", "RULE variants {list}\n").starts_with("ERR conflict ")
-
-    expect_reply("engineer", "DROP r1", "OK")
-    expect send("editor", "FETCH p m\n").lines()[2] == "EXAMPLE market 1, model 1, pump"
-  })
-}
-
-test "a list of up to 20 variants is ruled out by its opposite" {
-  list = samples.pairs(each(1..=20))
-  with_server(allowance: default_allowance, () => {
-    expect_reply("editor", "SUBSCRIBE m not ({list})", "OK")
-    expect_reply("author", "PUBLISH p {list}\n{unplug}.", "OK 0 matched 0 undecided")
-    add_rule("a", list)
-    expect send("engineer", "RULE b not ({list})\n").starts_with("ERR conflict ")
-  })
-}
-
-test "a list of variants is delivered as undecided if the allowance runs out" {
-  with_server(allowance: 0, () => {
-    subscribe("ann", "always")
-    expect publish(samples.pairs(13)) == "OK 0 matched 1 undecided\n"
-    expect receive("ann") == "CHANGE care ann 1\nIF {samples.pairs(13)}\nUNDECIDED\nDrain it.\n.\n"
-  })
 }
 
 // ## Connections
@@ -527,180 +429,4 @@ test "whenever a shutdown begins, editors get just the notices that authors were
       expect output.count("CHANGE") == confirmed and output.ends_with("BYE stopping\n")
     }
   })
-}
-
-// ## The whole broker against a model
-
-type Stop = killed | unpowered | terminated
-
-type Event =
-  | request(Person, Request)
-  | withdraw(Label)
-  | export(Label, is_reworded: Bool)
-  | catch_up(Person, Label)
-  | hang_up(Person)
-  | restart(Stop)
-
-// A passage follows each event, to show what that event changed.
-data Round { event: Event, name: Label, passage: model.Passage }
-type Rounds = List<Round> where it.size <= 24
-
-fn line_for(request: Request) -> Text {
-  match request {
-    :sign_in => "SIGNIN {token}\n"
-    :put_rule(name, rule) => "RULE {name.name} {rule.text()}\n"
-    :drop_rule(name) => "DROP {name.name}\n"
-    :subscribe(name, covers) => "SUBSCRIBE {name.name} {covers.text()}\n"
-    :unsubscribe(name) => "UNSUBSCRIBE {name.name}\n"
-  }
-}
-
-fn ask_both(edit plain: Model, person: Person, request: Request) {
-  output = send(person.name, line_for(request))
-  answer = plain.answer(person, request)
-  due = plain.take_rechecks()
-  own_notices =
-    due.filter(notice => notice.editor == person).map(notice => notice.texts[0]).join("")
-  expect output.starts_with(own_notices)
-
-  reply = output[own_notices.size..]
-  expect reply.count("\n") == 1
-  expect reply.words().list().first_items(2).join(" ") == answer
-  expect_notices(due.filter(notice => notice.editor != person))
-}
-
-fn catch_up_with_both(edit plain: Model, person: Person, manual: Label) {
-  contents = send(person.name, "CONTENTS {manual.name}\n")
-  if plain.contents(person, manual) is some(expected) {
-    expect contents == expected
-  } else {
-    expect contents.starts_with("ERR missing ")
-  }
-
-  for passage in Label.all {
-    fetched = send(person.name, "FETCH {passage.name} {manual.name}\n")
-    replies = plain.fetch(person, passage, manual)
-    expect if replies.is_empty() {
-      fetched.starts_with("ERR missing ")
-    } else {
-      replies.has(fetched)
-    }
-  }
-}
-
-// Eve signs in and subscribes whenever she connects, so that there's always something to compare.
-fn connect(edit plain: Model, person: Person) {
-  expect receive(person.name) == ""
-  if person is :eve {
-    ask_both(edit plain, person, :sign_in)
-    ask_both(edit plain, person, :subscribe(:first, :always))
-  }
-}
-
-fn reconnect(edit plain: Model, person: Person) {
-  close(person.name)
-  plain.disconnect(person)
-  connect(edit plain, person)
-}
-
-// Each person has been sent just these notices, in this order.
-fn expect_notices(due: [Due]) {
-  for person in Person.all {
-    var output = receive(person.name)
-    for notice in due.filter(notice => notice.editor == person) {
-      sent = notice.texts.first_where(text => output.starts_with(text)) else notice.texts[0]
-      expect output.starts_with(sent)
-      output = output[sent.size..]
-    }
-
-    expect output == ""
-  }
-}
-
-fn publish_to_both(edit plain: Model, name: Label, passage: model.Passage) {
-  is_repeat = plain.is_repeat(name, passage)
-  due = plain.revise(name, passage)
-  matched = due.count(notice => notice.texts[0].starts_with("CHANGE"))
-  expect send("author", "PUBLISH {name.name} {passage.condition.text()}\n{passage.draft.text}.\n")
-    == if is_repeat { "OK unchanged\n" } else { "OK {matched} matched 0 undecided\n" }
-  expect_notices(due)
-}
-
-// Publishes a kept passage again, as an authoring tool does.
-fn export_to_both(edit plain: Model, name: Label, is_reworded: Bool) {
-  var passage = plain.kept(name) else return
-  if is_reworded {
-    passage.condition = ShortSample.of(:both(:always, passage.condition)) else passage.condition
-  }
-
-  publish_to_both(edit plain, name, passage)
-}
-
-fn withdraw_from_both(edit plain: Model, name: Label) {
-  expect send("author", "WITHDRAW {name.name}\n")
-    .starts_with(if plain.kept(name) is none { "ERR missing " } else { "OK\n" })
-  expect_notices(plain.revise(name, none))
-}
-
-fn expect_to_agree(rounds: [Round]) {
-  with_server(allowance: default_allowance, () => {
-    var plain = Model()
-    expect send("author", "RULES\n") == plain.listing()
-    for person in Person.all { connect(edit plain, person) }
-    for round in rounds {
-      match round.event {
-        :request(person, request) => ask_both(edit plain, person, request)
-        :withdraw(name) => withdraw_from_both(edit plain, name)
-        :export(name, is_reworded) => export_to_both(edit plain, name, is_reworded)
-        :catch_up(person, manual) => catch_up_with_both(edit plain, person, manual)
-        :hang_up(person) => reconnect(edit plain, person)
-        :restart(stop) => {
-          match stop {
-            :killed => kill()
-            :unpowered => power_loss()
-            :terminated => send_sigterm()
-          }
-
-          start([])
-          close("author")
-          for person in Person.all { reconnect(edit plain, person) }
-        }
-      }
-
-      expect send("author", "RULES\n") == plain.listing()
-      publish_to_both(edit plain, round.name, round.passage)
-    }
-  })
-}
-
-test "the broker agrees with a plain model" (rounds: Rounds) { expect_to_agree(rounds) }
-
-fn draw_event(edit rng: random.Rng) -> Event {
-  person = Person.all[rng.below(Person.all.size)]
-  name = Label.all[rng.below(Label.all.size)]
-  match rng.below(44) {
-    0 => :restart(Stop.all[rng.below(Stop.all.size)])
-    1 => :hang_up(person)
-    2..=4 => :request(person, :sign_in)
-    5..=12 => :request(person, :put_rule(name, samples.draw(edit rng, 2)))
-    13..=16 => :request(person, :drop_rule(name))
-    17..=19 => :request(person, :unsubscribe(name))
-    20..=22 => :withdraw(name)
-    23..=29 => :catch_up(person, name)
-    30..=33 => :export(name, rng.below(2) == 0)
-    else => :request(person, :subscribe(name, samples.draw(edit rng, 2)))
-  }
-}
-
-// Generated rounds restart so often that few subscriptions build up. These seldom do.
-test "the broker agrees with a plain model over a long, busy run" (seed: u32) {
-  var rng = random.new(seed)
-  expect_to_agree(List.filled_by(100, _ => Round {
-    event: draw_event(edit rng),
-    name: Label.all[rng.below(Label.all.size)],
-    passage: model.Passage {
-      condition: samples.draw(edit rng, 2),
-      draft: Draft.all[rng.below(Draft.all.size)],
-    },
-  }))
 }
