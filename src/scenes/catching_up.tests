@@ -165,13 +165,20 @@ test "whatever others do meanwhile, an editor who follows the notices has just t
     _ = send("author", "PUBLISH a tank\n.\nPUBLISH b pump\n.\nPUBLISH c no battery\n.\n")
     rule_change = each("DROP power\n", "RULE noise pump excludes battery\n", "")
 
-    // A publish with no text is a repeat, unless another text has been saved first.
-    (mine, ours) = each(("Mine.\n", "Ours.\n"), ("", ""), ("", "Ours.\n"))
-    (output, _, _, _) = simulate(
+    // Either the author's conditions are for other machines, or they're equivalent to the kept
+    // ones. Each of those publishes is a repeat, unless the rival's is saved first.
+    (for_b, for_c, mine, ours) = each(
+      ("no battery", "pump", "Mine.\n", "Ours.\n"),
+      ("no battery", "pump", "", ""),
+      ("no battery", "pump", "", "Ours.\n"),
+      ("(Pump)", "no battery", "", ""),
+      ("(Pump)", "no battery", "", "Ours.\n"),
+    )
+    (output, replies, _, _) = simulate(
       only: [],
       () => tasks.all(
         () => send("ann", "SUBSCRIBE ann battery\nCONTENTS ann\n"),
-        () => send("author", "PUBLISH b no battery\n{mine}.\nPUBLISH c pump\n{mine}.\n"),
+        () => send("author", "PUBLISH b {for_b}\n{mine}.\nPUBLISH c {for_c}\n{mine}.\n"),
         () => send("rival", "PUBLISH c tank\n{ours}.\nWITHDRAW a\nPUBLISH b fan\n{ours}.\n"),
         () => send("engineer", rule_change),
       ),
@@ -186,6 +193,9 @@ test "whatever others do meanwhile, an editor who follows the notices has just t
     var latest = Binder {}
     latest.follow(send("bob", "SUBSCRIBE bob battery\nCONTENTS bob\n"))
     expect binder == latest and not latest.is_stale
+
+    was_author_first = send("bob", "FETCH b bob\n").contains("\nIF fan\n")
+    expect replies.starts_with("OK unchanged\n") == (for_b == "(Pump)" and was_author_first)
   })
 }
 
