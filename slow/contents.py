@@ -2,11 +2,10 @@
 """Times a full broker's contents alone, and after other editors have asked and hung up."""
 import os
 import sys
-import tempfile
 import time
 
 sys.path.insert(0, os.path.join(os.path.dirname(__file__), "..", "test"))
-from running import TOKEN, Client, start
+from running import Broker, Client, add_rules
 
 
 def time_contents(editor):
@@ -18,28 +17,22 @@ def time_contents(editor):
     return took
 
 
-with tempfile.TemporaryDirectory() as data:
-    server = start("--data", data)
-    try:
-        author, live = Client(), Client()
-        for at in range(20_000):
-            author.expect(f"PUBLISH p{at} o{at % 5_000}\nUnplug it first.\n.")
-        author.expect(f"SIGNIN {TOKEN}")
-        for at in range(5_000):
-            author.expect(f"RULE r{at} o{at} requires q{at}")
-        live.expect("SUBSCRIBE m pump")
-        alone = time_contents(live)
+with Broker():
+    author, live = Client(), Client()
+    for at in range(20_000):
+        author.expect(f"PUBLISH p{at} o{at % 5_000}\nUnplug it first.\n.")
+    add_rules(f"o{at} requires q{at}" for at in range(5_000))
+    live.expect("SUBSCRIBE m pump")
+    alone = time_contents(live)
 
-        for hang_up in Client.reset, Client.close:
-            for _ in range(4):
-                time.sleep(1)
-                other = Client()
-                other.expect("SUBSCRIBE m pump")
-                other.send("CONTENTS m")
-                hang_up(other)
-            time.sleep(10)
-            author.expect(f"PUBLISH p1 pump\n{hang_up.__name__}\n.", "OK 1 matched 0 undecided")
-            live.notice()
-            assert time_contents(live) < 1.5 * alone
-    finally:
-        server.kill()
+    for hang_up in Client.reset, Client.close:
+        for _ in range(4):
+            time.sleep(1)
+            other = Client()
+            other.expect("SUBSCRIBE m pump")
+            other.send("CONTENTS m")
+            hang_up(other)
+        time.sleep(10)
+        author.expect(f"PUBLISH p1 pump\n{hang_up.__name__}\n.", "OK 1 matched 0 undecided")
+        live.notice()
+        assert time_contents(live) < 1.5 * alone

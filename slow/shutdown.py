@@ -2,16 +2,15 @@
 """Stops a broker of full size while an editor's own request is running or waiting."""
 import os
 import sys
-import tempfile
 import time
 
 sys.path.insert(0, os.path.join(os.path.dirname(__file__), "..", "test"))
-from running import TOKEN, Client, start
+from running import Broker, Client
 
 TEXT = "Unplug it first.\n"
 
 
-def check(server, request, name):
+def check(broker, request, name):
     crowd = [Client() for _ in range(31)]
     for client in crowd:
         client.send("\n".join(f"SUBSCRIBE m{at} no pump" for at in range(64)))
@@ -27,9 +26,9 @@ def check(server, request, name):
     assert author.line() == "OK 1 matched 0 undecided"
 
     began = time.monotonic()
-    server.terminate()
+    broker.begin_shutdown()
     lines = list(iter(editor.line, ""))
-    assert server.wait(10) == 0
+    broker.expect_clean_exit()
     took = time.monotonic() - began
     print(f"{request.split()[0]}: stopped in {took:.2f} s", flush=True)
 
@@ -39,15 +38,7 @@ def check(server, request, name):
     assert took < 3.4
 
 
-with tempfile.TemporaryDirectory() as data:
-    server = start("--data", data)
-    try:
-        engineer = Client()
-        engineer.expect(f"SIGNIN {TOKEN}")
-        for at in range(5_000):
-            engineer.expect(f"RULE r{at} o{at} requires q{at}")
-        check(server, f"PUBLISH mine pump\n{TEXT}.", "warn")
-        server = start("--data", data)
-        check(server, "WITHDRAW warn", "next")
-    finally:
-        server.kill()
+with Broker(rules=(f"o{at} requires q{at}" for at in range(5_000))) as broker:
+    check(broker, f"PUBLISH mine pump\n{TEXT}.", "warn")
+    broker.restart()
+    check(broker, "WITHDRAW warn", "next")

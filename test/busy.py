@@ -4,7 +4,7 @@ import itertools
 import time
 from concurrent.futures import ThreadPoolExecutor
 
-from running import TOKEN, Client, crowding_rules, start
+from running import Broker, Client, crowding_rules, new_engineer
 
 MANUALS = 60
 
@@ -13,8 +13,7 @@ drafts = itertools.count()
 
 def keep_asking(requests, reply):
     """Repeats some requests for as long as a publish takes."""
-    client, deadline = Client(), time.monotonic() + 30
-    client.expect(f"SIGNIN {TOKEN}")
+    client, deadline = new_engineer(), time.monotonic() + 30
     while not reply.done():
         assert time.monotonic() < deadline, f"the publish is held up by {requests}"
         for request in requests:
@@ -28,17 +27,11 @@ def publish_during(*clients_requests):
     assert reply.result() == f"OK 0 matched {MANUALS} undecided", reply.result()
 
 
-server = start()
-try:
-    engineer, editor = Client(), Client()
-    engineer.expect(f"SIGNIN {TOKEN}")
-    for at, rule in enumerate(crowding_rules()):
-        engineer.expect(f"RULE r{at} {rule}")
+with Broker(rules=crowding_rules()):
+    editor = Client()
     for at in range(MANUALS):
         editor.expect(f"SUBSCRIBE m{at} always")
 
     publish_during(["RULE fill tank requires pump"])
     publish_during(*([f"RULE fill{at} tank requires pump", f"DROP fill{at}"] for at in range(8)))
     publish_during(*[["SUBSCRIBE spare no crowded", "UNSUBSCRIBE spare"]] * 4, ["RULE fill always"])
-finally:
-    server.kill()

@@ -1,13 +1,10 @@
 #!/usr/bin/env python3
 """Stops the built broker while more notices wait than a real socket holds."""
-import itertools
 import time
 
-from running import Client, start
+from running import Broker, Client
 
 MANUALS = 64
-
-run_numbers = itertools.count()
 
 
 def read_to_end(editor, pause):
@@ -24,20 +21,17 @@ def read_to_end(editor, pause):
 def stop_while_reading(request, size, pause):
     """Returns whether the editor got every notice, and whether they got BYE stopping."""
     text = "x" * size
-    server = start("--data", f"data-{next(run_numbers)}")
-    try:
+    with Broker() as broker:
         editor = Client()
         for at in range(MANUALS):
             editor.expect(f"SUBSCRIBE m{at} always")
         editor.send(request)
         for at in range(2):
             Client().expect(f"PUBLISH p{at} pump\n{text}\n.", f"OK {MANUALS} matched")
-        server.terminate()
+        broker.begin_shutdown()
         output = read_to_end(editor, pause)
-        assert server.wait(10) == 0
+        broker.expect_clean_exit()
         return output.count(f"{text}\n.\n".encode()) == 2 * MANUALS, b"BYE stopping" in output
-    finally:
-        server.kill()
 
 
 # Notices wait behind this until the time is up, and then have just a moment.

@@ -3,7 +3,7 @@
 import time
 from concurrent.futures import ThreadPoolExecutor
 
-from running import TOKEN, Client, crowding_rules, start
+from running import Broker, Client, add_rules, crowding_rules
 
 PASSAGES = 3_000
 REFUSAL = "ERR down you have closed the connection"
@@ -71,13 +71,9 @@ def check_short_contents():
     Client().expect("WITHDRAW warn")
 
 
-server = start("--allowance", "10000000")
-try:
+with Broker("--allowance", "10000000"):
     check_short_contents()
-    engineer = Client()
-    engineer.expect(f"SIGNIN {TOKEN}")
-    for at, rule in enumerate(crowding_rules()):
-        engineer.expect(f"RULE r{at} {rule}")
+    add_rules(crowding_rules())
 
     author = Client()
     author.send("\n".join(f"PUBLISH p{at} crowded\n." for at in range(PASSAGES)))
@@ -89,5 +85,3 @@ try:
     with ThreadPoolExecutor() as pool:
         checks = check_time_counts_from_close, check_time_is_not_renewed, check_publishes_are_answered
         list(pool.map(lambda check: check(), checks))
-finally:
-    server.kill()

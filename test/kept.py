@@ -4,19 +4,17 @@ import itertools
 import time
 from concurrent.futures import ThreadPoolExecutor
 
-from running import SMALL_MACHINE, TANGLED, Client, start, timed
+from running import SMALL_MACHINE, TANGLED, Broker, Client, timed
 
 MAX_PASSAGES = 20_000
 MAX_SIZE = 64 << 20
 
 
-def restart(server, *options, **settings):
-    server.kill()
-    server.wait()
+def check_restart(broker, **settings):
+    broker.kill()
     began = time.monotonic()
-    server = start(*options, **settings)
+    broker.restart(**settings)
     assert time.monotonic() - began < 10, "kept passages slow the start"
-    return server
 
 
 def publish_all(passages, reply="OK 0 matched"):
@@ -102,7 +100,7 @@ def check_size():
     author.expect("PUBLISH extra a\n.", "OK 1 matched")
 
 
-def check_shutdown(server):
+def check_shutdown(broker):
     """A shutdown doesn't wait for contents, and the notices behind them still go out."""
     editors = [Client() for _ in range(12)]
     for editor in editors:
@@ -110,24 +108,23 @@ def check_shutdown(server):
     for editor in editors:
         editor.send("CONTENTS manual")
     Client().expect("WITHDRAW p8")
-    server.terminate()
+    broker.begin_shutdown()
     refused = 0
     for editor in editors:
         lines = list(iter(editor.line, ""))
         assert "GONE p8 manual" in lines and lines[-1] == "BYE stopping", lines[-3:]
         refused += "ERR down the broker is stopping" in lines
-    assert refused > 0 and server.wait(10) == 0
+    assert refused > 0
+    broker.expect_clean_exit()
 
 
-server = start()
-try:
+with Broker() as broker:
     timed("20,000 passages", check_count)
-    server = restart(server)
+    check_restart(broker)
     timed("their contents, while authors publish", check_busy_contents)
-    server = restart(server, "--data", "large", **SMALL_MACHINE)
+
+with Broker(**SMALL_MACHINE) as broker:
     timed("64 MiB of passages", lambda: publish_all((*passage, TEXT) for passage in LARGE))
-    server = restart(server, "--data", "large", **SMALL_MACHINE)
+    check_restart(broker, **SMALL_MACHINE)
     timed("their contents", check_size)
-    check_shutdown(server)
-finally:
-    server.kill()
+    check_shutdown(broker)

@@ -2,7 +2,7 @@
 """Drives the built broker at the sizes that its quotas allow, and checks every notice."""
 import random
 
-from running import SMALL_MACHINE, TOKEN, Client, ask_at_once, start, timed
+from running import SMALL_MACHINE, Broker, Client, add_rules, ask_at_once, new_engineer, timed
 
 OPTIONS = 2_500
 
@@ -31,11 +31,8 @@ for one, verb, other in rules:
 
 
 def load_rules():
-    engineer = Client()
-    engineer.expect(f"SIGNIN {TOKEN}")
-    for at, (one, verb, other) in enumerate(rules):
-        engineer.expect(f"RULE r{at} o{one} {verb} o{other}")
-    engineer.expect("RULE extra always", "ERR full")
+    add_rules(f"o{one} {verb} o{other}" for one, verb, other in rules)
+    new_engineer().expect("RULE extra always", "ERR full")
 
 
 def subscribe_at_once():
@@ -106,20 +103,13 @@ def publish_list():
         editor.expect("UNSUBSCRIBE none", "ERR missing")
 
 
-server = start()
-try:
+with Broker() as broker:
     timed("5,000 rules", load_rules)
-    server.kill()
-    server.wait()
-    server = start(**SMALL_MACHINE)
+    broker.restart(**SMALL_MACHINE)
     timed("600 editors at once, with little memory", subscribe_at_once)
-    server.kill()
-    server.wait()
-    server = start()
+    broker.restart()
     timed("2,000 subscriptions", subscribe)
     timed("the largest passage, a repeat and a correction", publish)
     timed("the longest list of variants", publish_list)
-    server.terminate()
-    assert server.wait(10) == 0
-finally:
-    server.kill()
+    broker.begin_shutdown()
+    broker.expect_clean_exit()

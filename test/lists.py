@@ -1,10 +1,8 @@
 #!/usr/bin/env python3
 """Holds the built broker to what README.md says of lists of variants, under "The allowance"."""
-import itertools
 import random
-from contextlib import contextmanager
 
-from running import TOKEN, Client, start
+from running import Broker, Client
 
 # README.md's table: models, markets, the length that's decided, and a length that can run out.
 CATALOGS = [
@@ -17,7 +15,6 @@ CATALOGS = [
 FULL_LINE = 280
 
 rng = random.Random(1)
-run_numbers = itertools.count()
 
 
 def allow_only_one(kind, count):
@@ -28,22 +25,6 @@ def allow_only_one(kind, count):
 
 def catalog_rules(models, markets):
     return [*allow_only_one("model", models), *allow_only_one("market", markets)]
-
-
-@contextmanager
-def broker(rules):
-    """Runs a new broker, whose rules are named so that they're in this order."""
-    server = start("--data", f"data-{next(run_numbers)}")
-    try:
-        engineer = Client()
-        engineer.expect(f"SIGNIN {TOKEN}")
-        # Each new rule is solved with those before it, so it's quicker to begin with short ones.
-        for at, rule in sorted(enumerate(rules), key=lambda item: len(item[1])):
-            engineer.expect(f"RULE r{at:04} {rule}")
-        yield
-    finally:
-        server.kill()
-        server.wait()
 
 
 def worded(variants):
@@ -86,7 +67,7 @@ def count_undecided(models, markets, lengths):
 for models, markets, decided, too_long in CATALOGS:
     rules, ran_out = catalog_rules(models, markets), 0
     for ordered in rules, rules[::-1], rng.sample(rules, len(rules)):
-        with broker(ordered):
+        with Broker(rules=ordered):
             lengths = [(decided, decided)] * 6 + [(FULL_LINE, 1)] * 2
             lengths += [(rng.randint(1, decided), rng.randint(1, decided)) for _ in range(2)]
             assert count_undecided(models, markets, lengths) == 0, models
@@ -96,5 +77,5 @@ for models, markets, decided, too_long in CATALOGS:
 
 # One list is decided by itself, though a different rule bans each of its variants.
 banned = [(model, model % 4) for model in range(100)]
-with broker(catalog_rules(200, 4) + [f"model {a} excludes market {b}" for a, b in banned]):
+with Broker(rules=catalog_rules(200, 4) + [f"model {a} excludes market {b}" for a, b in banned]):
     assert Client().ask(f"SUBSCRIBE manual {worded(banned)}") == "OK unbuildable"

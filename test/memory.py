@@ -1,23 +1,8 @@
 #!/usr/bin/env python3
 """Checks that a broker with little memory serves requests that are each cheap to send."""
-import itertools
 import random
-from contextlib import contextmanager
 
-from running import SMALL_MACHINE, TANGLED, TOKEN, Client, ask_at_once, start
-
-run_numbers = itertools.count()
-
-
-@contextmanager
-def broker():
-    server = start("--data", f"data-{next(run_numbers)}", **SMALL_MACHINE)
-    try:
-        yield
-    finally:
-        server.kill()
-        server.wait()
-
+from running import SMALL_MACHINE, TANGLED, Broker, Client, ask_at_once
 
 PUBLISH = ("PUBLISH care tank\nDraft {at}.\n.", "OK 0 matched 0 undecided")
 SUBSCRIBE = ("SUBSCRIBE manual no tank", "OK")
@@ -26,10 +11,8 @@ RULES = ("RULES", "OK 1")
 
 def check_crowd(exchanges):
     """Whatever a crowd asks for at once, each client gets the reply that it would get alone."""
-    with broker():
-        engineer, editor = Client(), Client()
-        engineer.expect(f"SIGNIN {TOKEN}")
-        engineer.expect(f"RULE tangled {TANGLED}")
+    with Broker(rules=[TANGLED], **SMALL_MACHINE):
+        editor = Client()
         for at in range(4):
             editor.expect(f"SUBSCRIBE m{at} no tank")
         requests, replies = zip(*exchanges)
@@ -45,7 +28,7 @@ check_crowd(([PUBLISH, RULES] * 44 + [SUBSCRIBE]) * 10)
 def check_backlog(passages):
     """Passages that wait for an editor take about their own size, so the broker has room."""
     passages = [(condition, f"{at}\n{text}") for at, (condition, text) in enumerate(passages)]
-    with broker():
+    with Broker(**SMALL_MACHINE):
         editor, author = Client(), Client()
         editor.expect("SUBSCRIBE manual always")
         editor.send("PUBLISH draft never")  # Notices wait until this is finished.

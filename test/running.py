@@ -1,8 +1,9 @@
-"""Starts the built broker and talks to it, for the scripts in this folder."""
+"""Starts the built broker and talks to it, for the scripts in test/ and slow/."""
 import os
 import socket
 import struct
 import subprocess
+import tempfile
 import time
 
 PORT = int(os.environ["PORT"])
@@ -21,6 +22,51 @@ def crowding_rules():
         for slot in range(SLOTS):
             earlier = "".join(f" or board{other} in{slot}" for other in range(board))
             yield f"board{board} in{slot} excludes never{earlier}"
+
+
+class Broker:
+    """Runs the broker on new data during a `with` block. `settings` go in its environment."""
+
+    def __init__(self, *options, rules=(), **settings):
+        self.options, self.rules, self.settings = options, list(rules), settings
+        self.data = tempfile.TemporaryDirectory(prefix="data-", dir=".")
+        self.process = None
+
+    def __enter__(self):
+        try:
+            self.restart(**self.settings)
+            if self.rules:
+                add_rules(self.rules)
+        except BaseException:
+            self.__exit__()
+            raise
+        return self
+
+    def __exit__(self, *_):
+        self.kill()
+        self.data.cleanup()
+
+    def kill(self):
+        if self.process:
+            self.process.kill()
+            self.process.wait()
+
+    def restart(self, **settings):
+        """Kills the broker if it's running, and starts it on the same data with these settings."""
+        self.kill()
+        options = "--listen", f"127.0.0.1:{PORT}", "--data", self.data.name, *self.options
+        self.process = subprocess.Popen(
+            [os.environ["PROGRAM"], *options],
+            env={**os.environ, "ENGINEERS": f"eve:{TOKEN}", **settings},
+            stdout=subprocess.PIPE,
+        )
+        assert self.process.stdout.readline().startswith(b"listening")
+
+    def begin_shutdown(self):
+        self.process.terminate()
+
+    def expect_clean_exit(self):
+        assert self.process.wait(10) == 0
 
 
 class Client:
@@ -64,6 +110,20 @@ class Client:
         return heading.split()[2], set(reason.removeprefix("EXAMPLE ").split(", ")), text
 
 
+def new_engineer():
+    engineer = Client()
+    engineer.expect(f"SIGNIN {TOKEN}")
+    return engineer
+
+
+def add_rules(rules):
+    """Names the rules so that the solver gets them in this order."""
+    engineer = new_engineer()
+    # Each new rule is solved with those before it, so it's quicker to begin with short ones.
+    for at, rule in sorted(enumerate(rules), key=lambda item: len(item[1])):
+        engineer.expect(f"RULE r{at:04} {rule}")
+
+
 def ask_at_once(requests):
     """Sends each request on a connection of its own, and returns the replies' first lines."""
     clients = [Client() for _ in requests]
@@ -78,13 +138,3 @@ def timed(name, work):
     began = time.monotonic()
     work()
     print(f"{name}: {time.monotonic() - began:.2f} s", flush=True)
-
-
-def start(*options, **settings):
-    server = subprocess.Popen(
-        [os.environ["PROGRAM"], "--listen", f"127.0.0.1:{PORT}", *options],
-        env={**os.environ, "ENGINEERS": f"eve:{TOKEN}", **settings},
-        stdout=subprocess.PIPE,
-    )
-    assert server.stdout.readline().startswith(b"listening")
-    return server
