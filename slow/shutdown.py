@@ -27,7 +27,7 @@ def check(broker, request, name):
 
     began = time.monotonic()
     broker.begin_shutdown()
-    lines = list(iter(editor.line, ""))
+    lines = editor.rest()
     broker.expect_clean_exit()
     took = time.monotonic() - began
     print(f"{request.split()[0]}: stopped in {took:.2f} s", flush=True)

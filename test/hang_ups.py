@@ -18,10 +18,6 @@ def editor(*requests):
     return client
 
 
-def rest(client):
-    return list(iter(client.line, ""))
-
-
 def check_others_go_on(hang_up):
     """However they leave, and whatever else they had asked for, they're soon gone."""
     asked = [SLOW], [SLOW], [SLOW] * 9, ["FETCH p0 slow", SLOW], [SLOW, "RULES"], [SLOW]
@@ -43,13 +39,13 @@ def check_time_counts_from_close():
     time.sleep(6)
     began = time.monotonic()
     client.close_sending()
-    assert rest(client) == [REFUSAL] and 5 <= time.monotonic() - began < 10
+    assert client.rest() == [REFUSAL] and 5 <= time.monotonic() - began < 10
 
 
 def check_time_is_not_renewed():
     client = editor(*["CONTENTS quick"] * 2_000)
     client.close_sending()
-    *answers, last = rest(client)
+    *answers, last = client.rest()
     assert last == REFUSAL and set(answers) <= {"OK 0"} and len(answers) < 1_999
 
 
@@ -59,7 +55,7 @@ def check_publishes_are_answered():
     client.send(f"{SLOW}\nPUBLISH a never\n.\nRULES\nPUBLISH b never\n.\n{SLOW}")
     client.close_sending()
     published = "OK 0 matched 0 undecided"
-    assert rest(client) == [REFUSAL, published, REFUSAL, published]
+    assert client.rest() == [REFUSAL, published, REFUSAL, published]
 
 
 def check_short_contents():
@@ -67,7 +63,7 @@ def check_short_contents():
     client = Client()
     client.send("SUBSCRIBE m pump\nCONTENTS m")
     client.close_sending()
-    assert rest(client) == ["OK", "OK 1", "warn 1"]
+    assert client.rest() == ["OK", "OK 1", "warn 1"]
     Client().expect("WITHDRAW warn")
 
 
@@ -78,7 +74,7 @@ with Broker("--allowance", "10000000"):
     author = Client()
     author.send("\n".join(f"PUBLISH p{at} crowded\n." for at in range(PASSAGES)))
     author.close_sending()
-    assert rest(author) == ["OK 0 matched 0 undecided"] * PASSAGES
+    assert author.rest() == ["OK 0 matched 0 undecided"] * PASSAGES
 
     for hang_up in Client.reset, Client.close, Client.close_sending:
         check_others_go_on(hang_up)

@@ -4,7 +4,7 @@ import itertools
 import time
 from concurrent.futures import ThreadPoolExecutor
 
-from running import SMALL_MACHINE, TANGLED, Broker, Client, timed
+from running import SMALL_MACHINE, TANGLED, Broker, Client, Gone, timed
 
 MAX_PASSAGES = 20_000
 MAX_SIZE = 64 << 20
@@ -25,17 +25,13 @@ def publish_all(passages, reply="OK 0 matched"):
 
 def follow(editor, request, numbers):
     """Asks for contents, and brings `numbers` up to date with the notices that come first."""
-    line = editor.ask(request)
-    while not line.startswith("OK "):
-        kind, passage, _, *number = line.split()
-        if kind == "CHANGE":
-            numbers[passage] = number[0]
-            list(iter(editor.line, "."))
+    notices, lines = editor.ask_for_list(request)
+    for notice in notices:
+        if isinstance(notice, Gone):
+            del numbers[notice.passage]
         else:
-            assert kind == "GONE", line
-            del numbers[passage]
-        line = editor.line()
-    return [tuple(editor.line().split()) for _ in range(int(line.split()[1]))]
+            numbers[notice.passage] = notice.number
+    return [(passage, int(number)) for passage, number in map(str.split, lines)]
 
 
 def check_count():
@@ -92,9 +88,9 @@ def check_size():
     author.expect(f"PUBLISH p0 ({LARGE[0][1]})\n{TEXT}.", "ERR full ")
     author.expect(f"PUBLISH p0 {LARGE[0][1].upper()}\n{TEXT}.", "OK unchanged")
     contents = follow(editor, "CONTENTS manual", {})
-    assert contents == sorted((name, str(at + 1)) for at, (name, _) in enumerate(LARGE))
+    assert contents == sorted((name, at + 1) for at, (name, _) in enumerate(LARGE))
     editor.send("FETCH p7 manual")
-    assert editor.notice()[2] == TEXT and editor.line() == "OK"
+    assert editor.notice().text == TEXT and editor.line() == "OK"
     author.expect("WITHDRAW p7")
     assert editor.line() == "GONE p7 manual"
     author.expect("PUBLISH extra a\n.", "OK 1 matched")
@@ -111,7 +107,7 @@ def check_shutdown(broker):
     broker.begin_shutdown()
     refused = 0
     for editor in editors:
-        lines = list(iter(editor.line, ""))
+        lines = editor.rest()
         assert "GONE p8 manual" in lines and lines[-1] == "BYE stopping", lines[-3:]
         refused += "ERR down the broker is stopping" in lines
     assert refused > 0

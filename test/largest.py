@@ -2,7 +2,9 @@
 """Drives the built broker at the sizes that its quotas allow, and checks every notice."""
 import random
 
-from running import SMALL_MACHINE, Broker, Client, add_rules, ask_at_once, new_engineer, timed
+from running import (
+    SMALL_MACHINE, Broker, Change, Client, Gone, add_rules, ask_at_once, new_engineer, timed,
+)
 
 OPTIONS = 2_500
 
@@ -66,8 +68,8 @@ def publish():
     for editor, options in editors:
         for option in filter(expected.get, options):
             machine = {f"o{number}" for number in expected[option]}
-            assert editor.notice() == (f"m{option}", machine, text), option
-        editor.expect("UNSUBSCRIBE none", "ERR missing")  # No other notice came first.
+            assert editor.notice() == Change("care", f"m{option}", 1, machine, text), option
+        editor.expect_no_notice()
 
     # The repeat is only reworded. The correction takes the passage out of a few manuals.
     Client().expect(f"PUBLISH care {condition.upper()}\n{text}.", "OK unchanged")
@@ -79,11 +81,11 @@ def publish():
     for editor, options in editors:
         for option in filter(expected.get, options):
             if banned in expected[option]:
-                assert editor.line() == f"GONE care m{option}", option
+                assert editor.notice() == Gone("care", f"m{option}"), option
             else:
                 machine = {f"o{number}" for number in expected[option]}
-                assert editor.notice() == (f"m{option}", machine, text), option
-        editor.expect("UNSUBSCRIBE none", "ERR missing")
+                assert editor.notice() == Change("care", f"m{option}", 2, machine, text), option
+        editor.expect_no_notice()
 
 
 def publish_list():
@@ -95,12 +97,12 @@ def publish_list():
 
     for editor, options in editors:
         for option in filter(fits.__getitem__, options):
-            manual, example, _ = editor.notice()
-            machine = {int(name.removeprefix("o")) for name in example}
-            assert manual == f"m{option}" and option in machine, option
+            notice = editor.notice()
+            machine = {int(name.removeprefix("o")) for name in notice.example}
+            assert notice.manual == f"m{option}" and option in machine, option
             assert any(machine.issuperset(pair) for pair in variants), option
             assert least_machine(machine) == machine, option
-        editor.expect("UNSUBSCRIBE none", "ERR missing")
+        editor.expect_no_notice()
 
 
 with Broker() as broker:

@@ -40,10 +40,10 @@ def is_decided(passage, subscription):
     if reply == "OK 0 matched 0 undecided":
         assert not fitting
     elif reply == "OK 0 matched 1 undecided":
-        assert editor.notice()[1] is None
+        assert editor.notice().example is None
     else:
         assert reply == "OK 1 matched 0 undecided", reply
-        assert editor.notice()[1] in [{f"model {a}", f"market {b}"} for a, b in fitting]
+        assert editor.notice().example in [{f"model {a}", f"market {b}"} for a, b in fitting]
     editor.expect("UNSUBSCRIBE manual")
     editor.expect("WITHDRAW care")  # Otherwise the next manual could be told that it's gone.
     return not reply.endswith(" 1 undecided")

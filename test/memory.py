@@ -36,7 +36,7 @@ def check_backlog(passages):
             editor.send("more")
             author.expect(f"PUBLISH care {condition}\n{text}.", "OK 1 matched")
         editor.send(".")
-        assert all(editor.notice()[2] == text for _, text in passages)
+        assert all(editor.notice().text == text for _, text in passages)
 
 
 def draw_passage(rng):

@@ -5,6 +5,7 @@ import struct
 import subprocess
 import tempfile
 import time
+from collections import namedtuple
 
 PORT = int(os.environ["PORT"])
 TOKEN = "a-token-that-is-only-for-tests"
@@ -69,6 +70,11 @@ class Broker:
         assert self.process.wait(10) == 0
 
 
+# The notices about a passage. An example is a set of options, or None if it's undecided.
+Change = namedtuple("Change", "passage manual number example text")
+Gone = namedtuple("Gone", "passage manual")
+
+
 class Client:
     def __init__(self):
         self.connection = socket.create_connection(("127.0.0.1", PORT), timeout=120)
@@ -88,6 +94,10 @@ class Client:
     def line(self):
         return self.stream.readline().decode().removesuffix("\n")
 
+    def rest(self):
+        """Returns the lines up to the end of the connection."""
+        return list(iter(self.line, ""))
+
     def send(self, request):
         self.stream.write(f"{request}\n".encode())
         self.stream.flush()
@@ -100,14 +110,34 @@ class Client:
         reply = self.ask(request)
         assert reply.startswith(start), (request[:80], reply)
 
-    def notice(self):
-        """Returns a notice's manual, its example or None if it's undecided, and its text."""
-        heading, _, reason = self.line(), self.line(), self.line()
+    def notice(self, heading=None):
+        """Reads a Change or a Gone. Pass its first line if that has been read."""
+        kind, *words = (heading or self.line()).split()
+        if kind == "GONE":
+            return Gone(*words)
+        assert kind == "CHANGE", (kind, words)
+        passage, manual, number = words
+        _, reason = self.line(), self.line()
         text = "".join(f"{line}\n" for line in iter(self.line, "."))
         if reason == "UNDECIDED":
-            return heading.split()[2], None, text
-        assert reason.startswith("EXAMPLE "), reason
-        return heading.split()[2], set(reason.removeprefix("EXAMPLE ").split(", ")), text
+            return Change(passage, manual, int(number), None, text)
+        label, _, options = reason.partition(" ")
+        assert label == "EXAMPLE", reason
+        example = set(options.split(", ")) if options else set()
+        return Change(passage, manual, int(number), example, text)
+
+    def ask_for_list(self, request):
+        """Returns the notices that come before a reply such as "OK 2", and the lines after it."""
+        notices, line = [], self.ask(request)
+        while not line.startswith("OK "):
+            notices.append(self.notice(line))
+            line = self.line()
+        return notices, [self.line() for _ in range(int(line.removeprefix("OK ")))]
+
+    def expect_no_notice(self):
+        """The reply to RULES follows every notice that was waiting, while an ERR may not."""
+        notices, _ = self.ask_for_list("RULES")
+        assert not notices, notices[0][:2]
 
 
 def new_engineer():
