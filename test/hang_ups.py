@@ -58,6 +58,15 @@ def check_publishes_are_answered():
     assert client.rest() == [REFUSAL, published, REFUSAL, published]
 
 
+def check_skipped_withdrawals_change_nothing():
+    client = Client()
+    client.send(f"SUBSCRIBE slow pump\n{SLOW}\nWITHDRAW p0\nPUBLISH a fan\n.\nWITHDRAW p1")
+    client.close_sending()
+    assert client.rest() == ["OK", REFUSAL, REFUSAL, "OK 0 matched 0 undecided"]
+    for passage in "p0", "p1", "a":
+        Client().expect(f"WITHDRAW {passage}")
+
+
 def check_short_contents():
     Client().expect("PUBLISH warn pump\nUnplug it first.\n.")
     client = Client()
@@ -81,3 +90,4 @@ with Broker("--allowance", "10000000"):
     with ThreadPoolExecutor() as pool:
         checks = check_time_counts_from_close, check_time_is_not_renewed, check_publishes_are_answered
         list(pool.map(lambda check: check(), checks))
+    check_skipped_withdrawals_change_nothing()

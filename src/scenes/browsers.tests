@@ -62,3 +62,14 @@ test "the start of TLS or STUN closes the connection, whether or not it has a li
     expect send("ann", "SUBSCRIBE all always\nCONTENTS all\n") == "OK\nOK 1\ncare 1\n"
   })
 }
+
+test "a publish passes for a browser's request only if it comes first and has a Host header" {
+  with_server(allowance: default_allowance, () => {
+    with_host = "PUBLISH /x HTTP/1.1\nHost: a\n."
+    expect read_to_end("browser", after_sending: "{with_host}\n", timeout: 1s) == ""
+
+    expect_reply("author", "PUBLISH /x HTTP/1.1\nNote: a\n.", "OK 0 matched 0 undecided")
+    expect_reply("author", with_host, "OK 0 matched 0 undecided")
+    expect_reply("author", "SUBSCRIBE m always\nCONTENTS m", "OK\nOK 1\n/x 2")
+  })
+}

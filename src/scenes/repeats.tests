@@ -325,3 +325,20 @@ test "a publish is compared with an earlier save that was left on its way to the
       == "OK\nOK 1\nlost {if is_repeat { 2 } else { 3 }}\n"
   })
 }
+
+test "conditions that no machine meets are equivalent, unless only the rules rule one out" {
+  with_server(allowance: default_allowance, () => {
+    add_rule("power", "heated tank excludes battery")
+    expect_reply("editor", "SUBSCRIBE m always", "OK")
+    expect_reply("author", "PUBLISH p pump and no pump\n{unplug}.", "OK 0 matched 0 undecided")
+    expect_repeat("p", "never", unplug)
+    expect_reply(
+      "author",
+      "PUBLISH p heated tank and battery\n{unplug}.",
+      "OK 0 matched 0 undecided",
+    )
+
+    expect_reply("engineer", "DROP power", "OK")
+    expect_reply("editor", "CONTENTS m", "OK 1\np 2")
+  })
+}
