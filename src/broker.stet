@@ -8,7 +8,7 @@ import ./access { Engineer }
 import ./condition { Condition }
 import ./hub { ClientId, Hub, Shared, Tally }
 import ./impact { Edition, Impact }
-import ./matching { Variants, Verdict }
+import ./matching { MachineSet, Verdict }
 import ./protocol { Name }
 import ./refusal { Refusal }
 import ./rulebook { Rulebook, database }
@@ -20,7 +20,7 @@ import ./turns
 pub fn subscribe(client: ClientId, manual: Name, condition: Condition, allowance: Size) -> Verdict {
   check_memory()
   verdict = turns.run(:subscribing, () => {
-    buildable = buildable_variants(database.state())
+    buildable = buildable_machines(database.state())
     compute(() => {
       var covered = copy buildable.value
       covered.narrow(condition)
@@ -187,11 +187,11 @@ pub fn watch_for_lost_notices() {
 }
 
 // Returns the machines that the rules allow.
-pub fn buildable_variants(rules: Rulebook) -> Frozen<Variants> {
+pub fn buildable_machines(rules: Rulebook) -> Frozen<MachineSet> {
   claim if succeeds { rules.allows_just(result) }
 
   conditions = rules.conditions()
-  buildable = compute(() => Frozen.of(Variants.of(conditions)))
+  buildable = compute(() => Frozen.of(MachineSet.of(conditions)))
   prove buildable.conditions == conditions
   buildable
 }

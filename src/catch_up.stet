@@ -9,7 +9,7 @@ import ./condition { Condition }
 import ./formula { Machine }
 import ./hub { ClientId, Shared, View }
 import ./impact
-import ./matching { Variants }
+import ./matching { MachineSet }
 import ./notice { Change, Notice, Passage }
 import ./protocol { Name, Reply }
 import ./refusal { Refusal }
@@ -56,7 +56,7 @@ fn entries_in(view: View, allowance: Size) -> List<Entry> {
     }
   }
 
-  buildable = broker.buildable_variants(view.saved)
+  buildable = broker.buildable_machines(view.saved)
   names = view.saved.shelf.passages.all().keys()
   entries = tasks.map(names, max_tasks: cores.count(), name => {
     // This can take minutes, and the editor's notices have to go out before the broker stops.
@@ -79,7 +79,7 @@ spec fn is_right(listed: Entry?, name: Name, view: View) -> Bool {
   entry.passage == name and entry.number == kept.number and (entry.is_undecided or is_in)
 }
 
-fn entry_in(view: View, name: Name, buildable: Frozen<Variants>, allowance: Size) -> Entry? {
+fn entry_in(view: View, name: Name, buildable: Frozen<MachineSet>, allowance: Size) -> Entry? {
   proved require view.saved.allows_just(buildable)
   claim if succeeds { is_right(result, name, view) }
 
@@ -132,7 +132,7 @@ fn change_in(view: View, name: Name, allowance: Size) -> Change? {
   claim if succeeds and view.saved.shelf.passages.row(name) is none { result is none }
 
   kept = try view.saved.shelf.passages.get(name)
-  buildable = broker.buildable_variants(view.saved)
+  buildable = broker.buildable_machines(view.saved)
   covered = view.subscription.condition
   compute(() => change_for(name, kept, covered, buildable, allowance))
 }
@@ -141,10 +141,10 @@ fn change_for(
   name: Name,
   kept: Kept,
   covered: Condition,
-  buildable: Variants,
+  buildable: MachineSet,
   allowance: Size,
 ) -> Change? {
   passage = Passage(name, shelf.parse(kept.condition), kept.text)
   reason = try impact.reason_for(buildable, passage.condition, covered, allowance)
-  Change { passage: passage.wording, number: kept.number, reason: Frozen.of(reason) }
+  Change { passage: passage.written, number: kept.number, reason: Frozen.of(reason) }
 }

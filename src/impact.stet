@@ -7,8 +7,8 @@ import ./broker { compute }
 import ./condition { Condition }
 import ./formula { Machine }
 import ./hub { Delivery, Shared, Subscription }
-import ./matching { Variants }
-import ./notice { Change, News, Notice, Passage, Reason, Wording }
+import ./matching { MachineSet }
+import ./notice { Change, News, Notice, Passage, Reason, WrittenPassage }
 import ./protocol { Name }
 import ./rulebook { Rulebook }
 import ./shelf
@@ -18,7 +18,7 @@ pub type Edition = publish(Passage) | withdraw(Name)
 
 fn Edition.name(self) -> Name {
   match self {
-    :publish(passage) => passage.wording.name
+    :publish(passage) => passage.written.name
     :withdraw(name) => name
   }
 }
@@ -33,9 +33,9 @@ fn Edition.replaced_condition(self, saved: Rulebook) -> Text? {
 fn Edition.has_kept_text(self, saved: Rulebook) -> Bool {
   claim result
     == (self is :publish(passage)
-      and saved.shelf.passages.row(passage.wording.name)?.text == passage.wording.text)
+      and saved.shelf.passages.row(passage.written.name)?.text == passage.written.text)
 
-  self is :publish(passage) and saved.shelf.has_text_of(passage.wording)
+  self is :publish(passage) and saved.shelf.has_text_of(passage.written)
 }
 
 // What each subscription is matched against.
@@ -43,7 +43,7 @@ pub data Question {
   edition: Edition,
   is_repeat: Bool,
   replaced: Condition?,
-  buildable: Frozen<Variants>,
+  buildable: Frozen<MachineSet>,
   allowance: Size,
 }
 
@@ -54,7 +54,7 @@ spec fn Question.changes_machines(self) -> Bool {
     and not replaced.formula.is_equivalent(passage.condition.formula)
 }
 
-type Effect = reached(Frozen<Wording>, Frozen<Reason>) | lost | untouched
+type Effect = reached(Frozen<WrittenPassage>, Frozen<Reason>) | lost | untouched
 
 pub type Impact {
   pub readonly question: Question,
@@ -121,7 +121,7 @@ pub fn Impact.new(edition: Edition, saved: Rulebook, allowance: Size) -> Impact 
     has_kept_text
   }
 
-  buildable = broker.buildable_variants(saved)
+  buildable = broker.buildable_machines(saved)
   Impact {
     question: Question { edition, is_repeat, replaced, buildable, allowance },
     revision: saved.revision,
@@ -240,12 +240,12 @@ spec fn Question.stays(self, subscription: Subscription) -> Bool {
 
 spec fn Question.justifies(
   self,
-  wording: Wording,
+  written: WrittenPassage,
   reason: Reason,
   subscription: Subscription,
 ) -> Bool {
   @edition is :publish(passage)
-    and identical(wording, passage.wording.value)
+    and identical(written, passage.written.value)
     and not (@is_repeat and @touched_before(subscription))
     and (reason is :undecided or any machine: Machine {
       reason.shows(machine) and @fits(machine, passage.condition, subscription)
@@ -255,7 +255,7 @@ spec fn Question.justifies(
 spec fn Question.has_effect(self, subscription: Subscription, effect: Effect) -> Bool {
   if @stays(subscription) { return effect is :untouched }
   match effect {
-    :reached(wording, reason) => @justifies(wording, reason, subscription)
+    :reached(written, reason) => @justifies(written, reason, subscription)
     :lost => not @touches(subscription)
     :untouched => not @touches(subscription) and not @touched_before(subscription)
   }
@@ -292,7 +292,7 @@ fn Question.effect_on(self, subscription: Subscription) -> Effect {
       and reason_for(@buildable, passage.condition, covered, @allowance) is some(reason) {
     // A repeat goes only to a manual that the old wording ruled out, where this one is undecided.
     if @is_repeat and @replaced_reaches(covered) { return :untouched }
-    return :reached(passage.wording, Frozen.of(reason))
+    return :reached(passage.written, Frozen.of(reason))
   }
 
   if @replaced_reaches(covered) { :lost } else { :untouched }
@@ -305,7 +305,7 @@ fn Question.replaced_reaches(self, covered: Condition) -> Bool {
 
 // Says why a passage is in a manual, or returns none if it isn't.
 pub fn reason_for(
-  buildable: Variants,
+  buildable: MachineSet,
   passage: Condition,
   covered: Condition,
   allowance: Size,

@@ -9,7 +9,7 @@ import ./solver
 pub type Verdict = example(Machine) | impossible | undecided
 
 // The machines that meet all of some conditions, such as the ones that can be built.
-pub type Variants { pub readonly conditions: List<Condition>, encoding: Encoding }
+pub type MachineSet { pub readonly conditions: List<Condition>, encoding: Encoding }
   claim every machine: Machine {
     if meets_all(@conditions, machine) { @encoding.admits(machine) }
   }
@@ -18,15 +18,15 @@ pub spec fn meets_all(conditions: [Condition], machine: Machine) -> Bool {
   every condition in conditions { condition.formula.holds(machine) }
 }
 
-pub fn Variants.of(conditions: [Condition]) -> Variants {
+pub fn MachineSet.of(conditions: [Condition]) -> MachineSet {
   claim result.conditions == conditions
 
-  var variants = Variants { conditions: [], encoding: Encoding() }
-  for condition in conditions { variants.narrow(condition) }
-  variants
+  var machines = MachineSet { conditions: [], encoding: Encoding() }
+  for condition in conditions { machines.narrow(condition) }
+  machines
 }
 
-pub fn Variants.narrow(edit self, condition: Condition) {
+pub fn MachineSet.narrow(edit self, condition: Condition) {
   claim @conditions == old @conditions + [condition]
 
   if condition.cover is some(list) {
@@ -42,7 +42,7 @@ pub fn Variants.narrow(edit self, condition: Condition) {
 
 // The solver sees a condition's wording only if it has no normal form. Even then, the wording can
 // change only the choice of example, and whether the allowance is enough.
-pub fn Variants.find_example(self, allowance: Size) -> Verdict {
+pub fn MachineSet.find_example(self, allowance: Size) -> Verdict {
   claim if result is :example(machine) { meets_all(@conditions, machine) }
   claim if result is :impossible {
     every machine: Machine { not meets_all(@conditions, machine) }
@@ -109,7 +109,7 @@ fn implies(one: Formula, other: Formula, allowance: Size) -> Bool {
 
 // Decides whether a passage could be in a manual. `buildable` is made of the option rules.
 pub fn judge(
-  buildable: Variants,
+  buildable: MachineSet,
   passage: Condition,
   subscription: Condition,
   allowance: Size,
@@ -130,15 +130,15 @@ pub fn judge(
     }
   }
 
-  var variants = buildable
-  variants.narrow(passage)
-  variants.narrow(subscription)
-  variants.find_example(allowance)
+  var machines = buildable
+  machines.narrow(passage)
+  machines.narrow(subscription)
+  machines.find_example(allowance)
 }
 
 // Of two equivalent conditions, one is never ruled out where the other has an example.
 pub proof fn equivalent_conditions_agree(
-  buildable: Variants,
+  buildable: MachineSet,
   one: Condition,
   other: Condition,
   subscription: Condition,
@@ -154,7 +154,7 @@ pub proof fn equivalent_conditions_agree(
 
 // If both have a normal form, even the example is the same, and so is whether the solver gives up.
 pub proof fn wording_is_ignored(
-  buildable: Variants,
+  buildable: MachineSet,
   passage: Condition,
   reworded_passage: Condition,
   subscription: Condition,

@@ -4,7 +4,7 @@ import ./samples { Sample }
 const plenty = 1_000_000
 
 fn verdict(rules: [Text], passage: Str, subscription: Str, allowance: Size = plenty) -> Verdict {
-  buildable = Variants.of(rules.map(rule => condition.parse(rule)))
+  buildable = MachineSet.of(rules.map(rule => condition.parse(rule)))
   judge(buildable, condition.parse(passage), condition.parse(subscription), allowance)
 }
 
@@ -176,7 +176,7 @@ test "a list is decided, whatever its length and the size of its normal form" (s
 
 test "a short list gets the same verdict in any order, wherever the allowance runs out" {
   variants = samples.pairs(9).split_text(" or ").map(variant => Text(variant))
-  buildable = Variants.of(variants[1..].map(variant => condition.parse("not ({variant})")))
+  buildable = MachineSet.of(variants[1..].map(variant => condition.parse("not ({variant})")))
   one = condition.parse(variants.join(" or "))
   other = condition.parse("{variants.reversed().join(" or ")} or pump and no pump")
   pump = condition.parse("pump")
@@ -196,8 +196,8 @@ test "a list is decided beside thousands of other rules, whatever its length" {
     list = condition.parse(samples.pairs(count))
     bans = List.filled_by(count, i => condition.parse("model {i + 1} excludes market {i + 1}"))
     opposite = condition.parse("not ({samples.pairs(count)})")
-    expect judge(Variants.of(others + bans), list, pump, plenty) == :impossible
-    expect judge(Variants.of(others), list, opposite, plenty) == :impossible
+    expect judge(MachineSet.of(others + bans), list, pump, plenty) == :impossible
+    expect judge(MachineSet.of(others), list, opposite, plenty) == :impossible
   }
 }
 

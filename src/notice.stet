@@ -3,19 +3,26 @@ import ./condition { Condition }
 import ./formula { Machine }
 import ./protocol { Name }
 
-// What an editor reads of a passage. `text` is as it was sent: lines that end with a newline, of
-// which none is a lone ".".
-pub type Wording { pub readonly name: Name, pub readonly condition: Text, pub readonly text: Text }
+// A passage as its author wrote it, which is all that an editor reads. `text` is lines that end
+// with a newline, of which none is a lone ".".
+pub type WrittenPassage {
+  pub readonly name: Name,
+  pub readonly condition: Text,
+  pub readonly text: Text,
+}
   claim not @condition.has('\n')
 
-pub type Passage { pub readonly condition: Condition, pub readonly wording: Frozen<Wording> }
-  claim @wording.condition == @condition.text
+pub type Passage { pub readonly condition: Condition, pub readonly written: Frozen<WrittenPassage> }
+  claim @written.condition == @condition.text
 
 pub fn Passage.new(name: Name, condition: Condition, text: Str) -> Passage {
   claim identical(result.condition, condition)
-  claim result.wording.name == name and result.wording.text == text
+  claim result.written.name == name and result.written.text == text
 
-  Passage { condition, wording: Frozen.of(Wording { name, condition: condition.text, text }) }
+  Passage {
+    condition,
+    written: Frozen.of(WrittenPassage { name, condition: condition.text, text }),
+  }
 }
 
 // Why an editor gets a passage. An example's options are in alphabetical order, between commas.
@@ -77,7 +84,7 @@ pub data Notice { manual: Name, news: News }
 pub type News = change(Change) | gone(passage: Name) | recheck
 
 // An example can have 1 MiB, so it's shared as it's passed along.
-pub data Change { passage: Frozen<Wording>, number: Int, reason: Frozen<Reason> }
+pub data Change { passage: Frozen<WrittenPassage>, number: Int, reason: Frozen<Reason> }
 
 pub fn Notice.text(self) -> Text {
   claim if @news is :change(change) { result == change.text(@manual) }

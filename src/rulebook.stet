@@ -7,7 +7,7 @@ import server/store
 import ./access { Engineer }
 import ./condition { Condition }
 import ./formula { Machine }
-import ./matching { Variants, Verdict }
+import ./matching { MachineSet, Verdict }
 import ./protocol { Name }
 import ./refusal { Refusal }
 import ./shelf { Shelf }
@@ -61,7 +61,7 @@ pub spec fn Rulebook.allows(self, machine: Machine) -> Bool {
   }
 }
 
-pub spec fn Rulebook.allows_just(self, buildable: Variants) -> Bool {
+pub spec fn Rulebook.allows_just(self, buildable: MachineSet) -> Bool {
   every machine: Machine {
     matching.meets_all(buildable.conditions, machine) == @allows(machine)
   }
@@ -110,7 +110,7 @@ pub fn Rulebook.put(edit self, name: Name, rule: Condition, allowance: Size) -> 
 
   conditions = @conditions()
   check_quotas(conditions)
-  verdict = Variants.of(conditions).find_example(allowance)
+  verdict = MachineSet.of(conditions).find_example(allowance)
   if verdict is :impossible {
     fail Refusal(:conflict, "no machine could be built with that rule")
   }

@@ -1,7 +1,7 @@
 // The passages that the broker keeps.
 import server/store
 import ./condition { Condition }
-import ./notice { Passage, Wording }
+import ./notice { Passage, WrittenPassage }
 import ./protocol { Name }
 import ./refusal { Refusal }
 import ./syntax
@@ -44,10 +44,10 @@ pub fn Shelf.condition_of(self, name: Name) -> Text? {
   @passages.read(name, kept => kept.condition)
 }
 
-pub fn Shelf.has_text_of(self, wording: Wording) -> Bool {
-  claim result == (@passages.row(wording.name)?.text == wording.text)
+pub fn Shelf.has_text_of(self, written: WrittenPassage) -> Bool {
+  claim result == (@passages.row(written.name)?.text == written.text)
 
-  @passages.read(wording.name, kept => kept.text == wording.text) else false
+  @passages.read(written.name, kept => kept.text == written.text) else false
 }
 
 pub data Receipt { number: Int, is_repeat: Bool }
@@ -59,15 +59,15 @@ pub fn Shelf.put(edit self, passage: Passage, equivalent: Text? = none) -> Recei
 
   // A number never stands for two sets of machines.
   claim if succeeds and result.number <= old @last_number {
-    (old @passages).row(passage.wording.name) is some(before)
+    (old @passages).row(passage.written.name) is some(before)
       and (before.condition == passage.condition.text or means_the_same(before.condition, passage))
   }
 
   // A repeat keeps its number and uses none up. Any other passage takes the next.
   claim if succeeds {
-    if (old @passages).row(passage.wording.name) is some(before)
-        and before.text == passage.wording.text
-        and (before.condition == passage.wording.condition or before.condition == equivalent) {
+    if (old @passages).row(passage.written.name) is some(before)
+        and before.text == passage.written.text
+        and (before.condition == passage.written.condition or before.condition == equivalent) {
       result.is_repeat and result.number == before.number and @last_number == old @last_number
     } else {
       not result.is_repeat
@@ -77,13 +77,13 @@ pub fn Shelf.put(edit self, passage: Passage, equivalent: Text? = none) -> Recei
   }
 
   claim if succeeds {
-    @passages.row(passage.wording.name) is some(kept)
+    @passages.row(passage.written.name) is some(kept)
       and kept.number == result.number
-      and kept.condition == passage.wording.condition
-      and kept.text == passage.wording.text
+      and kept.condition == passage.written.condition
+      and kept.text == passage.written.text
   }
 
-  claim @passages.differs_only_at(old @passages, passage.wording.name)
+  claim @passages.differs_only_at(old @passages, passage.written.name)
   claim if fails { identical(self, old self) }
   claim if succeeds { @change_count == old @change_count + 1 }
 
@@ -91,12 +91,12 @@ pub fn Shelf.put(edit self, passage: Passage, equivalent: Text? = none) -> Recei
   claim @total_size - old @total_size == @passages.sum_change(old @passages, Kept.size)
   claim if succeeds { @total_size <= max_total_size }
 
-  wording = passage.wording
-  replaced = @passages.get(wording.name)
-  is_repeat = @has_text_of(wording)
-    and (replaced?.condition == wording.condition or replaced?.condition == equivalent)
+  written = passage.written
+  replaced = @passages.get(written.name)
+  is_repeat = @has_text_of(written)
+    and (replaced?.condition == written.condition or replaced?.condition == equivalent)
   number = if is_repeat and replaced is some(repeated) { repeated.number } else { @last_number + 1 }
-  kept = Kept { number, condition: wording.condition, text: wording.text }
+  kept = Kept { number, condition: written.condition, text: written.text }
   if replaced is none and @passages.size() >= max_passages {
     fail Refusal(:full, "the broker keeps {max_passages} passages")
   }
@@ -106,7 +106,7 @@ pub fn Shelf.put(edit self, passage: Passage, equivalent: Text? = none) -> Recei
     fail Refusal(:full, "the passages may have {max_total_size} bytes in all")
   }
 
-  @passages.put(wording.name, kept)
+  @passages.put(written.name, kept)
   @total_size = total_size
   @change_count += 1
   if not is_repeat { @last_number = number }
