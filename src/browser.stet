@@ -4,9 +4,17 @@
 import server/listener
 import ./protocol { max_line_size, max_text_size }
 
+// The first byte that each of these protocols sends.
+const tls_handshake = 0x16
+const stun_request = 0x00
+const stun_response = 0x01
+
 // Returns whether a new connection begins as TLS, STUN or HTTP does. It consumes no input.
 pub fn has_connected(edit connection: listener.Connection) -> Bool {
-  if connection.peek(1)[0] is 0x16 | 0 | 1 { return true }
+  first_byte = connection.peek(1)[0]
+  if first_byte == tls_handshake or first_byte == stun_request or first_byte == stun_response {
+    return true
+  }
 
   end = wait_for_line(edit connection, 0, max_line_size + "\r".size) else return false
   line = connection.buffered()[..end].utf8_lossy()

@@ -195,7 +195,7 @@ fn Question.changes_nothing(self) -> Bool {
   @is_repeat
     and replaced.diagram is not none
     and replaced.diagram == passage.condition.diagram
-    and replaced.cover == passage.condition.cover
+    and replaced.variant_list == passage.condition.variant_list
 }
 
 // The machine can be built, is in the manual, and could include a passage that has this condition.

@@ -29,7 +29,7 @@ pub fn MachineSet.of(conditions: [Condition]) -> MachineSet {
 pub fn MachineSet.narrow(edit self, condition: Condition) {
   claim @conditions == old @conditions + [condition]
 
-  if condition.cover is some(list) {
+  if condition.variant_list is some(list) {
     @encoding.add_formula(list)
   } else if condition.diagram is some(normal_form) {
     @encoding.add_diagram(normal_form)
@@ -162,8 +162,8 @@ pub proof fn wording_is_ignored(
   allowance: Size,
 ) {
   require is_rewording(passage, reworded_passage), is_rewording(subscription, reworded_subscription)
-  require passage.has_own_cover(), reworded_passage.has_own_cover()
-  require subscription.has_own_cover(), reworded_subscription.has_own_cover()
+  require passage.has_own_variant_list(), reworded_passage.has_own_variant_list()
+  require subscription.has_own_variant_list(), reworded_subscription.has_own_variant_list()
   claim if judge(buildable, passage, subscription, allowance) returns verdict {
     if judge(buildable, reworded_passage, reworded_subscription, allowance) returns other {
       identical(verdict, other)

@@ -8,17 +8,23 @@ const min_nodes = 20     // The solver is quick to go through a smaller diagram.
 const max_terms = 1_200  // That's about as many as fit in a request's line.
 const max_work = 1_000_000
 
+// The solver rules a list out a variant at a time, so one that is a little larger than its diagram
+// is still the easier of the two. A much larger one would only add clauses to every match.
+const max_terms_per_node = 2
+
 // Returns the shorter of the two wordings, or none if the diagram will do as well.
 pub fn of(normal_form: Diagram) -> Formula? {
   claim if result is some(wording) {
     every machine: Machine { wording.holds(machine) == normal_form.holds(machine) }
   }
 
+  // A diagram that has doubled asks about the same option in many nodes. One that asks about each
+  // option just once is already as small as any list could be.
   nodes = normal_form.nodes
   repeats_an_option = Set.of(nodes.map(node => node.option[..])).size < nodes.size
   if nodes.size < min_nodes or not repeats_an_option { return none }
 
-  term_limit = min(2 * nodes.size, max_terms)
+  term_limit = min(max_terms_per_node * nodes.size, max_terms)
   list = list_for(normal_form, true, term_limit)
   opposite = list_for(
     normal_form,
