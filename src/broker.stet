@@ -11,8 +11,8 @@ import ./impact { Edition, Impact }
 import ./matching { MachineSet, Verdict }
 import ./protocol { Name }
 import ./refusal { Refusal }
-import ./rulebook { Rulebook, database }
 import ./shelf { Receipt }
+import ./storage { SavedData, database }
 import ./turns
 
 // Returns whether any buildable machine meets the condition. The subscription stands either way,
@@ -47,10 +47,10 @@ pub fn revise(edition: Edition, allowance: Size) -> Outcome {
   claim before save_and_deliver(impact) {
     identical(impact.question.edition, edition)
       and impact.question.allowance == allowance
-      and last saved_state.Database<Rulebook>.state returned latest
+      and last saved_state.Database<SavedData>.state returned latest
       and impact.is_current(latest)
-      and any saved_state.Database<Rulebook>.state returned rules {
-        rules.revision == impact.revision and rules.allows_just(impact.question.buildable)
+      and any saved_state.Database<SavedData>.state returned earlier {
+        earlier.revision == impact.revision and earlier.allows_just(impact.question.buildable)
       }
   }
 
@@ -90,7 +90,7 @@ fn as_open_save<T>(save: fn() -> T fails Refusal) -> T fails Refusal {
 fn save_and_deliver(impact: Impact) -> Outcome {
   // No editor hears of a change before it's on disk.
   claim before deliver(delivered, number) {
-    last rulebook.change_shelf<Receipt> returned saved
+    last storage.change_shelf<Receipt> returned saved
       and number == saved.number
       and identical(delivered.question, impact.question)
       and delivered.revision == impact.revision
@@ -98,10 +98,10 @@ fn save_and_deliver(impact: Impact) -> Outcome {
 
   // An author hears that it's a repeat just when the shelf said so, as it was saved.
   claim if succeeds {
-    last rulebook.change_shelf<Receipt> returned saved and (result is :repeated) == saved.is_repeat
+    last storage.change_shelf<Receipt> returned saved and (result is :repeated) == saved.is_repeat
   }
 
-  receipt = as_open_save(() => rulebook.change_shelf(shelf => {
+  receipt = as_open_save(() => storage.change_shelf(shelf => {
     match impact.question.edition {
       :publish(passage) => shelf.put(passage, impact.equivalent_text())
       :withdraw(name) => {
@@ -124,7 +124,7 @@ fn deliver(impact: Impact, number: Int) -> Tally {
   // The deliveries are right for every subscription that the hub has, under rules that have the
   // latest revision.
   claim before Hub.deliver(_, _, deliveries) {
-    last saved_state.Database<Rulebook>.state returned latest
+    last saved_state.Database<SavedData>.state returned latest
       and latest.revision == impact.revision
       and last Hub.has_only(listed: matched) returned true
       and identical(matched, impact.subscriptions)
@@ -151,10 +151,10 @@ fn deliver(impact: Impact, number: Int) -> Tally {
 // its edits are discarded.
 pub fn change_rules<T: Copy + Owned>(
   engineer: Engineer,
-  make_edit: pure fn(edit Rulebook) -> T fails Refusal uses nothing,
+  make_edit: pure fn(edit SavedData) -> T fails Refusal uses nothing,
 ) -> T fails Refusal {
   claim before Hub.deliver(_, _, deliveries) {
-    rulebook.change returned _
+    storage.change_rules returned _
       and last Hub.take_rechecks returned rechecks
       and identical(deliveries, rechecks)
   }
@@ -162,7 +162,7 @@ pub fn change_rules<T: Copy + Owned>(
   claim succeeds == Hub.deliver called
 
   turns.run(:saving, () => {
-    outcome = as_open_save(() => rulebook.change(engineer, make_edit))
+    outcome = as_open_save(() => storage.change_rules(engineer, make_edit))
     saved = database.state()
     shared_state.change(Shared, (hub, tx) => {
       hub.advance(edit tx, saved, own_changes: 1)
@@ -187,10 +187,10 @@ pub fn watch_for_lost_notices() {
 }
 
 // Returns the machines that the rules allow.
-pub fn buildable_machines(rules: Rulebook) -> Frozen<MachineSet> {
-  claim if succeeds { rules.allows_just(result) }
+pub fn buildable_machines(saved: SavedData) -> Frozen<MachineSet> {
+  claim if succeeds { saved.allows_just(result) }
 
-  conditions = rules.conditions()
+  conditions = saved.rule_conditions()
   buildable = compute(() => Frozen.of(MachineSet.of(conditions)))
   prove buildable.conditions == conditions
   buildable

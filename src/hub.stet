@@ -6,7 +6,7 @@ import ./notice { Notice }
 import ./outbox { Outbox }
 import ./protocol { Name }
 import ./refusal { Refusal }
-import ./rulebook { Rulebook }
+import ./storage { SavedData }
 
 const max_subscriptions = 2_000
 const max_subscriptions_per_client = 64
@@ -32,7 +32,7 @@ pub data Tally { matched: Size = 0, undecided: Size = 0 }
 
 // A subscription, and the rules and passages as they were when `place` notices were waiting for its
 // editor.
-pub data View { subscription: Subscription, saved: Frozen<Rulebook>, place: Size }
+pub data View { subscription: Subscription, saved: Frozen<SavedData>, place: Size }
 
 type Client {
   manuals: Map<Name, SubscriptionId> = Map(),
@@ -51,7 +51,7 @@ pub type Hub {
   listed: Table<SubscriptionId, ()> = Table(),
 
   // What was saved when notices were last queued. The store can be one change ahead of this.
-  announced: Frozen<Rulebook>,
+  announced: Frozen<SavedData>,
 
   // The saves that have begun since then, and aren't known to have failed.
   open_saves: Int = 0,
@@ -100,7 +100,7 @@ spec fn Hub.keeps(self, client: ClientId, earlier: Hub) -> Bool {
 
 pub shared port Shared = SharedState<Hub>
 
-pub fn new(saved: Frozen<Rulebook>) -> SharedState<Hub> {
+pub fn new(saved: Frozen<SavedData>) -> SharedState<Hub> {
   shared_state.new(Hub { announced: saved }, Hub.visit_tables)
 }
 
@@ -324,7 +324,7 @@ spec fn Hub.has_delivered(self, client: ClientId, deliveries: [Delivery], earlie
 // Moves on to what's saved now. The caller delivers the notices for `own_changes` of the changes
 // since last time, in the same change to the hub, so that no view is made between the two. If there
 // were any others, every editor has missed them.
-pub fn Hub.advance(edit self, edit tx: Tx, saved: Frozen<Rulebook>, own_changes: Size) {
+pub fn Hub.advance(edit self, edit tx: Tx, saved: Frozen<SavedData>, own_changes: Size) {
   claim identical(@announced, saved)
 
   spec has_missed = saved.change_count() != (old @announced).change_count() + own_changes

@@ -10,8 +10,8 @@ import ./hub { Delivery, Shared, Subscription }
 import ./matching { MachineSet }
 import ./notice { Change, News, Notice, Passage, Reason, WrittenPassage }
 import ./protocol { Name }
-import ./rulebook { Rulebook }
 import ./shelf
+import ./storage { SavedData }
 import ./syntax
 
 pub type Edition = publish(Passage) | withdraw(Name)
@@ -25,12 +25,12 @@ fn Edition.name(self) -> Name {
 
 // The kept condition that this takes away, if any. Most publishes change only the text, and then no
 // manual can lose the passage.
-fn Edition.replaced_condition(self, saved: Rulebook) -> Text? {
+fn Edition.replaced_condition(self, saved: SavedData) -> Text? {
   kept = try saved.shelf.condition_of(@name())
   if self is :publish(passage) and passage.condition.text == kept { none } else { kept }
 }
 
-fn Edition.has_kept_text(self, saved: Rulebook) -> Bool {
+fn Edition.has_kept_text(self, saved: SavedData) -> Bool {
   claim result
     == (self is :publish(passage)
       and saved.shelf.passages.row(passage.written.name)?.text == passage.written.text)
@@ -78,7 +78,7 @@ pub type Impact {
   }
 
 // The result has no subscriptions yet.
-pub fn Impact.new(edition: Edition, saved: Rulebook, allowance: Size) -> Impact {
+pub fn Impact.new(edition: Edition, saved: SavedData, allowance: Size) -> Impact {
   claim if succeeds {
     identical(result.question.edition, edition)
       and result.question.allowance == allowance
@@ -136,7 +136,7 @@ pub fn Impact.equivalent_text(self) -> Text? {
 }
 
 // Returns whether what it was worked out from is still so.
-pub fn Impact.is_current(self, saved: Rulebook) -> Bool {
+pub fn Impact.is_current(self, saved: SavedData) -> Bool {
   saved.revision == @revision
     and @question.edition.replaced_condition(saved) == @replaced_text
     and @question.edition.has_kept_text(saved) == @has_kept_text

@@ -11,15 +11,15 @@ import server/saved_state
 import ./access
 import ./broker
 import ./hub
-import ./rulebook { database }
+import ./storage { SavedData, database }
 import ./talk
 
 // Once the rules are loaded, they change only through the function that takes an Engineer. The
 // one for passages reaches only the shelf.
 claim never uses saved_state.Database.change except [
-  rulebook.change,
-  rulebook.change_shelf,
-  rulebook.load,
+  storage.change_rules,
+  storage.change_shelf,
+  storage.load,
 ]
 
 // Notices are queued only by these two, which have the claims about who gets them.
@@ -52,12 +52,12 @@ fn read_setup() -> Setup {
   }
 }
 
-fn Setup.open_data(self) -> saved_state.OpenStore<rulebook.Rulebook> {
+fn Setup.open_data(self) -> saved_state.OpenStore<SavedData> {
   database.open_in(@folder, saved_state.Options {})
 }
 
 fn Setup.load_and_serve(self) {
-  rulebook.load()
+  storage.load()
   database.upkeep().run(() => serve(@address, @settings))
 }
 

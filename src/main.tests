@@ -55,7 +55,7 @@ fn Trouble.cause(self) {
       tasks.each_index(queue.places, _ => turns.run(queue, () => _ = tasks.sleep(1m)) catch _ {})
     :lost_notices => {
       passage = Passage("lost", condition.parse("tank"), "")
-      _ = rulebook.change_shelf(shelf => shelf.put(passage))
+      _ = storage.change_shelf(shelf => shelf.put(passage))
     }
   }
 

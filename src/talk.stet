@@ -14,7 +14,7 @@ import ./matching { Verdict }
 import ./notice { Notice, Passage }
 import ./protocol { Reply, Request, max_line_size, max_text_size }
 import ./refusal { Refusal }
-import ./rulebook
+import ./storage
 import ./turns
 
 const last_words_time = 200ms  // It has to fit in the 0.6 s that the listener leaves for goodbyes.
@@ -217,14 +217,14 @@ fn respond(
       "OK"
     }
     :put_rule(name, rule) => accepted(
-      broker.change_rules(session.as_engineer(), rules => rules.put(name, rule, allowance))
+      broker.change_rules(session.as_engineer(), saved => saved.put_rule(name, rule, allowance))
     )
     :drop_rule(name) => {
-      broker.change_rules(session.as_engineer(), rules => rules.remove(name))
+      broker.change_rules(session.as_engineer(), saved => saved.drop_rule(name))
       "OK"
     }
     :list_rules => {
-      lines = rulebook.database.state().entries().map(((name, rule)) => "\n{name} {rule.text}")
+      lines = storage.database.state().list_rules().map(((name, rule)) => "\n{name} {rule.text}")
       "OK {lines.size}{lines.join("")}"
     }
   }
