@@ -1,5 +1,4 @@
 // Carries out the requests that change something.
-import cores
 import shared_state
 import tasks
 import server/config
@@ -8,19 +7,20 @@ import ./access { Engineer }
 import ./condition { Condition }
 import ./hub { ClientId, Hub, Shared, Tally }
 import ./impact { Edition, Impact }
-import ./matching { MachineSet, Verdict }
+import ./matching { Verdict }
 import ./protocol { Name }
 import ./refusal { Refusal }
 import ./shelf { Receipt }
 import ./storage { SavedData, database }
 import ./turns
+import ./worker { compute }
 
 // Returns whether any buildable machine meets the condition. The subscription stands either way,
 // since the rules may change.
 pub fn subscribe(client: ClientId, manual: Name, condition: Condition, allowance: Size) -> Verdict {
   check_memory()
   verdict = turns.run(:subscribing, () => {
-    buildable = buildable_machines(database.state())
+    buildable = database.state().buildable_machines()
     compute(() => {
       var covered = copy buildable.value
       covered.narrow(condition)
@@ -186,21 +186,6 @@ pub fn watch_for_lost_notices() {
   }
 }
 
-// Returns the machines that the rules allow.
-pub fn buildable_machines(saved: SavedData) -> Frozen<MachineSet> {
-  claim if succeeds { saved.allows_just(result) }
-
-  conditions = saved.rule_conditions()
-  buildable = compute(() => Frozen.of(MachineSet.of(conditions)))
-  prove buildable.conditions == conditions
-  buildable
-}
-
 fn check_memory() {
   if not config.has_memory_for_growth() { fail Refusal(:full, "the broker is short of memory") }
-}
-
-// Does long work on another thread, so that other clients are served meanwhile.
-pub fn compute<R: Copy + Owned>(work: pure fn() -> R fails Refusal) -> R fails Refusal {
-  cores.compute(work) else fail refusal.stopping()
 }

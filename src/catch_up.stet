@@ -4,7 +4,6 @@ import cores
 import shared_state
 import tasks
 import server/listener
-import ./broker { compute }
 import ./condition { Condition }
 import ./formula { Machine }
 import ./hub { ClientId, Shared, View }
@@ -15,6 +14,7 @@ import ./protocol { Name, Reply }
 import ./refusal { Refusal }
 import ./shelf { Kept }
 import ./turns
+import ./worker { compute }
 
 data Entry { passage: Name, number: Int, is_undecided: Bool }
 
@@ -56,7 +56,7 @@ fn entries_in(view: View, allowance: Size) -> List<Entry> {
     }
   }
 
-  buildable = broker.buildable_machines(view.saved)
+  buildable = view.saved.buildable_machines()
   names = view.saved.shelf.passages.all().keys()
   entries = tasks.map(names, max_tasks: cores.count(), name => {
     // This can take minutes, and the editor's notices have to go out before the broker stops.
@@ -132,7 +132,7 @@ fn change_in(view: View, name: Name, allowance: Size) -> Change? {
   claim if succeeds and view.saved.shelf.passages.row(name) is none { result is none }
 
   kept = try view.saved.shelf.passages.get(name)
-  buildable = broker.buildable_machines(view.saved)
+  buildable = view.saved.buildable_machines()
   covered = view.subscription.condition
   compute(() => change_for(name, kept, covered, buildable, allowance))
 }

@@ -3,7 +3,6 @@
 import cores
 import shared_state
 import tasks
-import ./broker { compute }
 import ./condition { Condition }
 import ./formula { Machine }
 import ./hub { Delivery, Shared, Subscription }
@@ -13,6 +12,7 @@ import ./protocol { Name }
 import ./shelf
 import ./storage { SavedData }
 import ./syntax
+import ./worker { compute }
 
 pub type Edition = publish(Passage) | withdraw(Name)
 
@@ -121,7 +121,7 @@ pub fn Impact.new(edition: Edition, saved: SavedData, allowance: Size) -> Impact
     has_kept_text
   }
 
-  buildable = broker.buildable_machines(saved)
+  buildable = saved.buildable_machines()
   Impact {
     question: Question { edition, is_repeat, replaced, buildable, allowance },
     revision: saved.revision,

@@ -11,6 +11,7 @@ import ./matching { MachineSet, Verdict }
 import ./protocol { Name }
 import ./refusal { Refusal }
 import ./shelf { Shelf }
+import ./worker { compute }
 
 const max_rules = 5_000
 const max_total_size = 1 << 20   // In bytes. This also bounds the size of an example.
@@ -90,10 +91,20 @@ pub fn SavedData.change_count(self) -> Int { @revision + @shelf.change_count }
 // Lists the rules in order of their names.
 pub fn SavedData.list_rules(self) -> List<(Name, Condition)> { @parsed_rules.all().to_list() }
 
-pub fn SavedData.rule_conditions(self) -> List<Condition> {
+fn SavedData.rule_conditions(self) -> List<Condition> {
   claim every machine: Machine { matching.meets_all(result, machine) == @allows(machine) }
 
   @parsed_rules.all().values()
+}
+
+// Returns the machines that the rules allow.
+pub fn SavedData.buildable_machines(self) -> Frozen<MachineSet> {
+  claim if succeeds { @allows_just(result) }
+
+  conditions = @rule_conditions()
+  buildable = compute(() => Frozen.of(MachineSet.of(conditions)))
+  prove buildable.conditions == conditions
+  buildable
 }
 
 // Adds a rule or replaces it, and returns whether a machine can still be built.

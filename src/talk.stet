@@ -16,6 +16,7 @@ import ./protocol { Reply, Request, max_line_size, max_text_size }
 import ./refusal { Refusal }
 import ./storage
 import ./turns
+import ./worker { compute }
 
 const last_words_time = 200ms  // It has to fit in the 0.6 s that the listener leaves for goodbyes.
 
@@ -103,7 +104,7 @@ fn answer_requests(
     connection.flush()  // Earlier replies shouldn't wait for the solver.
 
     reply = {
-      request = broker.compute(() => protocol.parse(line, text))
+      request = compute(() => protocol.parse(line, text))
       watch.run(
         connection.socket,
         can_be_dropped: request is :contents(_),
