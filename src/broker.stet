@@ -91,14 +91,15 @@ fn save_and_deliver(impact: Impact) -> Outcome {
   // No editor hears of a change before it's on disk.
   claim before deliver(delivered, number) {
     last storage.change_shelf<Receipt> returned saved
-      and number == saved.number
+      and number == saved.number()
       and identical(delivered.question, impact.question)
       and delivered.revision == impact.revision
   }
 
   // An author hears that it's a repeat just when the shelf said so, as it was saved.
   claim if succeeds {
-    last storage.change_shelf<Receipt> returned saved and (result is :repeated) == saved.is_repeat
+    last storage.change_shelf<Receipt> returned saved
+      and (result is :repeated) == (saved is :repeated(_))
   }
 
   receipt = as_open_save(() => storage.change_shelf(shelf => {
@@ -106,21 +107,21 @@ fn save_and_deliver(impact: Impact) -> Outcome {
       :publish(passage) => shelf.put(passage, impact.equivalent_text())
       :withdraw(name) => {
         shelf.remove(name)
-        Receipt { number: shelf.last_number, is_repeat: false }
+        Receipt.withdrawn
       }
     }
   }))
 
   // Subscriptions don't wait for the disk, so there may be more by now.
-  tally = turns.run(:joining, () => deliver(impact.with_newcomers(), receipt.number)) catch _ {
+  tally = turns.run(:joining, () => deliver(impact.with_newcomers(), receipt.number())) catch _ {
     fail refusal.maybe_saved()
   }
 
   // The shelf has the last word, since only it sees an earlier save that was left unconfirmed.
-  if receipt.is_repeat { :repeated } else { :changed(tally) }
+  if receipt is :repeated(_) { :repeated } else { :changed(tally) }
 }
 
-fn deliver(impact: Impact, number: Int) -> Tally {
+fn deliver(impact: Impact, number: Int?) -> Tally {
   // The deliveries are right for every subscription that the hub has, under rules that have the
   // latest revision.
   claim before Hub.deliver(_, _, deliveries) {

@@ -323,7 +323,7 @@ spec fn Question.is_right(
   self,
   delivery: Delivery,
   subscription: Subscription,
-  number: Int,
+  number: Int?,
 ) -> Bool {
   delivery.to == subscription.id
     and not @stays(subscription)
@@ -338,7 +338,7 @@ spec fn Question.is_right(
 
 // A manual that could include the new passage gets it, and one that could include only the old one
 // is told that it's gone, unless a repeat leaves that manual as it was.
-pub spec fn Impact.misses_nobody(self, deliveries: [Delivery], number: Int) -> Bool {
+pub spec fn Impact.misses_nobody(self, deliveries: [Delivery], number: Int?) -> Bool {
   every subscription in @subscriptions {
     if (@question.touches(subscription) or @question.touched_before(subscription))
         and not @question.stays(subscription) {
@@ -347,14 +347,14 @@ pub spec fn Impact.misses_nobody(self, deliveries: [Delivery], number: Int) -> B
   }
 }
 
-pub spec fn Impact.misleads_nobody(self, deliveries: [Delivery], number: Int) -> Bool {
+pub spec fn Impact.misleads_nobody(self, deliveries: [Delivery], number: Int?) -> Bool {
   every delivery in deliveries {
     any subscription in @subscriptions { @question.is_right(delivery, subscription, number) }
   }
 }
 
-// `number` is the one that a publish took, or that a repeat kept.
-pub fn Impact.deliveries(self, number: Int) -> List<Delivery> {
+// `number` is the one on the shelf's receipt, and so is none for a withdrawal.
+pub fn Impact.deliveries(self, number: Int?) -> List<Delivery> {
   claim @misses_nobody(result, number) and @misleads_nobody(result, number)
 
   // If the passage is now for other machines, every manual that either condition fits is told.
@@ -373,7 +373,11 @@ pub fn Impact.deliveries(self, number: Int) -> List<Delivery> {
   var deliveries = List<Delivery>()
   for at, subscription in @subscriptions {
     news: News = match @effects[at] {
-      :reached(passage, reason) => :change(Change { passage, number, reason })
+      :reached(passage, reason) => :change(Change {
+        passage,
+        number: number else panic("only a publish reaches a manual, and it has a number"),
+        reason,
+      })
       :lost => :gone(@question.edition.name())
       :untouched => continue
     }

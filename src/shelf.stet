@@ -50,7 +50,16 @@ pub fn Shelf.has_text_of(self, written: WrittenPassage) -> Bool {
   @passages.read(written.name, kept => kept.text == written.text) else false
 }
 
-pub data Receipt { number: Int, is_repeat: Bool }
+// What the shelf did with a publish or a withdrawal.
+pub type Receipt = published(number: Int) | repeated(number: Int) | withdrawn
+
+// The number that a publish took, or that a repeat kept. A withdrawal has none.
+pub fn Receipt.number(self) -> Int? {
+  match self {
+    :published(number) | :repeated(number) => number
+    :withdrawn => none
+  }
+}
 
 // Keeps a passage in place of any that has its name. `equivalent` is another wording of its
 // condition, if the caller found one on the shelf. Comparing two takes too long to do here.
@@ -58,7 +67,7 @@ pub fn Shelf.put(edit self, passage: Passage, equivalent: Text? = none) -> Recei
   proved require if equivalent is some(text) { means_the_same(text, passage) }
 
   // A number never stands for two sets of machines.
-  claim if succeeds and result.number <= old @last_number {
+  claim if succeeds and result.number() is some(number) and number <= old @last_number {
     (old @passages).row(passage.written.name) is some(before)
       and (before.condition == passage.condition.text or means_the_same(before.condition, passage))
   }
@@ -68,17 +77,15 @@ pub fn Shelf.put(edit self, passage: Passage, equivalent: Text? = none) -> Recei
     if (old @passages).row(passage.written.name) is some(before)
         and before.text == passage.written.text
         and (before.condition == passage.written.condition or before.condition == equivalent) {
-      result.is_repeat and result.number == before.number and @last_number == old @last_number
+      result == :repeated(before.number) and @last_number == old @last_number
     } else {
-      not result.is_repeat
-        and result.number == old @last_number + 1
-        and @last_number == result.number
+      result == :published(@last_number) and @last_number == old @last_number + 1
     }
   }
 
   claim if succeeds {
     @passages.row(passage.written.name) is some(kept)
-      and kept.number == result.number
+      and kept.number == result.number()
       and kept.condition == passage.written.condition
       and kept.text == passage.written.text
   }
@@ -109,8 +116,9 @@ pub fn Shelf.put(edit self, passage: Passage, equivalent: Text? = none) -> Recei
   @passages.put(written.name, kept)
   @total_size = total_size
   @change_count += 1
-  if not is_repeat { @last_number = number }
-  Receipt { number, is_repeat }
+  if is_repeat { return :repeated(number) }
+  @last_number = number
+  :published(number)
 }
 
 pub fn Shelf.remove(edit self, name: Name) {

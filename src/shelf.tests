@@ -7,46 +7,46 @@ fn put(
   text: Str = "",
   applies_to: Str = "pump",
   equivalent: Text? = none,
-) -> Int {
-  shelf.put(Passage(name, condition.parse(applies_to), text), equivalent).number
+) -> Receipt {
+  shelf.put(Passage(name, condition.parse(applies_to), text), equivalent)
 }
 
 test "each new text takes the next number, even after a withdrawal" {
   var shelf = Shelf {}
-  expect put(edit shelf, "care") == 1
-  expect put(edit shelf, "care", "Drain it.\n") == 2
+  expect put(edit shelf, "care") == :published(1)
+  expect put(edit shelf, "care", "Drain it.\n") == :published(2)
   expect shelf.passages.get("care") == Kept { number: 2, condition: "pump", text: "Drain it.\n" }
 
   shelf.remove("care")
   expect shelf.remove("care") fails Refusal { code: :missing, .. }
-  expect put(edit shelf, "care") == 3
+  expect put(edit shelf, "care") == :published(3)
 }
 
 test "a repeat keeps its number and its new condition, and uses no number up" {
   var shelf = Shelf {}
-  expect put(edit shelf, "care") == 1
-  expect put(edit shelf, "other") == 2
-  expect put(edit shelf, "care", applies_to: "(Pump)", equivalent: "pump") == 1
+  expect put(edit shelf, "care") == :published(1)
+  expect put(edit shelf, "other") == :published(2)
+  expect put(edit shelf, "care", applies_to: "(Pump)", equivalent: "pump") == :repeated(1)
   expect shelf.passages.get("care") == Kept { number: 1, condition: "(Pump)", text: "" }
-  expect put(edit shelf, "care", "\n", "(Pump)") == 3
+  expect put(edit shelf, "care", "\n", "(Pump)") == :published(3)
 }
 
 test "the kept text takes the next number, unless the kept condition is known to be equivalent" {
   var shelf = Shelf {}
-  expect put(edit shelf, "care", applies_to: "fan") == 1
-  expect put(edit shelf, "care", applies_to: "no pump") == 2
-  expect put(edit shelf, "care", applies_to: "(Fan)", equivalent: "fan") == 3
+  expect put(edit shelf, "care", applies_to: "fan") == :published(1)
+  expect put(edit shelf, "care", applies_to: "no pump") == :published(2)
+  expect put(edit shelf, "care", applies_to: "(Fan)", equivalent: "fan") == :published(3)
 }
 
 test "a shelf holds 20,000 passages, and a replacement counts in place of the old one" {
   var shelf = Shelf {}
   for i in 0..20_000 { _ = put(edit shelf, "p{i}") }
   expect put(edit shelf, "extra") fails Refusal { code: :full, .. }
-  expect put(edit shelf, "p0") == 1
-  expect put(edit shelf, "p0", "Drain it.\n") == 20_001
+  expect put(edit shelf, "p0") == :repeated(1)
+  expect put(edit shelf, "p0", "Drain it.\n") == :published(20_001)
 
   shelf.remove("p1")
-  expect put(edit shelf, "extra") == 20_002
+  expect put(edit shelf, "extra") == :published(20_002)
 }
 
 test "a shelf holds 64 MiB of conditions and text" {
@@ -56,11 +56,11 @@ test "a shelf holds 64 MiB of conditions and text" {
   expect put(edit shelf, "extra") fails Refusal { code: :full, .. }
   expect put(edit shelf, "p0", "{text}x") fails Refusal { code: :full, .. }
   expect put(edit shelf, "p0", text, "pumps") fails Refusal { code: :full, .. }
-  expect put(edit shelf, "p0", text, "Pump", "pump") == 1
-  expect put(edit shelf, "p0", text[4..]) == 1_025
-  expect put(edit shelf, "extra") == 1_026
+  expect put(edit shelf, "p0", text, "Pump", "pump") == :repeated(1)
+  expect put(edit shelf, "p0", text[4..]) == :published(1_025)
+  expect put(edit shelf, "extra") == :published(1_026)
 
   shelf.remove("p1")
   expect put(edit shelf, "p1", "{text}x") fails Refusal { code: :full, .. }
-  expect put(edit shelf, "p1", text) == 1_027
+  expect put(edit shelf, "p1", text) == :published(1_027)
 }
