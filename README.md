@@ -179,7 +179,7 @@ It also goes much less far if a machine can be only one model for one market, by
 Between the last two columns, it depends on the lists and on the order of the rules' names. In each row, a list of up to 280 variants, which about fills a line, is decided against a single variant. More rules can lower all of these lengths. These are results on drawn lists, which test/lists.py repeats, and not bounds for every list.
 
 ## How it works
-**syntax** reads a condition into a **formula**, and **diagram** puts that in a normal form, so that the solver doesn't see how it was worded. A diagram can double with each variant of a list, so **variant_list** words a large one as a list again, from the diagram alone. **encoding** turns that list, or else the diagram, or the formula if there's no diagram, into **clauses** for the **solver**, and **matching** checks the solver's answer. For a publish or a withdrawal, **broker** works out the **impact** on each subscription in the **hub**, under the rules in **storage**, and saves the change on the **shelf**. The hub then puts each **notice** in its editor's **outbox**. **catch_up** answers `CONTENTS` and `FETCH` from what the hub has announced so far. **talk** and **protocol** handle the connections, **browser** turns away web pages, **hang_up** notices a close during a request, and **turns** has the queues where requests wait for each other. **tree** is only for proofs.
+**syntax** reads a condition into a **formula**, and **diagram** puts that in a normal form, so that the solver doesn't see how it was worded. A diagram can double with each variant of a list, so **variant_list** words a large one as a list again, from the diagram alone. **encoding** turns that list, or else the diagram, or the formula if there's no diagram, into **clauses** for the **solver**, and **matching** checks the solver's answer. For an **edition**, which is a publish or a withdrawal, **broker** works out the **impact** on each subscription in the **hub**, under the rules in **storage**, and saves the change on the **shelf**. The hub then puts each **notice** in its editor's **outbox**. **catch_up** answers `CONTENTS` and `FETCH` from what the hub has announced so far. **talk** and **protocol** handle the connections, **browser** turns away web pages, **hang_up** notices a close during a request, and **turns** has the queues where requests wait for each other. **tree** is only for proofs.
 
 ## What's proved, checked and tested
 The proofs are about calls that return, and assume that the store and some other library code work as their authors say.

@@ -5,8 +5,9 @@ import server/config
 import server/saved_state
 import ./access { Engineer }
 import ./condition { Condition }
+import ./edition { Edition }
 import ./hub { ClientId, Hub, Shared, Tally }
-import ./impact { Edition, Impact }
+import ./impact { Impact }
 import ./matching { Verdict }
 import ./protocol { Name }
 import ./refusal { Refusal }
@@ -102,15 +103,7 @@ fn save_and_deliver(impact: Impact) -> Outcome {
       and (result is :repeated) == (saved is :repeated(_))
   }
 
-  receipt = as_open_save(() => storage.change_shelf(shelf => {
-    match impact.question.edition {
-      :publish(passage) => shelf.put(passage, impact.equivalent_text())
-      :withdraw(name) => {
-        shelf.remove(name)
-        Receipt.withdrawn
-      }
-    }
-  }))
+  receipt = as_open_save(() => storage.change_shelf(shelf => impact.question.apply_to(edit shelf)))
 
   // Subscriptions don't wait for the disk, so there may be more by now.
   tally = turns.run(:joining, () => deliver(impact.with_newcomers(), receipt.number())) catch _ {

@@ -4,74 +4,61 @@ import cores
 import shared_state
 import tasks
 import ./condition { Condition }
+import ./edition { Edition, Relation }
 import ./formula { Machine }
 import ./hub { Delivery, Shared, Subscription }
 import ./matching { MachineSet }
-import ./notice { Change, News, Notice, Passage, Reason, WrittenPassage }
-import ./protocol { Name }
-import ./shelf
+import ./notice { Change, News, Notice, Reason, WrittenPassage }
+import ./shelf { Receipt, Shelf }
 import ./storage { SavedData }
 import ./syntax
 import ./worker { compute }
 
-pub type Edition = publish(Passage) | withdraw(Name)
-
-fn Edition.name(self) -> Name {
-  match self {
-    :publish(passage) => passage.written.name
-    :withdraw(name) => name
-  }
-}
-
-// The kept condition that this takes away, if any. Most publishes change only the text, and then no
-// manual can lose the passage.
-fn Edition.replaced_condition(self, saved: SavedData) -> Text? {
-  kept = try saved.shelf.condition_of(@name())
-  if self is :publish(passage) and passage.condition.text == kept { none } else { kept }
-}
-
-fn Edition.has_kept_text(self, saved: SavedData) -> Bool {
-  claim result
-    == (self is :publish(passage)
-      and saved.shelf.passages.row(passage.written.name)?.text == passage.written.text)
-
-  self is :publish(passage) and saved.shelf.has_text_of(passage.written)
-}
-
 // What each subscription is matched against.
-pub data Question {
-  edition: Edition,
-  is_repeat: Bool,
-  replaced: Condition?,
-  buildable: Frozen<MachineSet>,
-  allowance: Size,
+pub type Question {
+  pub readonly edition: Edition,
+  pub readonly relation: Relation,
+  kept: Condition?,  // The kept passage's condition, or none if nothing is kept.
+  pub readonly buildable: Frozen<MachineSet>,
+  pub readonly allowance: Size,
 }
+  claim (@kept is none) == (@relation is :nothing_kept)
+  claim if @relation is :duplicate | :new_text {
+    @edition is :publish(passage) and identical(@kept, some(passage.condition))
+  }
+  claim if @relation.is_repeat() { @edition is :publish(_) and not @changes_machines() }
+  claim if @edition is :publish(passage) and @relation is :rewording(wording) {
+    shelf.means_the_same(wording, passage)
+  }
 
 // The kept passage is for some other machines than the new one, buildable or not.
 spec fn Question.changes_machines(self) -> Bool {
   @edition is :publish(passage)
-    and @replaced is some(replaced)
-    and not replaced.formula.is_equivalent(passage.condition.formula)
+    and @kept is some(kept)
+    and not kept.formula.is_equivalent(passage.condition.formula)
+}
+
+// Makes the change that the question is about.
+pub fn Question.apply_to(self, edit passages: Shelf) -> Receipt {
+  match @edition {
+    :publish(passage) => passages.put(passage, @relation)
+    :withdraw(name) => {
+      passages.remove(name)
+      :withdrawn
+    }
+  }
 }
 
 type Effect = reached(Frozen<WrittenPassage>, Frozen<Reason>) | lost | untouched
 
 pub type Impact {
   pub readonly question: Question,
-
-  // What the question was made from.
-  pub readonly revision: Int,
-  replaced_text: Text?,
-  has_kept_text: Bool,
+  pub readonly revision: Int,  // That of the rules that the question was made from.
 
   // Those that have been matched, from the oldest to the newest, and the effect on each.
   pub readonly subscriptions: List<Subscription> = [],
   effects: List<Effect> = [],
 }
-  claim if @question.is_repeat { @has_kept_text and not @question.changes_machines() }
-  claim if @question.edition is :publish(passage) and @replaced_text is some(text) {
-    if @question.is_repeat { shelf.means_the_same(text, passage) }
-  }
   claim @effects.size == @subscriptions.size
   claim every at, subscription in @subscriptions {
     @question.has_effect(subscription, @effects[at])
@@ -83,63 +70,71 @@ pub fn Impact.new(edition: Edition, saved: SavedData, allowance: Size) -> Impact
     identical(result.question.edition, edition)
       and result.question.allowance == allowance
       and result.is_current(saved)
+      and saved.shelf.agrees_with(result.question.relation, edition)
       and saved.allows_just(result.question.buildable)
   }
 
-  // What's replaced is the kept passage's condition, unless the new one is worded the same.
-  claim if succeeds {
-    kept = saved.shelf.passages.row(edition.name())?.condition
-    if kept is some(text)
-        and not (edition is :publish(passage) and passage.condition.text == text) {
-      result.question.replaced is some(replaced)
-        and if syntax.parse(text) returns written { replaced.formula == written }
-    } else {
-      result.question.replaced is none
+  // The condition that's taken away is read from the kept passage's wording.
+  claim if succeeds
+      and result.question.relation is :rewording(wording)
+        | :new_condition(wording)
+        | :replacement(wording)
+      and syntax.parse(wording) returns written {
+    result.question.kept?.formula == written
+  }
+
+  // With the kept text, the same normal form always makes a repeat, as the same wording does.
+  claim if succeeds and edition is :publish(passage) and result.question.kept is some(kept) {
+    if result.question.relation is :new_condition(_) {
+      not matching.is_rewording(kept, passage.condition)
     }
   }
 
-  // With the kept text, the same wording or the same normal form always makes a repeat.
-  claim if succeeds and edition is :publish(passage) and edition.has_kept_text(saved) {
-    if result.question.replaced is some(replaced) {
-      if matching.is_rewording(replaced, passage.condition) { result.question.is_repeat }
-    } else {
-      result.question.is_repeat
-    }
-  }
-
-  replaced_text = edition.replaced_condition(saved)
-  replaced: Condition? = if replaced_text is some(text) {
-    compute(() => shelf.parse(text))
-  } else {
-    none
-  }
-
-  has_kept_text = edition.has_kept_text(saved)
-  is_repeat = if has_kept_text and edition is :publish(passage) and replaced is some(kept) {
-    compute(() => matching.are_equivalent(kept, passage.condition, allowance))
-  } else {
-    has_kept_text
+  var relation = saved.shelf.relation_to(edition)
+  kept = kept_condition(edition, relation)
+  if relation is :new_condition(wording) and edition is :publish(passage) and kept is some(former) {
+    is_equivalent = compute(() => matching.are_equivalent(former, passage.condition, allowance))
+    prove if is_equivalent { former.formula.is_equivalent(passage.condition.formula) }
+    prove if matching.is_rewording(former, passage.condition) { is_equivalent }
+    if is_equivalent { relation = :rewording(wording) }
   }
 
   buildable = saved.buildable_machines()
   Impact {
-    question: Question { edition, is_repeat, replaced, buildable, allowance },
+    question: Question { edition, relation, kept, buildable, allowance },
     revision: saved.revision,
-    replaced_text,
-    has_kept_text,
   }
 }
 
-// The kept condition, if this repeats it in other words.
-pub fn Impact.equivalent_text(self) -> Text? {
-  if @question.is_repeat { @replaced_text } else { none }
+// Reading a condition can be slow, so the new one stands in for one that has the same wording.
+fn kept_condition(edition: Edition, relation: Relation) -> Condition? {
+  match relation {
+    :nothing_kept => none
+    :duplicate | :new_text => {
+      :publish(passage) = edition else panic("only a publish has a wording")
+      passage.condition
+    }
+    :rewording(wording) | :new_condition(wording) | :replacement(wording) =>
+      compute(() => shelf.parse(wording))
+  }
 }
 
 // Returns whether what it was worked out from is still so.
 pub fn Impact.is_current(self, saved: SavedData) -> Bool {
+  // The relation still holds, unless it has moved between the two that take no condition away.
+  claim if result {
+    saved.revision == @revision
+      and if @question.relation is :nothing_kept | :new_text {
+        saved.shelf.agrees_with(:nothing_kept, @question.edition)
+          or saved.shelf.agrees_with(:new_text, @question.edition)
+      } else {
+        saved.shelf.agrees_with(@question.relation, @question.edition)
+      }
+  }
+
+  earlier = @question.relation
   saved.revision == @revision
-    and @question.edition.replaced_condition(saved) == @replaced_text
-    and @question.edition.has_kept_text(saved) == @has_kept_text
+    and earlier.is_matched_like(saved.shelf.relation_to(@question.edition, earlier))
 }
 
 // Matches each of the hub's subscriptions that hasn't been matched yet.
@@ -176,26 +171,27 @@ fn Question.effects_on(self, subscriptions: [Subscription]) -> List<Effect> {
 // Returns whether it's a repeat that can't move the passage into a manual or out of one.
 // That saves matching it, when a tool exports all of its passages in its own words.
 fn Question.changes_nothing(self) -> Bool {
-  claim if @replaced is none { result == (@is_repeat and @edition is :publish(_)) }
-  claim if result { @is_repeat and @edition is :publish(_) }
+  claim if @relation is :duplicate { result }
+  claim if result { @relation.is_repeat() }
 
   // Matching either condition would give the same verdict, whatever the manual.
   claim every covered: Condition {
     if result
         and @edition is :publish(passage)
-        and @replaced is some(replaced)
-        and matching.judge(@buildable, replaced, covered, @allowance) returns before
+        and @kept is some(kept)
+        and matching.judge(@buildable, kept, covered, @allowance) returns before
         and matching.judge(@buildable, passage.condition, covered, @allowance) returns after {
       identical(before, after)
     }
   }
 
-  :publish(passage) = @edition else return false
-  replaced = @replaced else return @is_repeat
-  @is_repeat
-    and replaced.diagram is not none
-    and replaced.diagram == passage.condition.diagram
-    and replaced.variant_list == passage.condition.variant_list
+  if @relation is :duplicate { return true }
+  @relation is :rewording(_)
+    and @edition is :publish(passage)
+    and @kept is some(kept)
+    and kept.diagram is not none
+    and kept.diagram == passage.condition.diagram
+    and kept.variant_list == passage.condition.variant_list
 }
 
 // The machine can be built, is in the manual, and could include a passage that has this condition.
@@ -221,7 +217,7 @@ spec fn Question.touches(self, subscription: Subscription) -> Bool {
 
 // One could include the passage that it replaces.
 spec fn Question.touched_before(self, subscription: Subscription) -> Bool {
-  @replaced is some(replaced) and @is_in(replaced, subscription)
+  @kept is some(kept) and @is_in(kept, subscription)
 }
 
 // The solver finds an example for such a passage in the manual, or gives up.
@@ -232,10 +228,10 @@ spec fn Question.reaches(self, passage: Condition, subscription: Subscription) -
 // It's a repeat, and the passage is in the manual afterwards just if it was before.
 spec fn Question.stays(self, subscription: Subscription) -> Bool {
   @changes_nothing()
-    or (@is_repeat
+    or (@relation.is_repeat()
       and @edition is :publish(passage)
-      and @replaced is some(replaced)
-      and @reaches(replaced, subscription) == @reaches(passage.condition, subscription))
+      and @kept is some(kept)
+      and @reaches(kept, subscription) == @reaches(passage.condition, subscription))
 }
 
 spec fn Question.justifies(
@@ -246,7 +242,7 @@ spec fn Question.justifies(
 ) -> Bool {
   @edition is :publish(passage)
     and identical(written, passage.written.value)
-    and not (@is_repeat and @touched_before(subscription))
+    and not (@relation.is_repeat() and @touched_before(subscription))
     and (reason is :undecided or any machine: Machine {
       reason.shows(machine) and @fits(machine, passage.condition, subscription)
     })
@@ -280,9 +276,9 @@ fn Question.effect_on(self, subscription: Subscription) -> Effect {
   }
 
   // A manual loses just a passage that had an example or was undecided, and now has neither.
-  claim if @replaced is none { result is not :lost }
-  claim if @replaced is some(replaced)
-      and matching.judge(@buildable, replaced, subscription.condition, @allowance) returns found {
+  claim if @relation is :nothing_kept | :new_text { result is not :lost }
+  claim if @kept is some(kept)
+      and matching.judge(@buildable, kept, subscription.condition, @allowance) returns found {
     (result is :lost)
       == (found is not :impossible and result is not :reached(_, _) and not @stays(subscription))
   }
@@ -291,16 +287,16 @@ fn Question.effect_on(self, subscription: Subscription) -> Effect {
   if @edition is :publish(passage)
       and reason_for(@buildable, passage.condition, covered, @allowance) is some(reason) {
     // A repeat goes only to a manual that the old wording ruled out, where this one is undecided.
-    if @is_repeat and @replaced_reaches(covered) { return :untouched }
+    if @relation.is_repeat() and @kept_reaches(covered) { return :untouched }
     return :reached(passage.written, Frozen.of(reason))
   }
 
-  if @replaced_reaches(covered) { :lost } else { :untouched }
+  // If only the text is new, the kept condition has just been ruled out too.
+  if @relation is not :new_text and @kept_reaches(covered) { :lost } else { :untouched }
 }
 
-fn Question.replaced_reaches(self, covered: Condition) -> Bool {
-  @replaced is some(replaced)
-    and matching.judge(@buildable, replaced, covered, @allowance) is not :impossible
+fn Question.kept_reaches(self, covered: Condition) -> Bool {
+  @kept is some(kept) and matching.judge(@buildable, kept, covered, @allowance) is not :impossible
 }
 
 // Says why a passage is in a manual, or returns none if it isn't.
@@ -366,9 +362,7 @@ pub fn Impact.deliveries(self, number: Int?) -> List<Delivery> {
   }
 
   // The very same passage again, with the kept text and the kept wording, is told to nobody.
-  claim if @question.edition is :publish(_) and @question.is_repeat and @question.replaced is none {
-    result.is_empty()
-  }
+  claim if @question.relation is :duplicate { result.is_empty() }
 
   var deliveries = List<Delivery>()
   for at, subscription in @subscriptions {

@@ -1,7 +1,8 @@
 // The passages that the broker keeps.
 import server/store
 import ./condition { Condition }
-import ./notice { Passage, WrittenPassage }
+import ./edition { Edition, Relation }
+import ./notice { Passage }
 import ./protocol { Name }
 import ./refusal { Refusal }
 import ./syntax
@@ -38,16 +39,39 @@ pub Shelf is store.Tables
 
 pub fn Shelf.new() -> Shelf { Shelf {} }
 
-pub fn Shelf.condition_of(self, name: Name) -> Text? {
-  claim result == @passages.row(name)?.condition
-
-  @passages.read(name, kept => kept.condition)
+// The relation is true of an edition and this shelf, as far as their bytes can tell.
+pub spec fn Shelf.agrees_with(self, relation: Relation, edition: Edition) -> Bool {
+  kept = @passages.row(edition.name()) else return relation is :nothing_kept
+  has_text = edition is :publish(passage) and passage.written.text == kept.text
+  has_wording = edition is :publish(passage) and passage.condition.text == kept.condition
+  match relation {
+    :nothing_kept => false
+    :duplicate => has_text and has_wording
+    :new_text => not has_text and has_wording
+    :rewording(wording) | :new_condition(wording) =>
+      wording == kept.condition and has_text and not has_wording
+    :replacement(wording) => wording == kept.condition and not has_text and not has_wording
+  }
 }
 
-pub fn Shelf.has_text_of(self, written: WrittenPassage) -> Bool {
-  claim result == (@passages.row(written.name)?.text == written.text)
+// This is the one place that compares an edition with the kept passage. It takes too long to show
+// here that two wordings are equivalent, so it's a rewording only if the caller found that
+// `earlier`, for the wording that's still kept.
+pub fn Shelf.relation_to(self, edition: Edition, earlier: Relation? = none) -> Relation {
+  claim @agrees_with(result, edition)
+  claim if result is :rewording(_) { result == earlier }
+  claim if earlier is some(relation) and @agrees_with(relation, edition) { result == relation }
 
-  @passages.read(written.name, kept => kept.text == written.text) else false
+  @passages.read(edition.name(), kept => {
+    :publish(passage) = edition else return Relation.replacement(kept.condition)
+    match (passage.written.text == kept.text, passage.condition.text == kept.condition) {
+      (true, true) => :duplicate
+      (true, false) if earlier == :rewording(kept.condition) => :rewording(kept.condition)
+      (true, false) => :new_condition(kept.condition)
+      (false, true) => :new_text
+      (false, false) => :replacement(kept.condition)
+    }
+  }) else :nothing_kept
 }
 
 // What the shelf did with a publish or a withdrawal.
@@ -61,10 +85,10 @@ pub fn Receipt.number(self) -> Int? {
   }
 }
 
-// Keeps a passage in place of any that has its name. `equivalent` is another wording of its
-// condition, if the caller found one on the shelf. Comparing two takes too long to do here.
-pub fn Shelf.put(edit self, passage: Passage, equivalent: Text? = none) -> Receipt {
-  proved require if equivalent is some(text) { means_the_same(text, passage) }
+// Keeps a passage in place of any that has its name. `earlier` is the relation that it was matched
+// with. That can be out of date, if a killed request left a save on its way to the disk.
+pub fn Shelf.put(edit self, passage: Passage, earlier: Relation? = none) -> Receipt {
+  proved require if earlier is some(:rewording(wording)) { means_the_same(wording, passage) }
 
   // A number never stands for two sets of machines.
   claim if succeeds and result.number() is some(number) and number <= old @last_number {
@@ -76,7 +100,8 @@ pub fn Shelf.put(edit self, passage: Passage, equivalent: Text? = none) -> Recei
   claim if succeeds {
     if (old @passages).row(passage.written.name) is some(before)
         and before.text == passage.written.text
-        and (before.condition == passage.written.condition or before.condition == equivalent) {
+        and (before.condition == passage.written.condition
+          or earlier == :rewording(before.condition)) {
       result == :repeated(before.number) and @last_number == old @last_number
     } else {
       result == :published(@last_number) and @last_number == old @last_number + 1
@@ -100,8 +125,7 @@ pub fn Shelf.put(edit self, passage: Passage, equivalent: Text? = none) -> Recei
 
   written = passage.written
   replaced = @passages.get(written.name)
-  is_repeat = @has_text_of(written)
-    and (replaced?.condition == written.condition or replaced?.condition == equivalent)
+  is_repeat = @relation_to(:publish(passage), earlier).is_repeat()
   number = if is_repeat and replaced is some(repeated) { repeated.number } else { @last_number + 1 }
   kept = Kept { number, condition: written.condition, text: written.text }
   if replaced is none and @passages.size() >= max_passages {
