@@ -28,30 +28,42 @@ pub type Request =
 // If there's a `place`, just that many of the waiting notices go before the text. Otherwise all do.
 pub data Reply { text: Text, place: Size? = none }
 
-// Returns whether lines of text follow this one, which they do even if it's malformed.
-pub fn has_text(line: Str) -> Bool { line.words().first() == "PUBLISH" }
-
-pub fn is_command(word: Str) -> Bool {
-  _ = parse(word, []) catch failure { return failure.code is not :unknown }
-  true
+table Command | word: Str {
+  subscribe   | "SUBSCRIBE"
+  unsubscribe | "UNSUBSCRIBE"
+  publish     | "PUBLISH"
+  withdraw    | "WITHDRAW"
+  contents    | "CONTENTS"
+  fetch       | "FETCH"
+  sign_in     | "SIGNIN"
+  put_rule    | "RULE"
+  drop_rule   | "DROP"
+  list_rules  | "RULES"
 }
 
+fn command_for(word: Str) -> Command? { Command.all.first_where(command => command.word == word) }
+
+pub fn is_command(word: Str) -> Bool { command_for(word) is not none }
+
+// Returns whether lines of text follow this one, which they do even if it's malformed.
+pub fn has_text(line: Str) -> Bool { line.words().first() == Command.publish.word }
+
 pub fn parse(line: Str, text: [u8]) -> Request {
-  (command, arguments) = cut_word(line)
+  (word, arguments) = cut_word(line)
   (name, rest) = cut_word(arguments)
+  command = command_for(word) else fail Refusal(:unknown, "there's no such command")
   match command {
-    "SUBSCRIBE" => :subscribe(parse_name(name), condition.parse(rest))
-    "UNSUBSCRIBE" => :unsubscribe(parse_name(arguments))
-    "PUBLISH" => :publish(parse_name(name), condition.parse(rest), parse_text(text))
-    "WITHDRAW" => :withdraw(parse_name(arguments))
-    "CONTENTS" => :contents(parse_name(arguments))
-    "FETCH" => :fetch(parse_name(name), parse_name(rest))
-    "SIGNIN" => :sign_in(arguments)
-    "RULE" => :put_rule(parse_name(name), condition.parse(rest))
-    "DROP" => :drop_rule(parse_name(arguments))
-    "RULES" if arguments.is_empty() => :list_rules
-    "RULES" => fail Refusal(:syntax, "RULES takes no arguments")
-    else => fail Refusal(:unknown, "there's no such command")
+    :subscribe => :subscribe(parse_name(name), condition.parse(rest))
+    :unsubscribe => :unsubscribe(parse_name(arguments))
+    :publish => :publish(parse_name(name), condition.parse(rest), parse_text(text))
+    :withdraw => :withdraw(parse_name(arguments))
+    :contents => :contents(parse_name(arguments))
+    :fetch => :fetch(parse_name(name), parse_name(rest))
+    :sign_in => :sign_in(arguments)
+    :put_rule => :put_rule(parse_name(name), condition.parse(rest))
+    :drop_rule => :drop_rule(parse_name(arguments))
+    :list_rules if arguments.is_empty() => :list_rules
+    :list_rules => fail Refusal(:syntax, "RULES takes no arguments")
   }
 }
 
