@@ -80,7 +80,7 @@ fn until_shutdown(match_all: fn() -> Impact fails Refusal) -> Impact fails Refus
 fn as_open_save<T>(save: fn() -> T fails Refusal) -> T fails Refusal {
   shared_state.change(Shared, (hub, _) => hub.begin_save())
   save() catch failure {
-    if failure != refusal.maybe_saved() {
+    if failure.code is not :maybe_saved {
       shared_state.change(Shared, (hub, _) => hub.abandon_save())
     }
 

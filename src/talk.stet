@@ -111,7 +111,7 @@ fn answer_requests(
         () => respond(edit session, connection, request, settings),
       )
     } catch failure {
-      if failure == refusal.hung_up() {
+      if failure.code is :hung_up {
         send_notices(edit connection, session.client)
         session = Session()  // This ends the subscriptions.
         has_hung_up = true
