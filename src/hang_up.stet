@@ -6,7 +6,7 @@ import ./refusal { Refusal }
 
 const patience = 5s
 
-// Keep one for the whole connection, so that a later request doesn't start the time again.
+// Keep one for a whole session, so that a later request doesn't start the time again.
 pub type Watch { deadline: MonotonicTime? = none }
 
 pub fn Watch.new() -> Watch { Watch {} }
@@ -21,8 +21,12 @@ pub fn Watch.run<R>(
   work: fn() -> R fails Refusal,
 ) -> R fails Refusal {
   if can_be_dropped and @is_overdue() { fail refusal.hung_up() }
+
+  // The work is canceled as soon as this closure returns, and the closure as soon as the work does.
   tasks.cancel_when_with(edit self, work, watch => {
     watch.wait_until_overdue(socket)
+
+    // Other work is left to finish. It's watched only so that the time counts from the close.
     if not can_be_dropped { _ = tasks.sleep(forever) }
   }) catch failure {
     fail if can_be_dropped and @is_overdue() { refusal.hung_up() } else { failure }

@@ -30,7 +30,7 @@ pub const options: listener.Options = listener.Options {
 
 pub data Settings { allowance: Size, engineers: config.Tokens }
 
-// However the connection ends, dropping its Session removes its subscriptions.
+// However a session ends, dropping it removes the client's subscriptions.
 unique type Session { client: ClientId, engineer: Engineer? = none } cleanup leave(client)
 
 fn Session.new() -> Session {
@@ -47,15 +47,36 @@ pub fn handle_connection(edit connection: listener.Connection, settings: Setting
   // BYE stopping goes only to a client that's owed no notice.
   claim if fails :draining { last Hub.is_up_to_date returned true }
 
+  ending = in_session(edit connection, settings, answer_requests)
+
+  // The client's subscriptions have ended with that session, but it may still be reading.
+  if ending is :hung_up {
+    _ = in_session(edit connection, settings, answer_last_publishes)
+  }
+}
+
+// Why a session is over.
+type Ending =
+  | dismissed  // The broker has nothing more to say to this client.
+  | hung_up    // A CONTENTS was dropped, since the client closed its connection and its time is up.
+
+// Gives the client a session for as long as `talk` runs. If a shutdown ends that, the client is
+// first sent the notices that it's owed.
+fn in_session(
+  edit connection: listener.Connection,
+  settings: Settings,
+  talk: fn(edit Session, edit listener.Connection, Settings) -> Ending fails listener.EndReason,
+) -> Ending {
   var session = Session()
-  answer_requests(edit session, edit connection, settings) catch :draining {
+  talk(edit session, edit connection, settings) catch :draining {
     // Authors have been told that the editor will get these, or will be once a save has ended.
     send_notices(edit connection, session.client)
     connection.flush()
     turns.run(:saving, () => {}) catch _ {}
     send_notices(edit connection, session.client)
     if not shared_state.read(Shared, hub => hub.is_up_to_date(session.client)) {
-      return send_behind(edit connection)
+      send_behind(edit connection)
+      return :dismissed
     }
 
     connection.mark_idle()
@@ -67,63 +88,95 @@ fn answer_requests(
   edit session: Session,
   edit connection: listener.Connection,
   settings: Settings,
-) {
+) -> Ending {
   connection.mark_idle()
   if browser.has_connected(edit connection) { fail listener.EndReason.closed }
 
-  var watch = hang_up.Watch(), has_hung_up = false, skipped: Size = 0
+  var watch = hang_up.Watch()
   loop {
-    send_notices(edit connection, session.client)
-    if shared_state.read(Shared, hub => hub.is_cut_off(session.client)) {
-      return send_behind(edit connection)
+    line = wait_for_request(edit connection, session.client) else return :dismissed
+    if answer(edit session, edit watch, edit connection, line, settings) is some(ending) {
+      return ending
     }
+  }
+}
 
-    connection.mark_idle()
-    bytes = connection.read_line_or(
-      max_line_size,
-      hub.news_for(session.client),
-      () => shared_state.read(
-        Shared,
-        hub => hub.has_news(session.client) or hub.is_cut_off(session.client),
-      ),
-    ) else continue
+// Refuses the CONTENTS that was dropped, and then answers just the publishes that were sent behind
+// it. So that the client can tell which reply is which, any other request before one is refused.
+fn answer_last_publishes(
+  edit session: Session,
+  edit connection: listener.Connection,
+  settings: Settings,
+) -> Ending {
+  send_refusal(edit connection, refusal.hung_up())
 
-    line = bytes.utf8_lossy()
-    if line.is_blank() { continue }
-
-    // The connection is ending, but its publishes are still answered. So that the client can tell
-    // which reply is which, each request that was skipped before one is refused.
-    if has_hung_up and not protocol.has_text(line) {
+  var watch = hang_up.Watch(), skipped: Size = 0
+  loop {
+    line = wait_for_request(edit connection, session.client) else return :dismissed
+    if not protocol.has_text(line) {
       skipped += 1
       continue
     }
 
     for _ in 0..replace(edit skipped, 0) { send_refusal(edit connection, refusal.hung_up()) }
+    if answer(edit session, edit watch, edit connection, line, settings) is some(ending) {
+      return ending
+    }
+  }
+}
 
-    text = if protocol.has_text(line) { read_text(edit connection) } else { [] }
-    connection.flush()  // Earlier replies shouldn't wait for the solver.
-
-    reply = {
-      request = compute(() => protocol.parse(line, text))
-      watch.run(
-        connection.socket,
-        can_be_dropped: request is :contents(_),
-        () => respond(edit session, connection, request, settings),
-      )
-    } catch failure {
-      if failure.code is :hung_up {
-        send_notices(edit connection, session.client)
-        session = Session()  // This ends the subscriptions.
-        has_hung_up = true
-      }
-
-      send_refusal(edit connection, failure)
-      if failure.ends_connection() { return }
-      continue
+// Sends notices until a request arrives, and returns its line. If the editor has fallen behind, it
+// tells them so and returns none.
+fn wait_for_request(edit connection: listener.Connection, client: ClientId) -> Text? {
+  loop {
+    send_notices(edit connection, client)
+    if shared_state.read(Shared, hub => hub.is_cut_off(client)) {
+      send_behind(edit connection)
+      return none
     }
 
-    send_reply(edit connection, session.client, reply)
+    connection.mark_idle()
+    bytes = connection.read_line_or(
+      max_line_size,
+      hub.news_for(client),
+      () => shared_state.read(Shared, hub => hub.has_news(client) or hub.is_cut_off(client)),
+    ) else continue
+
+    line = bytes.utf8_lossy()
+    if not line.is_blank() { return line }
   }
+}
+
+// Reads the rest of a request, carries it out and replies. Returns none if the session goes on.
+fn answer(
+  edit session: Session,
+  edit watch: hang_up.Watch,
+  edit connection: listener.Connection,
+  line: Str,
+  settings: Settings,
+) -> Ending? {
+  text = if protocol.has_text(line) { read_text(edit connection) } else { [] }
+  connection.flush()  // Earlier replies shouldn't wait for the solver.
+
+  reply = {
+    request = compute(() => protocol.parse(line, text))
+    watch.run(
+      connection.socket,
+      can_be_dropped: request is :contents(_),
+      () => respond(edit session, connection, request, settings),
+    )
+  } catch failure {
+    if failure.code is :hung_up {
+      send_notices(edit connection, session.client)  // They would be lost with the session.
+      return :hung_up
+    }
+
+    send_refusal(edit connection, failure)
+    return if failure.ends_connection() { :dismissed } else { none }
+  }
+
+  send_reply(edit connection, session.client, reply)
+  none
 }
 
 // Notices normally go first, so that none follows the reply that ends its subscription.
