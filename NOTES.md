@@ -1,5 +1,4 @@
 # Notes
-There are no open questions about the spec.
 
 ## Rules that must always hold
 These hold whatever other clients do meanwhile.

@@ -1,17 +1,48 @@
 # Which Manuals Does This Touch
-A broker that sends a changed passage to the editors whose machine variants could include it. Engineers give it rules about which options go together, and editors subscribe with the machines that their manuals cover. For each published passage, a small satisfiability solver looks for a buildable machine that meets both conditions, and the editor gets the passage with that machine as an example. The broker keeps the passages, so an editor can bring a manual up to date.
+An equipment maker's manuals share passages, and each passage is marked with the machines that it applies to, such as `heated tank and no export motor`. When a passage changes, someone has to work out which manuals it touches. This program is a broker that does that, and sends the passage to those manuals' editors.
+
+Three kinds of people connect to it over TCP.
+- **Engineers** give it rules about which options go together. A machine that satisfies every rule is *buildable*.
+- **Editors** subscribe, with a condition that describes the machines in their manual.
+- **Authors** publish passages, and the broker keeps the latest version of each.
+
+For each passage and each manual, a small satisfiability solver looks for a buildable machine that meets both conditions. If there is one, the editor gets the passage, with that machine as an example. The solver has an *allowance* of work, and if that runs out, the editor gets the passage anyway, marked as *undecided*.
+
+The first three sections are all that you need to begin. [The fine points](#the-fine-points) come after them.
 
 ## Running it
+Build the broker and start it. It runs until you stop it with Ctrl-C or SIGTERM.
+
     stet build
     ENGINEERS=eve:choose-a-long-random-token tmp/main --listen 127.0.0.1:7000
 
 - `ENGINEERS` lists `name:token` pairs, between commas. Without it, nobody can change the rules.
-- `--data DIR` is where the rules and passages are saved (`data` by default). Subscriptions last as long as their connections.
-- `--allowance STEPS` is how much searching the solver may do for each match. The default, 1,000,000, is about 10 ms.
+- `--data DIR` is the folder where the rules and passages are saved, which is `data` by default. Subscriptions aren't saved, and last as long as their connections.
+- `--allowance STEPS` is how much searching the solver may do for each match, from 0 to 100,000,000. The default is 1,000,000, which takes about 10 ms.
 
-There's no TLS, and anyone who can connect can subscribe, publish and withdraw, so keep it on a network that you trust.
+There's no TLS, and anyone who can connect can subscribe, publish and withdraw, so keep the broker on a network that you trust.
 
-Connect with a tool such as `nc 127.0.0.1 7000`, and type the lines marked `>`. One client plays every part here.
+It's ready when it prints `listening on 127.0.0.1:7000`. The first start also prints two warnings, and neither means that anything has gone wrong.
+- **The warning about `DATA_THERE`** says that the folder had no data, so the broker is starting empty. Set `DATA_THERE=1` on later starts. The broker then refuses to start if the data is missing, as it would be after a mistyped `--data`.
+- **The warning about backups** says that the broker knows of no copy of its data on another machine, and it comes at every start. The broker makes no backups itself. `stet deploy backup` writes a tool that does, and `BACKUP_SENT` names the folder where that tool leaves its receipts. If the data needs no backup, set `BACKUP_SENT=none`.
+
+When the broker ends, its exit code says why.
+
+| Code | Meaning |
+|-|-|
+| 0 | It was told to stop, and did. |
+| 1 | It failed for a reason that isn't listed here, such as a port that's in use. |
+| 2 | An option or a setting is wrong, or `DATA_THERE=1` is set and the data is missing. |
+| 3 | Another broker is using the data, or the data is older than its last backup. |
+| 4 | The data is damaged. |
+| 101, 102 | It hit a bug outside any request (101), or ran out of memory (102). |
+| 143 | The shutdown interrupted a write. |
+
+## A first session
+Start the broker on empty data, connect with a tool such as `nc 127.0.0.1 7000`, and type the lines that are marked `>`, without the mark. The other lines are what the broker sends. One connection plays every part here, and each example goes on from the one before.
+
+### Publishing a passage
+Sign in as an engineer and add two rules. Then subscribe for two manuals, and publish a passage, whose text ends with a lone `.`.
 
     > SIGNIN choose-a-long-random-token
     OK
@@ -33,19 +64,22 @@ Connect with a tool such as `nc 127.0.0.1 7000`, and type the lines marked `>`. 
     .
     OK 1 matched 0 undecided
 
-The portable manual isn't touched, since the two rules keep a heated tank and a battery apart.
+The workshop manual's editor gets a `CHANGE` notice, with the passage's number, and the author gets the `OK`. The portable manual isn't touched, since the two rules keep a heated tank and a battery apart.
 
-## Catching up
-Subscribing sends no old passages. An editor who has been away asks for the manual's `CONTENTS`, fetches each passage that they don't have at that number, and removes any that isn't listed. From then on they follow each `CHANGE` and `GONE`, and ask again after a `RECHECK`. This goes on from the session above, on a new connection.
+Options aren't declared, so **a misspelt option is a new option**, and nothing warns of it.
 
-    > SUBSCRIBE portable battery
-    OK
+**An author has to read the replies,** since a passage is sure to be kept only once its `OK` has come. Of 3,000 publishes that were sent just before the connection was fully closed, 2 were kept.
+
+### Catching up
+Subscribing sends no old passages. An editor who has been away asks for the manual's `CONTENTS`, fetches each passage that they don't have at that number, and removes any that isn't listed. From then on they follow each `CHANGE` and `GONE`, and ask again after a `RECHECK`, which says that the rules have changed.
+
+Here the portable manual is empty at first. Dropping a rule then brings the passage into it.
+
     > CONTENTS portable
     OK 0
-
-An engineer now sends `DROP power`, which brings a passage into the manual.
-
+    > DROP power
     RECHECK portable
+    OK
     > CONTENTS portable
     OK 1
     draining 1
@@ -57,43 +91,60 @@ An engineer now sends `DROP power`, which brings a passage into the manual.
     .
     OK
 
-Then an author narrows that passage to `heated tank and no battery`, or withdraws it.
+Now the author narrows the passage's condition. It takes the next number, and leaves the portable manual.
 
-    GONE draining portable
-
-A kept passage is *in* a manual if publishing it now, with a new text, would reach that subscription, with an example or as undecided. `CONTENTS` matches every kept passage, so on a full broker, with four cores, it takes about:
-
-| Rules | `CONTENTS` of 20,000 passages |
-|-|-|
-| None | 0.1 s |
-| 170 | 2 s |
-| 5,000 | 25 s |
-| The most complex that are allowed | 3 to 8 minutes |
-
-Add about 90 s if none of the passages' conditions has a normal form, and 50 s if every match uses up the default allowance. Requests that run at once share the cores. The editor's notices wait meanwhile, and count towards the 8 MiB that puts them behind.
-
-## Repeats
-An authoring tool can publish all of its passages, changed or not. A `PUBLISH` is a *repeat* if it has the same text as the kept passage with its name, and an equivalent condition. Any other is an ordinary publish, with the next number. The lines are compared byte for byte, but CR LF and LF are the same line ending. Two empty texts are the same. Conditions are *equivalent* if they're true of just the same machines, buildable or not, so the rules play no part.
-
-    > PUBLISH filling heated tank
-    > Fill it slowly.
+    > PUBLISH draining heated tank and no battery
+    > Let the tank cool before you drain it.
     > .
+    CHANGE draining workshop 2
+    IF heated tank and no battery
+    EXAMPLE heated tank, pump, thermostat
+    Let the tank cool before you drain it.
+    .
+    GONE draining portable
     OK 1 matched 0 undecided
-    > PUBLISH filling not (no Heated Tank)
-    > Fill it slowly.
+
+### Repeats
+An authoring tool can publish all of its passages, changed or not. A publish that has the kept text and an equivalent condition is a *repeat*. The passage keeps its number, and the editors who have it aren't sent it again.
+
+    > PUBLISH draining not (Battery or no Heated Tank)
+    > Let the tank cool before you drain it.
     > .
     OK unchanged
+    > CONTENTS workshop
+    OK 1
+    draining 2
 
-A repeat keeps its number and uses none up, and no manual that has the passage is sent it again. Its condition is saved as it's now worded, which `FETCH` shows. The limits count it like any other replacement.
+### Withdrawing a passage
+A withdrawal takes the passage out of every manual that has it.
 
-The same wording, or the same normal form, is always equivalent. If either condition has no normal form, the solver looks for a machine that meets just the one, and then just the other, with the whole allowance for each. **If that runs out, it's an ordinary publish.** The default is enough for a reordered list of variants that fills a line.
+    > WITHDRAW draining
+    GONE draining workshop
+    OK
 
-**A repeat can still move a passage,** if a wording that has no normal form is undecided where the other is ruled out, or the other way round. A manual that gains the passage gets `CHANGE` with the kept number, so numbers don't always arrive in order, and one that loses it gets `GONE`. The reply is still `OK unchanged`.
+## What's proved, and what's only tested
+The broker is written in Stet, whose compiler proves some of its rules for every input. This is a summary, and [Exactly what's proved](#exactly-whats-proved) has the whole list, with what each proof assumes.
 
-Only the kept passage counts, and it still does after a restart. Going back to an earlier text or condition isn't a repeat, nor is using another passage's text, or publishing a passage after its withdrawal.
+The solver's search isn't proved, so **its answer is checked on every match**. An example is tried on the passage's condition, the subscription and every rule, and an answer of "no such machine" has to come with an argument that holds. Given those checks, **these things are proved**:
+- If a buildable machine in a manual could include a published passage, a notice is queued for that manual, unless it's a repeat of a passage that the manual has, or the editor has fallen behind. Such a passage is never reported `GONE`, or left out of the manual's contents.
+- A passage is matched as undecided only if the solver gave up.
+- Of two equivalent passages, one is never ruled out where the other gets an example. If both are simple enough to be put in a [normal form](#normal-forms), they get the very same answers.
+- A publish is saved as a repeat only if it has the kept text, and its condition is worded the same or is equivalent.
+- No notice is queued until its change has been saved, and only a signed-in engineer can change the rules.
+
+**These things are only tested:**
+- Requests are read correctly, and replies and notices are written out correctly.
+- The solver gives up only when its allowance is spent.
+- Requests that overlap get the right answers, and an editor who follows the notices ends up with exactly their manual's passages.
+- Confirmed changes survive a crash, and a shutdown sends the notices that are owed.
+- Tokens are checked, and the quotas are kept.
+
+To run the proofs and the tests, use `stet prove` and `stet test --scripts`.
+
+# The fine points
 
 ## Conditions
-An option is one or more words, made of ASCII letters, digits and `-_./`. Case doesn't matter. Options aren't declared, so **a misspelt option is a new option**, and nothing warns of it: a rule about `thermostst` says nothing about `thermostat`, and `heated tank without export motor` is one option.
+An option is one or more words, made of ASCII letters, digits and `-_./`. Case doesn't matter. Since options aren't declared, a rule about `thermostst` says nothing about `thermostat`, and `heated tank without export motor` is one option.
 
 Rules, subscriptions and passages all use these forms, which are listed from the tightest binding to the loosest.
 
@@ -106,6 +157,13 @@ Rules, subscriptions and passages all use these forms, which are listed from the
 | `A requires B`, `A excludes B` | If A is true, then B is true, or is false |
 
 So `pump excludes fan or battery` bans each of the two, while `pump excludes fan and battery` bans only having both.
+
+Conditions are *equivalent* if they're true of just the same machines, buildable or not, so the rules play no part in that.
+
+### Normal forms
+No condition is refused as too complex. Each is put in a normal form if that has at most 10,000 nodes and takes at most 100,000 steps to build. Otherwise it's matched as it was written, as a list of 13 or more variants such as `model 1 and market 1 or model 2 and market 2 or …` is.
+
+**Equivalent conditions** that both get a normal form reach the very same editors, and agree on who is undecided. If one is matched as it was written, they may differ in who gets `UNDECIDED`: where the allowance runs out for one, the other may give an example or nothing. They may also show different examples.
 
 ## The protocol
 A request is a line that ends with LF or CR LF. A name is one word of printable ASCII.
@@ -123,19 +181,32 @@ A request is a line that ends with LF or CR LF. A name is one word of printable 
 | `DROP name` (engineers) | `OK` once it's saved |
 | `RULES` | `OK n`, then n lines of `name condition` |
 
-`CONTENTS` and `FETCH` name a manual of the same connection, and get `ERR missing` for any other. Either answer takes in every change that was notified before it, and none that's notified after it.
+A kept passage is *in* a manual if publishing it now, with a new text, would reach that subscription, with an example or as undecided. `CONTENTS` and `FETCH` name a manual of the same connection, and get `ERR missing` for any other. Either answer takes in every change that was notified before it, and none that's notified after it.
 
-A refusal is `ERR code detail`, and src/refusal.stet explains the codes. It changes nothing, unless its detail is `it may have been saved`.
+A refusal is `ERR code detail`. The code is `unknown`, `token`, `denied`, `syntax`, `exists`, `missing`, `conflict`, `full` or `down`, and src/refusal.stet explains each. A refused request changes nothing, unless its detail is `it may have been saved`.
 
 A notice can arrive between any two replies, and there are three kinds.
 - **`CHANGE passage manual number`** is followed by `IF condition`, then either `EXAMPLE options` or `UNDECIDED`, then the text and a lone `.`. Each publish that's saved takes the next number, from 1, unless it's a repeat, and no number is taken twice. The example machine has the listed options and no others. The text's lines are passed on unchanged, so by convention a publisher doubles a `.` that begins a line, and an editor undoes that.
 - **`GONE passage manual`** says that a publish or a withdrawal took the passage out of the manual.
 - **`RECHECK manual`** says that a rule has changed since the subscription was given its `CONTENTS`. It gets no more of these until it asks again. A change to the rules sends no `CHANGE` or `GONE`.
 
-A client that has closed its connection can look like one that has closed only its sending side, so one rule covers both. **A `CONTENTS` that's still running or waiting 5 s after either close gets `ERR down`, and the connection ends, with its subscriptions.** After a reset, that may be sooner. Publishes from a client that has closed only its sending side are still all answered, even after such a refusal, and each other request between the refusal and a publish gets `ERR down` too. The 5 s count from when the close reaches the broker, and TCP holds it back behind more than about 100 KB of unread requests.
-
+### When a connection ends
 Where it can, the broker says why it ends a connection: `BYE behind`, `stopping`, `full`, `timeout` or `too_long`. An editor then has to subscribe again, and catch up. `BYE stopping` comes only after the notices of every change that was saved.
 
+A client that has closed its connection can look like one that has closed only its sending side, so one rule covers both. **A `CONTENTS` that's still running or waiting 5 s after either close gets `ERR down`, and the connection ends, with its subscriptions.** After a reset, that may be sooner. Publishes from a client that has closed only its sending side are still all answered, even after such a refusal, and each other request between the refusal and a publish gets `ERR down` too. The 5 s count from when the close reaches the broker, and TCP holds it back behind more than about 100 KB of unread requests.
+
+## What counts as a repeat
+A `PUBLISH` is a repeat if it has the same text as the kept passage with its name, and an equivalent condition. Any other is an ordinary publish, with the next number. The lines are compared byte for byte, but CR LF and LF are the same line ending. Two empty texts are the same.
+
+A repeat keeps its number and uses none up, and no manual that has the passage is sent it again. Its condition is saved as it's now worded, which `FETCH` shows. The limits count it like any other replacement.
+
+The same wording, or the same normal form, is always equivalent. If either condition has no normal form, the solver looks for a machine that meets just the one, and then just the other, with the whole allowance for each. **If that runs out, it's an ordinary publish.** The default is enough for a reordered list of variants that fills a line.
+
+**A repeat can still move a passage,** if a wording that has no normal form is undecided where the other is ruled out, or the other way round. A manual that gains the passage gets `CHANGE` with the kept number, so numbers don't always arrive in order, and one that loses it gets `GONE`. The reply is still `OK unchanged`.
+
+Only the kept passage counts, and it still does after a restart. Going back to an earlier text or condition isn't a repeat, nor is using another passage's text, or publishing a passage after its withdrawal.
+
+## Limits
 | Limit | |
 |-|-|
 | A request line, a passage's text, a name or an option | 8 KiB, 64 KiB, 80 bytes |
@@ -144,12 +215,36 @@ Where it can, the broker says why it ends a connection: `BYE behind`, `stopping`
 | Rules | 5,000, with 1 MiB of text and 100,000 nodes in all |
 | Kept passages | 20,000, with 64 MiB of conditions and text in all |
 
-No condition is refused as too complex. Each is put in a normal form if that has at most 10,000 nodes and takes at most 100,000 steps to build. Otherwise it's matched as it was written, as a list of 13 or more variants such as `model 1 and market 1 or model 2 and market 2 or …` is.
-- **Equivalent conditions** that both get a normal form reach the very same editors, and agree on who is undecided. If one is matched as it was written, they may differ in who gets `UNDECIDED`: where the allowance runs out for one, the other may give an example or nothing. They may also show different examples.
-- **Towards the quota of nodes,** a rule counts the nodes of its normal form, which is typically about one for each option. A rule that's matched as it was written counts one node each time that it names an option, `always` or `never`. Both kinds count alike towards the number of rules and their text.
+**Towards the quota of nodes,** a rule counts the nodes of its normal form, which is typically about one for each option. **A rule that lists 12 variants can count 8,190,** though, so the 13th such rule is refused. A rule that's matched as it was written counts one node each time that it names an option, `always` or `never`. Both kinds count alike towards the number of rules and their text.
 
-On four cores, publishing to 2,000 subscriptions takes about 0.3 s under 170 rules, 3 s under 5,000, and up to 50 s under the most complex rules that are allowed. It can take twice as long if it changes a kept passage's condition or rewords one that has no normal form, and twice as long again if a rule or that passage changes meanwhile. A withdrawal takes as long as a new passage. A repeat needs no matching if its condition has the kept one's wording or normal form, and then takes about 10 ms under 5,000 rules. Finding that a condition has no normal form takes about 25 ms, and is done again for each such rule at startup, so 2,500 of them take a minute to load. Kept passages' conditions aren't read at startup, and a full broker's passages add about 0.2 s.
+## Damaged data
+The broker refuses to start on most damaged data, but **a data file that's cut short, as by a bad copy, can load without its last passages.** Their numbers are then used again. In one trial, 18 of 50 passages were left, and the next publish took number 19. An editor can't trust the numbers after that, so every editor should then fetch everything.
 
+## How long it takes
+These times are for four cores, which requests that run at once have to share.
+
+### Publishing
+Publishing to 2,000 subscriptions takes about 0.3 s under 170 rules, 3 s under 5,000, and up to 50 s under the most complex rules that are allowed. It can take twice as long if it changes a kept passage's condition or rewords one that has no normal form, and twice as long again if a rule or that passage changes meanwhile. A withdrawal takes as long as a new passage. A repeat needs no matching if its condition has the kept one's wording or normal form, and then takes about 10 ms under 5,000 rules.
+
+### Contents and fetches
+`CONTENTS` matches every kept passage, so it's slow on a full broker.
+
+| Rules | The passages' conditions | `CONTENTS` of 20,000 passages |
+|-|-|-|
+| None | Short | 0.1 s |
+| None | Each lists 12 variants | 18 s |
+| 170 | Short | 1 to 2 s |
+| 5,000 | Short | 25 s |
+| The most complex that are allowed | Short | 3 to 8 minutes |
+
+Add about 90 s if none of the passages' conditions has a normal form, and 50 s if every match uses up the default allowance. A `FETCH` takes 5 ms under 5,000 rules.
+
+**Editors who catch up together wait for each other,** as they do after a restart or a change to the rules. With 20,000 passages and 170 rules, one editor took 1 s, and 40 took 49 s. An editor's notices wait meanwhile, and count towards the 8 MiB that puts them behind.
+
+### Starting
+Finding that a condition has no normal form takes about 25 ms, and is done again for each such rule at startup, so 2,500 of them take a minute to load. Kept passages' conditions aren't read at startup, and a full broker's passages add about 0.2 s.
+
+## Memory
 The quotas don't bound memory, and their extremes need this much, which adds up. Once memory is short, every publish and subscription gets `ERR full`, and a request that runs out has its connection reset.
 
 | Extreme | Memory |
@@ -178,10 +273,7 @@ It also goes much less far if a machine can be only one model for one market, by
 
 Between the last two columns, it depends on the lists and on the order of the rules' names. In each row, a list of up to 280 variants, which about fills a line, is decided against a single variant. More rules can lower all of these lengths. These are results on drawn lists, which test/lists.py repeats, and not bounds for every list.
 
-## How it works
-**syntax** reads a condition into a **formula**, and **diagram** puts that in a normal form, so that the solver doesn't see how it was worded. A diagram can double with each variant of a list, so **variant_list** words a large one as a list again, from the diagram alone. **encoding** turns that list, or else the diagram, or the formula if there's no diagram, into **clauses** for the **solver**, and **matching** checks the solver's answer. For an **edition**, which is a publish or a withdrawal, **broker** works out the **impact** on each subscription in the **hub**, under the rules in **storage**, and saves the change on the **shelf**. The hub then puts each **notice** in its editor's **outbox**. **catch_up** answers `CONTENTS` and `FETCH` from what the hub has announced so far. **talk** and **protocol** handle the connections, **browser** turns away web pages, **hang_up** notices a close during a request, and **turns** has the queues where requests wait for each other. **tree** is only for proofs.
-
-## What's proved, checked and tested
+## Exactly what's proved
 The proofs are about calls that return, and assume that the store and some other library code work as their authors say.
 
 ### Checked as it runs
@@ -257,5 +349,26 @@ Of what's saved:
 - That 256 MB is enough for hundreds of requests at once under rules of about 10,000 nodes, for 1,500 passages that wait for one editor, or for 64 MiB of kept passages.
 
 The whole server is also run against a plain model, src/model.tests, through drawn rules, drops, subscriptions, passages, repeats, withdrawals, contents, fetches, hang-ups and restarts. That uses four options and one request at a time, so it never runs out of allowance.
+
+## Finding your way in the code
+Each name in bold is a module in src/.
+
+These decide whether a passage fits a manual.
+- **syntax** reads a **condition** into a **formula**, and **diagram** puts that in a normal form, so that the solver doesn't see how it was worded. **tree** is only for the proofs about that.
+- A diagram can double with each variant of a list, so **variant_list** words a large one as a list again, from the diagram alone.
+- **encoding** turns that list, or else the diagram, or the formula if there's no diagram, into **clauses** for the **solver**. **matching** checks the solver's answer.
+
+These carry out the requests.
+- An **edition** is a publish or a withdrawal. **broker** has its **impact** on each subscription worked out, saves it, and hands the notices to the hub.
+- **storage** has all that's saved, which is the rules and the **shelf** of passages. The shelf says whether a publish is a repeat.
+- The **hub** has the subscriptions, and puts each **notice** in its editor's **outbox**.
+- **catch_up** answers `CONTENTS` and `FETCH` from what the hub has announced so far.
+- **turns** has the queues where requests wait for each other, and **worker** does long work on another thread.
+
+These handle the connections.
+- **main** starts the broker, and **talk** serves each connection, with the requests of **protocol** and the codes of **refusal**.
+- **access** signs engineers in, **browser** turns away web pages, and **hang_up** notices a close during a request.
+
+A module's own tests are beside it. The tests in src/scenes/ run the whole broker on a simulated network, disk and clock, with a file for each subject, and one of them plays the first session above. The scripts in test/ run the built broker at large sizes, and test/running.py starts it for them.
 
 The scripts in slow/ try a shutdown and abandoned `CONTENTS` requests at full size, and the gate doesn't run them. After `stet build`, run one as `PROGRAM=tmp/main PORT=7000 slow/contents.py`.

@@ -35,8 +35,7 @@ data Options is cli.Cli {
 
 data Setup { address: net.Address, folder: Path, settings: talk.Settings }
 
-// The exit code is 2 for a bad option, 3 if the data is in use, 4 if it's damaged, and 1 for any
-// other failure.
+// README.md explains the exit codes.
 fn main() {
   system.private_file_modes()
   setup = read_setup()
