@@ -95,7 +95,6 @@ pub fn Impact.new(edition: Edition, saved: SavedData, allowance: Size) -> Impact
   if relation is :new_condition(wording) and edition is :publish(passage) and kept is some(former) {
     is_equivalent = compute(() => matching.are_equivalent(former, passage.condition, allowance))
     prove if is_equivalent { former.formula.is_equivalent(passage.condition.formula) }
-    prove if matching.is_rewording(former, passage.condition) { is_equivalent }
     if is_equivalent { relation = :rewording(wording) }
   }
 
